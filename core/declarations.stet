@@ -9,14 +9,70 @@ pub type Shape =
   | object(List<(Text, Shape)>)
   | list(Shape)
 
-pub type Reason = empty_name | already_exists(Text) | optional_item
+Shape is Shown {
+  fn text(self) -> Text {
+    match self {
+      :required => "required"
+      :optional => "optional"
+      :default(value) => "default {value.json()}"
+      :object(fields) => "\{{fields.map(((name, shape)) => "{name}: {shape}").join(", ")}}"
+      :list(item) => "[{item}]"
+    }
+  }
+}
+
+// One change to a document. A path names a field, as in "window.width", and goes through every item
+// of a list with [], as in "layers[].name". A name is a single field's name, with no escapes.
+pub type Step =
+  | add(path: Text, shape: Shape)  // Older documents get the shape's defaults, and empty lists.
+  | drop(path: Text)
+  | rename(path: Text, name: Text)
+  | move(path: Text, to: Text)
+  | wrap(path: Text, name: Text)                  // Replaces x with { name: x }.
+  | unwrap(path: Text, name: Text)                // Replaces { name: x } with x.
+  | change_default(path: Text, value: json.Tree)  // Older documents keep the old default.
+
+Step is Shown {
+  fn text(self) -> Text {
+    match self {
+      :add(path, shape) => "add {path}: {shape}"
+      :drop(path) => "drop {path}"
+      :rename(path, name) => "rename {path} to {name}"
+      :move(path, to) => "move {path} to {to}"
+      :wrap(path, name) => "wrap {path} as its field {name}"
+      :unwrap(path, name) => "unwrap {path} to its field {name}"
+      :change_default(path, value) => "change the default of {path} to {value.json()}"
+    }
+  }
+}
+
+pub type Reason =
+  | bad_path(Text)
+  | empty_name
+  | missing(Text)
+  | already_exists(Text)
+  | not_an_object
+  | not_a_list
+  | no_default
+  | not_the_only_field(Text)
+  | optional_item
+  | into_itself
+  | across_a_list
 
 Reason is Shown {
   fn text(self) -> Text {
     match self {
+      :bad_path(path) => "{json.quote(path)} isn't the path of a field"
       :empty_name => "a field's name can't be empty"
+      :missing(name) => "there is no field named {json.quote(name)} there"
       :already_exists(name) => "there is already a field named {json.quote(name)}"
+      :not_an_object => "a field can only be put in an object"
+      :not_a_list => "[] follows something that isn't a list"
+      :no_default => "the field needs a default"
+      :not_the_only_field(name) => "the fields beside {json.quote(name)} would be lost"
       :optional_item => "a list's items can't be optional"
+      :into_itself => "a field can't move onto or into itself"
+      :across_a_list => "a field can't move into or out of a list's items"
     }
   }
 }

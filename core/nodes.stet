@@ -50,7 +50,7 @@ fn default_tree(text: Str) -> json.Tree {
   }
 }
 
-fn insert_field(edit fields: List<Field>, name: Str, take node: Node) fails Reason {
+pub fn insert_field(edit fields: List<Field>, name: Str, take node: Node) fails Reason {
   if fields.any(field => field.name == name) { fail :already_exists(name) }
   at = fields.find_where(field => field.name > name) else fields.size
   fields.insert(at, Field { name, node })

@@ -1,0 +1,147 @@
+// Runs one step on a tree.
+import ./declarations { Reason, Step }
+import ./nodes { Field, Node }
+import ./paths { Segment }
+
+// A step whose paths have been parsed. The action happens at each node that `at` reaches.
+pub data Edit { at: List<Segment>, action: Action }
+
+// A List<Text> leads from that node down through objects. A rename is a move.
+pub type Action =
+  | add(to: List<Text>, node: Node)
+  | drop(List<Text>)
+  | move(from: List<Text>, to: List<Text>)
+  | wrap(Text)
+  | unwrap(Text)
+  | change_default(Text)
+
+// Refuses a step that would be wrong whatever the schema.
+pub fn compile(step: Step) -> Edit fails Reason {
+  match step {
+    :add(path, shape) => {
+      (at, names) = split_field_path(path)
+      node = nodes.from_shape(shape)
+      if needs_a_value(node) { fail :no_default }
+      Edit { at, action: :add(names, node) }
+    }
+    :drop(path) => {
+      (at, names) = split_field_path(path)
+      Edit { at, action: :drop(names) }
+    }
+    :rename(path, name) => {
+      (at, from) = split_field_path(path)
+      compile_move(at, from, from[..from.size - 1] + [checked_name(name)])
+    }
+    :move(path, destination) => {
+      (at, from) = split_field_path(path)
+      (destination_at, to) = split_field_path(destination)
+
+      // Many items have no single value to give, and an empty list has nowhere to keep one.
+      if at != destination_at { fail :across_a_list }
+      compile_move(at, from, to)
+    }
+    :wrap(path, name) => Edit { at: parse_path(path), action: :wrap(checked_name(name)) }
+    :unwrap(path, name) => Edit { at: parse_path(path), action: :unwrap(checked_name(name)) }
+    :change_default(path, value) => {
+      Edit { at: parse_path(path), action: :change_default(value.json()) }
+    }
+  }
+}
+
+fn compile_move(at: [Segment], from: [Text], to: [Text]) -> Edit fails Reason {
+  if to.first_items(from.size) == from { fail :into_itself }
+  Edit { at, action: :move(from, to) }
+}
+
+fn parse_path(text: Str) -> List<Segment> fails Reason {
+  paths.parse(text) else fail :bad_path(text)
+}
+
+// Splits a path after its last [], and returns the rest as names.
+fn split_field_path(text: Str) -> (List<Segment>, List<Text>) fails Reason {
+  var at = parse_path(text), names = List<Text>()
+  while at.last() is some(:field(name)) {
+    names.insert(0, name)
+    _ = at.pop()
+  }
+
+  if names.is_empty() { fail :bad_path(text) }
+  (at, names)
+}
+
+fn checked_name(name: Str) -> Text fails Reason {
+  if name.is_empty() { fail :empty_name }
+  name
+}
+
+// Whether an older document would have to supply a value for this new node.
+fn needs_a_value(node: Node) -> Bool {
+  match node {
+    :value(rule) => rule is :required
+    :object(fields) => fields.any(field => needs_a_value(field.node))
+    :list(_) => false
+  }
+}
+
+// After a failure the tree may be half changed, and has to be thrown away.
+pub fn apply(edit node: Node, at: [Segment], action: Action) fails Reason {
+  match at.first() else return act(edit node, action) {
+    :field(name) => {
+      :object(fields) = edit node else fail :missing(name)
+      index = find_field(fields, name)
+      apply(edit fields[index].node, at[1..], action)
+    }
+    :items => {
+      :list(item) = edit node else fail :not_a_list
+      apply(edit item, at[1..], action)
+      if item is :value(:optional) { fail :optional_item }
+    }
+  }
+}
+
+fn act(edit node: Node, action: Action) fails Reason {
+  match action {
+    :add(to, added) => attach(edit node, to, added)
+    :drop(from) => _ = detach(edit node, from)
+    :move(from, to) => {
+      moved = detach(edit node, from)
+      attach(edit node, to, moved)
+    }
+    :wrap(name) => {
+      inner = replace(edit node, :object([]))
+      node = :object([Field { name, node: inner }])
+    }
+    :unwrap(name) => {
+      inner = detach(edit node, [name])
+      if node is :object([_, ..]) { fail :not_the_only_field(name) }
+      node = inner
+    }
+    :change_default(value) => {
+      :value(:default(_)) = node else fail :no_default
+      node = :value(:default(value))
+    }
+  }
+}
+
+// Removes the field that the names lead to, and returns it.
+fn detach(edit node: Node, names: [Text]) -> Node fails Reason {
+  :object(fields) = edit node else fail :missing(names[0])
+  index = find_field(fields, names[0])
+  if names.size == 1 {
+    fields.remove(index).node
+  } else {
+    detach(edit fields[index].node, names[1..])
+  }
+}
+
+// Adds a field under the last of the names. The others have to lead to an object.
+fn attach(edit node: Node, names: [Text], take added: Node) fails Reason {
+  :object(fields) = edit node else fail :not_an_object
+  if names.size == 1 { return nodes.insert_field(edit fields, names[0], added) }
+  index = find_field(fields, names[0])
+  attach(edit fields[index].node, names[1..], added)
+}
+
+fn find_field(fields: [Field], name: Str) -> Int fails Reason {
+  fields.find_where(field => field.name == name) else fail :missing(name)
+}
