@@ -1,6 +1,19 @@
 // What an author declares, and why a declaration can be refused.
 import json
 
+// A format's first schema, and the steps that led to each later version.
+pub data History {
+  fields: List<(Text, Shape)>,
+  releases: List<Release>,
+  first_version: Int = 1,
+
+  // The top-level member that holds a document's version. It isn't one of the fields.
+  version_field: Text = "version",
+}
+
+// Versions have to rise, and may skip numbers.
+pub data Release { version: Int, steps: List<Step> }
+
 // What a field holds. The first three hold any JSON value, which steps carry along unopened.
 pub type Shape =
   | required
@@ -46,6 +59,17 @@ Step is Shown {
   }
 }
 
+// Why a history was refused. `step_index` counts from 0 within the version's steps, and is none if
+// the fault is in the first schema or in a version's number.
+pub data Refusal { version: Int, step_index: Int?, reason: Reason }
+
+Refusal is Shown {
+  fn text(self) -> Text {
+    step = if @step_index is some(index) { ", step {index + 1}" } else { "" }
+    "version {@version}{step}: {@reason}"
+  }
+}
+
 pub type Reason =
   | bad_path(Text)
   | empty_name
@@ -58,6 +82,7 @@ pub type Reason =
   | optional_item
   | into_itself
   | across_a_list
+  | out_of_order
 
 Reason is Shown {
   fn text(self) -> Text {
@@ -73,6 +98,7 @@ Reason is Shown {
       :optional_item => "a list's items can't be optional"
       :into_itself => "a field can't move onto or into itself"
       :across_a_list => "a field can't move into or out of a list's items"
+      :out_of_order => "each version has to be higher than the one before it"
     }
   }
 }
