@@ -3,7 +3,9 @@
 
 pub module
 
+import json
 import ./core/declarations
+import ./core/documents { Row }
 import ./core/edits { Edit }
 import ./core/nodes { Node }
 
@@ -14,10 +16,27 @@ pub type Step = declarations.Step
 pub type Refusal = declarations.Refusal
 pub type Reason = declarations.Reason
 
-// A history whose steps have all been checked. Build it once, and use it for every document.
-pub type Chain { version_field: Text, stages: List<Stage> } where stages.size > 0
+// Why a document wasn't upgraded.
+pub type Problem =
+  | from_the_future(Int)  // A later release of the application wrote it.
+  | unknown_version(Int)  // Its version is before the first, or was skipped.
+  | invalid(json.Error)   // It isn't JSON, has no version, or doesn't fit its version's schema.
 
-type Stage { version: Int, schema: Node }
+Problem is Shown {
+  fn text(self) -> Text {
+    match self {
+      :from_the_future(version) => "the document is from a future version, {version}"
+      :unknown_version(version) => "the document's version, {version}, was never declared"
+      :invalid(error) => "the document is invalid: {error}"
+    }
+  }
+}
+
+// A history whose steps have all been checked. Build it once, and use it for every document.
+pub type Chain { version_field: Text, edits: List<Edit>, stages: List<Stage> } where stages.size > 0
+
+// A version. Its documents need the chain's edits from `first_edit` on.
+type Stage { version: Int, schema: Node, first_edit: Size }
 
 // Derives each version's schema from the first, and refuses the first step that doesn't fit.
 pub fn Chain.new(history: History) -> Chain fails Refusal {
@@ -26,7 +45,8 @@ pub fn Chain.new(history: History) -> Chain fails Refusal {
     fail Refusal { version, step_index: none, reason }
   }
 
-  var stages: List<Stage> = [Stage { version, schema }]
+  var changes = List<Edit>()
+  var stages: List<Stage> = [Stage { version, schema: schema.numbered(), first_edit: 0 }]
   for release in history.releases {
     if release.version <= version {
       fail Refusal { version: release.version, step_index: none, reason: :out_of_order }
@@ -34,15 +54,17 @@ pub fn Chain.new(history: History) -> Chain fails Refusal {
 
     version = release.version
     for index, step in release.steps {
-      _ = advance(edit schema, step, history.version_field) catch reason {
+      change = advance(edit schema, step, history.version_field) catch reason {
         fail Refusal { version, step_index: index, reason }
       }
+
+      changes.push(change)
     }
 
-    stages.push(Stage { version, schema })
+    stages.push(Stage { version, schema: schema.numbered(), first_edit: changes.size })
   }
 
-  Chain { version_field: history.version_field, stages }
+  Chain { version_field: history.version_field, edits: changes, stages }
 }
 
 fn first_schema(history: History) -> Node fails Reason {
@@ -60,7 +82,7 @@ fn advance(edit schema: Node, step: Step, version_field: Str) -> Edit fails Reas
 
 // A field with this name would collide with the document's version.
 fn check_version_field(schema: Node, version_field: Str) fails Reason {
-  if schema is :object(fields) and fields.any(field => field.name == version_field) {
+  if schema is :object(_, fields) and fields.any(field => field.name == version_field) {
     fail :already_exists(version_field)
   }
 }
@@ -68,8 +90,35 @@ fn check_version_field(schema: Node, version_field: Str) fails Reason {
 pub fn Chain.latest_version(self) -> Int { @stages[@stages.size - 1].version }
 
 // Returns a version's schema, with its fields sorted by name, or none if it wasn't declared.
-pub fn Chain.schema_at(self, version: Int) -> Shape? { (try @stage(version)).schema.shape() }
+pub fn Chain.schema_at(self, version: Int) -> Shape? {
+  @stages[try @stage_index(version)].schema.shape()
+}
 
-fn Chain.stage(self, version: Int) -> read Stage? {
-  @stages.first_where(stage => stage.version == version)
+// Upgrades a document by running every step since its version, one after another.
+pub fn Chain.upgrade_step_by_step(self, document: Str) -> Text fails Problem {
+  (index, row) = @read(document)
+  stage = @stages[index]
+  var tree = documents.fill(stage.schema, row)
+  edits.apply_all(edit tree, @edits[stage.first_edit..]) catch _ {
+    panic("a step that fits a schema fits its documents")
+  }
+
+  documents.write(tree, @version_field, @latest_version())
+}
+
+// Returns the index of the document's stage, and its values.
+fn Chain.read(self, document: Str) -> (Int, Row) fails Problem {
+  parsed = json.parse_with(document, nodes.any_depth) catch error { fail :invalid(error) }
+  version = parsed.at(@version_field).int() catch error { fail :invalid(error) }
+  if version > @latest_version() { fail :from_the_future(version) }
+  index = @stage_index(version) else fail :unknown_version(version)
+  row = documents.read(@stages[index].schema, parsed.root(), @version_field) catch error {
+    fail :invalid(error)
+  }
+
+  (index, row)
+}
+
+fn Chain.stage_index(self, version: Int) -> Int? {
+  @stages.find_where(stage => stage.version == version)
 }

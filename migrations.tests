@@ -61,3 +61,67 @@ test "a refusal says where the fault is" {
   refusal = Refusal { version: 8, step_index: 1, reason: :missing("title") }
   expect "{refusal}" == `version 8, step 2: there is no field named "title" there`
 }
+
+fn upgraded(document: Str) -> Text { Chain.new(drawing_history()).upgrade_step_by_step(document) }
+
+test "a document goes through every step since its version" {
+  expect upgraded(`{"title":"Gull","w":640,"tags":["sea","sky"],"version":1}`)
+    == `{"version":7,"caption":"Gull","tags":[{"label":"sea"},{"label":"sky"}],"view":{"width":640,"zoom":1}}`
+  expect upgraded(`{"version":3,"name":"Tern","w":8,"zoom":4,"tmp":0,"tags":[{"label":"ice"}]}`)
+    == `{"version":7,"caption":"Tern","tags":[{"label":"ice"}],"view":{"width":8,"zoom":4}}`
+}
+
+test "a value that's left out gets the default of the document's own version" {
+  expect upgraded(`{"version":2,"name":"","w":0}`)
+    .ends_with(`"tags":[],"view":{"width":0,"zoom":1}}`)
+  expect upgraded(`{"version":6,"caption":"","view":{"width":0}}`).ends_with(`"zoom":1}}`)
+  expect upgraded(`{"version":7,"caption":"","view":{"width":0}}`).ends_with(`"zoom":2}}`)
+}
+
+test "an optional value stays out, and a null stays in" {
+  chain = Chain.new(History {
+    fields: [("a", :optional), ("b", :default(number(1)))],
+    releases: [Release { version: 2, steps: [:wrap("a", "inner")] }],
+  })
+
+  expect chain.upgrade_step_by_step(`{"version":1}`) == `{"version":2,"a":{},"b":1}`
+  expect chain.upgrade_step_by_step(`{"version":1,"a":null,"b":null}`)
+    == `{"version":2,"a":{"inner":null},"b":null}`
+}
+
+test "a value is carried along exactly" {
+  deep = "[".repeat(500) + "]".repeat(500)
+  value = each("1.10", "123456789012345678901234567890", `{"z":1,"a":"\"é\ud800"}`, deep)
+  expect upgraded(`{"version":1,"w":0,"title":` + value + "}").contains(`"caption":` + value + ",")
+}
+
+test "a document from a future version is refused, whatever it holds" {
+  expect upgraded(`{"version":8,"caption":"","view":{"width":0}}`) fails :from_the_future(8)
+  expect upgraded(`{"novelty":[],"version":9000}`) fails :from_the_future(9000)
+}
+
+expect upgraded(`{"version":0}`) fails :unknown_version(0)
+expect upgraded(`{"version":4}`) fails :unknown_version(4)
+
+test "a document that doesn't fit is refused, with the place" {
+  (document, path) = each(
+    (`{"version":1,`, ""),
+    (`{"title":"","w":0}`, "version"),
+    (`{"version":"1","title":"","w":0}`, "version"),
+    (`{"version":1.5,"title":"","w":0}`, "version"),
+    (`{"version":99999999999999999999,"title":"","w":0}`, "version"),
+    (`{"version":1,"title":""}`, "w"),
+    (`{"version":1,"title":"","w":0,"zoom":3}`, "zoom"),
+    (`{"version":1,"title":"","w":0,"tags":null}`, "tags"),
+    (`{"version":7,"caption":""}`, "view"),
+    (`{"version":7,"caption":"","view":{}}`, "view.width"),
+    (`{"version":7,"caption":"","view":null}`, "view"),
+    (`{"version":7,"caption":"","view":{"width":0,"version":7}}`, "view.version"),
+    (`{"version":3,"name":"","w":0,"tags":[{"label":0},"sea"]}`, "tags[1]"),
+  )
+
+  expect upgraded(document) fails :invalid(json.Error { path, .. })
+}
+
+expect upgraded(`[]`) fails :invalid(_)
+expect upgraded(`{"version":1,"title":"","w":0,"w":1}`) fails :invalid(_)

@@ -77,24 +77,31 @@ fn checked_name(name: Str) -> Text fails Reason {
 // Whether an older document would have to supply a value for this new node.
 fn needs_a_value(node: Node) -> Bool {
   match node {
-    :value(rule) => rule is :required
-    :object(fields) => fields.any(field => needs_a_value(field.node))
-    :list(_) => false
+    :value(_, rule) => rule is :required
+    :object(_, fields) => fields.any(field => needs_a_value(field.node))
+    :list(_, _) | :json(_) | :items(_) => false
   }
+}
+
+pub fn apply_all(edit node: Node, changes: [Edit]) fails Reason {
+  for change in changes { apply(edit node, change.at, change.action) }
 }
 
 // After a failure the tree may be half changed, and has to be thrown away.
 pub fn apply(edit node: Node, at: [Segment], action: Action) fails Reason {
   match at.first() else return act(edit node, action) {
     :field(name) => {
-      :object(fields) = edit node else fail :missing(name)
+      :object(_, fields) = edit node else fail :missing(name)
       index = find_field(fields, name)
       apply(edit fields[index].node, at[1..], action)
     }
-    :items => {
-      :list(item) = edit node else fail :not_a_list
-      apply(edit item, at[1..], action)
-      if item is :value(:optional) { fail :optional_item }
+    :items => match edit node {
+      :list(_, item) => {
+        apply(edit item, at[1..], action)
+        if item is :value(_, :optional) { fail :optional_item }
+      }
+      :items(items) => for edit item in items { apply(edit item, at[1..], action) }
+      else => fail :not_a_list
     }
   }
 }
@@ -108,24 +115,25 @@ fn act(edit node: Node, action: Action) fails Reason {
       attach(edit node, to, moved)
     }
     :wrap(name) => {
-      inner = replace(edit node, :object([]))
-      node = :object([Field { name, node: inner }])
+      inner = replace(edit node, :items([]))
+      node = :object(none, [Field { name, node: inner }])
     }
     :unwrap(name) => {
       inner = detach(edit node, [name])
-      if node is :object([_, ..]) { fail :not_the_only_field(name) }
+      if node is :object(_, [_, ..]) { fail :not_the_only_field(name) }
       node = inner
     }
-    :change_default(value) => {
-      :value(:default(_)) = node else fail :no_default
-      node = :value(:default(value))
+    :change_default(value) => match edit node {
+      :value(_, :default(_, current)) => current = value
+      :json(_) => {}  // The document has a value of its own.
+      else => fail :no_default
     }
   }
 }
 
 // Removes the field that the names lead to, and returns it.
 fn detach(edit node: Node, names: [Text]) -> Node fails Reason {
-  :object(fields) = edit node else fail :missing(names[0])
+  :object(_, fields) = edit node else fail :missing(names[0])
   index = find_field(fields, names[0])
   if names.size == 1 {
     fields.remove(index).node
@@ -136,7 +144,7 @@ fn detach(edit node: Node, names: [Text]) -> Node fails Reason {
 
 // Adds a field under the last of the names. The others have to lead to an object.
 fn attach(edit node: Node, names: [Text], take added: Node) fails Reason {
-  :object(fields) = edit node else fail :not_an_object
+  :object(_, fields) = edit node else fail :not_an_object
   if names.size == 1 { return nodes.insert_field(edit fields, names[0], added) }
   index = find_field(fields, names[0])
   attach(edit fields[index].node, names[1..], added)

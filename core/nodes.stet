@@ -5,23 +5,36 @@ import ./declarations { Reason, Shape }
 // Reads as deep as the JSON library can, and not just its usual 100 levels.
 pub const any_depth = json.Options { max_depth: 10_000 }
 
+// A schema, or a document. A schema has a `value` or a `list` wherever a document supplies
+// something, and filling it turns those into `json` and `items`. Steps run on both in the same way.
+//
 // An object's fields are sorted by name, so their order doesn't depend on the steps that put them
 // there.
-pub type Node = value(Rule) | object(List<Field>) | list(Node)
+pub type Node =
+  | value(Origin, Rule)
+  | object(Origin, List<Field>)
+  | list(Origin, Node)
+  | json(Text)
+  | items(List<Node>)
 
 pub data Field { name: Text, node: Node }
 
-// What it means for a document to leave a value out. A default is JSON text.
-pub type Rule = required | optional | default(Text)
+// A node's number in the schema that documents are read by, or none if a later step made it.
+// A list's item starts again from 0.
+pub type Origin = Int?
+
+// What it means for a document to leave a value out. Defaults are JSON text. The document gets
+// `given`, and `current` is for documents of the version that the steps have reached.
+pub type Rule = required | optional | default(given: Text, current: Text)
 
 pub fn from_shape(shape: Shape) -> Node fails Reason {
   match shape {
-    :required => :value(:required)
-    :optional => :value(:optional)
-    :default(value) => :value(:default(value.json()))
+    :required => :value(none, :required)
+    :optional => :value(none, :optional)
+    :default(value) => :value(none, :default(value.json(), value.json()))
     // An item that's left out would shift the ones after it.
     :list(:optional) => fail :optional_item
-    :list(item) => :list(from_shape(item))
+    :list(item) => :list(none, from_shape(item))
     :object(members) => {
       var fields = List<Field>()
       for (name, member) in members {
@@ -29,18 +42,43 @@ pub fn from_shape(shape: Shape) -> Node fails Reason {
         insert_field(edit fields, name, from_shape(member))
       }
 
-      :object(fields)
+      :object(none, fields)
     }
   }
 }
 
 pub fn Node.shape(self) -> Shape {
   match self {
-    :value(:required) => :required
-    :value(:optional) => :optional
-    :value(:default(value)) => :default(default_tree(value))
-    :object(fields) => :object(fields.map(field => (field.name, field.node.shape())))
-    :list(item) => :list(item.shape())
+    :value(_, :required) => :required
+    :value(_, :optional) => :optional
+    :value(_, :default(_, current)) => :default(default_tree(current))
+    :object(_, fields) => :object(fields.map(field => (field.name, field.node.shape())))
+    :list(_, item) => :list(item.shape())
+    :json(_) | :items(_) => panic("only a schema has a shape")
+  }
+}
+
+// Returns the schema that reads documents of the version that this one has reached. Its nodes are
+// numbered in order, each object before its fields.
+pub fn Node.numbered(self) -> Node {
+  var next = 0
+  number_from(self, edit next)
+}
+
+fn number_from(node: Node, edit next: Int) -> Node {
+  origin = next
+  next += 1
+  match node {
+    :value(_, :default(_, current)) => :value(origin, :default(current, current))
+    :value(_, rule) => :value(origin, rule)
+    :object(_, fields) => {
+      :object(origin, fields.map(field => Field {
+        name: field.name,
+        node: number_from(field.node, edit next),
+      }))
+    }
+    :list(_, item) => :list(origin, item.numbered())
+    :json(_) | :items(_) => panic("only a schema is numbered")
   }
 }
 
