@@ -1,0 +1,46 @@
+// Compares the package with the plain model, on random histories.
+import json
+import migrations { Chain, Refusal, Release }
+import random
+import ./model
+import ./random_histories { example, random_document, random_step }
+
+test "a document is upgraded as the model upgrades it" (seed: u32) {
+  var rng = random.new(seed)
+  sample = example(edit rng, rng.below(12))
+  chain = Chain.new(sample.history)
+  for index, schema in sample.schemas {
+    var (saved, meant) = random_document(edit rng, schema)
+    _ = saved.put("version", json.from_int(index + 1))
+    for step in sample.steps_since(index + 1) { expect model.run(edit meant, step) }
+
+    expected = model.written(meant, sample.schemas.size)
+    expect chain.upgrade_step_by_step(saved.json()) == expected
+    expect chain.upgrade_step_by_step(expected) == expected
+  }
+}
+
+test "each version has the model's schema" (seed: u32) {
+  var rng = random.new(seed)
+  sample = example(edit rng, rng.below(12))
+  chain = Chain.new(sample.history)
+  for index, schema in sample.schemas {
+    derived = chain.schema_at(index + 1) else panic("the version was declared")
+    expect model.written(model.schema_of(derived), 0) == model.written(schema, 0)
+  }
+}
+
+test "a step is refused just when the model refuses it" (seed: u32) {
+  var rng = random.new(seed)
+  sample = example(edit rng, 2)
+  for _ in 0..20 {
+    step = random_step(edit rng, sample.schemas[2])
+    var history = copy sample.history
+    history.releases.push(Release { version: 4, steps: [step] })
+    if model.next_schema(sample.schemas[2], step) is none {
+      expect Chain.new(history) fails Refusal { version: 4, step_index: 0, .. }
+    } else {
+      expect Chain.new(history).latest_version() == 4
+    }
+  }
+}
