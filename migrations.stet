@@ -36,7 +36,15 @@ Problem is Shown {
 pub type Chain { version_field: Text, edits: List<Edit>, stages: List<Stage> } where stages.size > 0
 
 // A version. Its documents need the chain's edits from `first_edit` on.
-type Stage { version: Int, schema: Node, first_edit: Size }
+type Stage {
+  version: Int,
+  schema: Node,
+  first_edit: Size,
+
+  // What those edits make of the schema. It shows where each of a document's values ends up, so
+  // filling it upgrades the document in one pass.
+  outcome: Node,
+}
 
 // Derives each version's schema from the first, and refuses the first step that doesn't fit.
 pub fn Chain.new(history: History) -> Chain fails Refusal {
@@ -46,7 +54,7 @@ pub fn Chain.new(history: History) -> Chain fails Refusal {
   }
 
   var changes = List<Edit>()
-  var stages: List<Stage> = [Stage { version, schema: schema.numbered(), first_edit: 0 }]
+  var starts: List<(Int, Node, Size)> = [(version, schema.numbered(), 0)]
   for release in history.releases {
     if release.version <= version {
       fail Refusal { version: release.version, step_index: none, reason: :out_of_order }
@@ -61,10 +69,20 @@ pub fn Chain.new(history: History) -> Chain fails Refusal {
       changes.push(change)
     }
 
-    stages.push(Stage { version, schema: schema.numbered(), first_edit: changes.size })
+    starts.push((version, schema.numbered(), changes.size))
   }
 
+  stages = starts.map(((number, start, first_edit)) => Stage(number, start, first_edit, changes))
   Chain { version_field: history.version_field, edits: changes, stages }
+}
+
+fn Stage.new(version: Int, schema: Node, first_edit: Size, changes: [Edit]) -> Stage {
+  var outcome = schema
+  edits.apply_all(edit outcome, changes[first_edit..]) catch _ {
+    panic("the steps have been checked against this schema")
+  }
+
+  Stage { version, schema, first_edit, outcome }
 }
 
 fn first_schema(history: History) -> Node fails Reason {
@@ -94,7 +112,14 @@ pub fn Chain.schema_at(self, version: Int) -> Shape? {
   @stages[try @stage_index(version)].schema.shape()
 }
 
-// Upgrades a document by running every step since its version, one after another.
+// Returns a JSON document as it would be in the latest version. This takes one pass, however many
+// versions behind it is.
+pub fn Chain.upgrade(self, document: Str) -> Text fails Problem {
+  (index, row) = @read(document)
+  documents.write(documents.fill(@stages[index].outcome, row), @version_field, @latest_version())
+}
+
+// Gives the same answer as `upgrade`, by running every step since the document's version in turn.
 pub fn Chain.upgrade_step_by_step(self, document: Str) -> Text fails Problem {
   (index, row) = @read(document)
   stage = @stages[index]

@@ -62,7 +62,7 @@ test "a refusal says where the fault is" {
   expect "{refusal}" == `version 8, step 2: there is no field named "title" there`
 }
 
-fn upgraded(document: Str) -> Text { Chain.new(drawing_history()).upgrade_step_by_step(document) }
+fn upgraded(document: Str) -> Text { Chain.new(drawing_history()).upgrade(document) }
 
 test "a document goes through every step since its version" {
   expect upgraded(`{"title":"Gull","w":640,"tags":["sea","sky"],"version":1}`)
@@ -84,8 +84,8 @@ test "an optional value stays out, and a null stays in" {
     releases: [Release { version: 2, steps: [:wrap("a", "inner")] }],
   })
 
-  expect chain.upgrade_step_by_step(`{"version":1}`) == `{"version":2,"a":{},"b":1}`
-  expect chain.upgrade_step_by_step(`{"version":1,"a":null,"b":null}`)
+  expect chain.upgrade(`{"version":1}`) == `{"version":2,"a":{},"b":1}`
+  expect chain.upgrade(`{"version":1,"a":null,"b":null}`)
     == `{"version":2,"a":{"inner":null},"b":null}`
 }
 

@@ -1,6 +1,6 @@
 // Compares the package with the plain model, on random histories.
 import json
-import migrations { Chain, Refusal, Release }
+import migrations { Chain, History, Refusal, Release }
 import random
 import ./model
 import ./random_histories { example, random_document, random_step }
@@ -16,8 +16,24 @@ test "a document is upgraded as the model upgrades it" (seed: u32) {
 
     expected = model.written(meant, sample.schemas.size)
     expect chain.upgrade_step_by_step(saved.json()) == expected
-    expect chain.upgrade_step_by_step(expected) == expected
+    expect chain.upgrade(saved.json()) == expected
+    expect chain.upgrade(expected) == expected
   }
+}
+
+test "upgrading at every release ends the same as upgrading once" (seed: u32) {
+  var rng = random.new(seed)
+  sample = example(edit rng, 6)
+  var (saved, _) = random_document(edit rng, sample.schemas[0])
+  _ = saved.put("version", json.from_int(1))
+
+  var document = saved.json()
+  for count in 0..=6 {
+    history = History { ..sample.history, releases: sample.history.releases[..count] }
+    document = Chain.new(history).upgrade(document)
+  }
+
+  expect document == Chain.new(sample.history).upgrade(saved.json())
 }
 
 test "each version has the model's schema" (seed: u32) {
