@@ -14,7 +14,7 @@ fn after(steps: [Step]) -> Text {
     apply(edit node, change.at, change.action)
   }
 
-  "{node.shape()}"
+  "{node.numbered().shape()}"
 }
 
 expect after([]) == `{a: required, box: {x: default 1}, rows: [{n: optional}]}`

@@ -47,14 +47,23 @@ pub fn from_shape(shape: Shape) -> Node fails Reason {
   }
 }
 
+// Undoes `from_shape`, so it shows the `given` defaults. After `numbered`, those are the current
+// ones.
 pub fn Node.shape(self) -> Shape {
   match self {
     :value(_, :required) => :required
     :value(_, :optional) => :optional
-    :value(_, :default(_, current)) => :default(default_tree(current))
+    :value(_, :default(given, _)) => :default(default_tree(given))
     :object(_, fields) => :object(fields.map(field => (field.name, field.node.shape())))
     :list(_, item) => :list(item.shape())
     :json(_) | :items(_) => panic("only a schema has a shape")
+  }
+}
+
+pub fn Node.origin(self) -> Origin {
+  match self {
+    :value(origin, _) | :object(origin, _) | :list(origin, _) => origin
+    :json(_) | :items(_) => none
   }
 }
 
@@ -82,7 +91,7 @@ fn number_from(node: Node, edit next: Int) -> Node {
   }
 }
 
-fn default_tree(text: Str) -> json.Tree {
+pub fn default_tree(text: Str) -> json.Tree {
   json.parse_with(text, any_depth).tree() catch _ {
     panic("a default is JSON that was written from a tree, at a depth that can be read")
   }
