@@ -8,6 +8,7 @@ import ./core/declarations
 import ./core/documents { Row }
 import ./core/edits { Edit }
 import ./core/nodes { Node }
+import ./core/stages { Stage }
 
 pub type History = declarations.History
 pub type Release = declarations.Release
@@ -32,19 +33,20 @@ Problem is Shown {
   }
 }
 
+// Steps that lead straight from one version to the latest. They can be declared as a release of
+// their own, to stand in for the `declared_steps` that they replace.
+pub data Plan { from_version: Int, to_version: Int, steps: List<Step>, declared_steps: Int }
+
+Plan is Shown {
+  fn text(self) -> Text {
+    var text = "version {@from_version} to {@to_version}, in {@steps.size.with_noun("step", "steps")} for the {@declared_steps} declared"
+    for step in @steps { text.add("\n  {step}") }
+    text
+  }
+}
+
 // A history whose steps have all been checked. Build it once, and use it for every document.
 pub type Chain { version_field: Text, edits: List<Edit>, stages: List<Stage> } where stages.size > 0
-
-// A version. Its documents need the chain's edits from `first_edit` on.
-type Stage {
-  version: Int,
-  schema: Node,
-  first_edit: Size,
-
-  // What those edits make of the schema. It shows where each of a document's values ends up, so
-  // filling it upgrades the document in one pass.
-  outcome: Node,
-}
 
 // Derives each version's schema from the first, and refuses the first step that doesn't fit.
 pub fn Chain.new(history: History) -> Chain fails Refusal {
@@ -72,17 +74,11 @@ pub fn Chain.new(history: History) -> Chain fails Refusal {
     starts.push((version, schema.numbered(), changes.size))
   }
 
-  stages = starts.map(((number, start, first_edit)) => Stage(number, start, first_edit, changes))
-  Chain { version_field: history.version_field, edits: changes, stages }
-}
+  all_stages = starts.map(((number, start, first_edit)) => {
+    Stage(number, start, first_edit, changes, history.version_field)
+  })
 
-fn Stage.new(version: Int, schema: Node, first_edit: Size, changes: [Edit]) -> Stage {
-  var outcome = schema
-  edits.apply_all(edit outcome, changes[first_edit..]) catch _ {
-    panic("the steps have been checked against this schema")
-  }
-
-  Stage { version, schema, first_edit, outcome }
+  Chain { version_field: history.version_field, edits: changes, stages: all_stages }
 }
 
 fn first_schema(history: History) -> Node fails Reason {
@@ -110,6 +106,17 @@ pub fn Chain.latest_version(self) -> Int { @stages[@stages.size - 1].version }
 // Returns a version's schema, with its fields sorted by name, or none if it wasn't declared.
 pub fn Chain.schema_at(self, version: Int) -> Shape? {
   @stages[try @stage_index(version)].schema.shape()
+}
+
+// Returns the squashed plan for a version's documents, or none if it wasn't declared.
+pub fn Chain.plan_from(self, version: Int) -> Plan? {
+  stage = @stages[try @stage_index(version)]
+  Plan {
+    from_version: version,
+    to_version: @latest_version(),
+    steps: stage.plan.map(change => change.step),
+    declared_steps: @edits.size - stage.first_edit,
+  }
 }
 
 // Returns a JSON document as it would be in the latest version. This takes one pass, however many

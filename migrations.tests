@@ -125,3 +125,39 @@ test "a document that doesn't fit is refused, with the place" {
 
 expect upgraded(`[]`) fails :invalid(_)
 expect upgraded(`{"version":1,"title":"","w":0,"w":1}`) fails :invalid(_)
+
+test "each version has its own plan" {
+  chain = Chain.new(drawing_history())
+  expect chain.plan_from(1).map(plan => "{plan}") == """
+    version 1 to 7, in 5 steps for the 10 declared
+      wrap tags[] as its field label
+      rename title to caption
+      add view: \{zoom: default 1}
+      move w to view.width
+      change the default of view.zoom to 2
+    """
+  expect chain.plan_from(7) == Plan { from_version: 7, to_version: 7, steps: [], declared_steps: 0 }
+  expect chain.plan_from(4) is none and chain.plan_from(8) is none
+}
+
+test "the declared steps are kept where the planner finds only a longer way" {
+  steps: List<Step> = [:wrap("b", "c"), :move("c", "b.b"), :move("a", "b.d"), :move("b.c", "a")]
+  chain = Chain.new(History {
+    fields: [("a", :required), ("b", :required), ("c", :required)],
+    releases: [Release { version: 2, steps }],
+  })
+
+  expect chain.plan_from(1)?.steps == steps
+}
+
+test "a plan's paths escape special characters" {
+  chain = Chain.new(History {
+    fields: [("a.b", :object([("c[]", :required)]))],
+    releases: [
+      Release { version: 2, steps: [:rename(`a\.b.c\[\]`, `d\`), :move(`a\.b.d\\`, "e")] },
+    ],
+  })
+
+  expect chain.plan_from(1)?.steps == [:move(`a\.b.c\[\]`, "e")]
+  expect chain.upgrade(`{"version":1,"a.b":{"c[]":5}}`) == `{"version":2,"a.b":{},"e":5}`
+}

@@ -4,7 +4,7 @@ import ./nodes { Field, Node }
 import ./paths { Segment }
 
 // A step whose paths have been parsed. The action happens at each node that `at` reaches.
-pub data Edit { at: List<Segment>, action: Action }
+pub data Edit { step: Step, at: List<Segment>, action: Action }
 
 // A List<Text> leads from that node down through objects. A rename is a move.
 pub type Action =
@@ -22,15 +22,15 @@ pub fn compile(step: Step) -> Edit fails Reason {
       (at, names) = split_field_path(path)
       node = nodes.from_shape(shape)
       if needs_a_value(node) { fail :no_default }
-      Edit { at, action: :add(names, node) }
+      Edit { step, at, action: :add(names, node) }
     }
     :drop(path) => {
       (at, names) = split_field_path(path)
-      Edit { at, action: :drop(names) }
+      Edit { step, at, action: :drop(names) }
     }
     :rename(path, name) => {
       (at, from) = split_field_path(path)
-      compile_move(at, from, from[..from.size - 1] + [checked_name(name)])
+      compile_move(step, at, from, from[..from.size - 1] + [checked_name(name)])
     }
     :move(path, destination) => {
       (at, from) = split_field_path(path)
@@ -38,19 +38,19 @@ pub fn compile(step: Step) -> Edit fails Reason {
 
       // Many items have no single value to give, and an empty list has nowhere to keep one.
       if at != destination_at { fail :across_a_list }
-      compile_move(at, from, to)
+      compile_move(step, at, from, to)
     }
-    :wrap(path, name) => Edit { at: parse_path(path), action: :wrap(checked_name(name)) }
-    :unwrap(path, name) => Edit { at: parse_path(path), action: :unwrap(checked_name(name)) }
+    :wrap(path, name) => Edit { step, at: parse_path(path), action: :wrap(checked_name(name)) }
+    :unwrap(path, name) => Edit { step, at: parse_path(path), action: :unwrap(checked_name(name)) }
     :change_default(path, value) => {
-      Edit { at: parse_path(path), action: :change_default(value.json()) }
+      Edit { step, at: parse_path(path), action: :change_default(value.json()) }
     }
   }
 }
 
-fn compile_move(at: [Segment], from: [Text], to: [Text]) -> Edit fails Reason {
+fn compile_move(step: Step, at: [Segment], from: [Text], to: [Text]) -> Edit fails Reason {
   if to.first_items(from.size) == from { fail :into_itself }
-  Edit { at, action: :move(from, to) }
+  Edit { step, at, action: :move(from, to) }
 }
 
 fn parse_path(text: Str) -> List<Segment> fails Reason {

@@ -21,6 +21,29 @@ test "a document is upgraded as the model upgrades it" (seed: u32) {
   }
 }
 
+test "a plan can stand in for the steps that it replaces" (seed: u32) {
+  var rng = random.new(seed)
+  sample = example(edit rng, rng.below(12))
+  chain = Chain.new(sample.history)
+  latest = chain.latest_version()
+  for version in 1..latest {
+    plan = chain.plan_from(version) else panic("the version was declared")
+    expect plan.steps.size <= plan.declared_steps == sample.steps_since(version).size
+
+    var (saved, meant) = random_document(edit rng, sample.schemas[version - 1])
+    _ = saved.put("version", json.from_int(version))
+    expected = chain.upgrade_step_by_step(saved.json())
+    for step in plan.steps { expect model.run(edit meant, step) }
+    expect model.written(meant, latest) == expected
+
+    releases =
+      sample.history.releases[..version - 1] + [Release { version: latest, steps: plan.steps }]
+    squashed = Chain.new(History { ..sample.history, releases })
+    expect squashed.upgrade_step_by_step(saved.json()) == expected
+    expect squashed.schema_at(latest) == chain.schema_at(latest)
+  }
+}
+
 test "upgrading at every release ends the same as upgrading once" (seed: u32) {
   var rng = random.new(seed)
   sample = example(edit rng, 6)
