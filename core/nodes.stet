@@ -67,6 +67,20 @@ pub fn Node.origin(self) -> Origin {
   }
 }
 
+// An object's origin only guides the planner. Documents come out the same without it.
+pub fn Node.without_object_origins(self) -> Node {
+  match self {
+    :object(_, fields) => {
+      :object(none, fields.map(field => Field {
+        name: field.name,
+        node: field.node.without_object_origins(),
+      }))
+    }
+    :list(some(origin), item) => :list(origin, item.without_object_origins())
+    else => self
+  }
+}
+
 // Returns the schema that reads documents of the version that this one has reached. Its nodes are
 // numbered in order, each object before its fields.
 pub fn Node.numbered(self) -> Node {

@@ -42,6 +42,7 @@ fn rearrange(schema: Node, outcome: Node, prefix: [Segment], version_field: Str)
   top = Place { parent: outside, name: "" }
   planner.note_start(schema, top)
   planner.set_goal(planner.note_goals(outcome), top)
+  planner.reuse_objects()
 
   order = planner.in_goal_order(outside)[1..]
   loop {
@@ -101,6 +102,25 @@ fn Planner.add_piece(edit self, node: Node) -> Id {
 fn Planner.set_goal(edit self, id: Id, place: Place) {
   @pieces[id].goal = place
   @pieces[place.parent].goal_children[place.name] = id
+}
+
+// Where a new object would get just the fields of one that has to go, keeps the old one instead.
+fn Planner.reuse_objects(edit self) {
+  for id in reverse 1..@pieces.size {  // Inner objects come first.
+    if @exists(id) { continue }
+    fields = @pieces[id].goal_children.values()
+    first = fields.first() else continue
+    holder = @pieces[first].now?.parent else continue
+    if holder == outside or not @has_to_go(holder) { continue }
+    if @pieces[holder].children.values().sorted() != fields.sorted() { continue }
+
+    for field in fields {
+      @set_goal(field, Place { parent: holder, name: @goal(field).name })
+    }
+
+    @set_goal(holder, @goal(id))
+    @pieces[id] = Piece {}
+  }
 }
 
 // Drops what has to go, as high up as it can, once nothing inside it is still needed.

@@ -8,7 +8,7 @@ fn checked_proposal(fields: [(Text, Shape)], steps: [Step]) -> List<Step> {
   schema = nodes.from_shape(:object(fields)).numbered()
   outcome = outcome_of(schema, steps)
   proposal = propose(schema, outcome, "version")
-  expect outcome_of(schema, proposal) == outcome
+  expect outcome_of(schema, proposal).without_object_origins() == outcome.without_object_origins()
   proposal
 }
 
@@ -62,6 +62,17 @@ test "wraps and unwraps stay single steps, or cancel" {
   expect squashed([:rename("rows[].n", "m"), :unwrap("rows[]", "m")])
     == "unwrap rows[] to its field n"
   expect squashed([:wrap("a", "c"), :unwrap("a", "c")]) == ""
+}
+
+test "an object that's taken apart and built again is kept" {
+  expect squashed([:unwrap("rows[]", "n"), :wrap("rows[]", "n")]) == ""
+  expect squashed([:unwrap("rows[]", "n"), :wrap("rows[]", "m")]) == "rename rows[].n to m"
+  expect squashed([
+    :add("c", :object([])),
+    :move("box.x", "c.x"),
+    :move("box.y", "c.y"),
+    :drop("box"),
+  ]) == "rename box to c"
 }
 
 test "a list's items can be replaced altogether" {

@@ -38,7 +38,8 @@ pub fn Stage.new(
 fn accepted(proposal: [Step], schema: Node, outcome: Node, max_steps: Int) -> List<Edit>? {
   if proposal.size > max_steps { return none }
   plan = proposal.map(step => edits.compile(step)) catch _ { return none }
-  if outcome_of(schema, plan) == outcome { plan } else { none }
+  planned = try outcome_of(schema, plan)
+  if planned.without_object_origins() == outcome.without_object_origins() { plan } else { none }
 }
 
 fn outcome_of(schema: Node, changes: [Edit]) -> Node? {
