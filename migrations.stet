@@ -3,7 +3,7 @@
 
 pub module
 
-import json
+import json { Json }
 import ./core/declarations
 import ./core/documents { Row }
 import ./core/edits { Edit }
@@ -35,7 +35,7 @@ Problem is Shown {
 
 // Steps that lead straight from one version to the latest. They can be declared as a release of
 // their own, to stand in for the `declared_steps` that they replace.
-pub data Plan { from_version: Int, to_version: Int, steps: List<Step>, declared_steps: Int }
+pub data Plan is Json { from_version: Int, to_version: Int, steps: List<Step>, declared_steps: Int }
 
 Plan is Shown {
   fn text(self) -> Text {

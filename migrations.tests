@@ -161,3 +161,18 @@ test "a plan's paths escape special characters" {
   expect chain.plan_from(1)?.steps == [:move(`a\.b.c\[\]`, "e")]
   expect chain.upgrade(`{"version":1,"a.b":{"c[]":5}}`) == `{"version":2,"a.b":{},"e":5}`
 }
+
+test "a history can be declared in JSON, and a plan saved as JSON" {
+  history = json.decode_strict<History>(`
+    {
+      "fields": [["title", "required"], ["rows", {"list": {"object": [["n", "optional"]]}}]],
+      "releases": [
+        {"version": 2, "steps": [{"add": ["note", {"default": null}]}, {"drop": "rows[].n"}]},
+        {"version": 3, "steps": [{"rename": ["note", "memo"]}]}
+      ]
+    }
+    `)
+
+  plan = Chain.new(history).plan_from(1) else panic("the version was declared")
+  expect json.encode_deep(plan.steps) == `[{"drop":"rows[].n"},{"add":["memo",{"default":null}]}]`
+}

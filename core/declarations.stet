@@ -1,8 +1,8 @@
 // What an author declares, and why a declaration can be refused.
-import json
+import json { Json }
 
 // A format's first schema, and the steps that led to each later version.
-pub data History {
+pub data History is Json {
   fields: List<(Text, Shape)>,
   releases: List<Release>,
   first_version: Int = 1,
@@ -12,7 +12,7 @@ pub data History {
 }
 
 // Versions have to rise, and may skip numbers.
-pub data Release { version: Int, steps: List<Step> }
+pub data Release is Json { version: Int, steps: List<Step> }
 
 // What a field holds. The first three hold any JSON value, which steps carry along unopened.
 pub type Shape =
@@ -21,6 +21,8 @@ pub type Shape =
   | default(json.Tree)  // A document may leave it out, and then it gets this value.
   | object(List<(Text, Shape)>)
   | list(Shape)
+
+pub Shape is Json
 
 Shape is Shown {
   fn text(self) -> Text {
@@ -44,6 +46,8 @@ pub type Step =
   | wrap(path: Text, name: Text)                  // Replaces x with { name: x }.
   | unwrap(path: Text, name: Text)                // Replaces { name: x } with x.
   | change_default(path: Text, value: json.Tree)  // Older documents keep the old default.
+
+pub Step is Json
 
 Step is Shown {
   fn text(self) -> Text {

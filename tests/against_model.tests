@@ -59,6 +59,12 @@ test "upgrading at every release ends the same as upgrading once" (seed: u32) {
   expect document == Chain.new(sample.history).upgrade(saved.json())
 }
 
+test "a history reads back from JSON" (seed: u32) {
+  var rng = random.new(seed)
+  history = example(edit rng, 4).history
+  expect json.decode_strict<History>(json.encode_deep(history)) == history
+}
+
 test "each version has the model's schema" (seed: u32) {
   var rng = random.new(seed)
   sample = example(edit rng, rng.below(12))
