@@ -28,7 +28,9 @@ Problem is Shown {
     match self {
       :from_the_future(version) => "the document is from a future version, {version}"
       :unknown_version(version) => "the document's version, {version}, was never declared"
-      :invalid(error) => "the document is invalid: {error}"
+      :invalid(error) if error.path.is_empty() => "the document is invalid: {error}"
+      // The error's own message would hide the name of an unknown member.
+      :invalid(error) => "the document is invalid: {json.quote(error.path)} {error.reason}"
     }
   }
 }

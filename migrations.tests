@@ -123,6 +123,11 @@ test "a document that doesn't fit is refused, with the place" {
   expect upgraded(document) fails :invalid(json.Error { path, .. })
 }
 
+test "a problem names the member that's at fault" {
+  message = upgraded(`{"version":1,"title":"","w":0,"colour":0}`) catch problem { "{problem}" }
+  expect message == `the document is invalid: "colour" isn't a field in the document's version`
+}
+
 expect upgraded(`[]`) fails :invalid(_)
 expect upgraded(`{"version":1,"title":"","w":0,"w":1}`) fails :invalid(_)
 
