@@ -1,5 +1,6 @@
 // Reads a document's values by its schema, fills a schema with them, and writes the result.
 import json
+import ./meaning { filled }
 import ./nodes { Field, Node }
 
 // What a document, or an item of a list, holds for each node of its schema, by the node's number.
@@ -54,6 +55,8 @@ fn refuse_unknown_members(fields: [Field], source: json.Node, ignored: Str?) fai
 
 // Puts the row's values wherever the nodes that they were read for now stand.
 pub fn fill(node: Node, row: [Cell]) -> Node {
+  claim result == filled(node, row)
+
   match node {
     :value(some(origin), _) => if row[origin] is :json(text) { :json(text) } else { node }
     :object(_, fields) => {

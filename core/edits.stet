@@ -1,5 +1,6 @@
 // Runs one step on a tree.
 import ./declarations { Reason, Step }
+import ./meaning { after_action, after_all, after_edit, attached, detached, found, position }
 import ./nodes { Field, Node }
 import ./paths { Segment }
 
@@ -84,11 +85,19 @@ fn needs_a_value(node: Node) -> Bool {
 }
 
 pub fn apply_all(edit node: Node, changes: [Edit]) fails Reason {
-  for change in changes { apply(edit node, change.at, change.action) }
+  claim if succeeds { node == after_all(old node, changes) }
+
+  for index, change in changes {
+    invariant node == after_all(old node, changes[..index])
+
+    apply(edit node, change.at, change.action)
+  }
 }
 
 // After a failure the tree may be half changed, and has to be thrown away.
 pub fn apply(edit node: Node, at: [Segment], action: Action) fails Reason {
+  claim if succeeds { node == after_edit(old node, at, action) }
+
   match at.first() else return act(edit node, action) {
     :field(name) => {
       :object(_, fields) = edit node else fail :missing(name)
@@ -100,13 +109,24 @@ pub fn apply(edit node: Node, at: [Segment], action: Action) fails Reason {
         apply(edit item, at[1..], action)
         if item is :value(_, :optional) { fail :optional_item }
       }
-      :items(items) => for edit item in items { apply(edit item, at[1..], action) }
+      :items(items) => {
+        spec before = items
+        for index, edit item in items {
+          invariant items.size == before.size
+          invariant every i in 0..index { items[i] == after_edit(before[i], at[1..], action) }
+          invariant every i in index..items.size { items[i] == before[i] }
+
+          apply(edit item, at[1..], action)
+        }
+      }
       else => fail :not_a_list
     }
   }
 }
 
 fn act(edit node: Node, action: Action) fails Reason {
+  claim if succeeds { node == after_action(old node, action) }
+
   match action {
     :add(to, added) => attach(edit node, to, added)
     :drop(from) => _ = detach(edit node, from)
@@ -133,6 +153,10 @@ fn act(edit node: Node, action: Action) fails Reason {
 
 // Removes the field that the names lead to, and returns it.
 fn detach(edit node: Node, names: [Text]) -> Node fails Reason {
+  claim if succeeds {
+    found(old node, names) == result and node == detached(old node, names)
+  }
+
   :object(_, fields) = edit node else fail :missing(names[0])
   index = find_field(fields, names[0])
   if names.size == 1 {
@@ -144,6 +168,8 @@ fn detach(edit node: Node, names: [Text]) -> Node fails Reason {
 
 // Adds a field under the last of the names. The others have to lead to an object.
 fn attach(edit node: Node, names: [Text], take added: Node) fails Reason {
+  claim if succeeds { node == attached(old node, names, old added) }
+
   :object(_, fields) = edit node else fail :not_an_object
   if names.size == 1 { return nodes.insert_field(edit fields, names[0], added) }
   index = find_field(fields, names[0])
@@ -151,5 +177,7 @@ fn attach(edit node: Node, names: [Text], take added: Node) fails Reason {
 }
 
 fn find_field(fields: [Field], name: Str) -> Int fails Reason {
+  claim if succeeds { position(fields, name) == result }
+
   fields.find_where(field => field.name == name) else fail :missing(name)
 }

@@ -1,0 +1,124 @@
+// What steps and filling mean, as plain definitions for the claims. Where a step doesn't fit a
+// tree, these leave the tree as it is.
+import ./documents { Cell }
+import ./edits { Action, Edit }
+import ./nodes { Field, Node }
+import ./paths { Segment }
+
+// The tree after each of the edits in turn.
+pub spec fn after_all(node: Node, changes: [Edit]) -> Node {
+  last = changes.last() else return node
+  after_edit(after_all(node, changes[..changes.size - 1]), last.at, last.action)
+}
+
+pub spec fn after_edit(node: Node, at: [Segment], action: Action) -> Node {
+  decreases at.size
+
+  if at.size == 0 { return after_action(node, action) }
+  match (at[0], node) {
+    (:field(name), :object(origin, fields)) => {
+      index = position(fields, name) else return node
+      :object(origin, with_node_at(fields, index, after_edit(fields[index].node, at[1..], action)))
+    }
+    (:items, :list(origin, item)) => :list(origin, after_edit(item, at[1..], action))
+    (:items, :items(items)) => :items(items.map(item => after_edit(item, at[1..], action)))
+    else => node
+  }
+}
+
+pub spec fn after_action(node: Node, action: Action) -> Node {
+  match action {
+    :add(to, added) => attached(node, to, added)
+    :drop(from) => detached(node, from)
+    :move(from, to) => {
+      if found(node, from) is some(moved) {
+        attached(detached(node, from), to, moved)
+      } else {
+        node
+      }
+    }
+    :wrap(name) => :object(none, [Field { name, node }])
+    :unwrap(name) => found(node, [name]) else node
+    :change_default(value) => {
+      if node is :value(origin, :default(given, _)) {
+        :value(origin, :default(given, value))
+      } else {
+        node
+      }
+    }
+  }
+}
+
+// The field that the names lead to, if there is one.
+pub spec fn found(node: Node, names: [Text]) -> Node? {
+  decreases names.size
+
+  if names.size == 0 { return node }
+  :object(_, fields) = node else return none
+  found(fields[try position(fields, names[0])].node, names[1..])
+}
+
+pub spec fn detached(node: Node, names: [Text]) -> Node {
+  decreases names.size
+
+  if names.size == 0 { return node }
+  :object(origin, fields) = node else return node
+  index = position(fields, names[0]) else return node
+  if names.size == 1 { return :object(origin, fields.without(index)) }
+  :object(origin, with_node_at(fields, index, detached(fields[index].node, names[1..])))
+}
+
+pub spec fn attached(node: Node, names: [Text], added: Node) -> Node {
+  decreases names.size
+
+  if names.size == 0 { return node }
+  :object(origin, fields) = node else return node
+  if names.size == 1 {
+    if fields.size >= 1 << 48 { return node }  // No list can be longer.
+    return :object(origin, inserted(fields, names[0], added))
+  }
+
+  index = position(fields, names[0]) else return node
+  :object(origin, with_node_at(fields, index, attached(fields[index].node, names[1..], added)))
+}
+
+pub spec fn position(fields: [Field], name: Text) -> Int? {
+  fields.find_where(field => field.name == name)
+}
+
+pub spec fn sorted_position(fields: [Field], name: Text) -> Int {
+  fields.find_where(field => field.name > name) else fields.size
+}
+
+pub spec fn inserted(fields: [Field], name: Text, node: Node) -> [Field] {
+  at = sorted_position(fields, name)
+  fields[..at] + [Field { name, node }] + fields[at..]
+}
+
+pub spec fn with_node_at(fields: [Field], index: Int, node: Node) -> [Field] {
+  require 0 <= index < fields.size
+
+  fields.with_item_at(index, Field { name: fields[index].name, node })
+}
+
+// The tree with a document's values in it.
+pub spec fn filled(node: Node, row: [Cell]) -> Node {
+  match node {
+    :value(some(origin), _) => if row.get(origin) is some(:json(text)) { :json(text) } else { node }
+    :object(_, fields) => {
+      :object(none, fields.map(field => Field { name: field.name, node: filled(field.node, row) }))
+    }
+    :list(some(origin), item) => {
+      if row.get(origin) is some(:rows(rows)) { :items(filled_items(item, rows)) } else { node }
+    }
+    else => node
+  }
+}
+
+pub spec fn filled_items(item: Node, rows: [List<Cell>]) -> [Node] {
+  claim result.size == rows.size
+  claim every i in 0..rows.size { result[i] == filled(item, rows[i]) }
+
+  last = rows.last() else return []
+  filled_items(item, rows[..rows.size - 1]) + [filled(item, last)]
+}
