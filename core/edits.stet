@@ -1,11 +1,18 @@
 // Runs one step on a tree.
 import ./declarations { Reason, Step }
-import ./meaning { after_action, after_all, after_edit, attached, detached, found, position }
+import ./meaning {
+  after_action, after_all, after_edit, attached, detached, found, position, reads_nothing,
+}
 import ./nodes { Field, Node }
 import ./paths { Segment }
 
 // A step whose paths have been parsed. The action happens at each node that `at` reaches.
-pub data Edit { step: Step, at: List<Segment>, action: Action }
+pub type Edit {
+  pub readonly step: Step,
+  pub readonly at: List<Segment>,
+  pub readonly action: Action,
+}
+  claim reads_nothing(@action)
 
 // A List<Text> leads from that node down through objects. A rename is a move.
 pub type Action =

@@ -109,7 +109,11 @@ pub spec fn filled(node: Node, row: [Cell]) -> Node {
       :object(none, fields.map(field => Field { name: field.name, node: filled(field.node, row) }))
     }
     :list(some(origin), item) => {
-      if row.get(origin) is some(:rows(rows)) { :items(filled_items(item, rows)) } else { node }
+      if row.get(origin) is some(:rows(rows)) {
+        :items(filled_items(item, rows))
+      } else {
+        :items([])
+      }
     }
     else => node
   }
@@ -121,4 +125,28 @@ pub spec fn filled_items(item: Node, rows: [List<Cell>]) -> [Node] {
 
   last = rows.last() else return []
   filled_items(item, rows[..rows.size - 1]) + [filled(item, last)]
+}
+
+// What a step adds takes nothing from the document.
+pub spec fn reads_nothing(action: Action) -> Bool {
+  if action is :add(_, added) { is_new(added) } else { true }
+}
+
+pub spec fn is_new(node: Node) -> Bool {
+  match node {
+    :value(origin, _) | :list(origin, _) => origin is none
+    :object(origin, fields) => origin is none and every field in fields { is_new(field.node) }
+    else => true
+  }
+}
+
+pub spec fn without_origins(node: Node) -> Node {
+  match node {
+    :object(_, fields) => :object(none, fields.map(field => Field {
+      name: field.name,
+      node: without_origins(field.node),
+    }))
+    :list(some(origin), item) => :list(origin, without_origins(item))
+    else => node
+  }
 }

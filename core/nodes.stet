@@ -1,6 +1,7 @@
 // The tree that steps work on.
 import json
 import ./declarations { Reason, Shape }
+import ./meaning { is_new, without_origins }
 
 // Reads as deep as the JSON library can, and not just its usual 100 levels.
 pub const any_depth = json.Options { max_depth: 10_000 }
@@ -28,6 +29,8 @@ pub type Origin = Int?
 pub type Rule = required | optional | default(given: Text, current: Text)
 
 pub fn from_shape(shape: Shape) -> Node fails Reason {
+  claim if succeeds { is_new(result) }
+
   match shape {
     :required => :value(none, :required)
     :optional => :value(none, :optional)
@@ -38,6 +41,8 @@ pub fn from_shape(shape: Shape) -> Node fails Reason {
     :object(members) => {
       var fields = List<Field>()
       for (name, member) in members {
+        invariant every field in fields { is_new(field.node) }
+
         if name.is_empty() { fail :empty_name }
         insert_field(edit fields, name, from_shape(member))
       }
@@ -69,6 +74,8 @@ pub fn Node.origin(self) -> Origin {
 
 // An object's origin only guides the planner. Documents come out the same without it.
 pub fn Node.without_object_origins(self) -> Node {
+  claim result == without_origins(self)
+
   match self {
     :object(_, fields) => {
       :object(none, fields.map(field => Field {

@@ -1,6 +1,9 @@
 // One version of a chain, with the two shortcuts from there to the latest version.
 import ./declarations { Step }
+import ./documents { Cell }
 import ./edits { Edit }
+import ./laws
+import ./meaning { after_all, filled, without_origins }
 import ./nodes { Node }
 import ./planner
 
@@ -18,6 +21,14 @@ pub type Stage {
   // Edits that have the same outcome, and usually far fewer.
   pub readonly plan: List<Edit>,
 }
+  claim gives_outcome(@plan, @schema, @outcome)
+
+// For every document, running the edits in turn gives the same tree as filling the outcome.
+pub spec fn gives_outcome(changes: [Edit], schema: Node, outcome: Node) -> Bool {
+  every row: List<Cell> {
+    after_all(filled(schema, row), changes) == filled(outcome, row)
+  }
+}
 
 pub fn Stage.new(
   version: Int,
@@ -26,6 +37,10 @@ pub fn Stage.new(
   changes: [Edit],
   version_field: Str,
 ) -> Stage {
+  claim result.version == version and result.schema == schema and result.first_edit == first_edit
+  claim first_edit <= changes.size and gives_outcome(changes[first_edit..], schema, result.outcome)
+  claim result.plan.size <= changes.size - first_edit
+
   declared = changes[first_edit..]
   outcome =
     outcome_of(schema, declared) else panic("the steps have been checked against this schema")
@@ -36,14 +51,40 @@ pub fn Stage.new(
 
 // The planner isn't trusted, and once in a while it finds a longer way than the author did.
 fn accepted(proposal: [Step], schema: Node, outcome: Node, max_steps: Int) -> List<Edit>? {
+  claim if result is some(plan) {
+    gives_outcome(plan, schema, outcome) and plan.size <= max_steps
+  }
+
   if proposal.size > max_steps { return none }
   plan = proposal.map(step => edits.compile(step)) catch _ { return none }
   planned = try outcome_of(schema, plan)
+  prove if planned.without_object_origins() == outcome.without_object_origins() {
+    every row: List<Cell> { filled(planned, row) == filled(outcome, row) }
+  } by {
+    prove every row: List<Cell> {
+      filled(planned, row) == filled(without_origins(planned), row)
+    } by {
+      laws.object_origins_are_ignored(planned, row)
+    }
+
+    prove every row: List<Cell> {
+      filled(outcome, row) == filled(without_origins(outcome), row)
+    } by {
+      laws.object_origins_are_ignored(outcome, row)
+    }
+  }
+
   if planned.without_object_origins() == outcome.without_object_origins() { plan } else { none }
 }
 
 fn outcome_of(schema: Node, changes: [Edit]) -> Node? {
+  claim if result is some(outcome) { gives_outcome(changes, schema, outcome) }
+
   var node = schema
   edits.apply_all(edit node, changes) catch _ { return none }
+  prove every row: List<Cell> { after_all(filled(schema, row), changes) == filled(node, row) } by {
+    laws.steps_commute_with_filling(schema, changes, row)
+  }
+
   node
 }

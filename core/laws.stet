@@ -1,0 +1,142 @@
+// Proves that it makes no difference whether steps run before or after a schema is filled.
+import ./documents { Cell }
+import ./edits { Action, Edit }
+import ./meaning {
+  after_action, after_all, after_edit, attached, detached, filled, found, is_new, position,
+  sorted_position, without_origins, reads_nothing,
+}
+import ./nodes { Field, Node }
+import ./paths { Segment }
+
+pub proof fn steps_commute_with_filling(node: Node, changes: [Edit], row: [Cell]) {
+  claim after_all(filled(node, row), changes) == filled(after_all(node, changes), row)
+
+  if changes.last() is some(last) {
+    earlier = changes[..changes.size - 1]
+    steps_commute_with_filling(node, earlier, row)
+    edit_commutes(after_all(node, earlier), last.at, last.action, row)
+  }
+}
+
+proof fn edit_commutes(node: Node, at: [Segment], action: Action, row: [Cell]) {
+  require reads_nothing(action)
+  decreases at.size
+  claim after_edit(filled(node, row), at, action) == filled(after_edit(node, at, action), row)
+
+  if at.size == 0 {
+    action_commutes(node, action, row)
+  } else if at[0] is :field(name) {
+    names_are_kept(node, name, row)
+    if node is :object(_, fields) and position(fields, name) is some(index) {
+      edit_commutes(fields[index].node, at[1..], action, row)
+    }
+  } else if node is :list(some(origin), item) and row.get(origin) is some(:rows(rows)) {
+    prove every i in 0..rows.size {
+      after_edit(filled(item, rows[i]), at[1..], action)
+        == filled(after_edit(item, at[1..], action), rows[i])
+    } by {
+      edit_commutes(item, at[1..], action, rows[i])
+    }
+  }
+}
+
+proof fn action_commutes(node: Node, action: Action, row: [Cell]) {
+  require reads_nothing(action)
+  claim after_action(filled(node, row), action) == filled(after_action(node, action), row)
+
+  match action {
+    :add(to, added) => {
+      new_nodes_are_kept(added, row)
+      attaching_commutes(node, to, added, row)
+    }
+    :drop(from) => detaching_commutes(node, from, row)
+    :move(from, to) => {
+      finding_commutes(node, from, row)
+      detaching_commutes(node, from, row)
+      if found(node, from) is some(moved) {
+        attaching_commutes(detached(node, from), to, moved, row)
+      }
+    }
+    :unwrap(name) => finding_commutes(node, [name], row)
+    :wrap(_) | :change_default(_) => {}
+  }
+}
+
+proof fn finding_commutes(node: Node, names: [Text], row: [Cell]) {
+  decreases names.size
+  claim if found(node, names) is some(inner) {
+    found(filled(node, row), names) == filled(inner, row)
+  } else {
+    found(filled(node, row), names) is none
+  }
+
+  if names.size > 0 and node is :object(_, fields) {
+    names_are_kept(node, names[0], row)
+    if position(fields, names[0]) is some(index) {
+      finding_commutes(fields[index].node, names[1..], row)
+    }
+  }
+}
+
+proof fn detaching_commutes(node: Node, names: [Text], row: [Cell]) {
+  decreases names.size
+  claim detached(filled(node, row), names) == filled(detached(node, names), row)
+
+  if names.size > 0 and node is :object(_, fields) {
+    names_are_kept(node, names[0], row)
+    if position(fields, names[0]) is some(index) {
+      detaching_commutes(fields[index].node, names[1..], row)
+    }
+  }
+}
+
+proof fn attaching_commutes(node: Node, names: [Text], added: Node, row: [Cell]) {
+  decreases names.size
+  claim attached(filled(node, row), names, filled(added, row))
+    == filled(attached(node, names, added), row)
+
+  if names.size > 0 and node is :object(_, fields) {
+    names_are_kept(node, names[0], row)
+    if position(fields, names[0]) is some(index) {
+      attaching_commutes(fields[index].node, names[1..], added, row)
+    }
+  }
+}
+
+// A step finds its way by names alone, and filling changes none of them.
+proof fn names_are_kept(node: Node, name: Text, row: [Cell]) {
+  claim if node is :object(_, fields) {
+    filled(node, row) is :object(_, full)
+      and position(full, name) == position(fields, name)
+      and sorted_position(full, name) == sorted_position(fields, name)
+  }
+}
+
+proof fn new_nodes_are_kept(node: Node, row: [Cell]) {
+  require is_new(node)
+  claim filled(node, row) == node
+
+  if node is :object(_, fields) {
+    prove every field in fields { filled(field.node, row) == field.node } by {
+      new_nodes_are_kept(field.node, row)
+    }
+  }
+}
+
+pub proof fn object_origins_are_ignored(node: Node, row: [Cell]) {
+  claim filled(without_origins(node), row) == filled(node, row)
+
+  if node is :object(_, fields) {
+    prove every field in fields {
+      filled(without_origins(field.node), row) == filled(field.node, row)
+    } by {
+      object_origins_are_ignored(field.node, row)
+    }
+  } else if node is :list(some(origin), item) and row.get(origin) is some(:rows(rows)) {
+    prove every i in 0..rows.size {
+      filled(without_origins(item), rows[i]) == filled(item, rows[i])
+    } by {
+      object_origins_are_ignored(item, rows[i])
+    }
+  }
+}
