@@ -8,7 +8,7 @@ import ./core/declarations
 import ./core/documents { Row }
 import ./core/edits { Edit }
 import ./core/nodes { Node }
-import ./core/stages { Stage }
+import ./core/stages { Stage, gives_outcome }
 
 pub type History = declarations.History
 pub type Release = declarations.Release
@@ -49,6 +49,11 @@ Plan is Shown {
 
 // A history whose steps have all been checked. Build it once, and use it for every document.
 pub type Chain { version_field: Text, edits: List<Edit>, stages: List<Stage> } where stages.size > 0
+  claim every stage in @stages {
+    stage.first_edit <= @edits.size
+      and gives_outcome(@edits[stage.first_edit..], stage.schema, stage.outcome)
+      and stage.plan.size <= @edits.size - stage.first_edit
+  }
 
 // Derives each version's schema from the first, and refuses the first step that doesn't fit.
 pub fn Chain.new(history: History) -> Chain fails Refusal {
@@ -112,6 +117,8 @@ pub fn Chain.schema_at(self, version: Int) -> Shape? {
 
 // Returns the squashed plan for a version's documents, or none if it wasn't declared.
 pub fn Chain.plan_from(self, version: Int) -> Plan? {
+  claim if result is some(plan) { plan.steps.size <= plan.declared_steps }
+
   stage = @stages[try @stage_index(version)]
   Plan {
     from_version: version,
@@ -124,6 +131,11 @@ pub fn Chain.plan_from(self, version: Int) -> Plan? {
 // Returns a JSON document as it would be in the latest version. This takes one pass, however many
 // versions behind it is.
 pub fn Chain.upgrade(self, document: Str) -> Text fails Problem {
+  claim if @upgrade_step_by_step(document) returns text { succeeds and result == text }
+  claim if @version_of(document) returns version {
+    if version > @latest_version() { fails :from_the_future(version) }
+  }
+
   (index, row) = @read(document)
   documents.write(documents.fill(@stages[index].outcome, row), @version_field, @latest_version())
 }
@@ -140,10 +152,21 @@ pub fn Chain.upgrade_step_by_step(self, document: Str) -> Text fails Problem {
   documents.write(tree, @version_field, @latest_version())
 }
 
+// Returns the version that a document says it has.
+pub fn Chain.version_of(self, document: Str) -> Int fails Problem { @version_in(parse(document)) }
+
+fn parse(document: Str) -> json.Doc fails Problem {
+  json.parse_with(document, nodes.any_depth) catch error { fail :invalid(error) }
+}
+
+fn Chain.version_in(self, parsed: json.Doc) -> Int fails Problem {
+  parsed.at(@version_field).int() catch error { fail :invalid(error) }
+}
+
 // Returns the index of the document's stage, and its values.
 fn Chain.read(self, document: Str) -> (Int, Row) fails Problem {
-  parsed = json.parse_with(document, nodes.any_depth) catch error { fail :invalid(error) }
-  version = parsed.at(@version_field).int() catch error { fail :invalid(error) }
+  parsed = parse(document)
+  version = @version_in(parsed)
   if version > @latest_version() { fail :from_the_future(version) }
   index = @stage_index(version) else fail :unknown_version(version)
   row = documents.read(@stages[index].schema, parsed.root(), @version_field) catch error {

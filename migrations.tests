@@ -181,3 +181,10 @@ test "a history can be declared in JSON, and a plan saved as JSON" {
   plan = Chain.new(history).plan_from(1) else panic("the version was declared")
   expect json.encode_deep(plan.steps) == `[{"drop":"rows[].n"},{"add":["memo",{"default":null}]}]`
 }
+
+test "a document's version can be read without upgrading it" {
+  chain = Chain.new(History { fields: [], releases: [], first_version: 0, version_field: "format" })
+  expect chain.version_of(`{"version":1,"format":12}`) == 12
+  expect chain.version_of(`{"version":1}`) fails :invalid(_)
+  expect chain.upgrade(`{"format":0}`) == `{"format":0}`
+}
