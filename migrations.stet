@@ -7,6 +7,7 @@ import json { Json }
 import ./core/declarations
 import ./core/documents { Row }
 import ./core/edits { Edit }
+import ./core/meaning { after_all, all_find_their_fields }
 import ./core/nodes { Node }
 import ./core/stages { Stage, gives_outcome }
 
@@ -57,20 +58,54 @@ pub type Chain { version_field: Text, edits: List<Edit>, stages: List<Stage> } w
 
 // Derives each version's schema from the first, and refuses the first step that doesn't fit.
 pub fn Chain.new(history: History) -> Chain fails Refusal {
+  // The chain has each declared step, and a stage for each version that starts at the right one.
+  claim if succeeds {
+    identical(result.edits.map(change => change.step), steps_of(history.releases))
+  }
+
+  claim if succeeds { result.stages.size == history.releases.size + 1 }
+  claim if succeeds {
+    result.stages[0].version == history.first_version and result.stages[0].first_edit == 0
+  }
+
+  claim if succeeds {
+    every at, release in history.releases {
+      result.stages[at + 1].version == release.version
+        and result.stages[at + 1].first_edit == steps_of(history.releases[..at + 1]).size
+    }
+  }
+
+  claim if succeeds { all_find_their_fields(result.stages[0].schema, result.edits) }
+
   var version = history.first_version
   var schema = first_schema(history) catch reason {
     fail Refusal { version, step_index: none, reason }
   }
 
   var changes = List<Edit>()
-  var starts: List<(Int, Node, Size)> = [(version, schema.numbered(), 0)]
-  for release in history.releases {
+  var starts: List<(Int, Node, Size)> = [(version, schema, 0)]
+  spec first = schema
+  for at, release in history.releases {
+    invariant schema == after_all(first, changes) and all_find_their_fields(first, changes)
+    invariant identical(changes.map(change => change.step), steps_of(history.releases[..at]))
+    invariant starts.size == at + 1 and starts[0] == (history.first_version, first, 0)
+    invariant every i in 0..at {
+      starts[i + 1].0 == history.releases[i].version
+        and starts[i + 1].2 == steps_of(history.releases[..i + 1]).size
+    }
+
     if release.version <= version {
       fail Refusal { version: release.version, step_index: none, reason: :out_of_order }
     }
 
     version = release.version
     for index, step in release.steps {
+      invariant schema == after_all(first, changes) and all_find_their_fields(first, changes)
+      invariant identical(
+        changes.map(change => change.step),
+        steps_of(history.releases[..at]) + release.steps[..index],
+      )
+
       change = advance(edit schema, step, history.version_field) catch reason {
         fail Refusal { version, step_index: index, reason }
       }
@@ -88,10 +123,12 @@ pub fn Chain.new(history: History) -> Chain fails Refusal {
   Chain { version_field: history.version_field, edits: changes, stages: all_stages }
 }
 
+spec fn steps_of(releases: [Release]) -> [Step] { releases.flat_map(release => release.steps) }
+
 fn first_schema(history: History) -> Node fails Reason {
   schema = nodes.from_shape(:object(history.fields))
   check_version_field(schema, history.version_field)
-  schema
+  schema.numbered()
 }
 
 fn advance(edit schema: Node, step: Step, version_field: Str) -> Edit fails Reason {

@@ -1,7 +1,8 @@
 // Runs one step on a tree.
 import ./declarations { Reason, Step }
 import ./meaning {
-  after_action, after_all, after_edit, attached, detached, found, position, reads_nothing,
+  after_action, after_all, after_edit, attached, detached, found, has_named_fields, has_parent,
+  position, reads_nothing,
 }
 import ./nodes { Field, Node }
 import ./paths { Segment }
@@ -25,6 +26,8 @@ pub type Action =
 
 // Refuses a step that would be wrong whatever the schema.
 pub fn compile(step: Step) -> Edit fails Reason {
+  claim if succeeds { identical(result.step, step) }
+
   match step {
     :add(path, shape) => {
       (at, names) = split_field_path(path)
@@ -104,6 +107,7 @@ pub fn apply_all(edit node: Node, changes: [Edit]) fails Reason {
 // After a failure the tree may be half changed, and has to be thrown away.
 pub fn apply(edit node: Node, at: [Segment], action: Action) fails Reason {
   claim if succeeds { node == after_edit(old node, at, action) }
+  claim if not has_named_fields(old node, at, action) { fails }
 
   match at.first() else return act(edit node, action) {
     :field(name) => {
@@ -133,6 +137,7 @@ pub fn apply(edit node: Node, at: [Segment], action: Action) fails Reason {
 
 fn act(edit node: Node, action: Action) fails Reason {
   claim if succeeds { node == after_action(old node, action) }
+  claim if succeeds { has_named_fields(old node, [], action) }
 
   match action {
     :add(to, added) => attach(edit node, to, added)
@@ -176,6 +181,10 @@ fn detach(edit node: Node, names: [Text]) -> Node fails Reason {
 // Adds a field under the last of the names. The others have to lead to an object.
 fn attach(edit node: Node, names: [Text], take added: Node) fails Reason {
   claim if succeeds { node == attached(old node, names, old added) }
+  claim if succeeds { has_parent(old node, names) }
+
+  // Nothing is overwritten.
+  claim if succeeds { found(old node, names) is none }
 
   :object(_, fields) = edit node else fail :not_an_object
   if names.size == 1 { return nodes.insert_field(edit fields, names[0], added) }

@@ -150,3 +150,40 @@ pub spec fn without_origins(node: Node) -> Node {
     else => node
   }
 }
+
+// Whether the schema has every field that the edit names, apart from the one that it creates.
+pub spec fn has_named_fields(schema: Node, at: [Segment], action: Action) -> Bool {
+  decreases at.size
+
+  if at.size == 0 {
+    return match action {
+      :add(to, _) => has_parent(schema, to)
+      :drop(from) => found(schema, from) is not none
+      :move(from, to) => found(schema, from) is not none and has_parent(detached(schema, from), to)
+      :unwrap(name) => found(schema, [name]) is not none
+      :wrap(_) | :change_default(_) => true
+    }
+  }
+
+  match (at[0], schema) {
+    (:field(name), :object(_, fields)) => {
+      position(fields, name) is some(index)
+        and has_named_fields(fields[index].node, at[1..], action)
+    }
+    (:items, :list(_, item)) => has_named_fields(item, at[1..], action)
+    (:items, :items(_)) => true
+    else => false
+  }
+}
+
+pub spec fn has_parent(node: Node, names: [Text]) -> Bool {
+  names.size > 0 and found(node, names[..names.size - 1]) is some(:object(_, _))
+}
+
+// Whether each edit finds its fields in the schema that the earlier ones left.
+pub spec fn all_find_their_fields(schema: Node, changes: [Edit]) -> Bool {
+  last = changes.last() else return true
+  earlier = changes[..changes.size - 1]
+  all_find_their_fields(schema, earlier)
+    and has_named_fields(after_all(schema, earlier), last.at, last.action)
+}
