@@ -97,11 +97,7 @@ fn needs_a_value(node: Node) -> Bool {
 pub fn apply_all(edit node: Node, changes: [Edit]) fails Reason {
   claim if succeeds { node == after_all(old node, changes) }
 
-  for index, change in changes {
-    invariant node == after_all(old node, changes[..index])
-
-    apply(edit node, change.at, change.action)
-  }
+  for change in changes { apply(edit node, change.at, change.action) }
 }
 
 // After a failure the tree may be half changed, and has to be thrown away.
@@ -125,7 +121,6 @@ pub fn apply(edit node: Node, at: [Segment], action: Action) fails Reason {
         for index, edit item in items {
           invariant items.size == before.size
           invariant every i in 0..index { items[i] == after_edit(before[i], at[1..], action) }
-          invariant every i in index..items.size { items[i] == before[i] }
 
           apply(edit item, at[1..], action)
         }

@@ -52,7 +52,6 @@ proof fn action_commutes(node: Node, action: Action, row: [Cell]) {
     :drop(from) => detaching_commutes(node, from, row)
     :move(from, to) => {
       finding_commutes(node, from, row)
-      detaching_commutes(node, from, row)
       if found(node, from) is some(moved) {
         attaching_commutes(detached(node, from), to, moved, row)
       }
@@ -71,7 +70,6 @@ proof fn finding_commutes(node: Node, names: [Text], row: [Cell]) {
   }
 
   if names.size > 0 and node is :object(_, fields) {
-    names_are_kept(node, names[0], row)
     if position(fields, names[0]) is some(index) {
       finding_commutes(fields[index].node, names[1..], row)
     }

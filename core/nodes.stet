@@ -41,8 +41,6 @@ pub fn from_shape(shape: Shape) -> Node fails Reason {
     :object(members) => {
       var fields = List<Field>()
       for (name, member) in members {
-        invariant every field in fields { is_new(field.node) }
-
         if name.is_empty() { fail :empty_name }
         insert_field(edit fields, name, from_shape(member))
       }

@@ -3,7 +3,7 @@ import ./declarations { Step }
 import ./documents { Cell }
 import ./edits { Edit }
 import ./laws
-import ./meaning { after_all, filled, without_origins }
+import ./meaning { after_all, filled }
 import ./nodes { Node }
 import ./planner
 
@@ -58,23 +58,13 @@ fn accepted(proposal: [Step], schema: Node, outcome: Node, max_steps: Int) -> Li
   if proposal.size > max_steps { return none }
   plan = proposal.map(step => edits.compile(step)) catch _ { return none }
   planned = try outcome_of(schema, plan)
-  prove if planned.without_object_origins() == outcome.without_object_origins() {
-    every row: List<Cell> { filled(planned, row) == filled(outcome, row) }
-  } by {
-    prove every row: List<Cell> {
-      filled(planned, row) == filled(without_origins(planned), row)
-    } by {
-      laws.object_origins_are_ignored(planned, row)
-    }
-
-    prove every row: List<Cell> {
-      filled(outcome, row) == filled(without_origins(outcome), row)
-    } by {
-      laws.object_origins_are_ignored(outcome, row)
-    }
+  if planned.without_object_origins() != outcome.without_object_origins() { return none }
+  prove every row: List<Cell> { filled(planned, row) == filled(outcome, row) } by {
+    laws.object_origins_are_ignored(planned, row)
+    laws.object_origins_are_ignored(outcome, row)  // The same goes for both sides.
   }
 
-  if planned.without_object_origins() == outcome.without_object_origins() { plan } else { none }
+  plan
 }
 
 fn outcome_of(schema: Node, changes: [Edit]) -> Node? {
