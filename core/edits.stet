@@ -104,11 +104,14 @@ pub fn apply_all(edit node: Node, changes: [Edit]) fails Reason {
 pub fn apply(edit node: Node, at: [Segment], action: Action) fails Reason {
   claim if succeeds { node == after_edit(old node, at, action) }
   claim if not has_named_fields(old node, at, action) { fails }
+  decreases at.size
 
   match at.first() else return act(edit node, action) {
     :field(name) => {
       :object(_, fields) = edit node else fail :missing(name)
       index = find_field(fields, name)
+
+      // allow(deep-input): the depth is that of a declared path, and never a document's.
       apply(edit fields[index].node, at[1..], action)
     }
     :items => match edit node {

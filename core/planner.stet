@@ -220,6 +220,8 @@ fn Planner.create(edit self, id: Id) -> Shape {
   var fields = List<(Text, Shape)>()
   for name, child in copy @pieces[id].goal_children {
     if @exists(child) { continue }
+
+    // allow(may-not-terminate): the goals form a tree.
     fields.push((name, @create(child)))
     @put(child, Place { parent: id, name })
   }
@@ -273,10 +275,12 @@ fn Planner.is_top(self, id: Id) -> Bool { @pieces[id].now?.parent == outside }
 fn Planner.has_to_go(self, id: Id) -> Bool { @pieces[id].goal is none }
 
 fn Planner.is_unwanted(self, id: Id) -> Bool {
+  // allow(may-not-terminate): the pieces form a tree.
   @has_to_go(id) and @pieces[id].children.all((_, child) => @is_unwanted(child))
 }
 
 fn Planner.is_inside(self, id: Id, ancestor: Id) -> Bool {
+  // allow(may-not-terminate): the pieces form a tree.
   id == ancestor or (@pieces[id].now is some(place) and @is_inside(place.parent, ancestor))
 }
 
@@ -285,17 +289,25 @@ fn Planner.is_inside(self, id: Id, ancestor: Id) -> Bool {
 fn Planner.name_toward(self, wrapper: Id, id: Id) -> Text? {
   if @exists(wrapper) { return none }
   goal = try @pieces[id].goal
+
+  // allow(may-not-terminate): the goals form a tree.
   if goal.parent == wrapper { goal.name } else { @name_toward(wrapper, goal.parent) }
 }
 
 // Lists a piece and all that belongs in it, parents first.
 fn Planner.in_goal_order(self, id: Id) -> List<Id> {
+  // allow(may-not-terminate): the goals form a tree.
   [id] + @pieces[id].goal_children.values().flat_map(child => @in_goal_order(child))
 }
 
 fn Planner.path(self, id: Id) -> List<Segment> {
-  place = @now(id)
-  if place.parent == outside { @prefix } else { @path(place.parent) + [:field(place.name)] }
+  var upward = List<Segment>(), place = @now(id)
+  while place.parent != outside {
+    upward.push(:field(place.name))
+    place = @now(place.parent)
+  }
+
+  @prefix + upward.reversed()
 }
 
 fn Planner.path_text(self, id: Id) -> Text { paths.format(@path(id)) }
