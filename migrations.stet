@@ -42,7 +42,9 @@ pub data Plan is Json { from_version: Int, to_version: Int, steps: List<Step>, d
 
 Plan is Shown {
   fn text(self) -> Text {
-    var text = "version {@from_version} to {@to_version}, in {@steps.size.with_noun("step", "steps")} for the {@declared_steps} declared"
+    count = @steps.size.with_noun("step", "steps")
+    var text = "version {@from_version} to {@to_version}, in {count}"
+    text.add(" for the {@declared_steps} declared")
     for step in @steps { text.add("\n  {step}") }
     text
   }
@@ -50,6 +52,7 @@ Plan is Shown {
 
 // A history whose steps have all been checked. Build it once, and use it for every document.
 pub type Chain { version_field: Text, edits: List<Edit>, stages: List<Stage> } where stages.size > 0
+  // For every document, a stage's outcome is what the steps since its version would give.
   claim every stage in @stages {
     stage.first_edit <= @edits.size
       and gives_outcome(@edits[stage.first_edit..], stage.schema, stage.outcome)
@@ -75,6 +78,7 @@ pub fn Chain.new(history: History) -> Chain fails Refusal {
     }
   }
 
+  // A step that names a field that's missing at its stage is refused.
   claim if succeeds { all_find_their_fields(result.stages[0].schema, result.edits) }
 
   var version = history.first_version
