@@ -10,7 +10,8 @@ test "a document is upgraded as the model upgrades it" (seed: u32) {
   sample = example(edit rng, rng.below(12))
   chain = Chain.new(sample.history)
   for index, schema in sample.schemas {
-    var (saved, meant) = random_document(edit rng, schema)
+    var saved = random_document(edit rng, schema)
+    var meant = model.read(schema, saved) else panic("the document is valid")
     _ = saved.put("version", json.from_int(index + 1))
     for step in sample.steps_since(index + 1) { expect model.run(edit meant, step) }
 
@@ -30,7 +31,9 @@ test "a plan can stand in for the steps that it replaces" (seed: u32) {
     plan = chain.plan_from(version) else panic("the version was declared")
     expect plan.steps.size <= plan.declared_steps == sample.steps_since(version).size
 
-    var (saved, meant) = random_document(edit rng, sample.schemas[version - 1])
+    schema = sample.schemas[version - 1]
+    var saved = random_document(edit rng, schema)
+    var meant = model.read(schema, saved) else panic("the document is valid")
     _ = saved.put("version", json.from_int(version))
     expected = chain.upgrade_step_by_step(saved.json())
     for step in plan.steps { expect model.run(edit meant, step) }
@@ -47,7 +50,7 @@ test "a plan can stand in for the steps that it replaces" (seed: u32) {
 test "upgrading at every release ends the same as upgrading once" (seed: u32) {
   var rng = random.new(seed)
   sample = example(edit rng, 6)
-  var (saved, _) = random_document(edit rng, sample.schemas[0])
+  var saved = random_document(edit rng, sample.schemas[0])
   _ = saved.put("version", json.from_int(1))
 
   var document = saved.json()
@@ -79,7 +82,7 @@ test "a step is refused just when the model refuses it" (seed: u32) {
   var rng = random.new(seed)
   sample = example(edit rng, 2)
   for _ in 0..20 {
-    step = random_step(edit rng, sample.schemas[2])
+    step = random_step(edit rng, sample.names, sample.schemas[2])
     var history = copy sample.history
     history.releases.push(Release { version: 4, steps: [step] })
     if model.next_schema(sample.schemas[2], step) is none {

@@ -1,12 +1,16 @@
 // A plain version of the steps, on JSON trees, which calls nothing of the package's.
 //
 // A schema is a sample document. Each of its lists has one item, and each value is "required",
-// "optional" or "default " and the default. Names hold no special characters.
+// "optional" or "default " and the default. A document that has been read holds each value as its
+// JSON text, so that steps can't reach inside one.
 import json { Tree }
 import migrations { Shape, Step }
 
 // Stands in a document for an optional value that was left out.
-pub const absent = "absent"
+const absent = "absent"
+
+// One part of a path.
+type Part = name(Text) | items
 
 pub fn schema_of(shape: Shape) -> Tree {
   match shape {
@@ -23,13 +27,43 @@ pub fn schema_of(shape: Shape) -> Tree {
 pub fn default_of(schema: Tree) -> Tree? {
   match schema {
     :text("optional") => :text(absent)
-    :text(rule) => Tree.read_json(try rule.strip_prefix("default "))
+    :text(rule) => :text(try rule.strip_prefix("default "))
     :object(fields) => {
       var object = json.from_members([])
       for at, name in fields.names { _ = object.put(name, try default_of(fields.values[at])) }
       object
     }
     else => :list([])
+  }
+}
+
+// Returns what a saved document holds, with defaults for what it leaves out, or none if it's
+// invalid.
+pub fn read(schema: Tree, saved: Tree) -> Tree? {
+  match (schema, saved) {
+    (:text(_), _) => :text(saved.json())
+    (:list([item]), :list(items)) => {
+      var list = List<Tree>()
+      for each_item in items { list.push(try read(item, each_item)) }
+      :list(list)
+    }
+    (:object(fields), :object(members)) => {
+      if members.names.any(name => not fields.names.has(name)) { return none }
+      var object = json.from_members([])
+      for at, name in fields.names {
+        field = fields.values[at]
+        value = if saved.get(name) is some(member) {
+          read(field, member)
+        } else {
+          default_of(field)
+        }
+
+        _ = object.put(name, try value)
+      }
+
+      object
+    }
+    else => none
   }
 }
 
@@ -54,8 +88,8 @@ pub fn run(edit tree: Tree, step: Step) -> Bool {
   match step {
     :add(path, shape) => put(edit tree, path, default_of(schema_of(shape)) else return false)
     :drop(path) =>
-      visit(edit tree, parent(path), (edit object) => object.remove(last_name(path)) is not none)
-    :rename(path, name) => move(edit tree, split(path), parent(path) + [name])
+      visit(edit tree, parent(path), (edit object) => remove(edit object, last(path)) is not none)
+    :rename(path, name) => move(edit tree, split(path), parent(path) + [:name(name)])
     :move(path, to) => move(edit tree, split(path), split(to))
     :wrap(path, name) => visit(edit tree, split(path), (edit value) => {
       value = json.from_members([(name, value)])
@@ -71,22 +105,26 @@ pub fn run(edit tree: Tree, step: Step) -> Bool {
 }
 
 fn put(edit tree: Tree, path: Str, value: Tree) -> Bool {
-  visit(edit tree, parent(path), (edit object) => put_new(edit object, last_name(path), value))
+  visit(edit tree, parent(path), (edit object) => put_new(edit object, last(path), value))
 }
 
-fn put_new(edit object: Tree, name: Str, value: Tree) -> Bool {
-  name != "[]" and object.get(name) is none and object.put(name, value)
+fn put_new(edit object: Tree, part: Part, value: Tree) -> Bool {
+  part is :name(name) and object.get(name) is none and object.put(name, value)
 }
 
-fn move(edit tree: Tree, from: [Text], to: [Text]) -> Bool {
+fn remove(edit object: Tree, part: Part) -> Tree? {
+  if part is :name(name) { object.remove(name) } else { none }
+}
+
+fn move(edit tree: Tree, from: [Part], to: [Part]) -> Bool {
   var shared = 0
   while shared < min(from.size, to.size) - 1 and from[shared] == to[shared] { shared += 1 }
-  if from == to or from[shared..].has("[]") or to[shared..].has("[]") { return false }
+  if from == to or from[shared..].has(:items) or to[shared..].has(:items) { return false }
 
   visit(edit tree, from[..shared], (edit top) => {
     var moved: Tree? = none
     _ = visit(edit top, from[shared..from.size - 1], (edit object) => {
-      moved = object.remove(from[from.size - 1])
+      moved = remove(edit object, from[from.size - 1])
       true
     })
 
@@ -100,9 +138,9 @@ fn move(edit tree: Tree, from: [Text], to: [Text]) -> Bool {
 }
 
 // Calls `change` on each value that the path reaches.
-fn visit(edit tree: Tree, path: [Text], change: fn(edit Tree) -> Bool) -> Bool {
+fn visit(edit tree: Tree, path: [Part], change: fn(edit Tree) -> Bool) -> Bool {
   [first, ..] = path else return change(edit tree)
-  if first == "[]" {
+  :name(name) = first else {
     :list(items) = edit tree else return false
     for edit item in items {
       if not visit(edit item, path[1..], change) { return false }
@@ -111,40 +149,59 @@ fn visit(edit tree: Tree, path: [Text], change: fn(edit Tree) -> Bool) -> Bool {
     return true
   }
 
-  var child = tree.remove(first) else return false
-  visit(edit child, path[1..], change) and tree.put(first, child)
+  var child = tree.remove(name) else return false
+  visit(edit child, path[1..], change) and tree.put(name, child)
 }
 
-fn split(path: Str) -> List<Text> { path.replace("[]", ".[]").split('.').map(part => Text(part)) }
+// The path has to be well formed.
+fn split(path: Str) -> List<Part> {
+  var parts: List<Part> = [:name("")], is_escaped = false
+  for c in path.chars {
+    if is_escaped or c is not ('\\' | '.' | '[' | ']') {
+      if edit parts[parts.size - 1] is :name(name) { name.push_char(c) }
+    } else if c == '.' {
+      parts.push(:name(""))
+    } else if c == '[' {
+      parts.push(:items)
+    }
 
-fn parent(path: Str) -> List<Text> {
+    is_escaped = c == '\\' and not is_escaped
+  }
+
+  parts
+}
+
+// Writes a name as a path has it.
+pub fn escaped(name: Str) -> Text {
+  name.chars.map(c => if c is '\\' | '.' | '[' | ']' { "\\{c}" } else { "{c}" }).join("")
+}
+
+fn parent(path: Str) -> List<Part> {
   parts = split(path)
   parts[..parts.size - 1]
 }
 
-fn last_name(path: Str) -> Text { split(path).last() else panic("a split has a part") }
+fn last(path: Str) -> Part { split(path).last() else panic("a split has a part") }
 
 // Writes a document as the package should: version first, names sorted, and absent values left out.
 pub fn written(document: Tree, version: Int) -> Text {
-  var tree = without_absent(document)
-  tree.sort()
-  members = tree.json()[1..]
-  `{"version":` + "{version}" + (if members == "}" { "" } else { "," }) + members
+  braced([`"version":` + "{version}"] + written_members(document))
 }
 
-fn without_absent(tree: Tree) -> Tree {
-  match tree {
-    :list(items) => :list(items.map(without_absent))
-    :object(fields) => {
-      var object = json.from_members([])
-      for at, name in fields.names {
-        if fields.values[at].as_text() != absent {
-          _ = object.put(name, without_absent(fields.values[at]))
-        }
-      }
+fn written_members(object: Tree) -> List<Text> {
+  :object(fields) = object else panic("only an object has members")
+  fields.names.sorted().filter_map(name => {
+    value = try object.get(name)
+    if value.as_text() == absent { none } else { "{json.quote(name)}:{written_value(value)}" }
+  })
+}
 
-      object
-    }
-    else => tree
+fn written_value(tree: Tree) -> Text {
+  match tree {
+    :text(value) => value
+    :list(items) => "[{items.map(written_value).join(",")}]"
+    else => braced(written_members(tree))
   }
 }
+
+fn braced(members: [Text]) -> Text { "\{{members.join(",")}}" }

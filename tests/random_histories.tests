@@ -4,17 +4,56 @@ import migrations { History, Release, Shape, Step }
 import random { Rng }
 import ./model
 
-// A history whose versions are 1, 2, 3 and so on, with the model's schema for each.
-pub data Example { history: History, schemas: List<Tree> }
+// A history whose versions are 1, 2, 3 and so on, with the model's schema for each, and the names
+// that its fields can have.
+pub data Example { history: History, schemas: List<Tree>, names: List<Text> }
+
+// Names that a path or JSON has to escape, that sort oddly, or that the planner uses itself.
+const odd_names: List<Text> = [
+  "a.b",
+  ".",
+  "[]",
+  "a[]",
+  "]",
+  `\`,
+  `a\.`,
+  `"`,
+  "\n",
+  " ",
+  "é",
+  "😀",
+  "A",
+  "ab",
+  "tmp_",
+  "old",
+]
+
+// Values that a careless reader would round, reorder, or take for a part of the schema.
+const odd_values: List<Text> = [
+  "null",
+  "true",
+  "-0",
+  "1.10",
+  "1E+400",
+  "123456789012345678901234567890",
+  `""`,
+  `"absent"`,
+  `"\"é\\\n\u0000"`,
+  "[]",
+  "\{}",
+  `[null,["optional"]]`,
+  `{"c":1,"a":{"b":[],"a":2},"":3}`,
+]
 
 pub fn example(edit rng: Rng, releases: Size) -> Example {
-  var history = History { fields: random_fields(edit rng, 3), releases: [] }
+  names = random_names(edit rng)
+  var history = History { fields: random_fields(edit rng, names, 3), releases: [] }
   var schema = model.schema_of(:object(history.fields))
   var schemas: List<Tree> = [schema]
   for index in 0..releases {
     var steps = List<Step>()
     for _ in 0..rng.below(8) {
-      step = random_step(edit rng, schema)
+      step = random_step(edit rng, names, schema)
       schema = model.next_schema(schema, step) else continue
       steps.push(step)
     }
@@ -23,7 +62,7 @@ pub fn example(edit rng: Rng, releases: Size) -> Example {
     schemas.push(schema)
   }
 
-  Example { history, schemas }
+  Example { history, schemas, names }
 }
 
 pub fn Example.steps_since(self, version: Int) -> List<Step> {
@@ -31,93 +70,108 @@ pub fn Example.steps_since(self, version: Int) -> List<Step> {
 }
 
 // The step may not fit the schema.
-pub fn random_step(edit rng: Rng, schema: Tree) -> Step {
-  path = random_path(edit rng, schema)
-  name = random_name(edit rng)
-  place = if rng.below(3) == 0 { name } else { "{random_path(edit rng, schema)}.{name}" }
+pub fn random_step(edit rng: Rng, names: [Text], schema: Tree) -> Step {
+  (path, parent, own_name) = random_path(edit rng, names, schema)
+  name = one_of(edit rng, names)
+  holder = if rng.below(3) == 0 { "" } else { random_path(edit rng, names, schema).0 }
+  place = joined(holder, name)
   match rng.below(12) {
-    0 | 1 => :add(place, random_shape(edit rng, 2))
+    0 | 1 => :add(place, random_shape(edit rng, names, 2))
     2 => :drop(path)
     3 | 4 => :rename(path, name)
     5 | 6 | 7 => :move(path, place)
     8 => :wrap(path, name)
-    9 | 10 => {
-      (outer, inner) = path.cut_last('.')
-      :unwrap(outer, inner else name)
-    }
+    9 | 10 => if parent.is_empty() { :unwrap(path, name) } else { :unwrap(parent, own_name) }
     else => :change_default(path, random_value(edit rng))
   }
 }
 
-fn random_name(edit rng: Rng) -> Text { ["a", "b", "c", "tmp"][rng.below(4)] }
+fn one_of(edit rng: Rng, texts: [Text]) -> Text { texts[rng.below(texts.size)] }
 
-fn random_value(edit rng: Rng) -> Tree { json.from_int(rng.below(1_000_000)) }
+// Returns four different names. The last is the planner's first choice of a spare one.
+fn random_names(edit rng: Rng) -> List<Text> {
+  var odd = copy odd_names
+  rng.shuffle(edit odd)
+  plain: List<Text> = ["c", "a", "b"]
+  List.filled_by(3, at => if rng.below(2) == 0 { plain[at] } else { odd[at] }) + ["tmp"]
+}
 
-fn random_path(edit rng: Rng, schema: Tree) -> Text {
+// Most values are different from all others, so that one in the wrong place shows.
+fn random_value(edit rng: Rng) -> Tree {
+  number = json.from_int(rng.below(1_000_000))
+  odd = Tree.read_json(one_of(edit rng, odd_values)) else panic("each value is JSON")
+  match rng.below(4) {
+    0 => odd
+    1 => json.from_members([("b", number), ("a", odd)])
+    else => number
+  }
+}
+
+// A path. If it ends with the name of an inner field, its parent's path and that name follow.
+type Target = (Text, Text, Text)
+
+fn random_path(edit rng: Rng, names: [Text], schema: Tree) -> Target {
   paths = paths_in(schema, "")
-  if paths.is_empty() or rng.below(10) == 0 { return random_name(edit rng) }
+  if paths.is_empty() or rng.below(10) == 0 { return (joined("", one_of(edit rng, names)), "", "") }
   paths[rng.below(paths.size)]
 }
 
-fn paths_in(schema: Tree, path: Str) -> List<Text> {
-  var paths: List<Text> = if path.is_empty() { [] } else { [path] }
-  if schema is :list([item]) { paths.append(paths_in(item, "{path}[]")) }
+fn paths_in(schema: Tree, path: Str) -> List<Target> {
+  var paths = List<Target>()
+  if schema is :list([item]) {
+    paths.push(("{path}[]", "", ""))
+    paths.append(paths_in(item, "{path}[]"))
+  }
+
   if schema is :object(fields) {
     for at, name in fields.names {
-      paths.append(
-        paths_in(fields.values[at], if path.is_empty() { name } else { "{path}.{name}" })
-      )
+      paths.push((joined(path, name), path, name))
+      paths.append(paths_in(fields.values[at], joined(path, name)))
     }
   }
 
   paths
 }
 
-fn random_shape(edit rng: Rng, depth: Int) -> Shape {
+fn joined(path: Str, name: Str) -> Text {
+  if path.is_empty() { model.escaped(name) } else { "{path}.{model.escaped(name)}" }
+}
+
+fn random_shape(edit rng: Rng, names: [Text], depth: Int) -> Shape {
   match rng.below(if depth == 0 { 4 } else { 8 }) {
     0 => :required
     1 => :optional
     2 | 3 => :default(random_value(edit rng))
-    4 | 5 => :object(random_fields(edit rng, depth - 1))
+    4 | 5 => :object(random_fields(edit rng, names, depth - 1))
     else => {
-      item = random_shape(edit rng, depth - 1)
+      item = random_shape(edit rng, names, depth - 1)
       :list(if item is :optional { :required } else { item })
     }
   }
 }
 
-fn random_fields(edit rng: Rng, depth: Int) -> List<(Text, Shape)> {
+fn random_fields(edit rng: Rng, names: [Text], depth: Int) -> List<(Text, Shape)> {
   var fields = List<(Text, Shape)>()
-  for name in ["c", "a", "b"] {
-    if rng.below(3) > 0 { fields.push((name, random_shape(edit rng, depth))) }
+  for name in names[..3] {
+    if rng.below(3) > 0 { fields.push((name, random_shape(edit rng, names, depth))) }
   }
 
   fields
 }
 
-// Returns a document that may leave fields out, and the same with what those are taken to hold.
-pub fn random_document(edit rng: Rng, schema: Tree) -> (Tree, Tree) {
+// Returns a valid document with no version. It may leave fields out, and has the rest in any order.
+pub fn random_document(edit rng: Rng, schema: Tree) -> Tree {
   if schema is :list([item]) {
-    items = List.filled_by(rng.below(3), _ => random_document(edit rng, item))
-    return (:list(items.map(pair => pair.0)), :list(items.map(pair => pair.1)))
+    return :list(List.filled_by(rng.below(3), _ => random_document(edit rng, item)))
   }
 
-  :object(fields) = schema else {
-    value = random_value(edit rng)
-    return (value, value)
-  }
-
-  var saved = json.from_members([]), meant = json.from_members([])
+  :object(fields) = schema else return random_value(edit rng)
+  var members = List<(Str, Tree)>()
   for at, name in fields.names {
-    if rng.below(4) == 0 and model.default_of(fields.values[at]) is some(default) {
-      _ = meant.put(name, default)
-      continue
-    }
-
-    (saved_value, meant_value) = random_document(edit rng, fields.values[at])
-    _ = saved.put(name, saved_value)
-    _ = meant.put(name, meant_value)
+    if rng.below(4) == 0 and model.default_of(fields.values[at]) is not none { continue }
+    members.push((name, random_document(edit rng, fields.values[at])))
   }
 
-  (saved, meant)
+  rng.shuffle(edit members)
+  json.from_members(members)
 }
