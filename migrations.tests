@@ -155,6 +155,21 @@ test "the declared steps are kept where the planner finds only a longer way" {
   expect chain.plan_from(1)?.steps == steps
 }
 
+test "a plan's spare name is never the version's" {
+  steps: List<Step> = [:rename("a", "c"), :rename("b", "a"), :rename("c", "d"), :rename("d", "b")]
+  history = History {
+    fields: [("a", :required), ("b", :required)],
+    releases: [Release { version: 2, steps }],
+    version_field: "tmp",
+  }
+
+  plan = Chain.new(history).plan_from(1) else panic("the version was declared")
+  expect plan.steps == [:rename("a", "tmp_"), :rename("b", "a"), :rename("tmp_", "b")]
+
+  squashed = Chain.new(History { ..history, releases: [Release { version: 2, steps: plan.steps }] })
+  expect squashed.upgrade(`{"tmp":1,"a":3,"b":4}`) == `{"tmp":2,"a":4,"b":3}`
+}
+
 test "a plan's paths escape special characters" {
   chain = Chain.new(History {
     fields: [("a.b", :object([("c[]", :required)]))],

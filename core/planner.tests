@@ -4,10 +4,10 @@ import ./edits
 import ../tests/random_histories { example }
 
 // Returns the proposal, having checked that it has the same outcome as the steps.
-fn checked_proposal(fields: [(Text, Shape)], steps: [Step]) -> List<Step> {
+fn checked_proposal(fields: [(Text, Shape)], steps: [Step], version_field: Str) -> List<Step> {
   schema = nodes.from_shape(:object(fields)).numbered()
   outcome = outcome_of(schema, steps)
-  proposal = propose(schema, outcome, "version")
+  proposal = propose(schema, outcome, version_field)
   expect outcome_of(schema, proposal).without_object_origins() == outcome.without_object_origins()
   proposal
 }
@@ -26,7 +26,7 @@ fn squashed(steps: [Step]) -> Text {
     ("rows", :list(:object([("n", :required)]))),
   ]
 
-  checked_proposal(fields, steps).map(step => "{step}").join("; ")
+  checked_proposal(fields, steps, "version").map(step => "{step}").join("; ")
 }
 
 const one = Shape.default(json.from_int(1))
@@ -90,5 +90,5 @@ test "a swap uses a spare name" {
 test "every proposal has the outcome of the steps that it replaces" (seed: u32) {
   var rng = random.new(seed)
   sample = example(edit rng, rng.below(30))
-  _ = checked_proposal(sample.history.fields, sample.steps_since(1))
+  _ = checked_proposal(sample.history.fields, sample.steps_since(0), sample.history.version_field)
 }

@@ -9,16 +9,41 @@ test "a document is upgraded as the model upgrades it" (seed: u32) {
   var rng = random.new(seed)
   sample = example(edit rng, rng.below(12))
   chain = Chain.new(sample.history)
-  for index, schema in sample.schemas {
-    var saved = random_document(edit rng, schema)
-    var meant = model.read(schema, saved) else panic("the document is valid")
-    _ = saved.put("version", json.from_int(index + 1))
-    for step in sample.steps_since(index + 1) { expect model.run(edit meant, step) }
-
-    expected = model.written(meant, sample.schemas.size)
-    expect chain.upgrade_step_by_step(saved.json()) == expected
-    expect chain.upgrade(saved.json()) == expected
+  for index, version in sample.versions {
+    document = random_document(edit rng, sample.schemas[index])
+    saved = sample.saved(edit rng, document, version)
+    expected = sample.upgraded(index, document, sample.steps_since(index))
+      else panic("the document is valid")
+    expect chain.version_of(saved) == version
+    expect chain.upgrade_step_by_step(saved) == expected
+    expect chain.upgrade(saved) == expected
     expect chain.upgrade(expected) == expected
+  }
+}
+
+test "a version that wasn't declared is refused, and has no schema or plan" (seed: u32) {
+  var rng = random.new(seed)
+  sample = example(edit rng, rng.below(6))
+  chain = Chain.new(sample.history)
+  latest = sample.latest_version()
+  expect chain.latest_version() == latest
+
+  nearby = sample.versions.flat_map(version => List.filled_by(2, at => version - 1 + 2 * at))
+  for version in nearby + [Int.min_value(), Int.max_value()] {
+    if sample.versions.has(version) { continue }
+    expect chain.schema_at(version) is none and chain.plan_from(version) is none
+
+    // The document would be valid in the nearest version.
+    index = sample.versions.find_where(each => each > version) else sample.versions.size - 1
+    document = random_document(edit rng, sample.schemas[index])
+    saved = sample.saved(edit rng, document, version)
+    if version > latest {
+      expect chain.upgrade(saved) fails :from_the_future(version)
+      expect chain.upgrade_step_by_step(saved) fails :from_the_future(version)
+    } else {
+      expect chain.upgrade(saved) fails :unknown_version(version)
+      expect chain.upgrade_step_by_step(saved) fails :unknown_version(version)
+    }
   }
 }
 
@@ -27,22 +52,19 @@ test "a plan can stand in for the steps that it replaces" (seed: u32) {
   sample = example(edit rng, rng.below(12))
   chain = Chain.new(sample.history)
   latest = chain.latest_version()
-  for version in 1..latest {
+  for index, version in sample.versions[..sample.versions.size - 1] {
     plan = chain.plan_from(version) else panic("the version was declared")
-    expect plan.steps.size <= plan.declared_steps == sample.steps_since(version).size
+    expect plan.from_version == version and plan.to_version == latest
+    expect plan.steps.size <= plan.declared_steps == sample.steps_since(index).size
 
-    schema = sample.schemas[version - 1]
-    var saved = random_document(edit rng, schema)
-    var meant = model.read(schema, saved) else panic("the document is valid")
-    _ = saved.put("version", json.from_int(version))
-    expected = chain.upgrade_step_by_step(saved.json())
-    for step in plan.steps { expect model.run(edit meant, step) }
-    expect model.written(meant, latest) == expected
+    document = random_document(edit rng, sample.schemas[index])
+    saved = sample.saved(edit rng, document, version)
+    expected = chain.upgrade_step_by_step(saved)
+    expect sample.upgraded(index, document, plan.steps) == expected
 
-    releases =
-      sample.history.releases[..version - 1] + [Release { version: latest, steps: plan.steps }]
+    releases = sample.history.releases[..index] + [Release { version: latest, steps: plan.steps }]
     squashed = Chain.new(History { ..sample.history, releases })
-    expect squashed.upgrade_step_by_step(saved.json()) == expected
+    expect squashed.upgrade_step_by_step(saved) == expected
     expect squashed.schema_at(latest) == chain.schema_at(latest)
   }
 }
@@ -50,16 +72,16 @@ test "a plan can stand in for the steps that it replaces" (seed: u32) {
 test "upgrading at every release ends the same as upgrading once" (seed: u32) {
   var rng = random.new(seed)
   sample = example(edit rng, 6)
-  var saved = random_document(edit rng, sample.schemas[0])
-  _ = saved.put("version", json.from_int(1))
+  first = random_document(edit rng, sample.schemas[0])
+  saved = sample.saved(edit rng, first, sample.versions[0])
 
-  var document = saved.json()
+  var document = saved
   for count in 0..=6 {
     history = History { ..sample.history, releases: sample.history.releases[..count] }
     document = Chain.new(history).upgrade(document)
   }
 
-  expect document == Chain.new(sample.history).upgrade(saved.json())
+  expect document == Chain.new(sample.history).upgrade(saved)
 }
 
 test "a history reads back from JSON" (seed: u32) {
@@ -73,22 +95,23 @@ test "each version has the model's schema" (seed: u32) {
   sample = example(edit rng, rng.below(12))
   chain = Chain.new(sample.history)
   for index, schema in sample.schemas {
-    derived = chain.schema_at(index + 1) else panic("the version was declared")
-    expect model.written(model.schema_of(derived), 0) == model.written(schema, 0)
+    derived = chain.schema_at(sample.versions[index]) else panic("the version was declared")
+    expect model.written(model.schema_of(derived), "", 0) == model.written(schema, "", 0)
   }
 }
 
 test "a step is refused just when the model refuses it" (seed: u32) {
   var rng = random.new(seed)
   sample = example(edit rng, 2)
+  version = sample.latest_version() + 1
   for _ in 0..20 {
     step = random_step(edit rng, sample.names, sample.schemas[2])
     var history = copy sample.history
-    history.releases.push(Release { version: 4, steps: [step] })
-    if model.next_schema(sample.schemas[2], step) is none {
-      expect Chain.new(history) fails Refusal { version: 4, step_index: 0, .. }
+    history.releases.push(Release { version, steps: [step] })
+    if model.next_schema(sample.schemas[2], step, history.version_field) is none {
+      expect Chain.new(history) fails Refusal { version, step_index: 0, .. }
     } else {
-      expect Chain.new(history).latest_version() == 4
+      expect Chain.new(history).latest_version() == version
     }
   }
 }

@@ -68,7 +68,7 @@ pub fn read(schema: Tree, saved: Tree) -> Tree? {
 }
 
 // Returns the schema after the step, or none if the step should be refused.
-pub fn next_schema(schema: Tree, step: Step) -> Tree? {
+pub fn next_schema(schema: Tree, step: Step, version_field: Str) -> Tree? {
   var next = schema
   is_done = match step {
     :add(path, shape) =>
@@ -80,7 +80,8 @@ pub fn next_schema(schema: Tree, step: Step) -> Tree? {
     else => run(edit next, step)
   }
 
-  if is_done and not next.json().contains(`["optional"]`) { next } else { none }
+  if not is_done or next.get(version_field) is not none { return none }
+  if next.json().contains(`["optional"]`) { none } else { next }
 }
 
 // Runs a step on a document, and returns false if it can't.
@@ -184,8 +185,8 @@ fn parent(path: Str) -> List<Part> {
 fn last(path: Str) -> Part { split(path).last() else panic("a split has a part") }
 
 // Writes a document as the package should: version first, names sorted, and absent values left out.
-pub fn written(document: Tree, version: Int) -> Text {
-  braced([`"version":` + "{version}"] + written_members(document))
+pub fn written(document: Tree, version_field: Str, version: Int) -> Text {
+  braced(["{json.quote(version_field)}:{version}"] + written_members(document))
 }
 
 fn written_members(object: Tree) -> List<Text> {

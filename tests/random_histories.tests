@@ -4,9 +4,9 @@ import migrations { History, Release, Shape, Step }
 import random { Rng }
 import ./model
 
-// A history whose versions are 1, 2, 3 and so on, with the model's schema for each, and the names
-// that its fields can have.
-pub data Example { history: History, schemas: List<Tree>, names: List<Text> }
+// A history, with the number and the model's schema of each of its versions, and the names that its
+// fields can have.
+pub data Example { history: History, versions: List<Int>, schemas: List<Tree>, names: List<Text> }
 
 // Names that a path or JSON has to escape, that sort oddly, or that the planner uses itself.
 const odd_names: List<Text> = [
@@ -47,26 +47,55 @@ const odd_values: List<Text> = [
 
 pub fn example(edit rng: Rng, releases: Size) -> Example {
   names = random_names(edit rng)
-  var history = History { fields: random_fields(edit rng, names, 3), releases: [] }
-  var schema = model.schema_of(:object(history.fields))
-  var schemas: List<Tree> = [schema]
-  for index in 0..releases {
+
+  // Often it's a name that a step or the planner would like to use.
+  version_field = one_of(edit rng, ["version", "", "tmp", "tmp", "tmp_", names[0]])
+  fields = random_fields(edit rng, names, 3).filter(((name, _)) => name != version_field)
+  first_version = [1, 0, -7, Int.min_value() + 1, Int.max_value() - 1000][rng.below(5)]
+  var history = History { fields, releases: [], first_version, version_field }
+  var schema = model.schema_of(:object(fields)), version = first_version
+  var schemas: List<Tree> = [schema], versions: List<Int> = [version]
+  for _ in 0..releases {
     var steps = List<Step>()
     for _ in 0..rng.below(8) {
       step = random_step(edit rng, names, schema)
-      schema = model.next_schema(schema, step) else continue
+      schema = model.next_schema(schema, step, version_field) else continue
       steps.push(step)
     }
 
-    history.releases.push(Release { version: index + 2, steps })
+    version += 1 + rng.below(3)
+    history.releases.push(Release { version, steps })
     schemas.push(schema)
+    versions.push(version)
   }
 
-  Example { history, schemas, names }
+  Example { history, versions, schemas, names }
 }
 
-pub fn Example.steps_since(self, version: Int) -> List<Step> {
-  @history.releases[version - 1..].flat_map(release => release.steps)
+// Here and below, `index` is a version's position in `versions`.
+pub fn Example.steps_since(self, index: Int) -> List<Step> {
+  @history.releases[index..].flat_map(release => release.steps)
+}
+
+pub fn Example.latest_version(self) -> Int { @versions[@versions.size - 1] }
+
+// Returns the text of a document, with the version put anywhere among its members.
+pub fn Example.saved(self, edit rng: Rng, document: Tree, version: Int) -> Text {
+  :object(fields) = document else panic("a document is an object")
+  var members = List.filled_by(fields.names.size, at => (fields.names[at][..], fields.values[at]))
+  members.insert(rng.below(members.size + 1), (@history.version_field, json.from_int(version)))
+  text = json.from_members(members).json()
+  if rng.below(4) == 0 { json.pretty(text) } else { text }
+}
+
+// Returns what the model makes of a document with these steps, or none if it's invalid.
+pub fn Example.upgraded(self, index: Int, document: Tree, steps: [Step]) -> Text? {
+  var tree = try model.read(@schemas[index], document)
+  for step in steps {
+    if not model.run(edit tree, step) { panic("the model can't {step}") }
+  }
+
+  model.written(tree, @history.version_field, @latest_version())
 }
 
 // The step may not fit the schema.
