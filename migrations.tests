@@ -131,6 +131,18 @@ test "a problem names the member that's at fault" {
 expect upgraded(`[]`) fails :invalid(_)
 expect upgraded(`{"version":1,"title":"","w":0,"w":1}`) fails :invalid(_)
 
+test "no value is lost to a second spelling of its name" {
+  chain = Chain.new(History { fields: [("a", :optional), ("\u{FFFD}", :optional)], releases: [] })
+  document = each(
+    `{"version":1,"a":1,"\u0061":2}`,
+    `{"version":1,"\ud800":1,"\ud801":2}`,
+    `{"version":1,"\ud800":1,"\ufffd":2}`,
+    `{"version":1,"versio\u006e":2}`,
+  )
+
+  expect chain.upgrade(document) fails :invalid(_)
+}
+
 test "each version has its own plan" {
   chain = Chain.new(drawing_history())
   expect chain.plan_from(1).map(plan => "{plan}") == """

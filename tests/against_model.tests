@@ -3,7 +3,7 @@ import json
 import migrations { Chain, History, Refusal, Release }
 import random
 import ./model
-import ./random_histories { example, random_document, random_step }
+import ./random_histories { damage, example, random_document, random_step }
 
 test "a document is upgraded as the model upgrades it" (seed: u32) {
   var rng = random.new(seed)
@@ -19,6 +19,43 @@ test "a document is upgraded as the model upgrades it" (seed: u32) {
     expect chain.upgrade(saved) == expected
     expect chain.upgrade(expected) == expected
   }
+}
+
+test "a document is refused just when the model refuses it" (seed: u32) {
+  var rng = random.new(seed)
+  sample = example(edit rng, rng.below(6))
+  chain = Chain.new(sample.history)
+  field_names = sample.names.filter(name => name != sample.history.version_field)
+  for index, version in sample.versions {
+    // Some documents are damaged, and others were meant for a different version.
+    var document = random_document(edit rng, sample.schemas[index])
+    if rng.below(4) > 0 {
+      damage(edit rng, field_names, edit document)
+    } else {
+      document = random_document(edit rng, sample.schemas[rng.below(sample.schemas.size)])
+    }
+
+    saved = sample.saved(edit rng, document, version)
+    if sample.upgraded(index, document, sample.steps_since(index)) is some(expected) {
+      expect chain.upgrade(saved) == expected
+      expect chain.upgrade_step_by_step(saved) == expected
+    } else {
+      expect chain.upgrade(saved) fails :invalid(_)
+      expect chain.upgrade_step_by_step(saved) fails :invalid(_)
+    }
+  }
+}
+
+test "a document that's cut short, or repeats its version, is refused" (seed: u32) {
+  var rng = random.new(seed)
+  sample = example(edit rng, 2)
+  chain = Chain.new(sample.history)
+  document = random_document(edit rng, sample.schemas[0])
+  saved = sample.saved(edit rng, document, sample.versions[0]).trim()
+  expect chain.upgrade(saved.first_bytes(rng.below(saved.size))) fails :invalid(_)
+
+  member = "{json.quote(sample.history.version_field)}:{sample.versions[0]}"
+  expect chain.upgrade("\{{member},{saved[1..]}") fails :invalid(_)
 }
 
 test "a version that wasn't declared is refused, and has no schema or plan" (seed: u32) {

@@ -204,3 +204,26 @@ pub fn random_document(edit rng: Rng, schema: Tree) -> Tree {
   rng.shuffle(edit members)
   json.from_members(members)
 }
+
+// Makes one change somewhere in an object or a list, which may or may not leave the document valid.
+pub fn damage(edit rng: Rng, names: [Text], edit tree: Tree) {
+  if edit tree is :list(items) {
+    if items.is_empty() or rng.below(4) == 0 { return items.push(random_value(edit rng)) }
+    at = rng.below(items.size)
+    return damage(edit rng, names, edit items[at])
+  }
+
+  if tree is not :object(_) { return }
+
+  // This removes a member, replaces it, adds one, or goes further in.
+  name = one_of(edit rng, names)
+  var member = tree.remove(name) else random_value(edit rng)
+  match rng.below(6) {
+    0 => return
+    1 => member = random_value(edit rng)
+    2 => member = :null
+    else => damage(edit rng, names, edit member)
+  }
+
+  _ = tree.put(name, member)
+}
