@@ -25,3 +25,4 @@
 - A list's items can't be optional, whether they're declared so or unwrapped.
 - Renaming or moving a field onto itself is refused.
 - A plan may park a field under a spare name, such as `tmp`, as when two fields swap names.
+- A plan is just the declared steps if the schema has about 1,000 levels or more, or if a step gives a default that has more than 10,000. `schema_at` panics for a version that has such a default.

@@ -153,7 +153,9 @@ pub fn Chain.latest_version(self) -> Int { @stages[@stages.size - 1].version }
 
 // Returns a version's schema, with its fields sorted by name, or none if it wasn't declared.
 pub fn Chain.schema_at(self, version: Int) -> Shape? {
-  @stages[try @stage_index(version)].schema.shape()
+  schema = @stages[try @stage_index(version)].schema
+  shape = schema.shape() else panic("a default has at most 10,000 levels")
+  shape
 }
 
 // Returns the squashed plan for a version's documents, or none if it wasn't declared.

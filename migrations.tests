@@ -167,6 +167,32 @@ test "the declared steps are kept where the planner finds only a longer way" {
   expect chain.plan_from(1)?.steps == steps
 }
 
+test "the declared steps are kept where a default is too deep for the planner" {
+  var value = json.Tree.null
+  for _ in 0..10_001 { value = :list([value]) }
+  steps: List<Step> = [:add("a", :default(value)), :rename("a", "b")]
+  chain = Chain.new(History { fields: [], releases: [Release { version: 2, steps }] })
+  expect chain.plan_from(1)?.steps.size == 2
+  expect chain.upgrade(`{"version":1}`) == `{"version":2,"b":` + value.json() + "}"
+}
+
+test "the declared steps are kept where a schema is too deep for the planner" {
+  // The planner also counts the innermost value and the document. Objects take it one level more.
+  (is_list, most) = each((false, 997), (true, 998))
+  (levels, plan_size) = each((most, 1), (most + 1, 2))
+  var shape = Shape.optional
+  for at in 0..levels {
+    shape = if is_list and at > 0 { :list(shape) } else { :object([("x", shape)]) }
+  }
+
+  chain = Chain.new(History {
+    fields: [("a", shape)],
+    releases: [Release { version: 2, steps: [:rename("a", "b"), :rename("b", "c")] }],
+  })
+
+  expect chain.plan_from(1)?.steps.size == plan_size
+}
+
 test "a plan's spare name is never the version's" {
   steps: List<Step> = [:rename("a", "c"), :rename("b", "a"), :rename("c", "d"), :rename("d", "b")]
   history = History {

@@ -14,7 +14,8 @@ fn after(steps: [Step]) -> Text {
     apply(edit node, change.at, change.action)
   }
 
-  "{node.numbered().shape()}"
+  shape = node.numbered().shape() else panic("steps leave a schema")
+  "{shape}"
 }
 
 expect after([]) == `{a: required, box: {x: default 1}, rows: [{n: optional}]}`

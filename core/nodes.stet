@@ -51,15 +51,19 @@ pub fn from_shape(shape: Shape) -> Node fails Reason {
 }
 
 // Undoes `from_shape`, so it shows the `given` defaults. After `numbered`, those are the current
-// ones.
-pub fn Node.shape(self) -> Shape {
+// ones. Returns none for a document, or if a default is too deep to read.
+pub fn Node.shape(self) -> Shape? {
   match self {
     :value(_, :required) => :required
     :value(_, :optional) => :optional
-    :value(_, :default(given, _)) => :default(default_tree(given))
-    :object(_, fields) => :object(fields.map(field => (field.name, field.node.shape())))
-    :list(_, item) => :list(item.shape())
-    :json(_) | :items(_) => panic("only a schema has a shape")
+    :value(_, :default(given, _)) => :default(try default_tree(given))
+    :object(_, fields) => {
+      var members = List<(Text, Shape)>()
+      for field in fields { members.push((field.name, try field.node.shape())) }
+      :object(members)
+    }
+    :list(_, item) => :list(try item.shape())
+    :json(_) | :items(_) => none
   }
 }
 
@@ -110,10 +114,9 @@ fn number_from(node: Node, edit next: Int) -> Node {
   }
 }
 
-pub fn default_tree(text: Str) -> json.Tree {
-  json.parse_with(text, any_depth).tree() catch _ {
-    panic("a default is JSON that was written from a tree, at a depth that can be read")
-  }
+// Returns none if the default is too deep to read.
+pub fn default_tree(text: Str) -> json.Tree? {
+  json.parse_with(text, any_depth).tree() catch _ { none }
 }
 
 pub fn insert_field(edit fields: List<Field>, name: Str, take node: Node) fails Reason {

@@ -2,6 +2,9 @@
 //
 // It never sees the steps that were declared, only where each node began and where it ended. So a
 // node that was renamed many times moves once, and one that came and went isn't there at all.
+//
+// A chain can do without a proposal, so a mistake here mustn't stop one from being built. Where
+// other code would panic or run on, this gives up.
 import ./declarations { Shape, Step }
 import ./nodes { Node }
 import ./paths { Segment }
@@ -24,39 +27,60 @@ const outside: Id = 0
 // Working around an object takes three steps, so a wrap or an unwrap is worth two more.
 const max_extra_steps = 2
 
+// Stops a recursion well within the stack, even if the pieces form a cycle.
+const deepest = 1000
+
+// The planner can't go on.
+type Stuck {}
+
 // Plans the document itself, or the items of one list. Nothing moves between those, so a list is a
 // leaf here, and its items get a planner of their own.
 type Planner {
   prefix: List<Segment>,
   version_field: Text,
+  max_steps: Size,
   pieces: List<Piece> = [Piece {}],
   steps: List<Step> = [],
 }
 
-pub fn propose(schema: Node, outcome: Node, version_field: Str) -> List<Step> {
-  rearrange(schema, outcome, [], version_field) + default_changes(outcome, [])
+// Returns none if it gives up, as it may once it has taken more than `max_steps`.
+pub fn propose(schema: Node, outcome: Node, version_field: Str, max_steps: Size) -> List<Step>? {
+  claim never panics except ["deep recursion"]
+  claim terminates
+
+  planner = Planner { prefix: [], version_field, max_steps }
+
+  // This goes first, since it finds out whether any part of the outcome is too deep.
+  last_steps = default_changes(outcome, []) catch _ { return none }
+  first_steps = rearrange(planner, schema, outcome) catch _ { return none }
+  first_steps + last_steps
 }
 
-fn rearrange(schema: Node, outcome: Node, prefix: [Segment], version_field: Str) -> List<Step> {
-  var planner = Planner { prefix, version_field }
+fn rearrange(take planner: Planner, schema: Node, outcome: Node) -> List<Step> {
   top = Place { parent: outside, name: "" }
   planner.note_start(schema, top)
   planner.set_goal(planner.note_goals(outcome), top)
   planner.reuse_objects()
 
   order = planner.in_goal_order(outside)[1..]
-  loop {
+
+  // Each round but the last takes a step.
+  for _ in 0..=planner.max_steps {
     count = planner.steps.size
     planner.drop_unwanted()
     for id in order { planner.try_to_settle(id) }
     if planner.steps.size == count and not planner.make_way(order) { return planner.steps }
   }
+
+  fail Stuck {}
 }
 
 fn default_changes(node: Node, path: [Segment]) -> List<Step> {
+  max_depth deepest
+
   match node {
     :value(_, :default(given, current)) if given != current => {
-      [:change_default(paths.format(path), nodes.default_tree(current))]
+      [:change_default(paths.format(path), nodes.default_tree(current) else fail Stuck {})]
     }
     :object(_, fields) =>
       fields.flat_map(field => default_changes(field.node, path + [:field(field.name)]))
@@ -67,6 +91,8 @@ fn default_changes(node: Node, path: [Segment]) -> List<Step> {
 
 // Adds the pieces in the order of their numbers, so a piece's id is its origin plus 1.
 fn Planner.note_start(edit self, node: Node, place: Place) {
+  max_depth deepest
+
   id = @add_piece(node)
   @put(id, place)
   if node is :object(_, fields) {
@@ -79,14 +105,23 @@ fn Planner.note_start(edit self, node: Node, place: Place) {
 // Returns the node's piece, having given a goal to everything inside it. It plans each list's items
 // as it comes to them, while the list is still where it began.
 fn Planner.note_goals(edit self, node: Node) -> Id {
-  id = if node.origin() is some(origin) { origin + 1 } else { @add_piece(node) }
+  max_depth deepest
+
+  id = if node.origin() is some(origin) {
+    origin.checked_add(1) else fail Stuck {}
+  } else {
+    @add_piece(node)
+  }
+
   match node {
     :object(_, fields) => for field in fields {
       @set_goal(@note_goals(field.node), Place { parent: id, name: field.name })
     }
     :list(some(_), item) => {
-      some(:list(_, first_item)) = @pieces[id].leaf else panic("a list was always a list")
-      @steps.append(rearrange(first_item, item, @path(id) + [:items], @version_field))
+      some(:list(_, first_item)) = @piece(id).leaf else fail Stuck {}
+      prefix = @path(id) + [:items]
+      planner = Planner { prefix, version_field: @version_field, max_steps: @max_steps }
+      @steps.append(rearrange(planner, first_item, item))
     }
     else => {}
   }
@@ -100,33 +135,33 @@ fn Planner.add_piece(edit self, node: Node) -> Id {
 }
 
 fn Planner.set_goal(edit self, id: Id, place: Place) {
-  @pieces[id].goal = place
-  @pieces[place.parent].goal_children[place.name] = id
+  @piece(id).goal = place
+  @piece(place.parent).goal_children[place.name] = id
 }
 
 // Where a new object would get just the fields of one that has to go, keeps the old one instead.
 fn Planner.reuse_objects(edit self) {
   for id in reverse 1..@pieces.size {  // Inner objects come first.
     if @exists(id) { continue }
-    fields = @pieces[id].goal_children.values()
+    fields = @piece(id).goal_children.values()
     first = fields.first() else continue
-    holder = @pieces[first].now?.parent else continue
+    holder = @piece(first).now?.parent else continue
     if holder == outside or not @has_to_go(holder) { continue }
-    if @pieces[holder].children.values().sorted() != fields.sorted() { continue }
+    if @piece(holder).children.values().sorted() != fields.sorted() { continue }
 
     for field in fields {
       @set_goal(field, Place { parent: holder, name: @goal(field).name })
     }
 
     @set_goal(holder, @goal(id))
-    @pieces[id] = Piece {}
+    @piece(id) = Piece {}
   }
 }
 
 // Drops what has to go, as high up as it can, once nothing inside it is still needed.
 fn Planner.drop_unwanted(edit self) {
   for id in 1..@pieces.size {
-    place = @pieces[id].now else continue
+    place = @piece(id).now else continue
     if not @has_to_go(place.parent) and @is_unwanted(id) { @drop(id) }
   }
 }
@@ -134,7 +169,7 @@ fn Planner.drop_unwanted(edit self) {
 // Takes a piece to its goal, or nearer to it, unless that has to wait for another piece.
 fn Planner.try_to_settle(edit self, id: Id) {
   goal = @goal(id)
-  if @pieces[id].now == goal or not @exists(goal.parent) or @is_inside(goal.parent, id) { return }
+  if @piece(id).now == goal or not @exists(goal.parent) or @is_inside(goal.parent, id) { return }
   occupant = @occupant(goal) else return @bring(id, goal)
   if @has_to_go(occupant) { @try_to_unwrap(occupant, id) } else { @try_to_wrap(occupant, id) }
 }
@@ -142,18 +177,17 @@ fn Planner.try_to_settle(edit self, id: Id) {
 // Makes the new object `id` by wrapping the occupant of its place, if that belongs inside it.
 fn Planner.try_to_wrap(edit self, occupant: Id, id: Id) {
   name = @name_toward(id, occupant) else return
-  additions =
-    @pieces[id].goal_children.count((other, child) => other != name and not @exists(child))
+  additions = @piece(id).goal_children.count((other, child) => other != name and not @exists(child))
   if additions <= max_extra_steps or @is_top(occupant) { @wrap(occupant, id, name) }
 }
 
 // Removes an object that's in the way of `id`, if all that's needed from it belongs there.
 fn Planner.try_to_unwrap(edit self, occupant: Id, id: Id) {
-  children = @pieces[occupant].children.values()
+  children = @piece(occupant).children.values()
   [kept] = children.filter(child => not @is_unwanted(child)) else return
   holds_it = kept == id or (@has_to_go(kept) and @is_inside(id, kept))
   can_be_wrapped = @name_toward(id, kept) is not none
-    and not (@is_top(occupant) and @pieces[kept].leaf is some(:value(_, :optional)))
+    and not (@is_top(occupant) and @piece(kept).leaf is some(:value(_, :optional)))
   if not (holds_it or can_be_wrapped) { return }
   if children.size - 1 > max_extra_steps and not @is_top(occupant) { return }
 
@@ -166,15 +200,17 @@ fn Planner.try_to_unwrap(edit self, occupant: Id, id: Id) {
 
 // Breaks a deadlock, such as two fields that swap names. Returns false if every piece is settled.
 fn Planner.make_way(edit self, order: [Id]) -> Bool {
-  id = order.first_where(each => @pieces[each].now != @goal(each) and not @is_parked(each))
+  id = order.first_where(each => @piece(each).now != @goal(each) and not @is_parked(each))
     else return false
   goal = @goal(id)
-  occupant = @occupant(goal) else panic("the first unsettled piece only waits for its place")
+
+  // The first unsettled piece can only be waiting for its place.
+  occupant = @occupant(goal) else fail Stuck {}
   if not @is_top(occupant) {
     @bring(occupant, @spare_place(goal.parent))
-  } else if not @exists(id) and @pieces[id].leaf is none {
+  } else if not @exists(id) and @piece(id).leaf is none {
     @wrap(occupant, id, @spare_place(id).name)
-  } else if @has_to_go(occupant) and @pieces[occupant].leaf is none {
+  } else if @has_to_go(occupant) and @piece(occupant).leaf is none {
     @bring(id, @spare_place(occupant))
   } else {
     @wrap(occupant, @add_piece(:object(none, [])), "old")
@@ -186,25 +222,27 @@ fn Planner.make_way(edit self, order: [Id]) -> Bool {
 // Whether the piece will take the top place by an unwrap, once the others have settled.
 fn Planner.is_parked(self, id: Id) -> Bool {
   @goal(id).parent == outside
-    and @pieces[id].now is some(place)
+    and @piece(id).now is some(place)
     and @is_top(place.parent)
     and @has_to_go(place.parent)
 }
 
 fn Planner.spare_place(self, parent: Id) -> Place {
-  piece = @pieces[parent]
+  piece = @piece(parent)
   var name = "tmp"
-  while piece.children.has(name) or piece.goal_children.has(name) or name == @version_field {
+  for _ in 0..piece.children.size + piece.goal_children.size + 2 {
+    is_taken = piece.children.has(name) or piece.goal_children.has(name) or name == @version_field
+    if not is_taken { return Place { parent, name } }
     name.add("_")
   }
 
-  Place { parent, name }
+  fail Stuck {}
 }
 
 // Adds, renames or moves a piece, to a place that's free.
 fn Planner.bring(edit self, id: Id, place: Place) {
   destination = paths.format(@path(place.parent) + [:field(place.name)])
-  step: Step = match @pieces[id].now {
+  step: Step = match @piece(id).now {
     none => :add(destination, @create(id))
     some(now) if now.parent == place.parent => :rename(@path_text(id), place.name)
     some(_) => :move(@path_text(id), destination)
@@ -216,12 +254,13 @@ fn Planner.bring(edit self, id: Id, place: Place) {
 
 // Returns the shape that adds a new piece, along with the new pieces that belong in it.
 fn Planner.create(edit self, id: Id) -> Shape {
-  if @pieces[id].leaf is some(leaf) { return leaf.shape() }
+  max_depth deepest
+
+  if @piece(id).leaf is some(leaf) { return leaf.shape() else fail Stuck {} }
   var fields = List<(Text, Shape)>()
-  for name, child in copy @pieces[id].goal_children {
+  for name, child in copy @piece(id).goal_children {
     if @exists(child) { continue }
 
-    // allow(may-not-terminate): the goals form a tree.
     fields.push((name, @create(child)))
     @put(child, Place { parent: id, name })
   }
@@ -250,64 +289,67 @@ fn Planner.unwrap(edit self, wrapper: Id, id: Id) {
 
 fn Planner.put(edit self, id: Id, place: Place) {
   @lift(id)
-  @pieces[id].now = place
-  @pieces[place.parent].children[place.name] = id
+  @piece(id).now = place
+  @piece(place.parent).children[place.name] = id
 }
 
 fn Planner.lift(edit self, id: Id) {
-  if @pieces[id].now.take() is some(place) {
-    @pieces[place.parent].children.swap_remove(place.name)
-  }
+  if @piece(id).now.take() is some(place) { @piece(place.parent).children.swap_remove(place.name) }
 }
 
-fn Planner.now(self, id: Id) -> Place { @pieces[id].now else panic("the piece is in the tree") }
+fn Planner.piece(self, id: Id) -> edit Piece fails Stuck { @pieces.get(id) else fail Stuck {} }
 
-fn Planner.goal(self, id: Id) -> Place { @pieces[id].goal else panic("the piece has a goal") }
+fn Planner.now(self, id: Id) -> Place { @piece(id).now else fail Stuck {} }
 
-fn Planner.occupant(self, place: Place) -> Id? {
-  try @pieces[place.parent].children.get(place.name)
-}
+fn Planner.goal(self, id: Id) -> Place { @piece(id).goal else fail Stuck {} }
 
-fn Planner.exists(self, id: Id) -> Bool { id == outside or @pieces[id].now is not none }
+fn Planner.occupant(self, place: Place) -> Id? { try @piece(place.parent).children.get(place.name) }
 
-fn Planner.is_top(self, id: Id) -> Bool { @pieces[id].now?.parent == outside }
+fn Planner.exists(self, id: Id) -> Bool { id == outside or @piece(id).now is not none }
 
-fn Planner.has_to_go(self, id: Id) -> Bool { @pieces[id].goal is none }
+fn Planner.is_top(self, id: Id) -> Bool { @piece(id).now?.parent == outside }
+
+fn Planner.has_to_go(self, id: Id) -> Bool { @piece(id).goal is none }
 
 fn Planner.is_unwanted(self, id: Id) -> Bool {
-  // allow(may-not-terminate): the pieces form a tree.
-  @has_to_go(id) and @pieces[id].children.all((_, child) => @is_unwanted(child))
+  max_depth deepest
+
+  @has_to_go(id) and @piece(id).children.all((_, child) => @is_unwanted(child))
 }
 
 fn Planner.is_inside(self, id: Id, ancestor: Id) -> Bool {
-  // allow(may-not-terminate): the pieces form a tree.
-  id == ancestor or (@pieces[id].now is some(place) and @is_inside(place.parent, ancestor))
+  max_depth deepest
+
+  id == ancestor or (@piece(id).now is some(place) and @is_inside(place.parent, ancestor))
 }
 
 // If `wrapper` has yet to be made and will hold `id`, returns the name of its field that leads
 // there.
 fn Planner.name_toward(self, wrapper: Id, id: Id) -> Text? {
-  if @exists(wrapper) { return none }
-  goal = try @pieces[id].goal
+  max_depth deepest
 
-  // allow(may-not-terminate): the goals form a tree.
+  if @exists(wrapper) { return none }
+  goal = try @piece(id).goal
+
   if goal.parent == wrapper { goal.name } else { @name_toward(wrapper, goal.parent) }
 }
 
 // Lists a piece and all that belongs in it, parents first.
 fn Planner.in_goal_order(self, id: Id) -> List<Id> {
-  // allow(may-not-terminate): the goals form a tree.
-  [id] + @pieces[id].goal_children.values().flat_map(child => @in_goal_order(child))
+  max_depth deepest
+
+  [id] + @piece(id).goal_children.values().flat_map(child => @in_goal_order(child))
 }
 
 fn Planner.path(self, id: Id) -> List<Segment> {
   var upward = List<Segment>(), place = @now(id)
-  while place.parent != outside {
+  for _ in @pieces {
+    if place.parent == outside { return @prefix + upward.reversed() }
     upward.push(:field(place.name))
     place = @now(place.parent)
   }
 
-  @prefix + upward.reversed()
+  fail Stuck {}
 }
 
 fn Planner.path_text(self, id: Id) -> Text { paths.format(@path(id)) }

@@ -7,7 +7,7 @@ import ../tests/random_histories { example }
 fn checked_proposal(fields: [(Text, Shape)], steps: [Step], version_field: Str) -> List<Step> {
   schema = nodes.from_shape(:object(fields)).numbered()
   outcome = outcome_of(schema, steps)
-  proposal = propose(schema, outcome, version_field)
+  proposal = propose(schema, outcome, version_field, 1000) else panic("the planner gave up")
   expect outcome_of(schema, proposal).without_object_origins() == outcome.without_object_origins()
   proposal
 }
@@ -91,4 +91,21 @@ test "every proposal has the outcome of the steps that it replaces" (seed: u32) 
   var rng = random.new(seed)
   sample = example(edit rng, rng.below(30))
   _ = checked_proposal(sample.history.fields, sample.steps_since(0), sample.history.version_field)
+}
+
+test "the planner gives up on trees that it makes no sense of" (schema: Node, outcome: Node) {
+  _ = propose(schema, outcome, "version", 20)
+}
+
+test "the planner gives up on an outcome that uses a piece twice, or one that isn't there" {
+  schema = nodes.from_shape(:object([("a", :object([]))])).numbered()
+  node: Node = each(
+    :object(0, []),
+    :object(1, [nodes.Field { name: "b", node: :object(1, []) }]),
+    :value(7, :required),
+    :value(Int.max_value(), :required),
+    :list(1, :value(0, :required)),
+  )
+
+  expect propose(schema, :object(0, [nodes.Field { name: "a", node }]), "version", 20) is none
 }

@@ -44,8 +44,14 @@ pub fn Stage.new(
   declared = changes[first_edit..]
   outcome =
     outcome_of(schema, declared) else panic("the steps have been checked against this schema")
-  proposal = planner.propose(schema, outcome, version_field)
-  plan = accepted(proposal, schema, outcome, declared.size) else declared
+  proposal = planner.propose(schema, outcome, version_field, declared.size)
+  squashed = if proposal is some(steps) {
+    accepted(steps, schema, outcome, declared.size)
+  } else {
+    none
+  }
+
+  plan = squashed else declared
   Stage { version, schema, first_edit, outcome, plan }
 }
 
