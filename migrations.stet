@@ -174,7 +174,10 @@ pub fn Chain.plan_from(self, version: Int) -> Plan? {
 // Returns a JSON document as it would be in the latest version. This takes one pass, however many
 // versions behind it is.
 pub fn Chain.upgrade(self, document: Str) -> Text fails Problem {
+  // Both ways give the same text, or refuse the document with the same problem.
   claim if @upgrade_step_by_step(document) returns text { succeeds and result == text }
+  claim if @upgrade_step_by_step(document) fails problem { fails problem }
+
   claim if @version_of(document) returns version {
     if version > @latest_version() { fails :from_the_future(version) }
   }
@@ -189,6 +192,7 @@ pub fn Chain.upgrade_step_by_step(self, document: Str) -> Text fails Problem {
   stage = @stages[index]
   var tree = documents.fill(stage.schema, row)
   edits.apply_all(edit tree, @edits[stage.first_edit..]) catch _ {
+    prove false  // The claims on `upgrade` would say nothing of a document that got here.
     panic("a step that fits a schema fits its documents")
   }
 

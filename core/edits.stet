@@ -1,8 +1,8 @@
 // Runs one step on a tree.
 import ./declarations { Reason, Step }
 import ./meaning {
-  after_action, after_all, after_edit, attached, detached, found, has_named_fields, has_parent,
-  position, reads_nothing,
+  action_fits, all_fit, fits, is_free, after_action, after_all, after_edit, attached, detached,
+  found, has_named_fields, has_parent, position, reads_nothing,
 }
 import ./nodes { Field, Node }
 import ./paths { Segment }
@@ -95,13 +95,19 @@ fn needs_a_value(node: Node) -> Bool {
 }
 
 pub fn apply_all(edit node: Node, changes: [Edit]) fails Reason {
+  claim succeeds == all_fit(old node, changes)
   claim if succeeds { node == after_all(old node, changes) }
 
-  for change in changes { apply(edit node, change.at, change.action) }
+  for done, change in changes {
+    invariant node == after_all(old node, changes[..done]) and all_fit(old node, changes[..done])
+
+    apply(edit node, change.at, change.action)
+  }
 }
 
 // After a failure the tree may be half changed, and has to be thrown away.
 pub fn apply(edit node: Node, at: [Segment], action: Action) fails Reason {
+  claim succeeds == fits(old node, at, action)
   claim if succeeds { node == after_edit(old node, at, action) }
   claim if not has_named_fields(old node, at, action) { fails }
   decreases at.size
@@ -124,6 +130,7 @@ pub fn apply(edit node: Node, at: [Segment], action: Action) fails Reason {
         for index, edit item in items {
           invariant items.size == before.size
           invariant every i in 0..index { items[i] == after_edit(before[i], at[1..], action) }
+          invariant every i in 0..index { fits(before[i], at[1..], action) }
 
           apply(edit item, at[1..], action)
         }
@@ -134,6 +141,7 @@ pub fn apply(edit node: Node, at: [Segment], action: Action) fails Reason {
 }
 
 fn act(edit node: Node, action: Action) fails Reason {
+  claim succeeds == action_fits(old node, action)
   claim if succeeds { node == after_action(old node, action) }
   claim if succeeds { has_named_fields(old node, [], action) }
 
@@ -163,6 +171,7 @@ fn act(edit node: Node, action: Action) fails Reason {
 
 // Removes the field that the names lead to, and returns it.
 fn detach(edit node: Node, names: [Text]) -> Node fails Reason {
+  claim succeeds == (names.size > 0 and found(old node, names) is not none)
   claim if succeeds {
     found(old node, names) == result and node == detached(old node, names)
   }
@@ -178,6 +187,7 @@ fn detach(edit node: Node, names: [Text]) -> Node fails Reason {
 
 // Adds a field under the last of the names. The others have to lead to an object.
 fn attach(edit node: Node, names: [Text], take added: Node) fails Reason {
+  claim succeeds == is_free(old node, names)
   claim if succeeds { node == attached(old node, names, old added) }
   claim if succeeds { has_parent(old node, names) }
 

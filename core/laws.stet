@@ -2,8 +2,8 @@
 import ./documents { Cell }
 import ./edits { Action, Edit }
 import ./meaning {
-  after_action, after_all, after_edit, attached, detached, filled, found, is_new, position,
-  sorted_position, without_origins, reads_nothing,
+  action_fits, all_fit, fits, is_free, after_action, after_all, after_edit, attached, detached,
+  filled, found, is_new, position, sorted_position, without_origins, reads_nothing,
 }
 import ./nodes { Field, Node }
 import ./paths { Segment }
@@ -136,5 +136,64 @@ pub proof fn object_origins_are_ignored(node: Node, row: [Cell]) {
     } by {
       object_origins_are_ignored(item, rows[i])
     }
+  }
+}
+
+// Steps that fit a schema fit each of its documents.
+pub proof fn steps_fit_documents(node: Node, changes: [Edit], row: [Cell]) {
+  require all_fit(node, changes)
+  claim all_fit(filled(node, row), changes)
+
+  prove every i, change in changes {
+    fits(after_all(filled(node, row), changes[..i]), change.at, change.action)
+  } by {
+    steps_commute_with_filling(node, changes[..i], row)
+    edit_fits_documents(after_all(node, changes[..i]), change.at, change.action, row)
+  }
+}
+
+proof fn edit_fits_documents(node: Node, at: [Segment], action: Action, row: [Cell]) {
+  require fits(node, at, action)
+  decreases at.size
+  claim fits(filled(node, row), at, action)
+
+  if at.size == 0 {
+    action_fits_documents(node, action, row)
+  } else if at[0] is :field(name) {
+    names_are_kept(node, name, row)
+    if node is :object(_, fields) and position(fields, name) is some(index) {
+      edit_fits_documents(fields[index].node, at[1..], action, row)
+    }
+  } else if node is :list(some(origin), item) and row.get(origin) is some(:rows(rows)) {
+    prove every i in 0..rows.size { fits(filled(item, rows[i]), at[1..], action) } by {
+      edit_fits_documents(item, at[1..], action, rows[i])
+    }
+  }
+}
+
+proof fn action_fits_documents(node: Node, action: Action, row: [Cell]) {
+  require action_fits(node, action)
+  claim action_fits(filled(node, row), action)
+
+  match action {
+    :add(to, _) => places_stay_free(node, to, row)
+    :drop(from) => finding_commutes(node, from, row)
+    :move(from, to) => {
+      finding_commutes(node, from, row)
+      detaching_commutes(node, from, row)
+      places_stay_free(detached(node, from), to, row)
+    }
+    :wrap(_) | :unwrap(_) | :change_default(_) => {}
+  }
+}
+
+proof fn places_stay_free(node: Node, names: [Text], row: [Cell]) {
+  require is_free(node, names)
+  decreases names.size
+  claim is_free(filled(node, row), names)
+
+  names_are_kept(node, names[0], row)
+  if names.size > 1 and node is :object(_, fields) and position(fields, names[0]) is some(index) {
+    places_stay_free(fields[index].node, names[1..], row)
   }
 }

@@ -187,3 +187,53 @@ pub spec fn all_find_their_fields(schema: Node, changes: [Edit]) -> Bool {
   all_find_their_fields(schema, earlier)
     and has_named_fields(after_all(schema, earlier), last.at, last.action)
 }
+
+// Whether each edit fits the tree that the earlier ones left.
+pub spec fn all_fit(node: Node, changes: [Edit]) -> Bool {
+  every i, change in changes {
+    fits(after_all(node, changes[..i]), change.at, change.action)
+  }
+}
+
+// Whether the edit can be made, wherever its path reaches. One that doesn't fit is refused.
+pub spec fn fits(node: Node, at: [Segment], action: Action) -> Bool {
+  decreases at.size
+
+  if at.size == 0 { return action_fits(node, action) }
+  match (at[0], node) {
+    (:field(name), :object(_, fields)) => {
+      position(fields, name) is some(index) and fits(fields[index].node, at[1..], action)
+    }
+    (:items, :list(_, item)) => {
+      fits(item, at[1..], action) and after_edit(item, at[1..], action) is not :value(_, :optional)
+    }
+    (:items, :items(items)) => every item in items { fits(item, at[1..], action) }
+    else => false
+  }
+}
+
+pub spec fn action_fits(node: Node, action: Action) -> Bool {
+  match action {
+    :add(to, _) => is_free(node, to)
+    :drop(from) => from.size > 0 and found(node, from) is not none
+    :move(from, to) => {
+      from.size > 0 and found(node, from) is not none and is_free(detached(node, from), to)
+    }
+    :wrap(_) => true
+    :unwrap(name) => node is :object(_, [only]) and only.name == name
+    :change_default(_) => node is :value(_, :default(_, _)) | :json(_)
+  }
+}
+
+// Whether the names lead to an object that has no field with the last of them, and room for one.
+pub spec fn is_free(node: Node, names: [Text]) -> Bool {
+  decreases names.size
+
+  if names.size == 0 { return false }
+  :object(_, fields) = node else return false
+  if names.size == 1 {
+    return position(fields, names[0]) is none and fields.size < 1 << 48
+  }
+
+  position(fields, names[0]) is some(index) and is_free(fields[index].node, names[1..])
+}

@@ -3,7 +3,7 @@ import ./declarations { Step }
 import ./documents { Cell }
 import ./edits { Edit }
 import ./laws
-import ./meaning { after_all, filled }
+import ./meaning { after_all, all_fit, filled }
 import ./nodes { Node }
 import ./planner
 
@@ -23,10 +23,12 @@ pub type Stage {
 }
   claim gives_outcome(@plan, @schema, @outcome)
 
-// For every document, running the edits in turn gives the same tree as filling the outcome.
+// For every document, the edits all fit, and running them in turn gives the same tree as filling
+// the outcome.
 pub spec fn gives_outcome(changes: [Edit], schema: Node, outcome: Node) -> Bool {
   every row: List<Cell> {
-    after_all(filled(schema, row), changes) == filled(outcome, row)
+    all_fit(filled(schema, row), changes)
+      and after_all(filled(schema, row), changes) == filled(outcome, row)
   }
 }
 
@@ -80,6 +82,10 @@ fn outcome_of(schema: Node, changes: [Edit]) -> Node? {
   edits.apply_all(edit node, changes) catch _ { return none }
   prove every row: List<Cell> { after_all(filled(schema, row), changes) == filled(node, row) } by {
     laws.steps_commute_with_filling(schema, changes, row)
+  }
+
+  prove every row: List<Cell> { all_fit(filled(schema, row), changes) } by {
+    laws.steps_fit_documents(schema, changes, row)
   }
 
   node
