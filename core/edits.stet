@@ -1,5 +1,6 @@
 // Runs one step on a tree.
 import ./declarations { Reason, Step }
+import ./declared { action_of, lists_in, names_in, place_of }
 import ./meaning {
   action_fits, all_fit, fits, is_free, after_action, after_all, after_edit, attached, detached,
   found, has_named_fields, has_parent, position, reads_nothing,
@@ -13,6 +14,8 @@ pub type Edit {
   pub readonly at: List<Segment>,
   pub readonly action: Action,
 }
+  // An edit does what its step says.
+  claim @at == place_of(@step) and @action == action_of(@step)
   claim reads_nothing(@action)
 
 // A List<Text> leads from that node down through objects. A rename is a move.
@@ -41,7 +44,7 @@ pub fn compile(step: Step) -> Edit fails Reason {
     }
     :rename(path, name) => {
       (at, from) = split_field_path(path)
-      compile_move(step, at, from, from[..from.size - 1] + [checked_name(name)])
+      Edit { step, at, action: checked_move(from, from[..from.size - 1] + [checked_name(name)]) }
     }
     :move(path, destination) => {
       (at, from) = split_field_path(path)
@@ -49,7 +52,7 @@ pub fn compile(step: Step) -> Edit fails Reason {
 
       // Many items have no single value to give, and an empty list has nowhere to keep one.
       if at != destination_at { fail :across_a_list }
-      compile_move(step, at, from, to)
+      Edit { step, at, action: checked_move(from, to) }
     }
     :wrap(path, name) => Edit { step, at: parse_path(path), action: :wrap(checked_name(name)) }
     :unwrap(path, name) => Edit { step, at: parse_path(path), action: :unwrap(checked_name(name)) }
@@ -59,9 +62,9 @@ pub fn compile(step: Step) -> Edit fails Reason {
   }
 }
 
-fn compile_move(step: Step, at: [Segment], from: [Text], to: [Text]) -> Edit fails Reason {
+fn checked_move(from: [Text], to: [Text]) -> Action fails Reason {
   if to.first_items(from.size) == from { fail :into_itself }
-  Edit { step, at, action: :move(from, to) }
+  :move(from, to)
 }
 
 fn parse_path(text: Str) -> List<Segment> fails Reason {
@@ -70,8 +73,14 @@ fn parse_path(text: Str) -> List<Segment> fails Reason {
 
 // Splits a path after its last [], and returns the rest as names.
 fn split_field_path(text: Str) -> (List<Segment>, List<Text>) fails Reason {
+  claim if succeeds { result.0 == lists_in(text) and result.1 == names_in(text) }
+
   var at = parse_path(text), names = List<Text>()
+  spec whole = at
   while at.last() is some(:field(name)) {
+    invariant at.size + names.size == whole.size and at == whole[..at.size]
+    invariant every i, each_name in names { whole[at.size + i] == :field(each_name) }
+
     names.insert(0, name)
     _ = at.pop()
   }

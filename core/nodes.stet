@@ -1,6 +1,7 @@
 // The tree that steps work on.
 import json
 import ./declarations { Reason, Shape }
+import ./declared { by_name, node_of }
 import ./meaning { is_new, without_origins }
 
 // Reads as deep as the JSON library can, and not just its usual 100 levels.
@@ -29,7 +30,7 @@ pub type Origin = Int?
 pub type Rule = required | optional | default(given: Text, current: Text)
 
 pub fn from_shape(shape: Shape) -> Node fails Reason {
-  claim if succeeds { is_new(result) }
+  claim if succeeds { result == node_of(shape) and is_new(result) }
 
   match shape {
     :required => :value(none, :required)
@@ -40,7 +41,10 @@ pub fn from_shape(shape: Shape) -> Node fails Reason {
     :list(item) => :list(none, from_shape(item))
     :object(members) => {
       var fields = List<Field>()
-      for (name, member) in members {
+      spec declared = members.map(member => Field { name: member.0, node: node_of(member.1) })
+      for done, (name, member) in members {
+        invariant fields == by_name(declared[..done])
+
         if name.is_empty() { fail :empty_name }
         insert_field(edit fields, name, from_shape(member))
       }

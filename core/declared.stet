@@ -1,0 +1,86 @@
+// What declared shapes and steps mean, as plain definitions for the claims. They start from
+// `paths.parse`, which is only tested.
+import ./declarations { Shape, Step }
+import ./edits { Action }
+import ./meaning { after_edit, fits, inserted }
+import ./nodes { Field, Node }
+import ./paths { Segment }
+
+// The schema that a shape declares, before it's numbered.
+pub spec fn node_of(shape: Shape) -> Node {
+  match shape {
+    :required => :value(none, :required)
+    :optional => :value(none, :optional)
+    :default(value) => :value(none, :default(value.json(), value.json()))
+    :list(item) => :list(none, node_of(item))
+    :object(members) => {
+      :object(none, by_name(members.map(member => Field {
+        name: member.0,
+        node: node_of(member.1),
+      })))
+    }
+  }
+}
+
+pub spec fn by_name(fields: [Field]) -> [Field] {
+  claim result.size == fields.size
+
+  last = fields.last() else return []
+  inserted(by_name(fields[..fields.size - 1]), last.name, last.node)
+}
+
+// The tree after each of the steps in turn.
+pub spec fn after_steps(node: Node, steps: [Step]) -> Node {
+  last = steps.last() else return node
+  after_edit(after_steps(node, steps[..steps.size - 1]), place_of(last), action_of(last))
+}
+
+// The path of the nodes that a step acts on.
+pub spec fn place_of(step: Step) -> [Segment] {
+  match step {
+    :add(path, _) | :drop(path) | :rename(path, _) | :move(path, _) => lists_in(path)
+    :wrap(path, _) | :unwrap(path, _) | :change_default(path, _) => segments_of(path)
+  }
+}
+
+// What a step does to each of those nodes.
+pub spec fn action_of(step: Step) -> Action {
+  match step {
+    :add(path, shape) => :add(names_in(path), node_of(shape))
+    :drop(path) => :drop(names_in(path))
+    :rename(path, name) => :move(names_in(path), with_last(names_in(path), name))
+    :move(path, to) => :move(names_in(path), names_in(to))
+    :wrap(_, name) => :wrap(name)
+    :unwrap(_, name) => :unwrap(name)
+    :change_default(_, value) => :change_default(value.json())
+  }
+}
+
+pub spec fn segments_of(path: Text) -> [Segment] { parsed(path) else [] }
+
+// To a proof, this is none if the parser doesn't return.
+fn parsed(path: Str) -> List<Segment>? { paths.parse(path) }
+
+// The part of a path up to its last [].
+pub spec fn lists_in(path: Text) -> [Segment] {
+  segments = segments_of(path)
+  segments[..after_last_list(segments)]
+}
+
+// The names that follow a path's last [].
+pub spec fn names_in(path: Text) -> [Text] {
+  segments = segments_of(path)
+  segments[after_last_list(segments)..].map(segment => if segment is :field(name) {
+    name
+  } else {
+    ""
+  })
+}
+
+pub spec fn after_last_list(segments: [Segment]) -> Int {
+  if segments.find_last_where(segment => segment is :items) is some(index) { index + 1 } else { 0 }
+}
+
+spec fn with_last(names: [Text], name: Text) -> [Text] {
+  if names.is_empty() { [] } else { names.with_item_at(names.size - 1, name) }
+}
