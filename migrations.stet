@@ -131,22 +131,14 @@ spec fn steps_of(releases: [Release]) -> [Step] { releases.flat_map(release => r
 
 fn first_schema(history: History) -> Node fails Reason {
   schema = nodes.from_shape(:object(history.fields))
-  check_version_field(schema, history.version_field)
+  edits.check_version_field(schema, history.version_field)
   schema.numbered()
 }
 
 fn advance(edit schema: Node, step: Step, version_field: Str) -> Edit fails Reason {
   change = edits.compile(step)
-  edits.apply(edit schema, change.at, change.action)
-  check_version_field(schema, version_field)
+  edits.advance(edit schema, change, version_field)
   change
-}
-
-// A field with this name would collide with the document's version.
-fn check_version_field(schema: Node, version_field: Str) fails Reason {
-  if schema is :object(_, fields) and fields.any(field => field.name == version_field) {
-    fail :already_exists(version_field)
-  }
 }
 
 pub fn Chain.latest_version(self) -> Int { @stages[@stages.size - 1].version }

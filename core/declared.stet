@@ -2,7 +2,7 @@
 // `paths.parse`, which is only tested.
 import ./declarations { Shape, Step }
 import ./edits { Action }
-import ./meaning { after_edit, fits, inserted }
+import ./meaning { after_edit, fits, found, inserted }
 import ./nodes { Field, Node }
 import ./paths { Segment }
 
@@ -28,6 +28,61 @@ pub spec fn by_name(fields: [Field]) -> [Field] {
   last = fields.last() else return []
   inserted(by_name(fields[..fields.size - 1]), last.name, last.node)
 }
+
+// Whether an object's names are all different and none is empty, and no list has optional items.
+pub spec fn is_valid_shape(shape: Shape) -> Bool {
+  match shape {
+    :required | :optional | :default(_) => true
+    :list(item) => item is not :optional and is_valid_shape(item)
+    :object(members) => every i, member in members {
+      member.0.size > 0
+        and is_valid_shape(member.1)
+        and every j in 0..i { members[j].0 != member.0 }
+    }
+  }
+}
+
+// Whether a document has to supply a value for this node, or for one inside it.
+pub spec fn is_required(node: Node) -> Bool {
+  if node is :object(_, fields) {
+    any field in fields { is_required(field.node) }
+  } else {
+    node is :value(_, :required)
+  }
+}
+
+// Whether the steps can be a release for this schema.
+pub spec fn steps_fit(schema: Node, steps: [Step], version_field: Text) -> Bool {
+  every i, step in steps {
+    step_fits(after_steps(schema, steps[..i]), step, version_field)
+  }
+}
+
+pub spec fn step_fits(schema: Node, step: Step, version_field: Text) -> Bool {
+  is_well_formed(step)
+    and fits(schema, place_of(step), action_of(step))
+    and found(after_edit(schema, place_of(step), action_of(step)), [version_field]) is none
+}
+
+// Whether a step could fit some schema.
+pub spec fn is_well_formed(step: Step) -> Bool {
+  match step {
+    :add(path, shape) =>
+      names_a_field(path) and is_valid_shape(shape) and not is_required(node_of(shape))
+    :drop(path) => names_a_field(path)
+    :rename(path, name) => names_a_field(path) and name.size > 0 and names_in(path).last() != name
+    :move(path, to) => {
+      names_a_field(path)
+        and names_a_field(to)
+        and lists_in(path) == lists_in(to)
+        and not names_in(path).is_prefix_of(names_in(to))
+    }
+    :wrap(path, name) | :unwrap(path, name) => parsed(path) is not none and name.size > 0
+    :change_default(path, _) => parsed(path) is not none
+  }
+}
+
+spec fn names_a_field(path: Text) -> Bool { names_in(path).size > 0 }
 
 // The tree after each of the steps in turn.
 pub spec fn after_steps(node: Node, steps: [Step]) -> Node {

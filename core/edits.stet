@@ -1,6 +1,8 @@
 // Runs one step on a tree.
 import ./declarations { Reason, Step }
-import ./declared { action_of, lists_in, names_in, place_of }
+import ./declared {
+  action_of, is_required, is_well_formed, step_fits, lists_in, names_in, place_of,
+}
 import ./meaning {
   action_fits, all_fit, fits, is_free, after_action, after_all, after_edit, attached, detached,
   found, has_named_fields, has_parent, position, reads_nothing,
@@ -16,7 +18,7 @@ pub type Edit {
 }
   // An edit does what its step says.
   claim @at == place_of(@step) and @action == action_of(@step)
-  claim reads_nothing(@action)
+  claim is_well_formed(@step) and reads_nothing(@action)
 
 // A List<Text> leads from that node down through objects. A rename is a move.
 pub type Action =
@@ -29,6 +31,7 @@ pub type Action =
 
 // Refuses a step that would be wrong whatever the schema.
 pub fn compile(step: Step) -> Edit fails Reason {
+  claim succeeds == is_well_formed(step)
   claim if succeeds { identical(result.step, step) }
 
   match step {
@@ -73,6 +76,7 @@ fn parse_path(text: Str) -> List<Segment> fails Reason {
 
 // Splits a path after its last [], and returns the rest as names.
 fn split_field_path(text: Str) -> (List<Segment>, List<Text>) fails Reason {
+  claim succeeds == (names_in(text).size > 0)
   claim if succeeds { result.0 == lists_in(text) and result.1 == names_in(text) }
 
   var at = parse_path(text), names = List<Text>()
@@ -96,10 +100,30 @@ fn checked_name(name: Str) -> Text fails Reason {
 
 // Whether an older document would have to supply a value for this new node.
 fn needs_a_value(node: Node) -> Bool {
+  claim result == is_required(node)
+
   match node {
     :value(_, rule) => rule is :required
     :object(_, fields) => fields.any(field => needs_a_value(field.node))
     :list(_, _) | :json(_) | :items(_) => false
+  }
+}
+
+// Takes a schema past one more of a release's steps.
+pub fn advance(edit schema: Node, change: Edit, version_field: Str) fails Reason {
+  claim succeeds == step_fits(old schema, change.step, version_field)
+  claim if succeeds { schema == after_edit(old schema, change.at, change.action) }
+
+  apply(edit schema, change.at, change.action)
+  check_version_field(schema, version_field)
+}
+
+// A field with this name would collide with the document's version.
+pub fn check_version_field(schema: Node, version_field: Str) fails Reason {
+  claim succeeds == (found(schema, [version_field]) is none)
+
+  if schema is :object(_, fields) and fields.any(field => field.name == version_field) {
+    fail :already_exists(version_field)
   }
 }
 

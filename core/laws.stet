@@ -1,4 +1,5 @@
 // Proves that it makes no difference whether steps run before or after a schema is filled.
+import ./declared { after_steps }
 import ./documents { Cell }
 import ./edits { Action, Edit }
 import ./meaning {
@@ -196,4 +197,11 @@ proof fn places_stay_free(node: Node, names: [Text], row: [Cell]) {
   if names.size > 1 and node is :object(_, fields) and position(fields, names[0]) is some(index) {
     places_stay_free(fields[index].node, names[1..], row)
   }
+}
+
+// Edits do what their steps say.
+pub proof fn edits_follow_steps(node: Node, changes: [Edit]) {
+  claim after_all(node, changes) == after_steps(node, changes.map(change => change.step))
+
+  if changes.size > 0 { edits_follow_steps(node, changes[..changes.size - 1]) }
 }

@@ -1,7 +1,7 @@
 // The tree that steps work on.
 import json
 import ./declarations { Reason, Shape }
-import ./declared { by_name, node_of }
+import ./declared { by_name, is_valid_shape, node_of }
 import ./meaning { is_new, without_origins }
 
 // Reads as deep as the JSON library can, and not just its usual 100 levels.
@@ -30,6 +30,7 @@ pub type Origin = Int?
 pub type Rule = required | optional | default(given: Text, current: Text)
 
 pub fn from_shape(shape: Shape) -> Node fails Reason {
+  claim succeeds == is_valid_shape(shape)
   claim if succeeds { result == node_of(shape) and is_new(result) }
 
   match shape {
@@ -44,6 +45,14 @@ pub fn from_shape(shape: Shape) -> Node fails Reason {
       spec declared = members.map(member => Field { name: member.0, node: node_of(member.1) })
       for done, (name, member) in members {
         invariant fields == by_name(declared[..done])
+        invariant is_valid_shape(:object(members[..done]))
+        invariant every field in fields {
+          any i in 0..done { members[i].0 == field.name }
+        }
+
+        invariant every i in 0..done {
+          any field in fields { members[i].0 == field.name }
+        }
 
         if name.is_empty() { fail :empty_name }
         insert_field(edit fields, name, from_shape(member))

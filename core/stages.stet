@@ -1,5 +1,6 @@
 // One version of a chain, with the two shortcuts from there to the latest version.
 import ./declarations { Step }
+import ./declared { after_steps, steps_fit }
 import ./documents { Cell }
 import ./edits { Edit }
 import ./laws
@@ -42,13 +43,14 @@ pub fn Stage.new(
   claim result.version == version and result.schema == schema and result.first_edit == first_edit
   claim first_edit <= changes.size and gives_outcome(changes[first_edit..], schema, result.outcome)
   claim result.plan.size <= changes.size - first_edit
+  claim steps_fit(schema, result.plan.map(change => change.step), version_field)
 
   declared = changes[first_edit..]
-  outcome =
-    outcome_of(schema, declared) else panic("the steps have been checked against this schema")
+  outcome = outcome_of(schema, declared, version_field)
+    else panic("the steps have been checked against this schema")
   proposal = planner.propose(schema, outcome, version_field, declared.size)
   squashed = if proposal is some(steps) {
-    accepted(steps, schema, outcome, declared.size)
+    accepted(steps, schema, outcome, declared.size, version_field)
   } else {
     none
   }
@@ -58,14 +60,22 @@ pub fn Stage.new(
 }
 
 // The planner isn't trusted, and once in a while it finds a longer way than the author did.
-fn accepted(proposal: [Step], schema: Node, outcome: Node, max_steps: Int) -> List<Edit>? {
+fn accepted(
+  proposal: [Step],
+  schema: Node,
+  outcome: Node,
+  max_steps: Int,
+  version_field: Str,
+) -> List<Edit>? {
   claim if result is some(plan) {
-    gives_outcome(plan, schema, outcome) and plan.size <= max_steps
+    gives_outcome(plan, schema, outcome)
+      and plan.size <= max_steps
+      and steps_fit(schema, plan.map(change => change.step), version_field)
   }
 
   if proposal.size > max_steps { return none }
   plan = proposal.map(step => edits.compile(step)) catch _ { return none }
-  planned = try outcome_of(schema, plan)
+  planned = try outcome_of(schema, plan, version_field)
   if planned.without_object_origins() != outcome.without_object_origins() { return none }
   prove every row: List<Cell> { filled(planned, row) == filled(outcome, row) } by {
     laws.object_origins_are_ignored(planned, row)
@@ -75,11 +85,23 @@ fn accepted(proposal: [Step], schema: Node, outcome: Node, max_steps: Int) -> Li
   plan
 }
 
-fn outcome_of(schema: Node, changes: [Edit]) -> Node? {
-  claim if result is some(outcome) { gives_outcome(changes, schema, outcome) }
+// Returns none unless the edits could be a release of their own.
+fn outcome_of(schema: Node, changes: [Edit], version_field: Str) -> Node? {
+  spec steps = changes.map(change => change.step)
+
+  claim if result is some(outcome) {
+    gives_outcome(changes, schema, outcome) and steps_fit(schema, steps, version_field)
+  }
 
   var node = schema
-  edits.apply_all(edit node, changes) catch _ { return none }
+  for done, change in changes {
+    invariant node == after_all(schema, changes[..done]) and all_fit(schema, changes[..done])
+    invariant node == after_steps(schema, steps[..done])
+    invariant steps_fit(schema, steps[..done], version_field)
+
+    edits.advance(edit node, change, version_field) catch _ { return none }
+  }
+
   prove every row: List<Cell> { after_all(filled(schema, row), changes) == filled(node, row) } by {
     laws.steps_commute_with_filling(schema, changes, row)
   }
