@@ -67,6 +67,9 @@ fn accepted(
   max_steps: Int,
   version_field: Str,
 ) -> List<Edit>? {
+  // No proposal can stop a chain from being built.
+  claim never panics except ["deep recursion", "deep values"]
+
   claim if result is some(plan) {
     gives_outcome(plan, schema, outcome)
       and plan.size <= max_steps
