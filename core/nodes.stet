@@ -3,6 +3,7 @@ import json
 import ./declarations { Reason, Shape }
 import ./declared { by_name, is_valid_shape, node_of }
 import ./meaning { is_new, without_origins }
+import ./numbering { has_current_defaults, is_numbered, node_count }
 
 // Reads as deep as the JSON library can, and not just its usual 100 levels.
 pub const any_depth = json.Options { max_depth: 10_000 }
@@ -106,21 +107,34 @@ pub fn Node.without_object_origins(self) -> Node {
 // Returns the schema that reads documents of the version that this one has reached. Its nodes are
 // numbered in order, each object before its fields.
 pub fn Node.numbered(self) -> Node {
+  claim has_current_defaults(result, self) and is_numbered(result, 0)
+
   var next = 0
   number_from(self, edit next)
 }
 
 fn number_from(node: Node, edit next: Int) -> Node {
+  claim has_current_defaults(result, node)
+  claim is_numbered(result, old next) and next == old next + node_count(result)
+
   origin = next
   next += 1
   match node {
     :value(_, :default(_, current)) => :value(origin, :default(current, current))
     :value(_, rule) => :value(origin, rule)
     :object(_, fields) => {
-      :object(origin, fields.map(field => Field {
-        name: field.name,
-        node: number_from(field.node, edit next),
-      }))
+      var done = List<Field>()
+      for at, field in fields {
+        invariant done.size == at and next == origin + node_count(:object(origin, done))
+        invariant is_numbered(:object(origin, done), origin)
+        invariant every i in 0..at {
+          done[i].name == fields[i].name and has_current_defaults(done[i].node, fields[i].node)
+        }
+
+        done.push(Field { name: field.name, node: number_from(field.node, edit next) })
+      }
+
+      :object(origin, done)
     }
     :list(_, item) => :list(origin, item.numbered())
     :json(_) | :items(_) => panic("only a schema is numbered")

@@ -1,0 +1,39 @@
+// What it means to number a schema, as plain definitions for the claims.
+import ./nodes { Node }
+
+// Whether the two differ only in their numbers, except that `schema` gives a document the defaults
+// that are current in `node`.
+pub spec fn has_current_defaults(schema: Node, node: Node) -> Bool {
+  match (schema, node) {
+    (:value(_, rule), :value(_, :default(_, current))) => rule == :default(current, current)
+    (:value(_, rule), :value(_, same_rule)) => rule == same_rule
+    (:object(_, fields), :object(_, same_fields)) => {
+      fields.size == same_fields.size and every i, field in fields {
+        field.name == same_fields[i].name and has_current_defaults(field.node, same_fields[i].node)
+      }
+    }
+    (:list(_, item), :list(_, same_item)) => has_current_defaults(item, same_item)
+    else => false
+  }
+}
+
+// Whether the nodes count up from `first`, each object before its fields.
+pub spec fn is_numbered(schema: Node, first: Int) -> Bool {
+  match schema {
+    :value(some(origin), _) => origin == first
+    :object(some(origin), fields) => {
+      origin == first and every i, field in fields {
+        is_numbered(field.node, first + 1 + fields[..i].sum(earlier => node_count(earlier.node)))
+      }
+    }
+    :list(some(origin), item) => origin == first and is_numbered(item, 0)
+    else => false
+  }
+}
+
+// A list counts as one, since its item is numbered by itself.
+pub spec fn node_count(node: Node) -> Int {
+  claim result >= 1
+
+  if node is :object(_, fields) { 1 + fields.sum(field => node_count(field.node)) } else { 1 }
+}
