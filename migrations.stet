@@ -9,6 +9,7 @@ import ./core/documents { Row }
 import ./core/edits { Edit }
 import ./core/meaning { after_all, all_find_their_fields }
 import ./core/nodes { Node }
+import ./core/numbering { is_numbered }
 import ./core/stages { Stage, gives_outcome }
 
 pub type History = declarations.History
@@ -93,6 +94,7 @@ pub fn Chain.new(history: History) -> Chain fails Refusal {
     invariant schema == after_all(first, changes) and all_find_their_fields(first, changes)
     invariant identical(changes.map(change => change.step), steps_of(history.releases[..at]))
     invariant starts.size == at + 1 and starts[0] == (history.first_version, first, 0)
+    invariant every start in starts { is_numbered(start.1, 0) }
     invariant every i in 0..at {
       starts[i + 1].0 == history.releases[i].version
         and starts[i + 1].2 == steps_of(history.releases[..i + 1]).size

@@ -2,6 +2,8 @@
 import json
 import ./meaning { filled }
 import ./nodes { Field, Node }
+import ./numbering { is_numbered, node_count }
+import ./reading { document_tree, is_read }
 
 // What a document, or an item of a list, holds for each node of its schema, by the node's number.
 pub type Row = List<Cell>
@@ -9,39 +11,72 @@ pub type Cell = empty | json(Text) | rows(List<List<Cell>>)
 
 // Fails if the document lacks a required value, or has a member that the schema doesn't.
 pub fn read(schema: Node, document: json.Node, version_field: Str) -> Row fails json.Error {
+  proved require is_numbered(schema, 0)
+  claim if succeeds { filled(schema, result) == document_tree(schema, document) }
+
   var row = Row()
   read_into(edit row, schema, document, version_field)
+  proof reading.filling_gives_the_document(row, schema, document)
   row
 }
 
 // Pushes cells in the order in which `Node.numbered` counts. `ignored` names a member that's
 // allowed here without being a field.
 fn read_into(edit row: Row, schema: Node, source: json.Node, ignored: Str?) fails json.Error {
-  is_missing = source.value() is :missing
+  proved require is_numbered(schema, row.size)
+  claim if succeeds {
+    (old row).is_prefix_of(row) and row.size == old row.size + node_count(schema)
+  }
+
+  claim if succeeds { is_read(row, schema, source) }
+
   match schema {
-    :value(_, rule) => {
-      if is_missing and rule is :required { fail source.error("is needed") }
-      row.push(if is_missing { :empty } else { :json(source.json()) })
+    :value(_, rule) => match text_of(source) {
+      some(text) => row.push(:json(text))
+      none if rule is :required => fail source.error("is needed")
+      none => row.push(:empty)
     }
     :object(_, fields) => {
-      if not is_missing { refuse_unknown_members(fields, source, ignored) }
+      if source.value() is not :missing { refuse_unknown_members(fields, source, ignored) }
       row.push(:empty)
-      for field in fields { read_into(edit row, field.node, source.at(field.name), none) }
+      for done, field in fields {
+        invariant (old row).is_prefix_of(row)
+        invariant row.size
+          == old row.size + 1 + fields[..done].sum(earlier => node_count(earlier.node))
+        invariant every i in 0..done { is_read(row, fields[i].node, source.at(fields[i].name)) }
+
+        spec before = row
+        read_into(edit row, field.node, source.at(field.name), none)
+        prove every i in 0..done { is_read(row, fields[i].node, source.at(fields[i].name)) } by {
+          reading.later_cells_are_ignored(before, row, fields[i].node, source.at(fields[i].name))
+        }
+      }
     }
     :list(_, item) => {
+      items = items_in(source)
       var rows = List<Row>()
-      if not is_missing {
-        for each_item in source.items() {
-          var item_row = Row()
-          read_into(edit item_row, item, each_item, none)
-          rows.push(item_row)
-        }
+      for done, each_item in items {
+        invariant rows.size == done and every i in 0..done { is_read(rows[i], item, items[i]) }
+
+        var item_row = Row()
+        read_into(edit item_row, item, each_item, none)
+        rows.push(item_row)
       }
 
       row.push(:rows(rows))
     }
     :json(_) | :items(_) => panic("a document is read by a schema")
   }
+}
+
+// Returns a value's JSON, or none if the document leaves it out.
+pub fn text_of(source: json.Node) -> Text? {
+  if source.value() is :missing { none } else { source.json() }
+}
+
+// A list that the document leaves out has no items.
+pub fn items_in(source: json.Node) -> List<json.Node> fails json.Error {
+  if source.value() is :missing { [] } else { source.items().list() }
 }
 
 // An unknown member would be lost, or would collide with a field of a later version.

@@ -1,0 +1,107 @@
+// What a document holds, with no rows or numbers in between, and why filling a schema gives that.
+import json
+import ./documents { Cell, items_in, text_of }
+import ./meaning { filled }
+import ./nodes { Field, Node }
+
+// The schema with the document's value for each field, looked up by name. A field that the document
+// leaves out stays as it is, with its default.
+pub spec fn document_tree(schema: Node, source: json.Node) -> Node {
+  decreases (weight(schema), 0)
+
+  match schema {
+    :value(_, _) => if text_of(source) is some(text) { :json(text) } else { schema }
+    :object(_, fields) => :object(none, document_fields(fields, source))
+    :list(_, item) => :items(document_items(item, list_in(source) else []))
+    :json(_) | :items(_) => schema
+  }
+}
+
+spec fn document_fields(fields: [Field], source: json.Node) -> [Field] {
+  decreases (fields.sum(field => weight(field.node)), fields.size)
+  claim result.size == fields.size
+  claim every i, field in fields {
+    result[i] == Field { name: field.name, node: document_tree(field.node, source.at(field.name)) }
+  }
+
+  last = fields.last() else return []
+  node = document_tree(last.node, source.at(last.name))
+  document_fields(fields[..fields.size - 1], source) + [Field { name: last.name, node }]
+}
+
+spec fn document_items(item: Node, items: [json.Node]) -> [Node] {
+  decreases (weight(item), items.size)
+  claim result.size == items.size
+  claim every i in 0..items.size { result[i] == document_tree(item, items[i]) }
+
+  last = items.last() else return []
+  document_items(item, items[..items.size - 1]) + [document_tree(item, last)]
+}
+
+// To a proof, this is also none if the call doesn't return.
+fn list_in(source: json.Node) -> List<json.Node>? {
+  items_in(source) catch _ { none }
+}
+
+// Whether the row has each of the document's values at the number of its field.
+pub spec fn is_read(row: [Cell], schema: Node, source: json.Node) -> Bool {
+  decreases weight(schema)
+
+  match schema {
+    :value(some(origin), _) => 0 <= origin < row.size and match text_of(source) {
+      some(text) => row[origin] == :json(text)
+      none => row[origin] is :empty
+    }
+    :object(_, fields) => every field in fields { is_read(row, field.node, source.at(field.name)) }
+    :list(some(origin), item) => {
+      row.get(origin) is some(:rows(rows))
+        and list_in(source) is some(items)
+        and rows.size == items.size
+        and every i in 0..rows.size { is_read(rows[i], item, items[i]) }
+    }
+    else => false
+  }
+}
+
+pub proof fn later_cells_are_ignored(row: [Cell], longer: [Cell], schema: Node, source: json.Node) {
+  require is_read(row, schema, source), row.is_prefix_of(longer)
+  decreases weight(schema)
+  claim is_read(longer, schema, source)
+
+  if schema is :object(_, fields) {
+    prove every field in fields { is_read(longer, field.node, source.at(field.name)) } by {
+      later_cells_are_ignored(row, longer, field.node, source.at(field.name))
+    }
+  }
+}
+
+pub proof fn filling_gives_the_document(row: [Cell], schema: Node, source: json.Node) {
+  require is_read(row, schema, source)
+  decreases weight(schema)
+  claim filled(schema, row) == document_tree(schema, source)
+
+  if schema is :object(_, fields) {
+    prove every field in fields {
+      filled(field.node, row) == document_tree(field.node, source.at(field.name))
+    } by {
+      filling_gives_the_document(row, field.node, source.at(field.name))
+    }
+  } else if schema is :list(some(origin), item)
+      and row[origin] is :rows(rows)
+      and list_in(source) is some(items) {
+    prove every i in 0..rows.size { filled(item, rows[i]) == document_tree(item, items[i]) } by {
+      filling_gives_the_document(rows[i], item, items[i])
+    }
+  }
+}
+
+// Shows that the recursions above end.
+spec fn weight(schema: Node) -> Int {
+  claim result >= 1
+
+  match schema {
+    :object(_, fields) => 1 + fields.sum(field => weight(field.node))
+    :list(_, item) => 1 + weight(item)
+    else => 1
+  }
+}
