@@ -5,9 +5,12 @@ pub module
 
 import json { Json }
 import ./core/declarations
+import ./core/declared { after_steps, all_find_their_fields, steps_fit }
 import ./core/documents { Row }
 import ./core/edits { Edit }
-import ./core/meaning { after_all, all_find_their_fields }
+import ./core/histories {
+  index_of, is_valid, last_version, schema_of, steps_of, steps_since, version_at,
+}
 import ./core/nodes { Node }
 import ./core/numbering { is_numbered }
 import ./core/stages { Stage, gives_outcome }
@@ -52,35 +55,45 @@ Plan is Shown {
 }
 
 // A history whose steps have all been checked. Build it once, and use it for every document.
-pub type Chain { version_field: Text, edits: List<Edit>, stages: List<Stage> } where stages.size > 0
+pub type Chain {
+  version_field: Text,
+  edits: List<Edit>,
+  stages: List<Stage>,
+  history: ProofOnly<History>,  // The claims are about what the author declared.
+} where stages.size > 0
+  claim is_valid(@history) and @version_field == @history.version_field
+  claim @stages.size == @history.releases.size + 1
+
+  // Each version has a stage with its schema, which starts at the first step that came after it.
+  claim every index, stage in @stages {
+    stage.version == version_at(@history, index)
+      and stage.schema == schema_of(@history, index)
+      and stage.first_edit <= @edits.size
+      and identical(
+        @edits[stage.first_edit..].map(change => change.step),
+        steps_since(@history, index),
+      )
+  }
+
   // For every document, a stage's outcome is what the steps since its version would give.
   claim every stage in @stages {
     stage.first_edit <= @edits.size
       and gives_outcome(@edits[stage.first_edit..], stage.schema, stage.outcome)
       and stage.plan.size <= @edits.size - stage.first_edit
+      and steps_fit(stage.schema, stage.plan.map(change => change.step), @version_field)
   }
 
 // Derives each version's schema from the first, and refuses the first step that doesn't fit.
 pub fn Chain.new(history: History) -> Chain fails Refusal {
-  // The chain has each declared step, and a stage for each version that starts at the right one.
-  claim if succeeds {
-    identical(result.edits.map(change => change.step), steps_of(history.releases))
-  }
-
-  claim if succeeds { result.stages.size == history.releases.size + 1 }
-  claim if succeeds {
-    result.stages[0].version == history.first_version and result.stages[0].first_edit == 0
-  }
-
-  claim if succeeds {
-    every at, release in history.releases {
-      result.stages[at + 1].version == release.version
-        and result.stages[at + 1].first_edit == steps_of(history.releases[..at + 1]).size
-    }
-  }
+  claim succeeds == is_valid(history)
+  claim if succeeds { identical(result.history, history) }
 
   // A step that names a field that's missing at its stage is refused.
-  claim if succeeds { all_find_their_fields(result.stages[0].schema, result.edits) }
+  claim if succeeds {
+    every index, release in history.releases {
+      all_find_their_fields(schema_of(history, index), release.steps)
+    }
+  }
 
   var version = history.first_version
   var schema = first_schema(history) catch reason {
@@ -89,15 +102,21 @@ pub fn Chain.new(history: History) -> Chain fails Refusal {
 
   var changes = List<Edit>()
   var starts: List<(Int, Node, Size)> = [(version, schema, 0)]
-  spec first = schema
   for at, release in history.releases {
-    invariant schema == after_all(first, changes) and all_find_their_fields(first, changes)
+    invariant version == version_at(history, at) and schema == schema_of(history, at)
     invariant identical(changes.map(change => change.step), steps_of(history.releases[..at]))
-    invariant starts.size == at + 1 and starts[0] == (history.first_version, first, 0)
-    invariant every start in starts { is_numbered(start.1, 0) }
+    invariant starts.size == at + 1
+    invariant every i, start in starts {
+      start.0 == version_at(history, i)
+        and start.1 == schema_of(history, i)
+        and is_numbered(start.1, 0)
+        and start.2 == steps_of(history.releases[..i]).size
+    }
+
     invariant every i in 0..at {
-      starts[i + 1].0 == history.releases[i].version
-        and starts[i + 1].2 == steps_of(history.releases[..i + 1]).size
+      history.releases[i].version > version_at(history, i)
+        and steps_fit(schema_of(history, i), history.releases[i].steps, history.version_field)
+        and all_find_their_fields(schema_of(history, i), history.releases[i].steps)
     }
 
     if release.version <= version {
@@ -105,36 +124,56 @@ pub fn Chain.new(history: History) -> Chain fails Refusal {
     }
 
     version = release.version
-    for index, step in release.steps {
-      invariant schema == after_all(first, changes) and all_find_their_fields(first, changes)
-      invariant identical(
-        changes.map(change => change.step),
-        steps_of(history.releases[..at]) + release.steps[..index],
-      )
-
-      change = advance(edit schema, step, history.version_field) catch reason {
-        fail Refusal { version, step_index: index, reason }
-      }
-
-      changes.push(change)
-    }
-
-    starts.push((version, schema.numbered(), changes.size))
+    changes.append(run_release(edit schema, release, history.version_field))
+    schema = schema.numbered()
+    starts.push((version, schema, changes.size))
   }
 
   all_stages = starts.map(((number, start, first_edit)) => {
     Stage(number, start, first_edit, changes, history.version_field)
   })
 
-  Chain { version_field: history.version_field, edits: changes, stages: all_stages }
+  Chain {
+    version_field: history.version_field,
+    edits: changes,
+    stages: all_stages,
+    history: proof_only(history),
+  }
 }
-
-spec fn steps_of(releases: [Release]) -> [Step] { releases.flat_map(release => release.steps) }
 
 fn first_schema(history: History) -> Node fails Reason {
   schema = nodes.from_shape(:object(history.fields))
   edits.check_version_field(schema, history.version_field)
   schema.numbered()
+}
+
+// Takes a schema through a release's steps, and returns their edits.
+fn run_release(edit schema: Node, release: Release, version_field: Str) -> List<Edit>
+    fails Refusal {
+  claim succeeds == steps_fit(old schema, release.steps, version_field)
+  claim if succeeds {
+    schema == after_steps(old schema, release.steps)
+      and identical(result.map(change => change.step), release.steps)
+      and all_find_their_fields(old schema, release.steps)
+  }
+
+  var changes = List<Edit>()
+  for index, step in release.steps {
+    invariant schema == after_steps(old schema, release.steps[..index])
+    invariant identical(changes.map(change => change.step), release.steps[..index])
+    invariant steps_fit(old schema, release.steps[..index], version_field)
+    invariant all_find_their_fields(old schema, release.steps[..index])
+
+    // This only makes the proof quicker.
+    proof declared.one_more_step(old schema, release.steps, index, version_field)
+    change = advance(edit schema, step, version_field) catch reason {
+      fail Refusal { version: release.version, step_index: index, reason }
+    }
+
+    changes.push(change)
+  }
+
+  changes
 }
 
 fn advance(edit schema: Node, step: Step, version_field: Str) -> Edit fails Reason {
@@ -143,7 +182,11 @@ fn advance(edit schema: Node, step: Step, version_field: Str) -> Edit fails Reas
   change
 }
 
-pub fn Chain.latest_version(self) -> Int { @stages[@stages.size - 1].version }
+pub fn Chain.latest_version(self) -> Int {
+  claim result == last_version(@history)
+
+  @stages[@stages.size - 1].version
+}
 
 // Returns a version's schema, with its fields sorted by name, or none if it wasn't declared.
 pub fn Chain.schema_at(self, version: Int) -> Shape? {
@@ -218,5 +261,7 @@ fn Chain.read(self, document: Str) -> (Int, Row) fails Problem {
 }
 
 fn Chain.stage_index(self, version: Int) -> Int? {
+  claim result == index_of(@history, version)
+
   @stages.find_where(stage => stage.version == version)
 }

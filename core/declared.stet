@@ -2,7 +2,7 @@
 // `paths.parse`, which is only tested.
 import ./declarations { Shape, Step }
 import ./edits { Action }
-import ./meaning { after_edit, fits, found, inserted }
+import ./meaning { after_edit, fits, found, has_named_fields, inserted }
 import ./nodes { Field, Node }
 import ./paths { Segment }
 
@@ -53,6 +53,8 @@ pub spec fn is_required(node: Node) -> Bool {
 
 // Whether the steps can be a release for this schema.
 pub spec fn steps_fit(schema: Node, steps: [Step], version_field: Text) -> Bool {
+  opaque
+
   every i, step in steps {
     step_fits(after_steps(schema, steps[..i]), step, version_field)
   }
@@ -62,6 +64,25 @@ pub spec fn step_fits(schema: Node, step: Step, version_field: Text) -> Bool {
   is_well_formed(step)
     and fits(schema, place_of(step), action_of(step))
     and found(after_edit(schema, place_of(step), action_of(step)), [version_field]) is none
+}
+
+// What a loop over the steps needs at each one. Without it, those proofs take many seconds.
+pub proof fn one_more_step(schema: Node, steps: [Step], at: Int, version_field: Text) {
+  require 0 <= at < steps.size, steps_fit(schema, steps[..at], version_field)
+  claim if step_fits(after_steps(schema, steps[..at]), steps[at], version_field) {
+    steps_fit(schema, steps[..at + 1], version_field)
+  } else {
+    not steps_fit(schema, steps, version_field)
+  }
+}
+
+// Whether each step finds its fields in the schema that the earlier ones left.
+pub spec fn all_find_their_fields(schema: Node, steps: [Step]) -> Bool {
+  opaque
+
+  every i, step in steps {
+    has_named_fields(after_steps(schema, steps[..i]), place_of(step), action_of(step))
+  }
 }
 
 // Whether a step could fit some schema.

@@ -113,6 +113,7 @@ fn needs_a_value(node: Node) -> Bool {
 pub fn advance(edit schema: Node, change: Edit, version_field: Str) fails Reason {
   claim succeeds == step_fits(old schema, change.step, version_field)
   claim if succeeds { schema == after_edit(old schema, change.at, change.action) }
+  claim if succeeds { has_named_fields(old schema, change.at, change.action) }
 
   apply(edit schema, change.at, change.action)
   check_version_field(schema, version_field)

@@ -189,14 +189,6 @@ pub spec fn has_parent(node: Node, names: [Text]) -> Bool {
   names.size > 0 and found(node, names[..names.size - 1]) is some(:object(_, _))
 }
 
-// Whether each edit finds its fields in the schema that the earlier ones left.
-pub spec fn all_find_their_fields(schema: Node, changes: [Edit]) -> Bool {
-  last = changes.last() else return true
-  earlier = changes[..changes.size - 1]
-  all_find_their_fields(schema, earlier)
-    and has_named_fields(after_all(schema, earlier), last.at, last.action)
-}
-
 // Whether each edit fits the tree that the earlier ones left.
 pub spec fn all_fit(node: Node, changes: [Edit]) -> Bool {
   every i, change in changes {

@@ -1,6 +1,6 @@
 // One version of a chain, with the two shortcuts from there to the latest version.
 import ./declarations { Step }
-import ./declared { after_steps, steps_fit }
+import ./declared { after_steps, one_more_step, steps_fit }
 import ./documents { Cell }
 import ./edits { Edit }
 import ./laws
@@ -104,6 +104,7 @@ fn outcome_of(schema: Node, changes: [Edit], version_field: Str) -> Node? {
     invariant node == after_steps(schema, steps[..done])
     invariant steps_fit(schema, steps[..done], version_field)
 
+    proof one_more_step(schema, steps, done, version_field)  // This only makes the proof quicker.
     edits.advance(edit node, change, version_field) catch _ { return none }
   }
 
