@@ -11,9 +11,12 @@ import ./core/edits { Edit }
 import ./core/histories {
   index_of, is_valid, last_version, schema_of, steps_of, steps_since, version_at,
 }
+import ./core/laws
+import ./core/meaning { filled }
 import ./core/nodes { Node }
 import ./core/numbering { is_numbered }
-import ./core/stages { Stage, gives_outcome }
+import ./core/reading { document_tree }
+import ./core/stages { Stage, do_the_same, gives_outcome }
 
 pub type History = declarations.History
 pub type Release = declarations.Release
@@ -190,6 +193,15 @@ pub fn Chain.latest_version(self) -> Int {
 
 // Returns a version's schema, with its fields sorted by name, or none if it wasn't declared.
 pub fn Chain.schema_at(self, version: Int) -> Shape? {
+  claim identical(
+    result,
+    if index_of(@history, version) is some(index) {
+      schema_of(@history, index).shape()
+    } else {
+      none
+    },
+  )
+
   schema = @stages[try @stage_index(version)].schema
   shape = schema.shape() else panic("a default has at most 10,000 levels")
   shape
@@ -197,9 +209,23 @@ pub fn Chain.schema_at(self, version: Int) -> Shape? {
 
 // Returns the squashed plan for a version's documents, or none if it wasn't declared.
 pub fn Chain.plan_from(self, version: Int) -> Plan? {
-  claim if result is some(plan) { plan.steps.size <= plan.declared_steps }
+  claim (result is none) == (index_of(@history, version) is none)
+  claim if result is some(plan) {
+    plan.from_version == version and plan.to_version == last_version(@history)
+  }
+
+  claim if result is some(plan) and index_of(@history, version) is some(index) {
+    plan.steps.size <= plan.declared_steps == steps_since(@history, index).size
+  }
+
+  // Its steps can be a release, and they make of every document what the declared ones do.
+  claim if result is some(plan) and index_of(@history, version) is some(index) {
+    steps_fit(schema_of(@history, index), plan.steps, @history.version_field)
+      and do_the_same(schema_of(@history, index), plan.steps, steps_since(@history, index))
+  }
 
   stage = @stages[try @stage_index(version)]
+  proof stages.same_outcome(stage.schema, stage.plan, @edits[stage.first_edit..], stage.outcome)
   Plan {
     from_version: version,
     to_version: @latest_version(),
@@ -216,10 +242,33 @@ pub fn Chain.upgrade(self, document: Str) -> Text fails Problem {
   claim if @upgrade_step_by_step(document) fails problem { fails problem }
 
   claim if @version_of(document) returns version {
-    if version > @latest_version() { fails :from_the_future(version) }
+    if version > last_version(@history) {
+      fails :from_the_future(version)
+    } else if index_of(@history, version) is none {
+      fails :unknown_version(version)
+    }
   }
 
+  // A document that fits its own version's schema is accepted, and no other is. The result is what
+  // the steps since that version make of its values and that version's defaults.
+  claim if @version_of(document) returns version and index_of(@history, version) is some(index) {
+    spec schema = schema_of(@history, index)
+    spec root = parse(document).root()
+    spec tree = after_steps(document_tree(schema, root), steps_since(@history, index))
+    if documents.read(schema, root, @history.version_field) succeeds {
+      succeeds and result == documents.write(tree, @history.version_field, last_version(@history))
+    } else {
+      fails :invalid(_)
+    }
+  }
+
+  claim if @version_of(document) fails problem { fails problem }
+
   (index, row) = @read(document)
+  proof laws.edits_follow_steps(
+    filled(@stages[index].schema, row),
+    @edits[@stages[index].first_edit..],
+  )
   documents.write(documents.fill(@stages[index].outcome, row), @version_field, @latest_version())
 }
 
@@ -237,7 +286,11 @@ pub fn Chain.upgrade_step_by_step(self, document: Str) -> Text fails Problem {
 }
 
 // Returns the version that a document says it has.
-pub fn Chain.version_of(self, document: Str) -> Int fails Problem { @version_in(parse(document)) }
+pub fn Chain.version_of(self, document: Str) -> Int fails Problem {
+  claim if succeeds { result == parse(document).at(@history.version_field).int() }
+
+  @version_in(parse(document))
+}
 
 fn parse(document: Str) -> json.Doc fails Problem {
   json.parse_with(document, nodes.any_depth) catch error { fail :invalid(error) }

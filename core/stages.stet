@@ -34,6 +34,28 @@ pub spec fn gives_outcome(changes: [Edit], schema: Node, outcome: Node) -> Bool 
   }
 }
 
+// Whether two lists of steps make the same tree of every document of the schema.
+pub spec fn do_the_same(schema: Node, steps: [Step], others: [Step]) -> Bool {
+  every row: List<Cell> {
+    after_steps(filled(schema, row), steps) == after_steps(filled(schema, row), others)
+  }
+}
+
+pub proof fn same_outcome(schema: Node, changes: [Edit], others: [Edit], outcome: Node) {
+  require gives_outcome(changes, schema, outcome), gives_outcome(others, schema, outcome)
+
+  spec steps = changes.map(change => change.step)
+  spec other_steps = others.map(change => change.step)
+  claim do_the_same(schema, steps, other_steps)
+
+  prove every row: List<Cell> {
+    after_steps(filled(schema, row), steps) == after_steps(filled(schema, row), other_steps)
+  } by {
+    laws.edits_follow_steps(filled(schema, row), changes)
+    laws.edits_follow_steps(filled(schema, row), others)
+  }
+}
+
 pub fn Stage.new(
   version: Int,
   schema: Node,
