@@ -12,6 +12,7 @@ import ./core/histories {
   index_of, is_valid, last_version, schema_of, steps_of, steps_since, version_at,
 }
 import ./core/laws
+import ./core/losses { only_drops_lose }
 import ./core/meaning { filled }
 import ./core/nodes { Node }
 import ./core/numbering { is_numbered }
@@ -264,11 +265,17 @@ pub fn Chain.upgrade(self, document: Str) -> Text fails Problem {
 
   claim if @version_of(document) fails problem { fails problem }
 
+  // No value is lost, and no default is changed, unless a step drops its field.
+  claim if succeeds and index_of(@history, @version_of(document)) is some(index) {
+    spec tree = document_tree(schema_of(@history, index), parse(document).root())
+    only_drops_lose(tree, steps_since(@history, index))
+  }
+
   (index, row) = @read(document)
-  proof laws.edits_follow_steps(
-    filled(@stages[index].schema, row),
-    @edits[@stages[index].first_edit..],
-  )
+  spec as_read = filled(@stages[index].schema, row)
+  spec changes = @edits[@stages[index].first_edit..]
+  proof laws.edits_follow_steps(as_read, changes)
+  proof losses.steps_that_fit_lose_nothing(as_read, changes)
   documents.write(documents.fill(@stages[index].outcome, row), @version_field, @latest_version())
 }
 

@@ -1,0 +1,146 @@
+// Proves that only a drop loses a value, by counting values before and after each step. This
+// doesn't ask where a step should put them, so it would catch a mistake in meaning.stet too.
+import ./declarations { Step }
+import ./declared { action_of, after_steps, place_of }
+import ./edits { Action, Edit }
+import ./laws
+import ./meaning {
+  action_fits, after_action, after_all, after_edit, all_fit, attached, detached, fits, found,
+  is_free, position,
+}
+import ./nodes { Node }
+import ./paths { Segment }
+
+// Whether each of a document's values is still there after the steps, as many times as it was
+// before, apart from those that were in a field when it was dropped.
+pub spec fn only_drops_lose(tree: Node, steps: [Step]) -> Bool {
+  every value: Text {
+    copies(after_steps(tree, steps), value) >= copies(tree, value) - dropped(tree, steps, value)
+  }
+}
+
+// How many times a document holds this JSON. A field that was left out holds the default that it
+// was given, so a step that changed that default would lose a value.
+spec fn copies(tree: Node, value: Text) -> Int {
+  claim result >= 0
+
+  match tree {
+    :json(text) | :value(_, :default(text, _)) => if text == value { 1 } else { 0 }
+    :object(_, fields) => fields.sum(field => copies(field.node, value))
+    :items(items) => items.sum(item => copies(item, value))
+    :value(_, _) | :list(_, _) => 0
+  }
+}
+
+spec fn dropped(tree: Node, steps: [Step], value: Text) -> Int {
+  last = steps.last() else return 0
+  earlier = steps[..steps.size - 1]
+  dropped(tree, earlier, value)
+    + dropped_by(after_steps(tree, earlier), place_of(last), action_of(last), value)
+}
+
+// The copies in the fields that a drop names. Any other action has none.
+spec fn dropped_by(tree: Node, at: [Segment], action: Action, value: Text) -> Int {
+  decreases at.size
+
+  :drop(names) = action else return 0
+  if at.size == 0 {
+    return if found(tree, names) is some(field) { copies(field, value) } else { 0 }
+  }
+
+  match (at[0], tree) {
+    (:field(name), :object(_, fields)) => {
+      index = position(fields, name) else return 0
+      dropped_by(fields[index].node, at[1..], action, value)
+    }
+    (:items, :items(items)) => items.sum(item => dropped_by(item, at[1..], action, value))
+    else => 0
+  }
+}
+
+pub proof fn steps_that_fit_lose_nothing(tree: Node, changes: [Edit]) {
+  require all_fit(tree, changes)
+
+  spec steps = changes.map(change => change.step)
+  claim only_drops_lose(tree, steps)
+
+  laws.edits_follow_steps(tree, changes)
+  prove every value: Text {
+    copies(after_all(tree, changes), value) >= copies(tree, value) - dropped(tree, steps, value)
+  } by {
+    edits_keep(tree, changes, value)
+  }
+}
+
+proof fn edits_keep(tree: Node, changes: [Edit], value: Text) {
+  require all_fit(tree, changes)
+  claim copies(after_all(tree, changes), value)
+    >= copies(tree, value) - dropped(tree, changes.map(change => change.step), value)
+
+  if changes.last() is some(last) {
+    earlier = changes[..changes.size - 1]
+    edits_keep(tree, earlier, value)
+    laws.edits_follow_steps(tree, earlier)
+    edit_keeps(after_all(tree, earlier), last.at, last.action, value)
+  }
+}
+
+proof fn edit_keeps(tree: Node, at: [Segment], action: Action, value: Text) {
+  require fits(tree, at, action)
+  decreases at.size
+  claim copies(after_edit(tree, at, action), value)
+    >= copies(tree, value) - dropped_by(tree, at, action, value)
+
+  if at.size == 0 {
+    action_keeps(tree, action, value)
+  } else if at[0] is :field(name) {
+    if tree is :object(_, fields) and position(fields, name) is some(index) {
+      edit_keeps(fields[index].node, at[1..], action, value)
+    }
+  } else if tree is :items(items) {
+    prove every item in items {
+      copies(after_edit(item, at[1..], action), value)
+        >= copies(item, value) - dropped_by(item, at[1..], action, value)
+    } by {
+      edit_keeps(item, at[1..], action, value)
+    }
+  }
+}
+
+proof fn action_keeps(tree: Node, action: Action, value: Text) {
+  require action_fits(tree, action)
+  claim copies(after_action(tree, action), value)
+    >= copies(tree, value) - dropped_by(tree, [], action, value)
+
+  match action {
+    :add(to, added) => attaching_adds(tree, to, added, value)
+    :drop(from) => detaching_subtracts(tree, from, value)
+    :move(from, to) => {
+      detaching_subtracts(tree, from, value)
+      if found(tree, from) is some(moved) { attaching_adds(detached(tree, from), to, moved, value) }
+    }
+    :wrap(_) | :unwrap(_) | :change_default(_) => {}
+  }
+}
+
+proof fn attaching_adds(tree: Node, names: [Text], added: Node, value: Text) {
+  require is_free(tree, names)
+  decreases names.size
+  claim copies(attached(tree, names, added), value) == copies(tree, value) + copies(added, value)
+
+  if names.size > 1 and tree is :object(_, fields) and position(fields, names[0]) is some(index) {
+    attaching_adds(fields[index].node, names[1..], added, value)
+  }
+}
+
+proof fn detaching_subtracts(tree: Node, names: [Text], value: Text) {
+  require names.size > 0
+  decreases names.size
+  claim if found(tree, names) is some(field) {
+    copies(detached(tree, names), value) == copies(tree, value) - copies(field, value)
+  }
+
+  if names.size > 1 and tree is :object(_, fields) and position(fields, names[0]) is some(index) {
+    detaching_subtracts(fields[index].node, names[1..], value)
+  }
+}
