@@ -27,6 +27,12 @@ pub spec fn last_version(history: History) -> Int { version_at(history, history.
 
 // None if the version wasn't declared.
 pub spec fn index_of(history: History, version: Int) -> Int? {
+  claim if result is some(index) {
+    0 <= index <= history.releases.size and version_at(history, index) == version
+  } else {
+    every index in 0..=history.releases.size { version_at(history, index) != version }
+  }
+
   range_list(0, history.releases.size + 1)
     .find_where(index => version_at(history, index) == version)
 }
