@@ -9,6 +9,9 @@ fn checked_proposal(fields: [(Text, Shape)], steps: [Step], version_field: Str) 
   outcome = outcome_of(schema, steps)
   proposal = propose(schema, outcome, version_field, 1000) else panic("the planner gave up")
   expect outcome_of(schema, proposal).without_object_origins() == outcome.without_object_origins()
+
+  // A chain would hide it if the planner gave up too soon.
+  expect propose(schema, outcome, version_field, proposal.size) == proposal
   proposal
 }
 
