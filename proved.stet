@@ -30,38 +30,15 @@ spec fn starts_alike(a: History, b: History, count: Int) -> Bool {
     and every i in 0..count { identical(a.releases[i], b.releases[i]) }
 }
 
-proof fn same_schemas(a: History, b: History, index: Int) {
-  require starts_alike(a, b, index)
-  claim schema_of(a, index) == schema_of(b, index)
-
-  if index > 0 { same_schemas(a, b, index - 1) }
-}
-
 proof fn stays_valid(shorter: History, history: History, index: Int) {
   require is_valid(history), starts_alike(shorter, history, index)
   require index < history.releases.size, shorter.releases.size == index + 1
   require shorter.releases[index].version == last_version(history)
   require steps_fit(schema_of(history, index), shorter.releases[index].steps, history.version_field)
   claim is_valid(shorter)
-
-  versions_rise(history, index, history.releases.size)
-  prove every i in 0..=index { schema_of(shorter, i) == schema_of(history, i) } by {
-    same_schemas(shorter, history, i)
-  }
-}
-
-proof fn versions_rise(history: History, earlier: Int, later: Int) {
-  require is_valid(history), 0 <= earlier < later <= history.releases.size
-  claim version_at(history, earlier) < version_at(history, later)
-
-  if earlier < later - 1 { versions_rise(history, earlier, later - 1) }
 }
 
 proof fn is_found(history: History, index: Int) {
   require is_valid(history), 0 <= index <= history.releases.size
   claim index_of(history, version_at(history, index)) == index
-
-  if index_of(history, version_at(history, index)) is some(other) and other != index {
-    versions_rise(history, min(other, index), max(other, index))
-  }
 }

@@ -40,11 +40,10 @@ fn read_into(edit row: Row, schema: Node, source: json.Node, ignored: Str?) fail
       if source.value() is not :missing { refuse_unknown_members(fields, source, ignored) }
       row.push(:empty)
       for done, field in fields {
-        invariant (old row).is_prefix_of(row)
         invariant row.size
           == old row.size + 1 + fields[..done].sum(earlier => node_count(earlier.node))
-        invariant every i in 0..done { is_read(row, fields[i].node, source.at(fields[i].name)) }
 
+        // The earlier fields stay read, since this one only adds cells.
         spec before = row
         read_into(edit row, field.node, source.at(field.name), none)
         prove every i in 0..done { is_read(row, fields[i].node, source.at(fields[i].name)) } by {

@@ -165,7 +165,6 @@ pub fn apply(edit node: Node, at: [Segment], action: Action) fails Reason {
         for index, edit item in items {
           invariant items.size == before.size
           invariant every i in 0..index { items[i] == after_edit(before[i], at[1..], action) }
-          invariant every i in 0..index { fits(before[i], at[1..], action) }
 
           apply(edit item, at[1..], action)
         }

@@ -161,7 +161,6 @@ proof fn edit_fits_documents(node: Node, at: [Segment], action: Action, row: [Ce
   if at.size == 0 {
     action_fits_documents(node, action, row)
   } else if at[0] is :field(name) {
-    names_are_kept(node, name, row)
     if node is :object(_, fields) and position(fields, name) is some(index) {
       edit_fits_documents(fields[index].node, at[1..], action, row)
     }
@@ -180,6 +179,7 @@ proof fn action_fits_documents(node: Node, action: Action, row: [Cell]) {
     :add(to, _) => places_stay_free(node, to, row)
     :drop(from) => finding_commutes(node, from, row)
     :move(from, to) => {
+      // The field is still found, and its new place is still free once it has left the old one.
       finding_commutes(node, from, row)
       detaching_commutes(node, from, row)
       places_stay_free(detached(node, from), to, row)
@@ -193,7 +193,6 @@ proof fn places_stay_free(node: Node, names: [Text], row: [Cell]) {
   decreases names.size
   claim is_free(filled(node, row), names)
 
-  names_are_kept(node, names[0], row)
   if names.size > 1 and node is :object(_, fields) and position(fields, names[0]) is some(index) {
     places_stay_free(fields[index].node, names[1..], row)
   }

@@ -123,18 +123,10 @@ fn number_from(node: Node, edit next: Int) -> Node {
     :value(_, :default(_, current)) => :value(origin, :default(current, current))
     :value(_, rule) => :value(origin, rule)
     :object(_, fields) => {
-      var done = List<Field>()
-      for at, field in fields {
-        invariant done.size == at and next == origin + node_count(:object(origin, done))
-        invariant is_numbered(:object(origin, done), origin)
-        invariant every i in 0..at {
-          done[i].name == fields[i].name and has_current_defaults(done[i].node, fields[i].node)
-        }
-
-        done.push(Field { name: field.name, node: number_from(field.node, edit next) })
-      }
-
-      :object(origin, done)
+      :object(origin, fields.map(field => Field {
+        name: field.name,
+        node: number_from(field.node, edit next),
+      }))
     }
     :list(_, item) => :list(origin, item.numbered())
     :json(_) | :items(_) => panic("only a schema is numbered")

@@ -52,7 +52,7 @@ pub proof fn same_outcome(schema: Node, changes: [Edit], others: [Edit], outcome
     after_steps(filled(schema, row), steps) == after_steps(filled(schema, row), other_steps)
   } by {
     laws.edits_follow_steps(filled(schema, row), changes)
-    laws.edits_follow_steps(filled(schema, row), others)
+    laws.edits_follow_steps(filled(schema, row), others)  // The same goes for both sides.
   }
 }
 
