@@ -12,12 +12,14 @@
 4. I never lose a value unless a step drops it: no step overwrites a field, and no member is ignored.
 5. A plan is never longer than the steps that it replaces.
 6. An old document gets the default that applied in its day, wherever later steps put that field.
+7. I can declare a plan as a release of its own, in place of the ones that it came from.
+8. If my steps fit, I get a chain, whether or not the planner can shorten them.
 
 ## Other rules
 - An upgraded document has no whitespace. Its version comes first, and declared fields are sorted by the bytes of their names. Inside a value, members keep their order and numbers their spelling.
 - A document of the latest version is checked and written like any other, so it comes back with its defaults filled in.
 - A null is a value, and never takes a default.
-- A document with no version, or that repeats a member's name, is invalid.
+- A document is invalid if it has no version, has one that doesn't fit in 64 bits, or repeats a member's name.
 - Versions have to rise, and may skip numbers. A document with a skipped number has an unknown version.
 - A field's name can't be empty, and no top-level field can share the version member's name.
 - An added field can't be required or hold a required one, except inside a list's items.

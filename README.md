@@ -69,20 +69,27 @@ Steps can only reach inside an `:object` or a `:list`, and neither can be null. 
 A path is written as `window.width`, and `layers[].name` reaches into every item of a list. A backslash escapes `.`, `[`, `]` or itself.
 
 ## What's proved
-These hold for every history and document, whenever the calls return.
-- If `upgrade_step_by_step` gives a document, `upgrade` gives exactly the same text.
-- Running a plan's steps in turn gives the same document as running the declared ones, and a plan never has more steps. The planner itself isn't proved. Each plan is checked as the chain is built, and the declared steps are kept if the check fails. What's proved is that passing this check is enough for every document.
-- A chain that's built holds every declared step, and each field that a step names exists at that step. Adding, renaming or moving a field never overwrites another.
-- `upgrade` fails with `:from_the_future` for every document whose version is above the latest. It only borrows the text, so it can't alter it.
+These hold for every history and document, whenever the calls return. They're stated in terms of the history that you declared, and what each step means is defined in core/declared.stet and core/meaning.stet.
+- **Building a chain.** `Chain.new` accepts a history just when its first schema is valid, its versions rise and each step fits the schema that the earlier ones left. So a step that names a missing field is refused, and so is one that would overwrite a field, or unwrap an object that has other fields.
+- **Upgrading.** `upgrade` takes a document's values by name, with its own version's schema and defaults. It writes what the steps declared since that version make of them.
+- **Both ways agree.** `upgrade` and `upgrade_step_by_step` give exactly the same text, or refuse the document with the same problem.
+- **Nothing is lost.** Each value that was read, or that the document got by default, is still there after the steps, unless a step dropped a field that held it. No later step changes such a default.
+- **Plans.** `plan_from` has a plan for each declared version, and for no other. Its steps make of every document what the declared ones do, and there are never more of them. `Chain.new` accepts them as a release in place of the ones that they came from.
+- **Other versions.** If a document's version can be read, `upgrade` fails with `:from_the_future` when it's above the latest, and with `:unknown_version` when it otherwise wasn't declared. It only borrows the text, so it can't alter it.
 
-The proofs start from parsed paths, and from the version and the values that were read from a document.
+The planner's answers aren't proved. Each is checked as the chain is built, and the declared steps are kept if the check fails or the planner gives up. What's proved is that passing this check is enough for every document, that the planner ends, and that neither it nor the check panics unless the stack runs out. The planner also gives up at 1,000 levels of recursion.
+
+The proofs stop at text. They take as given how a path is parsed, how JSON is parsed and a member is found in it, whether a document fits its schema, and how the result is written.
 
 ## What's only tested
-Random histories and documents are compared with a plain model (tests/model.tests). That covers:
-- parsing paths, reading documents and writing them
-- the schema at each version, and which default a document gets
-- that a step which fits is accepted, and that no call panics
+Random histories and documents are compared with a plain model (tests/model.tests). They have names that need escaping, values of every kind, versions that skip numbers, and documents that are damaged or meant for another version. That covers:
+- parsing paths and JSON, and writing documents
+- that a document is refused just when it doesn't fit, as when it has a member that its schema lacks
+- the `Shape` that `schema_at` makes of a version's schema
+- that a plan leaves the same latest schema as the steps that it replaces
+- that upgrading at every release ends the same as upgrading once
+- that the other calls don't panic
 
-Examples test that renames fold, that steps cancel and that defaults are carried. A plan is short, but not always the shortest possible.
+Examples test the reason that a `Refusal` gives, that renames fold, that steps cancel and that defaults are carried. A plan is short, but not always the shortest possible.
 
-test/forty_versions.stet runs 40 versions with 920 steps, which squash to 23. The chain builds in about 20 ms, and a 2.3 MB document is upgraded in 40 ms, against 300 ms step by step. A document is held in memory, at up to about 20 times its size.
+test/forty_versions.stet runs 40 versions with 920 steps, which squash to 23. The chain builds in about 20 ms, and a 2.3 MB document is upgraded in 40 ms, against 300 ms step by step. A document is held in memory. That one takes about 20 times its size, and one that's all one-digit items takes about 100 times.
