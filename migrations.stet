@@ -72,6 +72,7 @@ pub type Chain {
   claim every index, stage in @stages {
     stage.version == version_at(@history, index)
       and stage.schema == schema_of(@history, index)
+      and is_numbered(stage.schema, 0)
       and stage.first_edit <= @edits.size
       and identical(
         @edits[stage.first_edit..].map(change => change.step),

@@ -11,8 +11,9 @@ pub type Cell = empty | json(Text) | rows(List<List<Cell>>)
 
 // Fails if the document lacks a required value, or has a member that the schema doesn't.
 pub fn read(schema: Node, document: json.Node, version_field: Str) -> Row fails json.Error {
-  proved require is_numbered(schema, 0)
-  claim if succeeds { filled(schema, result) == document_tree(schema, document) }
+  claim if succeeds and is_numbered(schema, 0) {
+    filled(schema, result) == document_tree(schema, document)
+  }
 
   var row = Row()
   read_into(edit row, schema, document, version_field)
@@ -23,12 +24,13 @@ pub fn read(schema: Node, document: json.Node, version_field: Str) -> Row fails 
 // Pushes cells in the order in which `Node.numbered` counts. `ignored` names a member that's
 // allowed here without being a field.
 fn read_into(edit row: Row, schema: Node, source: json.Node, ignored: Str?) fails json.Error {
-  proved require is_numbered(schema, row.size)
+  spec numbers_match = is_numbered(schema, (old row).size)
+
   claim if succeeds {
     (old row).is_prefix_of(row) and row.size == old row.size + node_count(schema)
   }
 
-  claim if succeeds { is_read(row, schema, source) }
+  claim if succeeds and numbers_match { is_read(row, schema, source) }
 
   match schema {
     :value(_, rule) => match text_of(source) {
@@ -42,11 +44,16 @@ fn read_into(edit row: Row, schema: Node, source: json.Node, ignored: Str?) fail
       for done, field in fields {
         invariant row.size
           == old row.size + 1 + fields[..done].sum(earlier => node_count(earlier.node))
+        invariant if numbers_match {
+          every i in 0..done { is_read(row, fields[i].node, source.at(fields[i].name)) }
+        }
 
         // The earlier fields stay read, since this one only adds cells.
         spec before = row
         read_into(edit row, field.node, source.at(field.name), none)
-        prove every i in 0..done { is_read(row, fields[i].node, source.at(fields[i].name)) } by {
+        prove every i in 0..done {
+          if numbers_match { is_read(row, fields[i].node, source.at(fields[i].name)) }
+        } by {
           reading.later_cells_are_ignored(before, row, fields[i].node, source.at(fields[i].name))
         }
       }
@@ -55,7 +62,10 @@ fn read_into(edit row: Row, schema: Node, source: json.Node, ignored: Str?) fail
       items = items_in(source)
       var rows = List<Row>()
       for done, each_item in items {
-        invariant rows.size == done and every i in 0..done { is_read(rows[i], item, items[i]) }
+        invariant rows.size == done
+        invariant if numbers_match {
+          every i in 0..done { is_read(rows[i], item, items[i]) }
+        }
 
         var item_row = Row()
         read_into(edit item_row, item, each_item, none)

@@ -5,7 +5,7 @@ import ./declared {
 }
 import ./meaning {
   action_fits, all_fit, fits, is_free, after_action, after_all, after_edit, attached, detached,
-  found, has_named_fields, has_names, has_parent, position, reads_nothing,
+  found, has_named_fields, has_parent, position, reads_nothing,
 }
 import ./nodes { Field, Node }
 import ./paths { Segment }
@@ -28,6 +28,15 @@ pub type Action =
   | wrap(Text)
   | unwrap(Text)
   | change_default(Text)
+
+// An action that's about a field has a name for it.
+fn has_names(action: Action) -> Bool {
+  match action {
+    :add(names, _) | :drop(names) => names.size > 0
+    :move(from, to) => from.size > 0 and to.size > 0
+    :wrap(_) | :unwrap(_) | :change_default(_) => true
+  }
+}
 
 // Refuses a step that would be wrong whatever the schema.
 pub fn compile(step: Step) -> Edit fails Reason {
@@ -141,7 +150,7 @@ pub fn apply_all(edit node: Node, changes: [Edit]) fails Reason {
 
 // After a failure the tree may be half changed, and has to be thrown away.
 pub fn apply(edit node: Node, at: [Segment], action: Action) fails Reason {
-  proved require has_names(action)
+  require has_names(action)
   claim succeeds == fits(old node, at, action)
   claim if succeeds { node == after_edit(old node, at, action) }
   claim if not has_named_fields(old node, at, action) { fails }
@@ -175,7 +184,7 @@ pub fn apply(edit node: Node, at: [Segment], action: Action) fails Reason {
 }
 
 fn act(edit node: Node, action: Action) fails Reason {
-  proved require has_names(action)
+  require has_names(action)
   claim succeeds == action_fits(old node, action)
   claim if succeeds { node == after_action(old node, action) }
   claim if succeeds { has_named_fields(old node, [], action) }
@@ -206,7 +215,7 @@ fn act(edit node: Node, action: Action) fails Reason {
 
 // Removes the field that the names lead to, and returns it.
 fn detach(edit node: Node, names: [Text]) -> Node fails Reason {
-  proved require names.size > 0
+  require names.size > 0
   claim succeeds == (found(old node, names) is not none)
   claim if succeeds {
     found(old node, names) == result and node == detached(old node, names)
@@ -223,7 +232,7 @@ fn detach(edit node: Node, names: [Text]) -> Node fails Reason {
 
 // Adds a field under the last of the names. The others have to lead to an object.
 fn attach(edit node: Node, names: [Text], take added: Node) fails Reason {
-  proved require names.size > 0
+  require names.size > 0
   claim succeeds == is_free(old node, names)
   claim if succeeds { node == attached(old node, names, old added) }
   claim if succeeds { has_parent(old node, names) }

@@ -132,15 +132,6 @@ pub spec fn reads_nothing(action: Action) -> Bool {
   if action is :add(_, added) { is_new(added) } else { true }
 }
 
-// An action that's about a field has a name for it.
-pub spec fn has_names(action: Action) -> Bool {
-  match action {
-    :add(names, _) | :drop(names) => names.size > 0
-    :move(from, to) => from.size > 0 and to.size > 0
-    :wrap(_) | :unwrap(_) | :change_default(_) => true
-  }
-}
-
 pub spec fn is_new(node: Node) -> Bool {
   match node {
     :value(origin, _) | :list(origin, _) => origin is none

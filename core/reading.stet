@@ -76,10 +76,10 @@ pub proof fn later_cells_are_ignored(row: [Cell], longer: [Cell], schema: Node, 
 }
 
 pub proof fn filling_gives_the_document(row: [Cell], schema: Node, source: json.Node) {
-  require is_read(row, schema, source)
   decreases weight(schema)
-  claim filled(schema, row) == document_tree(schema, source)
+  claim if is_read(row, schema, source) { filled(schema, row) == document_tree(schema, source) }
 
+  if not is_read(row, schema, source) { return }
   if schema is :object(_, fields) {
     prove every field in fields {
       filled(field.node, row) == document_tree(field.node, source.at(field.name))

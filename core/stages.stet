@@ -6,7 +6,6 @@ import ./edits { Edit }
 import ./laws
 import ./meaning { after_all, all_fit, filled }
 import ./nodes { Node }
-import ./numbering { is_numbered }
 import ./planner
 
 pub type Stage {
@@ -23,7 +22,7 @@ pub type Stage {
   // Edits that have the same outcome, and usually far fewer.
   pub readonly plan: List<Edit>,
 }
-  claim is_numbered(@schema, 0) and gives_outcome(@plan, @schema, @outcome)
+  claim gives_outcome(@plan, @schema, @outcome)
 
 // For every document, the edits all fit, and running them in turn gives the same tree as filling
 // the outcome.
@@ -63,7 +62,6 @@ pub fn Stage.new(
   changes: [Edit],
   version_field: Str,
 ) -> Stage {
-  proved require is_numbered(schema, 0)
   claim result.version == version and result.schema == schema and result.first_edit == first_edit
   claim first_edit <= changes.size and gives_outcome(changes[first_edit..], schema, result.outcome)
   claim result.plan.size <= changes.size - first_edit
