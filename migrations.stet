@@ -5,7 +5,7 @@ pub module
 
 import json { Json }
 import ./core/declarations
-import ./core/declared { after_steps, all_find_their_fields, steps_fit }
+import ./core/declared { after_steps, all_find_their_fields, step_fits, steps_fit }
 import ./core/documents { Row }
 import ./core/edits { Edit }
 import ./core/histories {
@@ -182,6 +182,8 @@ fn run_release(edit schema: Node, release: Release, version_field: Str) -> List<
 }
 
 fn advance(edit schema: Node, step: Step, version_field: Str) -> Edit fails Reason {
+  claim succeeds == step_fits(old schema, step, version_field)
+
   change = edits.compile(step)
   edits.advance(edit schema, change, version_field)
   change

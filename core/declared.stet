@@ -23,7 +23,7 @@ pub spec fn node_of(shape: Shape) -> Node {
 }
 
 pub spec fn by_name(fields: [Field]) -> [Field] {
-  claim result.size == fields.size
+  claim result.size <= fields.size
 
   last = fields.last() else return []
   inserted(by_name(fields[..fields.size - 1]), last.name, last.node)

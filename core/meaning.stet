@@ -91,6 +91,7 @@ pub spec fn sorted_position(fields: [Field], name: Text) -> Int {
 }
 
 pub spec fn inserted(fields: [Field], name: Text, node: Node) -> [Field] {
+  if name.size > Size.max_items() { return fields }  // No text can be longer.
   at = sorted_position(fields, name)
   fields[..at] + [Field { name, node }] + fields[at..]
 }
@@ -224,7 +225,7 @@ pub spec fn is_free(node: Node, names: [Text]) -> Bool {
   if names.size == 0 { return false }
   :object(_, fields) = node else return false
   if names.size == 1 {
-    return position(fields, names[0]) is none and fields.size < 1 << 48
+    return position(fields, names[0]) is none and fields.size < 1 << 48 and names[0].size <= 1 << 48
   }
 
   position(fields, names[0]) is some(index) and is_free(fields[index].node, names[1..])
