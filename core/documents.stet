@@ -44,9 +44,6 @@ fn read_into(edit row: Row, schema: Node, source: json.Node, ignored: Str?) fail
       for done, field in fields {
         invariant row.size
           == old row.size + 1 + fields[..done].sum(earlier => node_count(earlier.node))
-        invariant if numbers_match {
-          every i in 0..done { is_read(row, fields[i].node, source.at(fields[i].name)) }
-        }
 
         // The earlier fields stay read, since this one only adds cells.
         spec before = row
@@ -62,7 +59,6 @@ fn read_into(edit row: Row, schema: Node, source: json.Node, ignored: Str?) fail
       items = items_in(source)
       var rows = List<Row>()
       for done, each_item in items {
-        invariant rows.size == done
         invariant if numbers_match {
           every i in 0..done { is_read(rows[i], item, items[i]) }
         }

@@ -179,10 +179,10 @@ proof fn action_fits_documents(node: Node, action: Action, row: [Cell]) {
     :add(to, _) => places_stay_free(node, to, row)
     :drop(from) => finding_commutes(node, from, row)
     :move(from, to) => {
-      // The field is still found, and its new place is still free once it has left the old one.
+      // The field is still found.
       finding_commutes(node, from, row)
       detaching_commutes(node, from, row)
-      places_stay_free(detached(node, from), to, row)
+      places_stay_free(detached(node, from), to, row)  // Its new place is still free.
     }
     :wrap(_) | :unwrap(_) | :change_default(_) => {}
   }
