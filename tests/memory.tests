@@ -1,5 +1,5 @@
 // An upgrade's memory has to follow the size of what it reads and writes.
-import migrations { Chain, History, Shape }
+import migrations { Chain, History, Release, Shape, Step }
 import tasks
 
 // Fails if the upgrade takes more than 100 bytes for each one that it reads or should write.
@@ -20,4 +20,41 @@ test "rows that leave out their optional fields take no memory for them" {
   row = Shape.object(fields_of(200, :optional))
   chain = Chain.new(History { fields: [("rows", :list(row))], releases: [] })
   expect_upgrade(chain, with_rows(1, `{}`), with_rows(1, `{}`))
+}
+
+// The tests below try each way that a field can be in neither the document nor the result.
+test "a field that's left out and then dropped takes no memory" {
+  shape: Shape = each(
+    :optional,
+    :default(:text("x".repeat(100))),
+    :list(:required),
+    :object([("inner", :list(:required))]),
+  )
+
+  steps = List.filled_by(100, n => Step.drop("rows[].f{n}"))
+  chain = Chain.new(History {
+    fields: [("rows", :list(:object(fields_of(100, shape))))],
+    releases: [Release { version: 2, steps }],
+  })
+
+  expect_upgrade(chain, with_rows(1, `{}`), with_rows(2, `{}`))
+}
+
+test "a field that stays out takes no memory, wherever it comes from and goes" {
+  wide = Shape.object(fields_of(200, :optional))
+  (step, row): (Step, Str) = each(
+    (:add("rows[].b", wide), `{"a":[{}],"b":{}}`),
+    (:add("rows[].b", :list(wide)), `{"a":[{}],"b":[]}`),
+    (:rename("rows[].a", "b"), `{"b":[{}]}`),
+    (:wrap("rows[].a[]", "b"), `{"a":[{"b":{}}]}`),
+    (:unwrap("rows[]", "a"), `[{}]`),
+    (:drop("rows[].a"), `{}`),
+  )
+
+  chain = Chain.new(History {
+    fields: [("rows", :list(:object([("a", :list(wide))])))],
+    releases: [Release { version: 2, steps: [step] }],
+  })
+
+  expect_upgrade(chain, with_rows(1, `{"a":[{}]}`), with_rows(2, row))
 }
