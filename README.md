@@ -94,4 +94,4 @@ Examples test the reason that a `Refusal` gives, that renames fold, that steps c
 
 test/importer.sh proves a program that imports the package, and slow/relying_importer.sh one whose own claim relies on `upgrade`'s.
 
-test/forty_versions.stet runs 40 versions with 920 steps, which squash to 23. The chain builds in about 20 ms, and a 2.3 MB document is upgraded in 40 ms, against 300 ms step by step. A document is held in memory. That one takes about 20 times its size, and one that's all one-digit items takes about 100 times.
+test/forty_versions.stet runs 40 versions with 920 steps, which squash to 23. The chain builds in about 20 ms, and a 2.3 MB document is upgraded in 40 ms, against 300 ms step by step. A document and its result are held in memory. That one takes about 20 times its size, and one that's all one-digit items takes about 110 times. `upgrade` takes no memory for a field that stays out, but `upgrade_step_by_step` holds every field of every item, so keep it for checks.

@@ -18,6 +18,7 @@ import ./core/nodes { Node }
 import ./core/numbering { is_numbered }
 import ./core/reading { document_tree }
 import ./core/stages { Stage, do_the_same, gives_outcome }
+import ./core/writing { document_json }
 
 pub type History = declarations.History
 pub type Release = declarations.Release
@@ -260,7 +261,7 @@ pub fn Chain.upgrade(self, document: Str) -> Text fails Problem {
     spec root = parse(document).root()
     spec tree = after_steps(document_tree(schema, root), steps_since(@history, index))
     if documents.read(schema, root, @history.version_field) succeeds {
-      succeeds and result == documents.write(tree, @history.version_field, last_version(@history))
+      succeeds and result == document_json(tree, @history.version_field, last_version(@history))
     } else {
       fails :invalid(_)
     }
@@ -279,7 +280,7 @@ pub fn Chain.upgrade(self, document: Str) -> Text fails Problem {
   spec changes = @edits[@stages[index].first_edit..]
   proof laws.edits_follow_steps(as_read, changes)
   proof losses.steps_that_fit_lose_nothing(as_read, changes)
-  documents.write(documents.fill(@stages[index].outcome, row), @version_field, @latest_version())
+  documents.write(@stages[index].outcome, row, @version_field, @latest_version())
 }
 
 // Gives the same answer as `upgrade`, by running every step since the document's version in turn.
@@ -292,7 +293,7 @@ pub fn Chain.upgrade_step_by_step(self, document: Str) -> Text fails Problem {
     panic("a step that fits a schema fits its documents")
   }
 
-  documents.write(tree, @version_field, @latest_version())
+  documents.write(tree, Row(), @version_field, @latest_version())
 }
 
 // Returns the version that a document says it has.

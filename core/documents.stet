@@ -1,13 +1,15 @@
 // Reads a document's values by its schema, fills a schema with them, and writes the result.
 import json
-import ./meaning { filled }
-import ./nodes { Field, Node }
-import ./numbering { is_numbered, node_count }
+import ./meaning { filled, filled_items }
+import ./nodes { Field, Node, Origin }
+import ./numbering { field_number, is_numbered, node_count }
 import ./reading { document_tree, is_read }
+import ./writing { document_json, json_of, listed, member_json, separator_after }
 
 // What a document, or an item of a list, holds for each node of its schema, by the node's number.
-pub type Row = List<Cell>
-pub type Cell = empty | json(Text) | rows(List<List<Cell>>)
+// What it leaves out has no cell, and so takes no memory.
+pub type Row = Map<Int, Cell>
+pub type Cell = json(Text) | rows(List<Map<Int, Cell>>)
 
 // Fails if the document lacks a required value, or has a member that the schema doesn't.
 pub fn read(schema: Node, document: json.Node, version_field: Str) -> Row fails json.Error {
@@ -21,29 +23,38 @@ pub fn read(schema: Node, document: json.Node, version_field: Str) -> Row fails 
   row
 }
 
-// Pushes cells in the order in which `Node.numbered` counts. `ignored` names a member that's
-// allowed here without being a field.
+// `ignored` names a member that's allowed here without being a field.
 fn read_into(edit row: Row, schema: Node, source: json.Node, ignored: Str?) fails json.Error {
-  spec numbers_match = is_numbered(schema, (old row).size)
+  spec first = schema.origin() else 0
+  spec numbers_match = is_numbered(schema, first) and every number, _ in old row { number < first }
 
-  claim if succeeds {
-    (old row).is_prefix_of(row) and row.size == old row.size + node_count(schema)
+  claim if succeeds and numbers_match {
+    every number: Int {
+      first <= number < first + node_count(schema)
+        or identical(row.get(number), (old row).get(number))
+    }
   }
 
   claim if succeeds and numbers_match { is_read(row, schema, source) }
 
   match schema {
-    :value(_, rule) => match text_of(source) {
-      some(text) => row.push(:json(text))
-      none if rule is :required => fail source.error("is needed")
-      none => row.push(:empty)
+    :value(some(origin), rule) => match text_of(source) {
+      some(text) => row[origin] = :json(text)
+      none => if rule is :required { fail source.error("is needed") }
     }
     :object(_, fields) => {
       if source.value() is not :missing { refuse_unknown_members(fields, source, ignored) }
-      row.push(:empty)
       for done, field in fields {
-        invariant row.size
-          == old row.size + 1 + fields[..done].sum(earlier => node_count(earlier.node))
+        invariant if numbers_match {
+          every number: Int {
+            first <= number < field_number(fields, done, first)
+              or identical(row.get(number), (old row).get(number))
+          }
+        }
+
+        invariant every i in 0..done {
+          if numbers_match { is_read(row, fields[i].node, source.at(fields[i].name)) }
+        }
 
         // The earlier fields stay read, since this one only adds cells.
         spec before = row
@@ -51,11 +62,17 @@ fn read_into(edit row: Row, schema: Node, source: json.Node, ignored: Str?) fail
         prove every i in 0..done {
           if numbers_match { is_read(row, fields[i].node, source.at(fields[i].name)) }
         } by {
-          reading.later_cells_are_ignored(before, row, fields[i].node, source.at(fields[i].name))
+          reading.later_cells_are_ignored(
+            before,
+            row,
+            fields[i].node,
+            source.at(fields[i].name),
+            field_number(fields, i, first),
+          )
         }
       }
     }
-    :list(_, item) => {
+    :list(some(origin), item) => {
       items = items_in(source)
       var rows = List<Row>()
       for done, each_item in items {
@@ -68,9 +85,9 @@ fn read_into(edit row: Row, schema: Node, source: json.Node, ignored: Str?) fail
         rows.push(item_row)
       }
 
-      row.push(:rows(rows))
+      if rows.size > 0 { row[origin] = :rows(rows) }
     }
-    :json(_) | :items(_) => panic("a document is read by a schema")
+    else => panic("a document is read by a numbered schema")
   }
 }
 
@@ -94,60 +111,102 @@ fn refuse_unknown_members(fields: [Field], source: json.Node, ignored: Str?) fai
 }
 
 // Puts the row's values wherever the nodes that they were read for now stand.
-pub fn fill(node: Node, row: [Cell]) -> Node {
+pub fn fill(node: Node, row: Row) -> Node {
   claim result == filled(node, row)
 
   match node {
-    :value(some(origin), _) => if row[origin] is :json(text) { :json(text) } else { node }
+    :value(some(origin), _) => if row.get(origin) is some(:json(text)) { :json(text) } else { node }
     :object(_, fields) => {
       :object(none, fields.map(field => Field { name: field.name, node: fill(field.node, row) }))
     }
     :list(some(origin), item) => {
-      :rows(rows) = row[origin] else panic("a list's cell holds rows")
+      some(:rows(rows)) = row.get(origin) else return :items([])
       :items(rows.map(item_row => fill(item, item_row)))
     }
     else => node
   }
 }
 
-// Writes a filled tree as JSON, with the version as its first member.
-pub fn write(tree: Node, version_field: Str, version: Int) -> Text {
+// Writes the filled tree as JSON, with the version as its first member. It fills as it goes, since
+// the whole tree has a node for each field of each item, even those that are left out.
+pub fn write(tree: Node, row: Row, version_field: Str, version: Int) -> Text {
+  claim result == document_json(filled(tree, row), version_field, version)
+  claim if row.is_empty() { result == document_json(tree, version_field, version) } by {
+    writing.empty_row_changes_nothing(tree, row)
+  }
+
   :object(_, fields) = tree else panic("no step replaces the document itself")
-  var out = "\{{json.quote(version_field)}:{version}"
-  write_fields(edit out, fields, ",")
+  var out = opening(version_field, version)
+  write_fields(edit out, fields, row, ",")
   out + "}"
 }
 
-fn write_fields(edit out: Text, fields: [Field], first_separator: Str) {
+pub fn opening(version_field: Str, version: Int) -> Text {
+  "\{{json.quote(version_field)}:{version}"
+}
+
+fn write_fields(edit out: Text, fields: [Field], row: Row, first_separator: Str) {
+  spec members = fields.map(field => member_json(field.name, filled(field.node, row)))
+
+  claim out == old out + listed(members, first_separator)
+
   var separator = first_separator
-  for field in fields {
-    if field.node is :value(_, :optional) { continue }
+  for done, field in fields {
+    invariant out == old out + listed(members[..done], first_separator)
+    invariant separator == separator_after(members[..done], first_separator)
+
+    if field.node is :value(origin, :optional) and cell_at(row, origin) is not some(:json(_)) {
+      continue
+    }
+
     out.add(separator)
     json.quote_into(edit out, field.name)
     out.add(":")
-    write_node(edit out, field.node)
+    write_node(edit out, field.node, row)
     separator = ","
   }
 }
 
-fn write_node(edit out: Text, node: Node) {
+fn write_node(edit out: Text, node: Node, row: Row) {
+  claim out == old out + json_of(filled(node, row))
+
   match node {
+    :value(origin, _) if cell_at(row, origin) is some(:json(text)) => out.add(text)
     :json(text) | :value(_, :default(text, _)) => out.add(text)
     :value(_, _) => panic("only an optional field is left without a value")
     :object(_, fields) => {
       out.add("\{")
-      write_fields(edit out, fields, "")
+      write_fields(edit out, fields, row, "")
       out.add("}")
     }
-    :list(_, _) => out.add("[]")  // A step added it, so the document has no items for it.
+    :list(origin, item) => {
+      // A list has no cell if it's empty, or if a step added it.
+      some(:rows(rows)) = cell_at(row, origin) else return out.add("[]")
+      out.add("[")
+      spec parts = filled_items(item, rows).map(each_item => some(json_of(each_item)))
+      for index, item_row in rows {
+        invariant out == old out + "[" + listed(parts[..index], "")
+
+        if index > 0 { out.add(",") }
+        write_node(edit out, item, item_row)
+      }
+
+      out.add("]")
+    }
     :items(items) => {
       out.add("[")
+      spec parts = items.map(item => some(json_of(item)))
       for index, item in items {
+        invariant out == old out + "[" + listed(parts[..index], "")
+
+        proof writing.empty_row_changes_nothing(item, Row())
         if index > 0 { out.add(",") }
-        write_node(edit out, item)
+        write_node(edit out, item, Row())
       }
 
       out.add("]")
     }
   }
 }
+
+fn cell_at(row: Row, origin: Origin) -> read Cell? { row.get(try origin) }

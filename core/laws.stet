@@ -1,6 +1,6 @@
 // Proves that it makes no difference whether steps run before or after a schema is filled.
 import ./declared { after_steps }
-import ./documents { Cell }
+import ./documents { Row }
 import ./edits { Action, Edit }
 import ./meaning {
   action_fits, all_fit, fits, is_free, after_action, after_all, after_edit, attached, detached,
@@ -9,7 +9,7 @@ import ./meaning {
 import ./nodes { Field, Node }
 import ./paths { Segment }
 
-pub proof fn steps_commute_with_filling(node: Node, changes: [Edit], row: [Cell]) {
+pub proof fn steps_commute_with_filling(node: Node, changes: [Edit], row: Row) {
   claim after_all(filled(node, row), changes) == filled(after_all(node, changes), row)
 
   if changes.last() is some(last) {
@@ -19,7 +19,7 @@ pub proof fn steps_commute_with_filling(node: Node, changes: [Edit], row: [Cell]
   }
 }
 
-proof fn edit_commutes(node: Node, at: [Segment], action: Action, row: [Cell]) {
+proof fn edit_commutes(node: Node, at: [Segment], action: Action, row: Row) {
   require reads_nothing(action)
   decreases at.size
   claim after_edit(filled(node, row), at, action) == filled(after_edit(node, at, action), row)
@@ -41,7 +41,7 @@ proof fn edit_commutes(node: Node, at: [Segment], action: Action, row: [Cell]) {
   }
 }
 
-proof fn action_commutes(node: Node, action: Action, row: [Cell]) {
+proof fn action_commutes(node: Node, action: Action, row: Row) {
   require reads_nothing(action)
   claim after_action(filled(node, row), action) == filled(after_action(node, action), row)
 
@@ -62,7 +62,7 @@ proof fn action_commutes(node: Node, action: Action, row: [Cell]) {
   }
 }
 
-proof fn finding_commutes(node: Node, names: [Text], row: [Cell]) {
+proof fn finding_commutes(node: Node, names: [Text], row: Row) {
   decreases names.size
   claim if found(node, names) is some(inner) {
     found(filled(node, row), names) == filled(inner, row)
@@ -77,7 +77,7 @@ proof fn finding_commutes(node: Node, names: [Text], row: [Cell]) {
   }
 }
 
-proof fn detaching_commutes(node: Node, names: [Text], row: [Cell]) {
+proof fn detaching_commutes(node: Node, names: [Text], row: Row) {
   decreases names.size
   claim detached(filled(node, row), names) == filled(detached(node, names), row)
 
@@ -89,7 +89,7 @@ proof fn detaching_commutes(node: Node, names: [Text], row: [Cell]) {
   }
 }
 
-proof fn attaching_commutes(node: Node, names: [Text], added: Node, row: [Cell]) {
+proof fn attaching_commutes(node: Node, names: [Text], added: Node, row: Row) {
   decreases names.size
   claim attached(filled(node, row), names, filled(added, row))
     == filled(attached(node, names, added), row)
@@ -103,7 +103,7 @@ proof fn attaching_commutes(node: Node, names: [Text], added: Node, row: [Cell])
 }
 
 // A step finds its way by names alone, and filling changes none of them.
-proof fn names_are_kept(node: Node, name: Text, row: [Cell]) {
+proof fn names_are_kept(node: Node, name: Text, row: Row) {
   claim if node is :object(_, fields) {
     filled(node, row) is :object(_, full)
       and position(full, name) == position(fields, name)
@@ -111,7 +111,7 @@ proof fn names_are_kept(node: Node, name: Text, row: [Cell]) {
   }
 }
 
-proof fn new_nodes_are_kept(node: Node, row: [Cell]) {
+proof fn new_nodes_are_kept(node: Node, row: Row) {
   require is_new(node)
   claim filled(node, row) == node
 
@@ -122,7 +122,7 @@ proof fn new_nodes_are_kept(node: Node, row: [Cell]) {
   }
 }
 
-pub proof fn object_origins_are_ignored(node: Node, row: [Cell]) {
+pub proof fn object_origins_are_ignored(node: Node, row: Row) {
   claim filled(without_origins(node), row) == filled(node, row)
 
   if node is :object(_, fields) {
@@ -141,7 +141,7 @@ pub proof fn object_origins_are_ignored(node: Node, row: [Cell]) {
 }
 
 // Steps that fit a schema fit each of its documents.
-pub proof fn steps_fit_documents(node: Node, changes: [Edit], row: [Cell]) {
+pub proof fn steps_fit_documents(node: Node, changes: [Edit], row: Row) {
   require all_fit(node, changes)
   claim all_fit(filled(node, row), changes)
 
@@ -153,7 +153,7 @@ pub proof fn steps_fit_documents(node: Node, changes: [Edit], row: [Cell]) {
   }
 }
 
-proof fn edit_fits_documents(node: Node, at: [Segment], action: Action, row: [Cell]) {
+proof fn edit_fits_documents(node: Node, at: [Segment], action: Action, row: Row) {
   require fits(node, at, action)
   decreases at.size
   claim fits(filled(node, row), at, action)
@@ -171,7 +171,7 @@ proof fn edit_fits_documents(node: Node, at: [Segment], action: Action, row: [Ce
   }
 }
 
-proof fn action_fits_documents(node: Node, action: Action, row: [Cell]) {
+proof fn action_fits_documents(node: Node, action: Action, row: Row) {
   require action_fits(node, action)
   claim action_fits(filled(node, row), action)
 
@@ -188,7 +188,7 @@ proof fn action_fits_documents(node: Node, action: Action, row: [Cell]) {
   }
 }
 
-proof fn places_stay_free(node: Node, names: [Text], row: [Cell]) {
+proof fn places_stay_free(node: Node, names: [Text], row: Row) {
   require is_free(node, names)
   decreases names.size
   claim is_free(filled(node, row), names)

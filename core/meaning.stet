@@ -1,6 +1,6 @@
 // What steps and filling mean, as plain definitions for the claims. Where a step doesn't fit a
 // tree, these leave the tree as it is.
-import ./documents { Cell }
+import ./documents { Row }
 import ./edits { Action, Edit }
 import ./nodes { Field, Node }
 import ./paths { Segment }
@@ -103,7 +103,7 @@ pub spec fn with_node_at(fields: [Field], index: Int, node: Node) -> [Field] {
 }
 
 // The tree with a document's values in it.
-pub spec fn filled(node: Node, row: [Cell]) -> Node {
+pub spec fn filled(node: Node, row: Row) -> Node {
   match node {
     :value(some(origin), _) => if row.get(origin) is some(:json(text)) { :json(text) } else { node }
     :object(_, fields) => {
@@ -120,7 +120,7 @@ pub spec fn filled(node: Node, row: [Cell]) -> Node {
   }
 }
 
-pub spec fn filled_items(item: Node, rows: [List<Cell>]) -> [Node] {
+pub spec fn filled_items(item: Node, rows: [Row]) -> [Node] {
   claim result.size == rows.size
   claim every i in 0..rows.size { result[i] == filled(item, rows[i]) }
 

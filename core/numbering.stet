@@ -1,5 +1,5 @@
 // What it means to number a schema, as plain definitions for the claims.
-import ./nodes { Node }
+import ./nodes { Field, Node }
 
 // Whether the two differ only in their numbers, except that `schema` gives a document the defaults
 // that are current in `node`.
@@ -22,13 +22,19 @@ pub spec fn is_numbered(schema: Node, first: Int) -> Bool {
   match schema {
     :value(some(origin), _) => origin == first
     :object(some(origin), fields) => {
-      origin == first and every i, field in fields {
-        is_numbered(field.node, first + 1 + fields[..i].sum(earlier => node_count(earlier.node)))
-      }
+      origin == first
+        and every i, field in fields { is_numbered(field.node, field_number(fields, i, first)) }
     }
     :list(some(origin), item) => origin == first and is_numbered(item, 0)
     else => false
   }
+}
+
+// The number of a field, in an object whose own is `first`.
+pub spec fn field_number(fields: [Field], index: Int, first: Int) -> Int {
+  require 0 <= index <= fields.size
+
+  first + 1 + fields[..index].sum(earlier => node_count(earlier.node))
 }
 
 // A list counts as one, since its item is numbered by itself.

@@ -1,8 +1,9 @@
 // What a document holds, with no rows or numbers in between, and why filling a schema gives that.
 import json
-import ./documents { Cell, items_in, text_of }
+import ./documents { Row, items_in, text_of }
 import ./meaning { filled }
 import ./nodes { Field, Node }
+import ./numbering { field_number, is_numbered, node_count }
 
 // The schema with the document's value for each field, looked up by name. A field that the document
 // leaves out stays as it is, with its default.
@@ -44,38 +45,53 @@ fn list_in(source: json.Node) -> List<json.Node>? {
 }
 
 // Whether the row has each of the document's values at the number of its field.
-pub spec fn is_read(row: [Cell], schema: Node, source: json.Node) -> Bool {
+pub spec fn is_read(row: Row, schema: Node, source: json.Node) -> Bool {
   decreases weight(schema)
 
   match schema {
-    :value(some(origin), _) => 0 <= origin < row.size and match text_of(source) {
-      some(text) => row[origin] == :json(text)
-      none => row[origin] is :empty
+    :value(some(origin), _) => match text_of(source) {
+      some(text) => row.get(origin) is some(:json(held)) and held == text
+      none => row.get(origin) is none
     }
     :object(_, fields) => every field in fields { is_read(row, field.node, source.at(field.name)) }
     :list(some(origin), item) => {
-      row.get(origin) is some(:rows(rows))
-        and list_in(source) is some(items)
-        and rows.size == items.size
-        and every i in 0..rows.size { is_read(rows[i], item, items[i]) }
+      items = list_in(source) else return false
+      some(:rows(rows)) = row.get(origin) else return items.is_empty()
+      rows.size == items.size and every i in 0..rows.size { is_read(rows[i], item, items[i]) }
     }
     else => false
   }
 }
 
-pub proof fn later_cells_are_ignored(row: [Cell], longer: [Cell], schema: Node, source: json.Node) {
-  require is_read(row, schema, source), row.is_prefix_of(longer)
+pub proof fn later_cells_are_ignored(
+  row: Row,
+  longer: Row,
+  schema: Node,
+  source: json.Node,
+  first: Int,
+) {
+  require is_read(row, schema, source), is_numbered(schema, first)
+  require every number: Int {
+    number >= first + node_count(schema) or identical(longer.get(number), row.get(number))
+  }
+
   decreases weight(schema)
   claim is_read(longer, schema, source)
 
   if schema is :object(_, fields) {
-    prove every field in fields { is_read(longer, field.node, source.at(field.name)) } by {
-      later_cells_are_ignored(row, longer, field.node, source.at(field.name))
+    prove every i, field in fields { is_read(longer, field.node, source.at(field.name)) } by {
+      later_cells_are_ignored(
+        row,
+        longer,
+        field.node,
+        source.at(field.name),
+        field_number(fields, i, first),
+      )
     }
   }
 }
 
-pub proof fn filling_gives_the_document(row: [Cell], schema: Node, source: json.Node) {
+pub proof fn filling_gives_the_document(row: Row, schema: Node, source: json.Node) {
   decreases weight(schema)
   claim if is_read(row, schema, source) { filled(schema, row) == document_tree(schema, source) }
 
@@ -87,7 +103,7 @@ pub proof fn filling_gives_the_document(row: [Cell], schema: Node, source: json.
       filling_gives_the_document(row, field.node, source.at(field.name))
     }
   } else if schema is :list(some(origin), item)
-      and row[origin] is :rows(rows)
+      and row.get(origin) is some(:rows(rows))
       and list_in(source) is some(items) {
     prove every i in 0..rows.size { filled(item, rows[i]) == document_tree(item, items[i]) } by {
       filling_gives_the_document(rows[i], item, items[i])

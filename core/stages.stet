@@ -1,7 +1,7 @@
 // One version of a chain, with the two shortcuts from there to the latest version.
 import ./declarations { Step }
 import ./declared { after_steps, one_more_step, steps_fit }
-import ./documents { Cell }
+import ./documents { Row }
 import ./edits { Edit }
 import ./laws
 import ./meaning { after_all, all_fit, filled }
@@ -27,7 +27,7 @@ pub type Stage {
 // For every document, the edits all fit, and running them in turn gives the same tree as filling
 // the outcome.
 pub spec fn gives_outcome(changes: [Edit], schema: Node, outcome: Node) -> Bool {
-  every row: List<Cell> {
+  every row: Row {
     all_fit(filled(schema, row), changes)
       and after_all(filled(schema, row), changes) == filled(outcome, row)
   }
@@ -35,7 +35,7 @@ pub spec fn gives_outcome(changes: [Edit], schema: Node, outcome: Node) -> Bool 
 
 // Whether two lists of steps make the same tree of every document of the schema.
 pub spec fn do_the_same(schema: Node, steps: [Step], others: [Step]) -> Bool {
-  every row: List<Cell> {
+  every row: Row {
     after_steps(filled(schema, row), steps) == after_steps(filled(schema, row), others)
   }
 }
@@ -47,7 +47,7 @@ pub proof fn same_outcome(schema: Node, changes: [Edit], others: [Edit], outcome
   spec other_steps = others.map(change => change.step)
   claim do_the_same(schema, steps, other_steps)
 
-  prove every row: List<Cell> {
+  prove every row: Row {
     after_steps(filled(schema, row), steps) == after_steps(filled(schema, row), other_steps)
   } by {
     laws.edits_follow_steps(filled(schema, row), changes)
@@ -102,7 +102,7 @@ fn accepted(
   plan = proposal.map(step => edits.compile(step)) catch _ { return none }
   planned = try outcome_of(schema, plan, version_field)
   if planned.without_object_origins() != outcome.without_object_origins() { return none }
-  prove every row: List<Cell> { filled(planned, row) == filled(outcome, row) } by {
+  prove every row: Row { filled(planned, row) == filled(outcome, row) } by {
     laws.object_origins_are_ignored(planned, row)
     laws.object_origins_are_ignored(outcome, row)  // The same goes for both sides.
   }
@@ -128,11 +128,11 @@ fn outcome_of(schema: Node, changes: [Edit], version_field: Str) -> Node? {
     edits.advance(edit node, change, version_field) catch _ { return none }
   }
 
-  prove every row: List<Cell> { after_all(filled(schema, row), changes) == filled(node, row) } by {
+  prove every row: Row { after_all(filled(schema, row), changes) == filled(node, row) } by {
     laws.steps_commute_with_filling(schema, changes, row)
   }
 
-  prove every row: List<Cell> { all_fit(filled(schema, row), changes) } by {
+  prove every row: Row { all_fit(filled(schema, row), changes) } by {
     laws.steps_fit_documents(schema, changes, row)
   }
 

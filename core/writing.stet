@@ -1,0 +1,56 @@
+// The text of a filled tree, as plain definitions for the claims.
+import json
+import ./documents { Row, opening }
+import ./meaning { filled }
+import ./nodes { Node }
+
+pub spec fn document_json(tree: Node, version_field: Str, version: Int) -> [u8] {
+  opening(version_field, version) + listed(members_of(tree), ",") + "}"
+}
+
+pub spec fn json_of(node: Node) -> [u8] {
+  match node {
+    :json(text) | :value(_, :default(text, _)) => text
+    :value(_, _) => []
+    :object(_, _) => "\{" + listed(members_of(node), "") + "}"
+    :list(_, _) => "[]"
+    :items(items) => "[" + listed(items.map(item => some(json_of(item))), "") + "]"
+  }
+}
+
+spec fn members_of(node: Node) -> [[u8]?] {
+  :object(_, fields) = node else return []
+  fields.map(field => member_json(field.name, field.node))
+}
+
+// None for a field that stays out.
+pub spec fn member_json(name: Text, node: Node) -> [u8]? {
+  if node is :value(_, :optional) { none } else { json.quoted(name) + ":" + json_of(node) }
+}
+
+// The parts that are there, each after a separator.
+pub spec fn listed(parts: [[u8]?], first_separator: [u8]) -> [u8] {
+  if parts.is_empty() { return [] }
+  earlier = parts[..parts.size - 1]
+  last = parts[parts.size - 1] else return listed(earlier, first_separator)
+  listed(earlier, first_separator) + separator_after(earlier, first_separator) + last
+}
+
+pub spec fn separator_after(parts: [[u8]?], first_separator: [u8]) -> [u8] {
+  if any part in parts { part is not none } { "," } else { first_separator }
+}
+
+// So a tree that's filled already can be written with an empty row.
+pub proof fn empty_row_changes_nothing(node: Node, row: Row) {
+  require row.is_empty()
+  claim json_of(filled(node, row)) == json_of(node)
+  claim members_of(filled(node, row)) == members_of(node)
+
+  if node is :object(_, fields) {
+    prove every field in fields {
+      member_json(field.name, filled(field.node, row)) == member_json(field.name, field.node)
+    } by {
+      empty_row_changes_nothing(field.node, row)
+    }
+  }
+}
