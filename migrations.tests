@@ -167,6 +167,27 @@ test "the declared steps are kept where the planner finds only a longer way" {
   expect chain.plan_from(1)?.steps == steps
 }
 
+test "renames fold and steps cancel, even beside steps that the planner is bad at" {
+  photo = Shape.object([("url", :required), ("width", :optional), ("height", :optional)])
+  chain = Chain.new(History {
+    fields: [
+      ("title", :required),
+      ("cover", :object([("photo", photo), ("credit", :optional), ("crop", :optional)])),
+    ],
+    releases: [
+      Release { version: 2, steps: [:rename("title", "name"), :add("beta", :optional)] },
+      Release {
+        version: 3,
+        steps: [:move("cover.photo.url", "url"), :drop("cover"), :rename("url", "cover")],
+      },
+      Release { version: 4, steps: [each(Step.drop("beta"), Step.rename("name", "caption"))] },
+    ],
+  })
+
+  plan = chain.plan_from(1) else panic("the version was declared")
+  expect not plan.steps.has(:drop("beta")) and not plan.steps.has(:rename("name", "caption"))
+}
+
 test "the declared steps are kept where a default is too deep for the planner" {
   var value = json.Tree.null
   for _ in 0..10_001 { value = :list([value]) }
