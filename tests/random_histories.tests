@@ -137,7 +137,7 @@ fn random_value(edit rng: Rng) -> Tree {
 }
 
 // A path. If it ends with the name of an inner field, its parent's path and that name follow.
-type Target = (Text, Text, Text)
+pub type Target = (Text, Text, Text)
 
 fn random_path(edit rng: Rng, names: [Text], schema: Tree) -> Target {
   paths = paths_in(schema, "")
@@ -145,7 +145,7 @@ fn random_path(edit rng: Rng, names: [Text], schema: Tree) -> Target {
   paths[rng.below(paths.size)]
 }
 
-fn paths_in(schema: Tree, path: Str) -> List<Target> {
+pub fn paths_in(schema: Tree, path: Str) -> List<Target> {
   var paths = List<Target>()
   if schema is :list([item]) {
     paths.push(("{path}[]", "", ""))
@@ -162,7 +162,7 @@ fn paths_in(schema: Tree, path: Str) -> List<Target> {
   paths
 }
 
-fn joined(path: Str, name: Str) -> Text {
+pub fn joined(path: Str, name: Str) -> Text {
   if path.is_empty() { model.escaped(name) } else { "{path}.{model.escaped(name)}" }
 }
 
