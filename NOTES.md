@@ -27,4 +27,5 @@
 - A list's items can't be optional, whether they're declared so or unwrapped.
 - Renaming or moving a field onto itself is refused.
 - A plan may park a field under a spare name, such as `tmp`, as when two fields swap names.
-- A plan is just the declared steps if the schema has about 1,000 levels or more, or if a step gives a default that has more than 10,000. `schema_at` panics for a version that has such a default.
+- If the planner finds nothing shorter, or the schema has about 1,000 levels or more, a plan is the declared steps with two kinds taken out. Renames and moves of a field fold, unless a step in between touches it or its parents, or needs both its places. A field that has an `add` of its own cancels if it's dropped, unless another field passed through it or it replaced its parent.
+- `schema_at` panics for a version that has a default of more than 10,000 levels.

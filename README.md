@@ -77,7 +77,7 @@ These hold for every history and document, whenever the calls return. They're st
 - **Plans.** `plan_from` has a plan for each declared version, and for no other. Its steps make of every document what the declared ones do, and there are never more of them. `Chain.new` accepts them as a release in place of the ones that they came from.
 - **Other versions.** If a document's version can be read, `upgrade` fails with `:from_the_future` when it's above the latest, and with `:unknown_version` when it otherwise wasn't declared. It only borrows the text, so it can't alter it.
 
-The planner's answers aren't proved. Each is checked as the chain is built, and the declared steps are kept if the check fails or the planner gives up. What's proved is that passing this check is enough for every document, that the planner ends, and that neither it nor the check panics unless the stack runs out. The planner also gives up at 1,000 levels of recursion.
+The planner's answers aren't proved. Each is checked as the chain is built. If it fails, or isn't shorter, or the planner gives up, a simpler pass folds renames and cancels fields among the declared steps. That gets the same check, and the declared steps are kept if it fails too. What's proved is that passing this check is enough for every document, that both passes end, and that neither they nor the check panic unless the stack runs out. The planner also gives up at 1,000 levels of recursion.
 
 The proofs stop at text. They take as given how a path is parsed, how JSON is parsed and a member is found in it, whether a document fits its schema, and how the result is written.
 
@@ -87,6 +87,7 @@ Random histories and documents are compared with a plain model (tests/model.test
 - that a document is refused just when it doesn't fit, as when it has a member that its schema lacks
 - the `Shape` that `schema_at` makes of a version's schema
 - that a plan leaves the same latest schema as the steps that it replaces
+- that a plan has no step for a field that came and went, or a name that didn't last, even where the planner is no use (tests/squashing.tests)
 - that upgrading at every release ends the same as upgrading once
 - that the other calls don't panic
 

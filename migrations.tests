@@ -197,18 +197,20 @@ test "the declared steps are kept where a default is too deep for the planner" {
   expect chain.upgrade(`{"version":1}`) == `{"version":2,"b":` + value.json() + "}"
 }
 
-test "the declared steps are kept where a schema is too deep for the planner" {
+test "steps are only folded where a schema is too deep for the planner" {
   // The planner also counts the innermost value and the document. Objects take it one level more.
   (is_list, most) = each((false, 997), (true, 998))
-  (levels, plan_size) = each((most, 1), (most + 1, 2))
+  (levels, plan_size) = each((most, 1), (most + 1, 3))
   var shape = Shape.optional
   for at in 0..levels {
     shape = if is_list and at > 0 { :list(shape) } else { :object([("x", shape)]) }
   }
 
+  // Only the planner can cancel a wrap.
+  steps: List<Step> = [:rename("a", "b"), :rename("b", "c"), :wrap("z", "y"), :unwrap("z", "y")]
   chain = Chain.new(History {
-    fields: [("a", shape)],
-    releases: [Release { version: 2, steps: [:rename("a", "b"), :rename("b", "c")] }],
+    fields: [("a", shape), ("z", :optional)],
+    releases: [Release { version: 2, steps }],
   })
 
   expect chain.plan_from(1)?.steps.size == plan_size

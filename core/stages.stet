@@ -3,6 +3,7 @@ import ./declarations { Step }
 import ./declared { after_steps, one_more_step, steps_fit }
 import ./documents { Row }
 import ./edits { Edit }
+import ./folding
 import ./laws
 import ./meaning { after_all, all_fit, filled }
 import ./nodes { Node }
@@ -72,16 +73,18 @@ pub fn Stage.new(
     else panic("the steps have been checked against this schema")
   proposal = planner.propose(schema, outcome, version_field, declared.size)
   squashed = if proposal is some(steps) {
-    accepted(steps, schema, outcome, declared.size, version_field)
+    accepted(steps, schema, outcome, declared.size - 1, version_field)
   } else {
     none
   }
 
-  plan = squashed else declared
+  plan = squashed
+    else accepted(folding.propose(declared), schema, outcome, declared.size - 1, version_field)
+    else copy declared
   Stage { version, schema, first_edit, outcome, plan }
 }
 
-// The planner isn't trusted, and once in a while it finds a longer way than the author did.
+// No proposal is trusted, and once in a while the planner finds a longer way than the author did.
 fn accepted(
   proposal: [Step],
   schema: Node,

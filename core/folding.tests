@@ -1,0 +1,48 @@
+import random
+import ./declarations { Shape }
+import ./nodes { Node }
+import ../tests/random_histories { example }
+
+// Returns the proposal, having checked that it has the same outcome as the steps.
+fn checked_proposal(fields: [(Text, Shape)], steps: [Step]) -> List<Step> {
+  proposal = propose(steps.map(step => edits.compile(step)))
+  expect outcome_of(fields, proposal) == outcome_of(fields, steps)
+  proposal
+}
+
+fn outcome_of(fields: [(Text, Shape)], steps: [Step]) -> Node {
+  var node = nodes.from_shape(:object(fields)).numbered()
+  edits.apply_all(edit node, steps.map(step => edits.compile(step)))
+  node
+}
+
+fn folded(steps: [Step]) -> List<Step> {
+  checked_proposal([("a", :required), ("box", :object([("x", :required)]))], steps)
+}
+
+expect folded([:move("a", "box.a"), :move("box.a", "b")]) == [:rename("a", "b")]
+expect folded([:rename("a", "b"), :drop("box"), :rename("b", "a")]) == [:drop("box")]
+
+expect folded([:rename("a", "b"), :add("a", :optional), :move("b", "box.b")])
+  == [:move("a", "box.b"), :add("a", :optional)]
+
+expect folded([:add("box.y", :optional), :wrap("box", "z"), :drop("box.z")])
+  == [:wrap("box", "z"), :drop("box.z")]
+
+expect folded([:add("b", :object([])), :add("c", :optional), :move("c", "b.c"), :drop("b")]) == []
+
+test "steps stay if another field needs them" {
+  steps: List<Step> = each(
+    [:rename("a", "b"), :rename("box", "a"), :rename("b", "box")],
+    [:add("b", :object([])), :move("a", "b.a"), :drop("b")],
+    [:add("box.y", :optional), :drop("box.x"), :unwrap("box", "y"), :drop("box")],
+  )
+
+  expect folded(steps) == steps
+}
+
+test "every proposal has the outcome of the steps that it replaces" (seed: u32) {
+  var rng = random.new(seed)
+  sample = example(edit rng, rng.below(30))
+  _ = checked_proposal(sample.history.fields, sample.steps_since(0))
+}
