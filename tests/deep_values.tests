@@ -20,3 +20,38 @@ test "a version with a very deep default has a schema" {
   fields: List<(Text, Shape)> = [("a", :default(value))]
   expect Chain.new(History { fields, releases: [] }).schema_at(1) == :object(fields)
 }
+
+// Lists and objects in turn, around each depth at which the library might stop reading.
+fn deep_value() -> Tree {
+  var value = Tree.read_json(`{"z":1.10,"a":"é \"\n","t":true,"n":null}`) else panic("it's JSON")
+  for level in 1..each(101, 9_998, 9_999, 10_000, 10_001, 10_002, 20_001) {
+    value = if level % 2 == 0 { :list([value]) } else { json.from_members([("k", value)]) }
+  }
+
+  value
+}
+
+test "a document's value is carried along, however deep it is" {
+  value = deep_value().json()
+  spaced = value.replace(":", " :\n").replace("é", `\u00e9`)
+  expected = `{"version":2,"a":{"b":` + value + "}}"
+  expect wrapping().upgrade(`{"version":1,"a":` + spaced + "}") == expected
+  expect wrapping().upgrade_step_by_step(`{"version":1,"a":` + spaced + "}") == expected
+  expect wrapping().upgrade(expected) == expected
+  expect wrapping().upgrade(`{"a":` + value + `,"version":3}`) fails :from_the_future(3)
+  expect wrapping().upgrade(expected.replace("true", "tru")) fails :invalid(_)
+}
+
+test "a default is given, shown and squashed, however deep it is" {
+  value = deep_value()
+  chain = Chain.new(History {
+    fields: [],
+    releases: [Release { version: 2, steps: [:add("a", :default(value)), :rename("a", "b")] }],
+  })
+
+  expected = `{"version":2,"b":` + value.json() + "}"
+  expect chain.upgrade(`{"version":1}`) == expected
+  expect chain.upgrade(expected) == expected
+  expect chain.schema_at(2) == :object([("b", :default(value))])
+  expect chain.plan_from(1)?.steps == [:add("b", :default(value))]
+}
