@@ -28,4 +28,5 @@
 - Renaming or moving a field onto itself is refused.
 - A plan may park a field under a spare name, such as `tmp`, as when two fields swap names.
 - If the planner finds nothing shorter, or the schema has about 1,000 levels or more, a plan is the declared steps with two kinds taken out. Renames and moves of a field fold, unless a step in between touches it or its parents, or needs both its places. A field that has an `add` of its own cancels if it's dropped, unless another field passed through it or it replaced its parent.
-- `schema_at` panics for a version that has a default of more than 10,000 levels.
+- A value or a default can have any depth. Below 10,000 levels, its strings keep their escapes and a repeated name isn't noticed. A document is invalid if it has a declared object or list that deep.
+- A document of 1 GiB or more is invalid, even if an upgrade made it so, and `schema_at` panics on a default that large.

@@ -208,7 +208,7 @@ pub fn Chain.schema_at(self, version: Int) -> Shape? {
   )
 
   schema = @stages[try @stage_index(version)].schema
-  shape = schema.shape() else panic("a default has at most 10,000 levels")
+  shape = schema.shape() else panic("a default is smaller than 1 GiB")
   shape
 }
 

@@ -188,15 +188,6 @@ test "renames fold and steps cancel, even beside steps that the planner is bad a
   expect not plan.steps.has(:drop("beta")) and not plan.steps.has(:rename("name", "caption"))
 }
 
-test "the declared steps are kept where a default is too deep for the planner" {
-  var value = json.Tree.null
-  for _ in 0..10_001 { value = :list([value]) }
-  steps: List<Step> = [:add("a", :default(value)), :rename("a", "b")]
-  chain = Chain.new(History { fields: [], releases: [Release { version: 2, steps }] })
-  expect chain.plan_from(1)?.steps.size == 2
-  expect chain.upgrade(`{"version":1}`) == `{"version":2,"b":` + value.json() + "}"
-}
-
 test "steps are only folded where a schema is too deep for the planner" {
   // The planner also counts the innermost value and the document. Objects take it one level more.
   (is_list, most) = each((false, 997), (true, 998))

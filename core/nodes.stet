@@ -5,8 +5,9 @@ import ./declared { by_name, is_valid_shape, node_of }
 import ./meaning { is_new, without_origins }
 import ./numbering { has_current_defaults, is_numbered, node_count }
 
-// Reads as deep as the JSON library can, and not just its usual 100 levels.
-pub const any_depth = json.Options { max_depth: 10_000 }
+// Reads as deep as the JSON library can, and not just its usual 100 levels. What's deeper is
+// checked and left unparsed, which is enough to carry it along.
+pub const any_depth = json.Options { max_depth: 10_000, keep_deeper_raw: true }
 
 // A schema, or a document. A schema has a `value` or a `list` wherever a document supplies
 // something, and filling it turns those into `json` and `items`. Steps run on both in the same way.
@@ -65,7 +66,7 @@ pub fn from_shape(shape: Shape) -> Node fails Reason {
 }
 
 // Undoes `from_shape`, so it shows the `given` defaults. After `numbered`, those are the current
-// ones. Returns none for a document, or if a default is too deep to read.
+// ones. Returns none for a document, or if a default is too large to read.
 pub fn Node.shape(self) -> Shape? {
   match self {
     :value(_, :required) => :required
@@ -133,9 +134,37 @@ fn number_from(node: Node, edit next: Int) -> Node {
   }
 }
 
-// Returns none if the default is too deep to read.
+// Returns none if the default is too large to read.
 pub fn default_tree(text: Str) -> json.Tree? {
-  json.parse_with(text, any_depth).tree() catch _ { none }
+  parsed = json.parse_with(text, any_depth) catch _ { return none }
+  tree_of(parsed.root(), text.size)
+}
+
+// Like `json.Node.tree`, but it goes on into what was left unparsed. `levels` shows that it ends,
+// since a text has more bytes than levels.
+fn tree_of(source: json.Node, levels: Size) -> json.Tree? {
+  decreases levels
+
+  left = try Size.of(levels - 1)
+  match source.value() {
+    :raw => {
+      parsed = json.parse_with(source.json(), any_depth) catch _ { return none }
+
+      // allow(deep-input): the depth is that of a declared default, and never a document's.
+      tree_of(parsed.root(), left)
+    }
+    :list(items) => {
+      var trees = List<json.Tree>()
+      for item in items.list() { trees.push(try tree_of(item, left)) }
+      :list(trees)
+    }
+    :object(members) => {
+      var object = json.from_members([])
+      for member in members.list() { _ = object.put(member.name, try tree_of(member.value, left)) }
+      object
+    }
+    else => source.tree() catch _ { none }
+  }
 }
 
 pub fn insert_field(edit fields: List<Field>, name: Str, take node: Node) fails Reason {

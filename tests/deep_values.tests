@@ -33,7 +33,7 @@ fn deep_value() -> Tree {
 
 test "a document's value is carried along, however deep it is" {
   value = deep_value().json()
-  spaced = value.replace(":", " :\n").replace("é", `\u00e9`)
+  spaced = value.replace(":", " :\n")
   expected = `{"version":2,"a":{"b":` + value + "}}"
   expect wrapping().upgrade(`{"version":1,"a":` + spaced + "}") == expected
   expect wrapping().upgrade_step_by_step(`{"version":1,"a":` + spaced + "}") == expected
@@ -54,4 +54,16 @@ test "a default is given, shown and squashed, however deep it is" {
   expect chain.upgrade(expected) == expected
   expect chain.schema_at(2) == :object([("b", :default(value))])
   expect chain.plan_from(1)?.steps == [:add("b", :default(value))]
+}
+
+test "a document is refused if its fields are too deep to read, and none is skipped" {
+  (is_list, opening, closing) = each((true, "[", "]"), (false, `{"a":`, "}"))
+  var shape = Shape.default(:null)
+  for _ in 0..10_001 {
+    shape = if is_list { :list(take shape) } else { :object([("a", take shape)]) }
+  }
+
+  chain = Chain.new(History { fields: [("a", shape)], releases: [] })
+  document = `{"version":1,"a":` + opening.repeat(10_001) + "1" + closing.repeat(10_001) + "}"
+  expect chain.upgrade(document) fails :invalid(_)
 }
