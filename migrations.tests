@@ -128,6 +128,13 @@ test "a problem names the member that's at fault" {
   expect message == `the document is invalid: "colour" isn't a field in the document's version`
 }
 
+test "a problem says what's wrong with a null, or with a member that has no name" {
+  (member, fault) =
+    each((`"tags":null`, `"tags" can't be null`), (`"":0`, "has a member with no name"))
+  message = upgraded(`{"version":1,"title":"","w":0,` + member + "}") catch problem { "{problem}" }
+  expect message == "the document is invalid: {fault}"
+}
+
 expect upgraded(`[]`) fails :invalid(_)
 expect upgraded(`{"version":1,"title":"","w":0,"w":1}`) fails :invalid(_)
 
