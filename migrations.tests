@@ -135,6 +135,29 @@ test "a problem says what's wrong with a null, or with a member that has no name
   expect message == "the document is invalid: {fault}"
 }
 
+test "each way that a value can miss its shape has a true message, wherever it is" {
+  (object, list) = (Shape.object([("x", :required)]), Shape.list(:required))
+  (shape, value, inner, fault): (Shape, Str, Str, Str) = each(
+    (object, "null", "", "can't be null"),
+    (object, "[]", "", "must be an object"),
+    (object, `{}`, ".x", "is needed"),
+    (object, `{"x":0,"y":null}`, ".y", "isn't a field in the document's version"),
+    (object, `{"x":0,"":0}`, "", "has a member with no name"),
+    (list, "null", "", "can't be null"),
+    (list, `{}`, "", "must be a list"),
+  )
+
+  (field, member, path): (Shape, Text, Str) = each(
+    (shape, value, "a"),
+    (:object([("b", shape)]), `{"b":` + value + "}", "a.b"),
+    (:list(shape), "[{value}]", "a[0]"),
+  )
+
+  chain = Chain.new(History { fields: [("a", field)], releases: [] })
+  message = chain.upgrade(`{"version":1,"a":` + member + "}") catch problem { "{problem}" }
+  expect message == "the document is invalid: \"{path}{inner}\" {fault}"
+}
+
 expect upgraded(`[]`) fails :invalid(_)
 expect upgraded(`{"version":1,"title":"","w":0,"w":1}`) fails :invalid(_)
 
