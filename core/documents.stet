@@ -98,13 +98,21 @@ pub fn text_of(source: json.Node) -> Text? {
 
 // A list that the document leaves out has no items.
 pub fn items_in(source: json.Node) -> List<json.Node> fails json.Error {
+  refuse_null(source)
   if source.value() is :missing { [] } else { source.items().list() }
+}
+
+// The JSON library would say that the object or list is needed, though it may be left out.
+fn refuse_null(source: json.Node) fails json.Error {
+  if source.value() is :null { fail source.error("can't be null") }
 }
 
 // An unknown member would be lost, or would collide with a field of a later version.
 fn refuse_unknown_members(fields: [Field], source: json.Node, ignored: Str?) fails json.Error {
+  refuse_null(source)
   for member in source.entries() {
     if member.name != ignored and not fields.any(field => field.name == member.name) {
+      if member.name.is_empty() { fail source.error("has a member with no name") }
       fail member.value.error("isn't a field in the document's version")
     }
   }
