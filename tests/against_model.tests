@@ -103,6 +103,12 @@ test "a plan can stand in for the steps that it replaces" (seed: u32) {
     squashed = Chain.new(History { ..sample.history, releases })
     expect squashed.upgrade_step_by_step(saved) == expected
     expect squashed.schema_at(latest) == chain.schema_at(latest)
+
+    // Older documents go through the plan too, with the defaults of their own day.
+    older = rng.below(index + 1)
+    old_document = random_document(edit rng, sample.schemas[older])
+    old_saved = sample.saved(edit rng, old_document, sample.versions[older])
+    expect squashed.upgrade(old_saved) == chain.upgrade_step_by_step(old_saved)
   }
 }
 
