@@ -72,6 +72,7 @@ A path is written as `window.width`, and `layers[].name` reaches into every item
 These hold for every history and document, whenever the calls return. They're stated in terms of the history that you declared, and what each step means is defined in core/declared.stet and core/meaning.stet.
 - **Building a chain.** `Chain.new` accepts a history just when its first schema is valid, its versions rise and each step fits the schema that the earlier ones left. So a step that names a missing field is refused, and so is one that would overwrite a field, or unwrap an object that has other fields.
 - **Upgrading.** `upgrade` takes a document's values by name, with its own version's schema and defaults. It writes what the steps declared since that version make of them.
+- **No member is ignored.** A document of a declared version is accepted just when it has each required value, each declared object and list can be read as one, and none of those objects has a member that the schema lacks, apart from the version at the top.
 - **Both ways agree.** `upgrade` and `upgrade_step_by_step` give exactly the same text, or refuse the document with the same problem.
 - **Nothing is lost.** Each value that was read, or that the document got by default, is still there after the steps, unless a step dropped a field that held it. No later step changes such a default.
 - **Plans.** `plan_from` has a plan for each declared version, and for no other. Its steps make of every document what the declared ones do, and there are never more of them. `Chain.new` accepts them as a release in place of the ones that they came from.
@@ -79,12 +80,12 @@ These hold for every history and document, whenever the calls return. They're st
 
 The planner's answers aren't proved. Each is checked as the chain is built. If it fails, or isn't shorter, or the planner gives up, a simpler pass folds renames and cancels fields among the declared steps. That gets the same check, and the declared steps are kept if it fails too. What's proved is that passing this check is enough for every document, that both passes end, and that neither they nor the check panic unless the stack runs out. The planner also gives up at 1,000 levels of recursion.
 
-The proofs stop at text. They take as given how a path is parsed, how JSON is parsed and a member is found in it, whether a document fits its schema, and how the result is written.
+The proofs stop at text. They take as given how a path is parsed, how JSON is parsed, how a value's text, members and items are taken from it, and how the version is written.
 
 ## What's only tested
 Random histories and documents are compared with a plain model (tests/model.tests). They have names that need escaping, values of every kind, versions that skip numbers, and documents that are damaged or meant for another version. That covers:
 - parsing paths and JSON, and writing documents
-- that a document is refused just when it doesn't fit, as when it has a member that its schema lacks
+- that a document is refused if it isn't JSON, or has another kind of value where an object or a list is declared
 - the `Shape` that `schema_at` makes of a version's schema
 - that a plan leaves the same latest schema as the steps that it replaces
 - that a plan has no step for a field that came and went, or a name that didn't last, even where the planner is no use (tests/squashing.tests)

@@ -16,7 +16,7 @@ import ./core/losses { only_drops_lose }
 import ./core/meaning { filled }
 import ./core/nodes { Node }
 import ./core/numbering { is_numbered }
-import ./core/reading { document_tree }
+import ./core/reading { document_tree, fits_schema }
 import ./core/stages { Stage, do_the_same, gives_outcome }
 import ./core/writing { document_json }
 
@@ -260,7 +260,7 @@ pub fn Chain.upgrade(self, document: Str) -> Text fails Problem {
     spec schema = schema_of(@history, index)
     spec root = parse(document).root()
     spec tree = after_steps(document_tree(schema, root), steps_since(@history, index))
-    if documents.read(schema, root, @history.version_field) succeeds {
+    if fits_schema(schema, root, @history.version_field) {
       succeeds and result == document_json(tree, @history.version_field, last_version(@history))
     } else {
       fails :invalid(_)

@@ -117,6 +117,7 @@ test "a document that doesn't fit is refused, with the place" {
     (`{"version":7,"caption":"","view":{}}`, "view.width"),
     (`{"version":7,"caption":"","view":null}`, "view"),
     (`{"version":7,"caption":"","view":{"width":0,"version":7}}`, "view.version"),
+    (`{"version":3,"name":"","w":0,"tags":[{"label":0,"version":3}]}`, "tags[0].version"),
     (`{"version":3,"name":"","w":0,"tags":[{"label":0},"sea"]}`, "tags[1]"),
   )
 
@@ -159,6 +160,7 @@ test "each way that a value can miss its shape has a true message, wherever it i
 }
 
 expect upgraded(`[]`) fails :invalid(_)
+expect upgraded(`{"version":1,"title":"","w":0 /* This would be lost. */}`) fails :invalid(_)
 expect upgraded(`{"version":1,"title":"","w":0,"w":1}`) fails :invalid(_)
 
 test "no value is lost to a second spelling of its name" {

@@ -3,7 +3,7 @@ import json
 import ./meaning { filled, filled_items }
 import ./nodes { Field, Node, Origin }
 import ./numbering { field_number, is_numbered, node_count }
-import ./reading { document_tree, is_read }
+import ./reading { document_tree, fits_schema, is_read }
 import ./writing { document_json, json_of, listed, member_json, separator_after }
 
 // What a document, or an item of a list, holds for each node of its schema, by the node's number.
@@ -13,6 +13,7 @@ pub type Cell = json(Text) | rows(List<Map<Int, Cell>>)
 
 // Fails if the document lacks a required value, or has a member that the schema doesn't.
 pub fn read(schema: Node, document: json.Node, version_field: Str) -> Row fails json.Error {
+  claim succeeds == fits_schema(schema, document, version_field)
   claim if succeeds and is_numbered(schema, 0) {
     filled(schema, result) == document_tree(schema, document)
   }
@@ -28,6 +29,7 @@ fn read_into(edit row: Row, schema: Node, source: json.Node, ignored: Str?) fail
   spec first = schema.origin() else 0
   spec numbers_match = is_numbered(schema, first) and every number, _ in old row { number < first }
 
+  claim succeeds == fits_schema(schema, source, ignored)
   claim if succeeds and numbers_match {
     every number: Int {
       first <= number < first + node_count(schema)
@@ -43,7 +45,7 @@ fn read_into(edit row: Row, schema: Node, source: json.Node, ignored: Str?) fail
       none => if rule is :required { fail source.error("is needed") }
     }
     :object(_, fields) => {
-      if source.value() is not :missing { refuse_unknown_members(fields, source, ignored) }
+      refuse_unknown_members(fields, source, ignored)
       for done, field in fields {
         invariant if numbers_match {
           every number: Int {
@@ -102,6 +104,12 @@ pub fn items_in(source: json.Node) -> List<json.Node> fails json.Error {
   if source.value() is :missing { [] } else { source.items().list() }
 }
 
+// An object that the document leaves out has no members.
+pub fn members_in(source: json.Node) -> List<json.Member> fails json.Error {
+  refuse_null(source)
+  if source.value() is :missing { [] } else { source.entries().list() }
+}
+
 // The JSON library would say that the object or list is needed, though it may be left out.
 fn refuse_null(source: json.Node) fails json.Error {
   if source.value() is :null { fail source.error("can't be null") }
@@ -109,8 +117,7 @@ fn refuse_null(source: json.Node) fails json.Error {
 
 // An unknown member would be lost, or would collide with a field of a later version.
 fn refuse_unknown_members(fields: [Field], source: json.Node, ignored: Str?) fails json.Error {
-  refuse_null(source)
-  for member in source.entries() {
+  for member in members_in(source) {
     if member.name != ignored and not fields.any(field => field.name == member.name) {
       if member.name.is_empty() { fail source.error("has a member with no name") }
       fail member.value.error("isn't a field in the document's version")

@@ -1,6 +1,6 @@
 // What a document holds, with no rows or numbers in between, and why filling a schema gives that.
 import json
-import ./documents { Row, items_in, text_of }
+import ./documents { Row, items_in, members_in, text_of }
 import ./meaning { filled }
 import ./nodes { Field, Node }
 import ./numbering { field_number, is_numbered, node_count }
@@ -42,6 +42,34 @@ spec fn document_items(item: Node, items: [json.Node]) -> [Node] {
 // To a proof, this is also none if the call doesn't return.
 fn list_in(source: json.Node) -> List<json.Node>? {
   items_in(source) catch _ { none }
+}
+
+fn object_in(source: json.Node) -> List<json.Member>? {
+  members_in(source) catch _ { none }
+}
+
+// Whether the document has each required value, and no member but the schema's fields. Only its top
+// level can have the one that's named by `version_field`.
+pub spec fn fits_schema(schema: Node, source: json.Node, version_field: Str?) -> Bool {
+  decreases weight(schema)
+
+  match schema {
+    :value(_, rule) => rule is not :required or text_of(source) is not none
+    :object(_, fields) => {
+      members = object_in(source) else return false
+      are_all_known = every member in members {
+        member.name == version_field or any field in fields { field.name == member.name }
+      }
+
+      are_all_known
+        and every field in fields { fits_schema(field.node, source.at(field.name), none) }
+    }
+    :list(_, item) => {
+      items = list_in(source) else return false
+      every each_item in items { fits_schema(item, each_item, none) }
+    }
+    :json(_) | :items(_) => false
+  }
 }
 
 // Whether the row has each of the document's values at the number of its field.
