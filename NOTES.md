@@ -4,6 +4,9 @@
 - **What is a document?** The spec doesn't say. Here it's a JSON object that holds its version as a whole number.
 - **What about a member that its version's schema doesn't have?** The document is refused. Dropping the member would lose data, and keeping it could collide with a field of a later version. Free-form data goes inside a declared value.
 - **Does "exactly the same document" cover the order of members?** Here it does. Members are written in one order, so the two texts are equal byte for byte.
+- **Should a future document be recognised even if it breaks today's rules?** One whose version is `3.0`, `2.1` or too large, or that repeats a name, is `:invalid` and not `:from_the_future`. It isn't altered, but an application that resets invalid files would lose it. The alternative is to read the version leniently first.
+- **May a name be repeated inside a value that steps never open?** Here the document is refused. The alternative is to carry the value as it is.
+- **Must a plan be the shortest possible?** Here it needn't be. The rules below say what is always folded.
 
 ## Rules that must always hold
 1. The squashed plan gives me exactly the document that running every step in turn would.
@@ -19,6 +22,7 @@
 - An upgraded document has no whitespace. Its version comes first, and declared fields are sorted by the bytes of their names. Inside a value, members keep their order and numbers their spelling.
 - A document of the latest version is checked and written like any other, so it comes back with its defaults filled in.
 - A null is a value, and never takes a default.
+- Half a surrogate pair in a member's name counts as U+FFFD when names are compared.
 - A document is invalid if it has no version, has one that doesn't fit in 64 bits, or repeats a member's name.
 - Versions have to rise, and may skip numbers. A document with a skipped number has an unknown version.
 - A field's name can't be empty, and no top-level field can share the version member's name.

@@ -92,8 +92,10 @@ Random histories and documents are compared with a plain model (tests/model.test
 - that upgrading at every release ends the same as upgrading once
 - that the other calls don't panic
 
-Examples test the reason that a `Refusal` gives, that renames fold, that steps cancel and that defaults are carried. A plan is short, but not always the shortest possible.
+Examples test the reason that a `Refusal` gives, that renames fold, that steps cancel and that defaults are carried. A plan is short, but not always the shortest possible. Others test a `Problem`'s message, values and defaults of over 10,000 levels, and `upgrade`'s memory.
 
 test/importer.sh proves a program that imports the package, and slow/relying_importer.sh one whose own claim relies on `upgrade`'s.
 
-test/forty_versions.stet runs 40 versions with 920 steps, which squash to 23. The chain builds in about 20 ms, and a 2.3 MB document is upgraded in 40 ms, against 300 ms step by step. A document and its result are held in memory. That one takes about 20 times its size, and one that's all one-digit items takes about 110 times. `upgrade` takes no memory for a field that stays out, but `upgrade_step_by_step` holds every field of every item, so keep it for checks.
+test/forty_versions.stet runs 40 versions with 920 steps, which squash to 23. The chain builds in about 20 ms, and a 2.3 MB document is upgraded in 40 ms, against 400 ms step by step. A document and its result are held in memory. That one takes about 20 times its size, and one that's all one-digit items takes about 110 times. `upgrade` takes no memory for a field that stays out, but `upgrade_step_by_step` holds every field of every item, so keep it for checks.
+
+Two costs grow faster than the history. `Chain.new` runs the later steps once for each version, so with 1,000 fields and 20 steps a version, 40 versions take 0.2 s and 400 take 15 s. And fields are found by a linear search, so reading one full object takes 3 ms if it declares 1,000 fields, and 0.3 s if it declares 10,000.
