@@ -1,15 +1,10 @@
 # Notes
 
 ## Open questions about the spec
-- **What is a document?** The spec doesn't say. Here it's a JSON object that holds its version as a whole number.
-- **What about a member that its version's schema doesn't have?** The document is refused. Dropping the member would lose data, and keeping it could collide with a field of a later version. Free-form data goes inside a declared value.
-- **Does "exactly the same document" cover the order of members?** Here it does. Members are written in one order, so the two texts are equal byte for byte.
-- **Should a future document be recognised even if it breaks today's rules?** One whose version is `3.0`, `2.1` or too large, or that repeats a name, is `:invalid` and not `:from_the_future`. It isn't altered, but an application that resets invalid files would lose it. The alternative is to read the version leniently first.
-- **May a name be repeated inside a value that steps never open?** Here the document is refused. The alternative is to carry the value as it is.
-- **Must a plan be the shortest possible?** Here it needn't be. The rules below say what is always folded.
+None.
 
 ## Rules that must always hold
-1. The squashed plan gives me exactly the document that running every step in turn would.
+1. The squashed plan gives me exactly the document that running every step in turn would, and so does upgrading at every release. That means byte for byte.
 2. A step that names a field that's missing at its stage is refused when I build the chain.
 3. A document from a future version is never altered.
 4. I never lose a value unless a step drops it: no step overwrites a field, and no member is ignored.
@@ -17,18 +12,24 @@
 6. An old document gets the default that applied in its day, wherever later steps put that field.
 7. I can declare a plan as a release of its own, in place of the ones that it came from.
 8. If my steps fit, I get a chain, whether or not the planner can shorten them.
+9. An upgrade never makes up a section or an entry. Unless a step drops it, an absent section stays absent, a null one stays null, and a map keeps exactly its keys, in order.
 
 ## Other rules
+- A document is a JSON object with a whole-number version. One such as `3.0` is invalid, even if it looks like a future one, and so is one that doesn't fit in 64 bits.
+- An undeclared member makes a document invalid.
+- So does a repeated name, even in an unopened value, a map or a future document.
+- A plan needn't be the shortest possible.
 - An upgraded document has no whitespace. Its version comes first, and declared fields are sorted by the bytes of their names. Inside a value, members keep their order and numbers their spelling.
 - A document of the latest version is checked and written like any other, so it comes back with its defaults filled in.
 - A null is a value, and never takes a default.
-- Half a surrogate pair in a member's name counts as U+FFFD when names are compared.
-- A document is invalid if it has no version, has one that doesn't fit in 64 bits, or repeats a member's name.
+- Half a surrogate pair in a member's name counts as U+FFFD when names are compared. A map's key keeps it, and is otherwise escaped like any string.
 - Versions have to rise, and may skip numbers. A document with a skipped number has an unknown version.
 - A field's name can't be empty, and no top-level field can share the version member's name.
-- An added field can't be required or hold a required one, except inside a list's items.
+- An added field can't be required or hold a required one, except inside a list's items, a map's entries or a section. Nor can a field that leaves a section.
 - Only a field that has a default can have it changed.
-- A list's items can't be optional, whether they're declared so or unwrapped.
+- Items and entries can't be optional, whether they're declared so or unwrapped.
+- A section that moves out of an absent or null one arrives absent.
+- Wrapping a null item or entry gives an object that holds the null.
 - Renaming or moving a field onto itself is refused.
 - A plan may park a field under a spare name, such as `tmp`, as when two fields swap names.
 - If the planner finds nothing shorter, or the schema has about 1,000 levels or more, a plan is the declared steps with two kinds taken out. Renames and moves of a field fold, unless a step in between touches it or its parents, or needs both its places. A field that has an `add` of its own cancels if it's dropped, unless another field passed through it or it replaced its parent.
