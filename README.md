@@ -44,6 +44,8 @@ demo/main.stet is a longer example, which also handles documents that are refuse
 
 A document is a JSON object with its version in the member `"version"`, and the first version is 1. `History` has `version_field` and `first_version` to change those. A history can also be kept as JSON, and read with `json.decode_strict<History>`. A step is then written as `{"rename": ["title", "name"]}`.
 
+**Never overwrite a file that was refused, whatever the problem.** Even an `:invalid` one may be a later release's work, as when its version is `3.0`, or be one typo away from opening.
+
 ### Shapes
 | Shape | Holds | If a document leaves it out |
 |-|-|-|

@@ -163,6 +163,17 @@ expect upgraded(`[]`) fails :invalid(_)
 expect upgraded(`{"version":1,"title":"","w":0 /* This would be lost. */}`) fails :invalid(_)
 expect upgraded(`{"version":1,"title":"","w":0,"w":1}`) fails :invalid(_)
 
+test "a version with a fraction or a repeated name is invalid, even if it looks like the future" {
+  document = each(
+    `{"version":3.0,"name":"","w":0}`,
+    `{"version":8.0}`,
+    `{"version":8,"a":0,"a":0}`,
+    `{"version":1,"title":[{"a":0,"a":0}],"w":0}`,
+  )
+
+  expect upgraded(document) fails :invalid(_)
+}
+
 test "no value is lost to a second spelling of its name" {
   chain = Chain.new(History { fields: [("a", :optional), ("\u{FFFD}", :optional)], releases: [] })
   document = each(
