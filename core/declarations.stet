@@ -21,6 +21,7 @@ pub type Shape =
   | default(json.Tree)  // A document may leave it out, and then it gets this value.
   | object(List<(Text, Shape)>)
   | list(Shape)
+  | map(Shape)  // An object with any keys, whose entries all have this shape.
 
 pub Shape is Json
 
@@ -32,14 +33,16 @@ Shape is Shown {
       :default(value) => "default {value.json()}"
       :object(fields) => "\{{fields.map(((name, shape)) => "{name}: {shape}").join(", ")}}"
       :list(item) => "[{item}]"
+      :map(entry) => "map {entry}"
     }
   }
 }
 
 // One change to a document. A path names a field, as in "window.width", and goes through every item
-// of a list with [], as in "layers[].name". A name is a single field's name, with no escapes.
+// of a list with [], as in "layers[].name", or every entry of a map with [*]. A name is a single
+// field's name, with no escapes.
 pub type Step =
-  | add(path: Text, shape: Shape)  // Older documents get the shape's defaults, and empty lists.
+  | add(path: Text, shape: Shape)  // Older documents get it as if they had left it out.
   | drop(path: Text)
   | rename(path: Text, name: Text)
   | move(path: Text, to: Text)
@@ -87,6 +90,10 @@ pub type Reason =
   | into_itself
   | across_a_list
   | out_of_order
+  | not_a_map
+  | names_a_key(Text)
+  | optional_entry
+  | across_a_map
 
 Reason is Shown {
   fn text(self) -> Text {
@@ -103,6 +110,10 @@ Reason is Shown {
       :into_itself => "a field can't move onto or into itself"
       :across_a_list => "a field can't move into or out of a list's items"
       :out_of_order => "each version has to be higher than the one before it"
+      :not_a_map => "[*] follows something that isn't a map"
+      :names_a_key(key) => "a step can't name one key of a map, such as {json.quote(key)}"
+      :optional_entry => "a map's entries can't be optional"
+      :across_a_map => "a field can't move into or out of a map's entries"
     }
   }
 }

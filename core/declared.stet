@@ -13,6 +13,7 @@ pub spec fn node_of(shape: Shape) -> Node {
     :optional => :value(none, :optional)
     :default(value) => :value(none, :default(value.json(), value.json()))
     :list(item) => :list(none, node_of(item))
+    :map(entry) => :map(none, node_of(entry))
     :object(members) => {
       :object(none, by_name(members.map(member => Field {
         name: member.0,
@@ -29,11 +30,11 @@ pub spec fn by_name(fields: [Field]) -> [Field] {
   inserted(by_name(fields[..fields.size - 1]), last.name, last.node)
 }
 
-// Whether an object's names are all different and none is empty, and no list has optional items.
+// Whether an object's names are all different and none is empty, and no item or entry is optional.
 pub spec fn is_valid_shape(shape: Shape) -> Bool {
   match shape {
     :required | :optional | :default(_) => true
-    :list(item) => item is not :optional and is_valid_shape(item)
+    :list(item) | :map(item) => item is not :optional and is_valid_shape(item)
     :object(members) => every i, member in members {
       member.0.size > 0
         and is_valid_shape(member.1)
@@ -137,13 +138,13 @@ pub spec fn segments_of(path: Text) -> [Segment] { parsed(path) else [] }
 // To a proof, this is none if the parser doesn't return.
 fn parsed(path: Str) -> List<Segment>? { paths.parse(path) }
 
-// The part of a path up to its last [].
+// The part of a path up to its last [] or [*].
 pub spec fn lists_in(path: Text) -> [Segment] {
   segments = segments_of(path)
   segments[..after_last_list(segments)]
 }
 
-// The names that follow a path's last [].
+// The names that follow a path's last [] or [*].
 pub spec fn names_in(path: Text) -> [Text] {
   segments = segments_of(path)
   segments[after_last_list(segments)..].map(segment => if segment is :field(name) {
@@ -154,7 +155,11 @@ pub spec fn names_in(path: Text) -> [Text] {
 }
 
 pub spec fn after_last_list(segments: [Segment]) -> Int {
-  if segments.find_last_where(segment => segment is :items) is some(index) { index + 1 } else { 0 }
+  if segments.find_last_where(segment => segment is not :field(_)) is some(index) {
+    index + 1
+  } else {
+    0
+  }
 }
 
 spec fn with_last(names: [Text], name: Text) -> [Text] {

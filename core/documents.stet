@@ -1,15 +1,15 @@
 // Reads a document's values by its schema, fills a schema with them, and writes the result.
 import json
 import ./meaning { filled, filled_items }
-import ./nodes { Field, Node, Origin }
+import ./nodes { Entry, Field, Node, Origin }
 import ./numbering { field_number, is_numbered, node_count }
 import ./reading { document_tree, fits_schema, is_read }
 import ./writing { document_json, json_of, listed, member_json, separator_after }
 
-// What a document, or an item of a list, holds for each node of its schema, by the node's number.
+// What a document, an item or an entry holds for each node of its schema, by the node's number.
 // What it leaves out has no cell, and so takes no memory.
 pub type Row = Map<Int, Cell>
-pub type Cell = json(Text) | rows(List<Map<Int, Cell>>)
+pub type Cell = json(Text) | rows(List<Map<Int, Cell>>) | keyed_rows(List<(Text, Map<Int, Cell>)>)
 
 // Fails if the document lacks a required value, or has a member that the schema doesn't.
 pub fn read(schema: Node, document: json.Node, version_field: Str) -> Row fails json.Error {
@@ -89,6 +89,20 @@ fn read_into(edit row: Row, schema: Node, source: json.Node, ignored: Str?) fail
 
       if rows.size > 0 { row[origin] = :rows(rows) }
     }
+    :map(some(origin), entry) => {
+      members = entries_in(source)
+      var rows = List<(Text, Row)>()
+      for (key, member) in members {
+        var entry_row = Row()
+        read_into(edit entry_row, entry, member.value, none) catch error {
+          fail with_key(error, member.name)
+        }
+
+        rows.push((key, entry_row))
+      }
+
+      if rows.size > 0 { row[origin] = :keyed_rows(rows) }
+    }
     else => panic("a document is read by a numbered schema")
   }
 }
@@ -104,10 +118,39 @@ pub fn items_in(source: json.Node) -> List<json.Node> fails json.Error {
   if source.value() is :missing { [] } else { source.items().list() }
 }
 
-// An object that the document leaves out has no members.
+// An object or a map that the document leaves out has no members.
 pub fn members_in(source: json.Node) -> List<json.Member> fails json.Error {
   refuse_null(source)
   if source.value() is :missing { [] } else { source.entries().list() }
+}
+
+// Returns a map's members, each with the JSON of its key.
+pub fn entries_in(source: json.Node) -> List<(Text, json.Member)> fails json.Error {
+  members = members_in(source)
+  if not members.any(member => member.name.contains("\u{FFFD}")) {
+    return members.map(member => (json.quote(member.name), member))
+  }
+
+  // U+FFFD may stand for half a surrogate pair, which only the text of the whole map keeps.
+  text = source.json()
+  var entries = List<(Text, json.Member)>(), start = "\{".size
+  for member in members {
+    var end = start + 1
+    while text[end] != '"' {
+      end += if text[end] == '\\' { 2 } else { 1 }
+    }
+
+    entries.push((text[start..end + 1], member))
+    start = end + `":`.size + member.value.json().size + ",".size
+  }
+
+  entries
+}
+
+// The JSON library cuts a long name or path short, and hides control characters.
+fn with_key(take error: json.Error, key: Str) -> json.Error {
+  if not error.path.contains(key) { error.path.add(" (in the entry {key})") }
+  error
 }
 
 // The JSON library would say that the object or list is needed, though it may be left out.
@@ -137,6 +180,10 @@ pub fn fill(node: Node, row: Row) -> Node {
     :list(some(origin), item) => {
       some(:rows(rows)) = row.get(origin) else return :items([])
       :items(rows.map(item_row => fill(item, item_row)))
+    }
+    :map(some(origin), entry) => {
+      some(:keyed_rows(rows)) = row.get(origin) else return :entries([])
+      :entries(rows.map(((key, entry_row)) => Entry { key, node: fill(entry, entry_row) }))
     }
     else => node
   }
@@ -220,6 +267,29 @@ fn write_node(edit out: Text, node: Node, row: Row) {
       }
 
       out.add("]")
+    }
+    :map(origin, entry) => {
+      some(:keyed_rows(rows)) = cell_at(row, origin) else return out.add("\{}")
+      out.add("\{")
+      for index, (key, entry_row) in rows {
+        if index > 0 { out.add(",") }
+        out.add(key)
+        out.add(":")
+        write_node(edit out, entry, entry_row)
+      }
+
+      out.add("}")
+    }
+    :entries(entries) => {
+      out.add("\{")
+      for index, entry in entries {
+        if index > 0 { out.add(",") }
+        out.add(entry.key)
+        out.add(":")
+        write_node(edit out, entry.node, Row())
+      }
+
+      out.add("}")
     }
   }
 }

@@ -63,7 +63,7 @@ pub fn compile(step: Step) -> Edit fails Reason {
       (destination_at, to) = split_field_path(destination)
 
       // Many items have no single value to give, and an empty list has nowhere to keep one.
-      if at != destination_at { fail :across_a_list }
+      if at != destination_at { fail crossing(at, destination_at) }
       Edit { step, at, action: checked_move(from, to) }
     }
     :wrap(path, name) => Edit { step, at: parse_path(path), action: :wrap(checked_name(name)) }
@@ -72,6 +72,14 @@ pub fn compile(step: Step) -> Edit fails Reason {
       Edit { step, at: parse_path(path), action: :change_default(value.json()) }
     }
   }
+}
+
+// Why a field can't move between these two places.
+fn crossing(from: [Segment], to: [Segment]) -> Reason {
+  var shared = 0
+  while shared < min(from.size, to.size) and from[shared] == to[shared] { shared += 1 }
+  crosses_a_map = from[shared..].has(:entries) or to[shared..].has(:entries)
+  if crosses_a_map { :across_a_map } else { :across_a_list }
 }
 
 fn checked_move(from: [Text], to: [Text]) -> Action fails Reason {
@@ -83,7 +91,7 @@ fn parse_path(text: Str) -> List<Segment> fails Reason {
   paths.parse(text) else fail :bad_path(text)
 }
 
-// Splits a path after its last [], and returns the rest as names.
+// Splits a path after its last [] or [*], and returns the rest as names.
 fn split_field_path(text: Str) -> (List<Segment>, List<Text>) fails Reason {
   claim succeeds == (names_in(text).size > 0)
   claim if succeeds { result.0 == lists_in(text) and result.1 == names_in(text) }
@@ -114,7 +122,7 @@ fn needs_a_value(node: Node) -> Bool {
   match node {
     :value(_, rule) => rule is :required
     :object(_, fields) => fields.any(field => needs_a_value(field.node))
-    :list(_, _) | :json(_) | :items(_) => false
+    :list(_, _) | :map(_, _) | :json(_) | :items(_) | :entries(_) => false
   }
 }
 
@@ -158,6 +166,7 @@ pub fn apply(edit node: Node, at: [Segment], action: Action) fails Reason {
 
   match at.first() else return act(edit node, action) {
     :field(name) => {
+      if node is :map(_, _) { fail :names_a_key(name) }
       :object(_, fields) = edit node else fail :missing(name)
       index = find_field(fields, name)
 
@@ -179,6 +188,14 @@ pub fn apply(edit node: Node, at: [Segment], action: Action) fails Reason {
         }
       }
       else => fail :not_a_list
+    }
+    :entries => match edit node {
+      :map(_, entry) => {
+        apply(edit entry, at[1..], action)
+        if entry is :value(_, :optional) { fail :optional_entry }
+      }
+      :entries(entries) => for edit entry in entries { apply(edit entry.node, at[1..], action) }
+      else => fail :not_a_map
     }
   }
 }
@@ -221,6 +238,7 @@ fn detach(edit node: Node, names: [Text]) -> Node fails Reason {
     found(old node, names) == result and node == detached(old node, names)
   }
 
+  if node is :map(_, _) { fail :names_a_key(names[0]) }
   :object(_, fields) = edit node else fail :missing(names[0])
   index = find_field(fields, names[0])
   if names.size == 1 {
@@ -240,6 +258,7 @@ fn attach(edit node: Node, names: [Text], take added: Node) fails Reason {
   // Nothing is overwritten.
   claim if succeeds { found(old node, names) is none }
 
+  if node is :map(_, _) { fail :names_a_key(names[0]) }
   :object(_, fields) = edit node else fail :not_an_object
   if names.size == 1 { return nodes.insert_field(edit fields, names[0], added) }
   index = find_field(fields, names[0])

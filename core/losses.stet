@@ -28,7 +28,8 @@ spec fn copies(tree: Node, value: Text) -> Int {
     :json(text) | :value(_, :default(text, _)) => if text == value { 1 } else { 0 }
     :object(_, fields) => fields.sum(field => copies(field.node, value))
     :items(items) => items.sum(item => copies(item, value))
-    :value(_, _) | :list(_, _) => 0
+    :entries(entries) => entries.sum(entry => copies(entry.node, value))
+    :value(_, _) | :list(_, _) | :map(_, _) => 0
   }
 }
 
@@ -54,6 +55,8 @@ spec fn dropped_by(tree: Node, at: [Segment], action: Action, value: Text) -> In
       dropped_by(fields[index].node, at[1..], action, value)
     }
     (:items, :items(items)) => items.sum(item => dropped_by(item, at[1..], action, value))
+    (:entries, :entries(entries)) =>
+      entries.sum(entry => dropped_by(entry.node, at[1..], action, value))
     else => 0
   }
 }

@@ -2,7 +2,7 @@
 // tree, these leave the tree as it is.
 import ./documents { Row }
 import ./edits { Action, Edit }
-import ./nodes { Field, Node }
+import ./nodes { Entry, Field, Node }
 import ./paths { Segment }
 
 // The tree after each of the edits in turn.
@@ -22,6 +22,11 @@ pub spec fn after_edit(node: Node, at: [Segment], action: Action) -> Node {
     }
     (:items, :list(origin, item)) => :list(origin, after_edit(item, at[1..], action))
     (:items, :items(items)) => :items(items.map(item => after_edit(item, at[1..], action)))
+    (:entries, :map(origin, entry)) => :map(origin, after_edit(entry, at[1..], action))
+    (:entries, :entries(entries)) => :entries(entries.map(entry => Entry {
+      key: entry.key,
+      node: after_edit(entry.node, at[1..], action),
+    }))
     else => node
   }
 }
@@ -116,6 +121,13 @@ pub spec fn filled(node: Node, row: Row) -> Node {
         :items([])
       }
     }
+    :map(some(origin), entry) => {
+      if row.get(origin) is some(:keyed_rows(rows)) {
+        :entries(filled_entries(entry, rows))
+      } else {
+        :entries([])
+      }
+    }
     else => node
   }
 }
@@ -128,6 +140,17 @@ pub spec fn filled_items(item: Node, rows: [Row]) -> [Node] {
   filled_items(item, rows[..rows.size - 1]) + [filled(item, last)]
 }
 
+pub spec fn filled_entries(entry: Node, rows: [(Text, Row)]) -> [Entry] {
+  claim result.size == rows.size
+  claim every i in 0..rows.size {
+    result[i] == Entry { key: rows[i].0, node: filled(entry, rows[i].1) }
+  }
+
+  last = rows.last() else return []
+  filled_entries(entry, rows[..rows.size - 1])
+    + [Entry { key: last.0, node: filled(entry, last.1) }]
+}
+
 // What a step adds takes nothing from the document.
 pub spec fn reads_nothing(action: Action) -> Bool {
   if action is :add(_, added) { is_new(added) } else { true }
@@ -135,7 +158,7 @@ pub spec fn reads_nothing(action: Action) -> Bool {
 
 pub spec fn is_new(node: Node) -> Bool {
   match node {
-    :value(origin, _) | :list(origin, _) => origin is none
+    :value(origin, _) | :list(origin, _) | :map(origin, _) => origin is none
     :object(origin, fields) => origin is none and every field in fields { is_new(field.node) }
     else => true
   }
@@ -148,6 +171,7 @@ pub spec fn without_origins(node: Node) -> Node {
       node: without_origins(field.node),
     }))
     :list(some(origin), item) => :list(origin, without_origins(item))
+    :map(some(origin), entry) => :map(origin, without_origins(entry))
     else => node
   }
 }
@@ -171,8 +195,8 @@ pub spec fn has_named_fields(schema: Node, at: [Segment], action: Action) -> Boo
       position(fields, name) is some(index)
         and has_named_fields(fields[index].node, at[1..], action)
     }
-    (:items, :list(_, item)) => has_named_fields(item, at[1..], action)
-    (:items, :items(_)) => true
+    (:items, :list(_, item)) | (:entries, :map(_, item)) => has_named_fields(item, at[1..], action)
+    (:items, :items(_)) | (:entries, :entries(_)) => true
     else => false
   }
 }
@@ -197,10 +221,11 @@ pub spec fn fits(node: Node, at: [Segment], action: Action) -> Bool {
     (:field(name), :object(_, fields)) => {
       position(fields, name) is some(index) and fits(fields[index].node, at[1..], action)
     }
-    (:items, :list(_, item)) => {
+    (:items, :list(_, item)) | (:entries, :map(_, item)) => {
       fits(item, at[1..], action) and after_edit(item, at[1..], action) is not :value(_, :optional)
     }
     (:items, :items(items)) => every item in items { fits(item, at[1..], action) }
+    (:entries, :entries(entries)) => every entry in entries { fits(entry.node, at[1..], action) }
     else => false
   }
 }

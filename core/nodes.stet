@@ -9,8 +9,9 @@ import ./numbering { has_current_defaults, is_numbered, node_count }
 // checked and left unparsed, which is enough to carry it along.
 pub const any_depth = json.Options { max_depth: 10_000, keep_deeper_raw: true }
 
-// A schema, or a document. A schema has a `value` or a `list` wherever a document supplies
-// something, and filling it turns those into `json` and `items`. Steps run on both in the same way.
+// A schema, or a document. A schema has a `value`, a `list` or a `map` wherever a document supplies
+// something, and filling it turns those into `json`, `items` and `entries`. Steps run on both in
+// the same way.
 //
 // An object's fields are sorted by name, so their order doesn't depend on the steps that put them
 // there.
@@ -18,13 +19,18 @@ pub type Node =
   | value(Origin, Rule)
   | object(Origin, List<Field>)
   | list(Origin, Node)
+  | map(Origin, Node)
   | json(Text)
   | items(List<Node>)
+  | entries(List<Entry>)
 
 pub data Field { name: Text, node: Node }
 
+// A key is JSON text, with its quotes, since no step opens it.
+pub data Entry { key: Text, node: Node }
+
 // A node's number in the schema that documents are read by, or none if a later step made it.
-// A list's item starts again from 0.
+// A list's item or a map's entry starts again from 0.
 pub type Origin = Int?
 
 // What it means for a document to leave a value out. Defaults are JSON text. The document gets
@@ -42,6 +48,8 @@ pub fn from_shape(shape: Shape) -> Node fails Reason {
     // An item that's left out would shift the ones after it.
     :list(:optional) => fail :optional_item
     :list(item) => :list(none, from_shape(item))
+    :map(:optional) => fail :optional_entry
+    :map(entry) => :map(none, from_shape(entry))
     :object(members) => {
       var fields = List<Field>()
       spec declared = members.map(member => Field { name: member.0, node: node_of(member.1) })
@@ -78,14 +86,15 @@ pub fn Node.shape(self) -> Shape? {
       :object(members)
     }
     :list(_, item) => :list(try item.shape())
-    :json(_) | :items(_) => none
+    :map(_, entry) => :map(try entry.shape())
+    :json(_) | :items(_) | :entries(_) => none
   }
 }
 
 pub fn Node.origin(self) -> Origin {
   match self {
-    :value(origin, _) | :object(origin, _) | :list(origin, _) => origin
-    :json(_) | :items(_) => none
+    :value(origin, _) | :object(origin, _) | :list(origin, _) | :map(origin, _) => origin
+    :json(_) | :items(_) | :entries(_) => none
   }
 }
 
@@ -101,6 +110,7 @@ pub fn Node.without_object_origins(self) -> Node {
       }))
     }
     :list(some(origin), item) => :list(origin, item.without_object_origins())
+    :map(some(origin), entry) => :map(origin, entry.without_object_origins())
     else => self
   }
 }
@@ -130,7 +140,8 @@ fn number_from(node: Node, edit next: Int) -> Node {
       }))
     }
     :list(_, item) => :list(origin, item.numbered())
-    :json(_) | :items(_) => panic("only a schema is numbered")
+    :map(_, entry) => :map(origin, entry.numbered())
+    :json(_) | :items(_) | :entries(_) => panic("only a schema is numbered")
   }
 }
 

@@ -13,6 +13,7 @@ pub spec fn has_current_defaults(schema: Node, node: Node) -> Bool {
       }
     }
     (:list(_, item), :list(_, same_item)) => has_current_defaults(item, same_item)
+    (:map(_, entry), :map(_, same_entry)) => has_current_defaults(entry, same_entry)
     else => false
   }
 }
@@ -25,7 +26,7 @@ pub spec fn is_numbered(schema: Node, first: Int) -> Bool {
       origin == first
         and every i, field in fields { is_numbered(field.node, field_number(fields, i, first)) }
     }
-    :list(some(origin), item) => origin == first and is_numbered(item, 0)
+    :list(some(origin), item) | :map(some(origin), item) => origin == first and is_numbered(item, 0)
     else => false
   }
 }
@@ -37,7 +38,7 @@ pub spec fn field_number(fields: [Field], index: Int, first: Int) -> Int {
   first + 1 + fields[..index].sum(earlier => node_count(earlier.node))
 }
 
-// A list counts as one, since its item is numbered by itself.
+// A list or a map counts as one, since its item or entry is numbered by itself.
 pub spec fn node_count(node: Node) -> Int {
   claim result >= 1
 

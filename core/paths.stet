@@ -1,9 +1,9 @@
 // Reads and writes paths such as "window.width" and "layers[].name".
 //
-// A dot separates names, and [] stands for every item of a list. A backslash makes the next
-// character part of the name, so `editor\.font` is a single name.
+// A dot separates names, [] stands for every item of a list, and [*] for every entry of a map. A
+// backslash makes the next character part of the name, so `editor\.font` is a single name.
 
-pub type Segment = field(Text) | items
+pub type Segment = field(Text) | items | entries
 
 const special = ascii_set(`.[]\`)
 
@@ -23,9 +23,9 @@ pub fn parse(text: Str) -> List<Segment>? {
 
     if name.is_empty() { return none }
     path.push(:field(replace(edit name, "")))
-    while rest.strip_prefix("[]") is some(after) {
-      path.push(:items)
-      rest = after
+    while rest.starts_with("[") {
+      path.push(if rest.starts_with("[]") { :items } else { :entries })
+      rest = try (rest.strip_prefix("[]") else rest.strip_prefix("[*]"))
     }
 
     if rest.is_empty() { return path }
@@ -39,6 +39,7 @@ pub fn format(path: [Segment]) -> Text {
     match segment {
       :field(name) => text.add(if at == 0 { escape(name) } else { ".{escape(name)}" })
       :items => text.add("[]")
+      :entries => text.add("[*]")
     }
   }
 

@@ -33,8 +33,8 @@ const deepest = 1000
 // The planner can't go on.
 type Stuck {}
 
-// Plans the document itself, or the items of one list. Nothing moves between those, so a list is a
-// leaf here, and its items get a planner of their own.
+// Plans the document itself, the items of one list or the entries of one map. Nothing moves between
+// those, so a list or a map is a leaf here, and what it holds gets a planner of its own.
 type Planner {
   prefix: List<Segment>,
   version_field: Text,
@@ -85,6 +85,7 @@ fn default_changes(node: Node, path: [Segment]) -> List<Step> {
     :object(_, fields) =>
       fields.flat_map(field => default_changes(field.node, path + [:field(field.name)]))
     :list(_, item) => default_changes(item, path + [:items])
+    :map(_, entry) => default_changes(entry, path + [:entries])
     else => []
   }
 }
@@ -102,8 +103,8 @@ fn Planner.note_start(edit self, node: Node, place: Place) {
   }
 }
 
-// Returns the node's piece, having given a goal to everything inside it. It plans each list's items
-// as it comes to them, while the list is still where it began.
+// Returns the node's piece, having given a goal to everything inside it. It plans items and entries
+// as it comes to them, while their list or map is still where it began.
 fn Planner.note_goals(edit self, node: Node) -> Id {
   max_depth deepest
 
@@ -117,9 +118,9 @@ fn Planner.note_goals(edit self, node: Node) -> Id {
     :object(_, fields) => for field in fields {
       @set_goal(@note_goals(field.node), Place { parent: id, name: field.name })
     }
-    :list(some(_), item) => {
-      some(:list(_, first_item)) = @piece(id).leaf else fail Stuck {}
-      prefix = @path(id) + [:items]
+    :list(some(_), item) | :map(some(_), item) => {
+      some(:list(_, first_item) | :map(_, first_item)) = @piece(id).leaf else fail Stuck {}
+      prefix = @path(id) + [if node is :list(_, _) { :items } else { :entries }]
       planner = Planner { prefix, version_field: @version_field, max_steps: @max_steps }
       @steps.append(rearrange(planner, first_item, item))
     }

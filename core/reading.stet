@@ -1,8 +1,8 @@
 // What a document holds, with no rows or numbers in between, and why filling a schema gives that.
 import json
-import ./documents { Row, items_in, members_in, text_of }
+import ./documents { Row, entries_in, items_in, members_in, text_of }
 import ./meaning { filled }
-import ./nodes { Field, Node }
+import ./nodes { Entry, Field, Node }
 import ./numbering { field_number, is_numbered, node_count }
 
 // The schema with the document's value for each field, looked up by name. A field that the document
@@ -14,7 +14,8 @@ pub spec fn document_tree(schema: Node, source: json.Node) -> Node {
     :value(_, _) => if text_of(source) is some(text) { :json(text) } else { schema }
     :object(_, fields) => :object(none, document_fields(fields, source))
     :list(_, item) => :items(document_items(item, list_in(source) else []))
-    :json(_) | :items(_) => schema
+    :map(_, entry) => :entries(document_entries(entry, map_in(source) else []))
+    :json(_) | :items(_) | :entries(_) => schema
   }
 }
 
@@ -39,6 +40,18 @@ spec fn document_items(item: Node, items: [json.Node]) -> [Node] {
   document_items(item, items[..items.size - 1]) + [document_tree(item, last)]
 }
 
+spec fn document_entries(entry: Node, members: [(Text, json.Member)]) -> [Entry] {
+  decreases (weight(entry), members.size)
+  claim result.size == members.size
+  claim every i in 0..members.size {
+    result[i] == Entry { key: members[i].0, node: document_tree(entry, members[i].1.value) }
+  }
+
+  last = members.last() else return []
+  node = document_tree(entry, last.1.value)
+  document_entries(entry, members[..members.size - 1]) + [Entry { key: last.0, node }]
+}
+
 // To a proof, this is also none if the call doesn't return.
 fn list_in(source: json.Node) -> List<json.Node>? {
   items_in(source) catch _ { none }
@@ -46,6 +59,10 @@ fn list_in(source: json.Node) -> List<json.Node>? {
 
 fn object_in(source: json.Node) -> List<json.Member>? {
   members_in(source) catch _ { none }
+}
+
+fn map_in(source: json.Node) -> List<(Text, json.Member)>? {
+  entries_in(source) catch _ { none }
 }
 
 // Whether the document has each required value, and no member but the schema's fields. Only its top
@@ -68,7 +85,11 @@ pub spec fn fits_schema(schema: Node, source: json.Node, version_field: Str?) ->
       items = list_in(source) else return false
       every each_item in items { fits_schema(item, each_item, none) }
     }
-    :json(_) | :items(_) => false
+    :map(_, entry) => {
+      members = map_in(source) else return false
+      every member in members { fits_schema(entry, member.1.value, none) }
+    }
+    :json(_) | :items(_) | :entries(_) => false
   }
 }
 
@@ -145,7 +166,7 @@ spec fn weight(schema: Node) -> Int {
 
   match schema {
     :object(_, fields) => 1 + fields.sum(field => weight(field.node))
-    :list(_, item) => 1 + weight(item)
+    :list(_, item) | :map(_, item) => 1 + weight(item)
     else => 1
   }
 }

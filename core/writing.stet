@@ -2,7 +2,7 @@
 import json
 import ./documents { Row, opening }
 import ./meaning { filled }
-import ./nodes { Node }
+import ./nodes { Entry, Node }
 
 pub spec fn document_json(tree: Node, version_field: Str, version: Int) -> [u8] {
   opening(version_field, version) + listed(members_of(tree), ",") + "}"
@@ -15,8 +15,12 @@ pub spec fn json_of(node: Node) -> [u8] {
     :object(_, _) => "\{" + listed(members_of(node), "") + "}"
     :list(_, _) => "[]"
     :items(items) => "[" + listed(items.map(item => some(json_of(item))), "") + "]"
+    :map(_, _) => "\{}"
+    :entries(entries) => "\{" + listed(entries.map(entry => entry_json(entry)), "") + "}"
   }
 }
+
+pub spec fn entry_json(entry: Entry) -> [u8]? { entry.key + ":" + json_of(entry.node) }
 
 spec fn members_of(node: Node) -> [[u8]?] {
   :object(_, fields) = node else return []

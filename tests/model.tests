@@ -3,6 +3,8 @@
 // A schema is a sample document. Each of its lists has one item, and each value is "required",
 // "optional" or "default " and the default. A document that has been read holds each value as its
 // JSON text, so that steps can't reach inside one.
+//
+// A map is the word "map" in a list, followed by an object of its entries. A schema's has one.
 import json { Tree }
 import migrations { Shape, Step }
 
@@ -10,7 +12,7 @@ import migrations { Shape, Step }
 const absent = "absent"
 
 // One part of a path.
-type Part = name(Text) | items
+type Part = name(Text) | items | entries
 
 pub fn schema_of(shape: Shape) -> Tree {
   match shape {
@@ -20,7 +22,15 @@ pub fn schema_of(shape: Shape) -> Tree {
     :object(fields) =>
       json.from_members(fields.map(((name, inner)) => (name[..], schema_of(inner))))
     :list(item) => :list([schema_of(item)])
+    :map(entry) => map_of(json.from_members([("*", schema_of(entry))]))
   }
+}
+
+fn map_of(entries: Tree) -> Tree { :list([:text("map"), entries]) }
+
+// Returns none unless the schema is a map's.
+pub fn entry_of(schema: Tree) -> read Tree? {
+  if schema is :list([:text("map"), entries]) { entries.get("*") } else { none }
 }
 
 // What a document that leaves this field out is taken to hold, or none if it can't leave it out.
@@ -33,6 +43,7 @@ pub fn default_of(schema: Tree) -> Tree? {
       for at, name in fields.names { _ = object.put(name, try default_of(fields.values[at])) }
       object
     }
+    :list([:text("map"), _]) => map_of(json.from_members([]))
     else => :list([])
   }
 }
@@ -46,6 +57,11 @@ pub fn read(schema: Tree, saved: Tree) -> Tree? {
       var list = List<Tree>()
       for each_item in items { list.push(try read(item, each_item)) }
       :list(list)
+    }
+    (_, :object(members)) if entry_of(schema) is some(entry) => {
+      var entries = json.from_members([])
+      for at, key in members.names { _ = entries.put(key, try read(entry, members.values[at])) }
+      map_of(entries)
     }
     (:object(fields), :object(members)) => {
       if members.names.any(name => not fields.names.has(name)) { return none }
@@ -81,7 +97,11 @@ pub fn next_schema(schema: Tree, step: Step, version_field: Str) -> Tree? {
   }
 
   if not is_done or next.get(version_field) is not none { return none }
-  if next.json().contains(`["optional"]`) { none } else { next }
+  if [`["optional"]`, `["map",{"*":"optional"}]`].any(hole => next.json().contains(hole)) {
+    none
+  } else {
+    next
+  }
 }
 
 // Runs a step on a document, and returns false if it can't.
@@ -120,7 +140,9 @@ fn remove(edit object: Tree, part: Part) -> Tree? {
 fn move(edit tree: Tree, from: [Part], to: [Part]) -> Bool {
   var shared = 0
   while shared < min(from.size, to.size) - 1 and from[shared] == to[shared] { shared += 1 }
-  if from == to or from[shared..].has(:items) or to[shared..].has(:items) { return false }
+  if from == to or (from[shared..] + to[shared..]).any(part => part is not :name(_)) {
+    return false
+  }
 
   visit(edit tree, from[..shared], (edit top) => {
     var moved: Tree? = none
@@ -141,6 +163,18 @@ fn move(edit tree: Tree, from: [Part], to: [Part]) -> Bool {
 // Calls `change` on each value that the path reaches.
 fn visit(edit tree: Tree, path: [Part], change: fn(edit Tree) -> Bool) -> Bool {
   [first, ..] = path else return change(edit tree)
+  if (first is :entries) != (tree is :list([:text("map"), _])) { return false }
+  if tree is :list([:text("map"), :object(before)]) {
+    var entries = json.from_members([])
+    for at, key in before.names {
+      var entry = before.values[at]
+      if not (visit(edit entry, path[1..], change) and entries.put(key, entry)) { return false }
+    }
+
+    tree = map_of(entries)
+    return true
+  }
+
   :name(name) = first else {
     :list(items) = edit tree else return false
     for edit item in items {
@@ -158,7 +192,9 @@ fn visit(edit tree: Tree, path: [Part], change: fn(edit Tree) -> Bool) -> Bool {
 fn split(path: Str) -> List<Part> {
   var parts: List<Part> = [:name("")], is_escaped = false
   for c in path.chars {
-    if is_escaped or c is not ('\\' | '.' | '[' | ']') {
+    if c == '*' and parts.last() == :items {
+      parts[parts.size - 1] = :entries
+    } else if is_escaped or c is not ('\\' | '.' | '[' | ']') {
       if edit parts[parts.size - 1] is :name(name) { name.push_char(c) }
     } else if c == '.' {
       parts.push(:name(""))
@@ -200,6 +236,9 @@ fn written_members(object: Tree) -> List<Text> {
 fn written_value(tree: Tree) -> Text {
   match tree {
     :text(value) => value
+    :list([:text("map"), :object(entries)]) => braced(List.filled_by(entries.names.size, at => {
+      "{json.quote(entries.names[at])}:{written_value(entries.values[at])}"
+    }))
     :list(items) => "[{items.map(written_value).join(",")}]"
     else => braced(written_members(tree))
   }

@@ -14,6 +14,8 @@ const odd_names: List<Text> = [
   ".",
   "[]",
   "a[]",
+  "a[*]",
+  "*",
   "]",
   `\`,
   `a\.`,
@@ -152,6 +154,11 @@ pub fn paths_in(schema: Tree, path: Str) -> List<Target> {
     paths.append(paths_in(item, "{path}[]"))
   }
 
+  if model.entry_of(schema) is some(entry) {
+    paths.push(("{path}[*]", "", ""))
+    paths.append(paths_in(entry, "{path}[*]"))
+  }
+
   if schema is :object(fields) {
     for at, name in fields.names {
       paths.push((joined(path, name), path, name))
@@ -167,16 +174,19 @@ pub fn joined(path: Str, name: Str) -> Text {
 }
 
 fn random_shape(edit rng: Rng, names: [Text], depth: Int) -> Shape {
-  match rng.below(if depth == 0 { 4 } else { 8 }) {
+  match rng.below(if depth == 0 { 4 } else { 9 }) {
     0 => :required
     1 => :optional
     2 | 3 => :default(random_value(edit rng))
     4 | 5 => :object(random_fields(edit rng, names, depth - 1))
-    else => {
-      item = random_shape(edit rng, names, depth - 1)
-      :list(if item is :optional { :required } else { item })
-    }
+    6 | 7 => :list(random_item(edit rng, names, depth - 1))
+    else => :map(random_item(edit rng, names, depth - 1))
   }
+}
+
+fn random_item(edit rng: Rng, names: [Text], depth: Int) -> Shape {
+  item = random_shape(edit rng, names, depth)
+  if item is :optional { :required } else { item }
 }
 
 fn random_fields(edit rng: Rng, names: [Text], depth: Int) -> List<(Text, Shape)> {
@@ -192,6 +202,13 @@ fn random_fields(edit rng: Rng, names: [Text], depth: Int) -> List<(Text, Shape)
 pub fn random_document(edit rng: Rng, schema: Tree) -> Tree {
   if schema is :list([item]) {
     return :list(List.filled_by(rng.below(3), _ => random_document(edit rng, item)))
+  }
+
+  if model.entry_of(schema) is some(entry) {
+    var keys = ["", "version"] + random_names(edit rng)
+    rng.shuffle(edit keys)
+    count = rng.below(4)
+    return json.from_members(keys[..count].map(key => (key[..], random_document(edit rng, entry))))
   }
 
   :object(fields) = schema else return random_value(edit rng)

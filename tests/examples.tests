@@ -1,0 +1,45 @@
+// Helpers for tests that spell out a history.
+import json
+import migrations { Chain, History, Reason, Refusal, Release, Shape, Step }
+
+pub fn default(number: Int) -> Shape { :default(json.from_int(number)) }
+
+// The first of the releases is version 2.
+pub fn history_of(fields: [(Text, Shape)], releases: [List<Step>]) -> History {
+  History {
+    fields,
+    releases: List.filled_by(releases.size, at => Release { version: at + 2, steps: releases[at] }),
+  }
+}
+
+pub fn plan_of(history: History) -> List<Step> {
+  Chain.new(history).plan_from(1)?.steps else panic("the version was declared")
+}
+
+// Upgrades in one pass, step by step, at every release, and with the plan as the only release.
+pub fn expect_upgrade(history: History, document: Str, expected: Str) {
+  chain = Chain.new(history)
+  expect chain.upgrade(document) == expected
+  expect chain.upgrade_step_by_step(document) == expected
+
+  var saved: Text = document
+  for count in chain.version_of(document)..=history.releases.size {
+    saved = Chain.new(History { ..history, releases: history.releases[..count] }).upgrade(saved)
+  }
+
+  expect chain.upgrade(saved) == expected
+
+  release = Release { version: chain.latest_version(), steps: plan_of(history) }
+  expect Chain.new(History { ..history, releases: [release] }).upgrade(document) == expected
+}
+
+// The steps are version 2, and the last of them has to be the one that's refused.
+pub fn expect_refusal(fields: [(Text, Shape)], steps: List<Step>, reason: Reason) {
+  refusal = Refusal { version: 2, step_index: steps.size - 1, reason }
+  expect Chain.new(history_of(fields, [steps])) fails refusal
+}
+
+pub fn expect_invalid(fields: [(Text, Shape)], document: Str, fault: Str) {
+  message = Chain.new(history_of(fields, [])).upgrade(document) catch problem { "{problem}" }
+  expect message == "the document is invalid: {fault}"
+}
