@@ -21,7 +21,8 @@ pub type Shape =
   | default(json.Tree)  // A document may leave it out, and then it gets this value.
   | object(List<(Text, Shape)>)
   | list(Shape)
-  | map(Shape)  // An object with any keys, whose entries all have this shape.
+  | map(Shape)    // An object with any keys, whose entries all have this shape.
+  | maybe(Shape)  // A section: an object, a list or a map that may be absent or null.
 
 pub Shape is Json
 
@@ -34,6 +35,7 @@ Shape is Shown {
       :object(fields) => "\{{fields.map(((name, shape)) => "{name}: {shape}").join(", ")}}"
       :list(item) => "[{item}]"
       :map(entry) => "map {entry}"
+      :maybe(inner) => "maybe {inner}"
     }
   }
 }
@@ -94,6 +96,11 @@ pub type Reason =
   | names_a_key(Text)
   | optional_entry
   | across_a_map
+  | bad_section
+  | unwraps_a_section
+  | unwraps_to_a_section
+  | into_a_section
+  | out_of_a_section
 
 Reason is Shown {
   fn text(self) -> Text {
@@ -114,6 +121,12 @@ Reason is Shown {
       :names_a_key(key) => "a step can't name one key of a map, such as {json.quote(key)}"
       :optional_entry => "a map's entries can't be optional"
       :across_a_map => "a field can't move into or out of a map's entries"
+      :bad_section => "a section has to be an object, a list or a map"
+      :unwraps_a_section => "a section can't be unwrapped, since it may be absent or null"
+      :unwraps_to_a_section =>
+        "an item or an entry can't be unwrapped to a section, since that could leave a hole"
+      :into_a_section => "a field can't move into a section, since that may be absent or null"
+      :out_of_a_section => "a field can't move out of a section"
     }
   }
 }

@@ -14,6 +14,7 @@ pub spec fn node_of(shape: Shape) -> Node {
     :default(value) => :value(none, :default(value.json(), value.json()))
     :list(item) => :list(none, node_of(item))
     :map(entry) => :map(none, node_of(entry))
+    :maybe(inner) => :section(:absent, node_of(inner))
     :object(members) => {
       :object(none, by_name(members.map(member => Field {
         name: member.0,
@@ -30,11 +31,13 @@ pub spec fn by_name(fields: [Field]) -> [Field] {
   inserted(by_name(fields[..fields.size - 1]), last.name, last.node)
 }
 
-// Whether an object's names are all different and none is empty, and no item or entry is optional.
+// Whether an object's names are all different and none is empty, no item or entry is optional, and
+// each section is an object, a list or a map.
 pub spec fn is_valid_shape(shape: Shape) -> Bool {
   match shape {
     :required | :optional | :default(_) => true
     :list(item) | :map(item) => item is not :optional and is_valid_shape(item)
+    :maybe(inner) => inner is :object(_) | :list(_) | :map(_) and is_valid_shape(inner)
     :object(members) => every i, member in members {
       member.0.size > 0
         and is_valid_shape(member.1)

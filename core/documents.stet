@@ -1,7 +1,7 @@
 // Reads a document's values by its schema, fills a schema with them, and writes the result.
 import json
-import ./meaning { filled, filled_items }
-import ./nodes { Entry, Field, Node, Origin }
+import ./meaning { filled, filled_items, presence_in }
+import ./nodes { Entry, Field, Node, Origin, Presence }
 import ./numbering { field_number, is_numbered, node_count }
 import ./reading { document_tree, fits_schema, is_read }
 import ./writing { document_json, json_of, listed, member_json, separator_after }
@@ -9,7 +9,13 @@ import ./writing { document_json, json_of, listed, member_json, separator_after 
 // What a document, an item or an entry holds for each node of its schema, by the node's number.
 // What it leaves out has no cell, and so takes no memory.
 pub type Row = Map<Int, Cell>
-pub type Cell = json(Text) | rows(List<Map<Int, Cell>>) | keyed_rows(List<(Text, Map<Int, Cell>)>)
+
+pub type Cell =
+  | json(Text)
+  | rows(List<Map<Int, Cell>>)
+  | keyed_rows(List<(Text, Map<Int, Cell>)>)
+  | present  // This and `null` are for a section.
+  | null
 
 // Fails if the document lacks a required value, or has a member that the schema doesn't.
 pub fn read(schema: Node, document: json.Node, version_field: Str) -> Row fails json.Error {
@@ -103,6 +109,14 @@ fn read_into(edit row: Row, schema: Node, source: json.Node, ignored: Str?) fail
 
       if rows.size > 0 { row[origin] = :keyed_rows(rows) }
     }
+    :section(:as_read(origin), inner) => match presence_of(source) {
+      :present => {
+        row[origin] = :present
+        read_into(edit row, inner, source, none)
+      }
+      :null => row[origin] = :null
+      else => {}
+    }
     else => panic("a document is read by a numbered schema")
   }
 }
@@ -110,6 +124,14 @@ fn read_into(edit row: Row, schema: Node, source: json.Node, ignored: Str?) fail
 // Returns a value's JSON, or none if the document leaves it out.
 pub fn text_of(source: json.Node) -> Text? {
   if source.value() is :missing { none } else { source.json() }
+}
+
+pub fn presence_of(section: json.Node) -> Presence {
+  match section.value() {
+    :missing => :absent
+    :null => :null
+    else => :present
+  }
 }
 
 // A list that the document leaves out has no items.
@@ -185,7 +207,19 @@ pub fn fill(node: Node, row: Row) -> Node {
       some(:keyed_rows(rows)) = row.get(origin) else return :entries([])
       :entries(rows.map(((key, entry_row)) => Entry { key, node: fill(entry, entry_row) }))
     }
+    :section(presence, inner) => :section(fill_presence(presence, row), fill(inner, row))
     else => node
+  }
+}
+
+fn fill_presence(presence: Presence, row: Row) -> Presence {
+  claim result == presence_in(row, presence)
+
+  :as_read(origin) = presence else return presence
+  match row.get(origin) {
+    some(:present) => :present
+    some(:null) => :null
+    else => :absent
   }
 }
 
@@ -217,15 +251,21 @@ fn write_fields(edit out: Text, fields: [Field], row: Row, first_separator: Str)
     invariant out == old out + listed(members[..done], first_separator)
     invariant separator == separator_after(members[..done], first_separator)
 
-    if field.node is :value(origin, :optional) and cell_at(row, origin) is not some(:json(_)) {
-      continue
-    }
+    if stays_out(field.node, row) { continue }
 
     out.add(separator)
     json.quote_into(edit out, field.name)
     out.add(":")
     write_node(edit out, field.node, row)
     separator = ","
+  }
+}
+
+fn stays_out(node: Node, row: Row) -> Bool {
+  match node {
+    :value(origin, :optional) => cell_at(row, origin) is not some(:json(_))
+    :section(presence, _) => fill_presence(presence, row) is :absent
+    else => false
   }
 }
 
@@ -240,6 +280,11 @@ fn write_node(edit out: Text, node: Node, row: Row) {
       out.add("\{")
       write_fields(edit out, fields, row, "")
       out.add("}")
+    }
+    :section(presence, inner) => match fill_presence(presence, row) {
+      :present => write_node(edit out, inner, row)
+      :null => out.add("null")
+      else => panic("only a field can be an absent section")
     }
     :list(origin, item) => {
       // A list has no cell if it's empty, or if a step added it.

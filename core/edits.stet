@@ -5,7 +5,7 @@ import ./declared {
 }
 import ./meaning {
   action_fits, all_fit, fits, is_free, after_action, after_all, after_edit, attached, detached,
-  found, has_named_fields, has_parent, position, reads_nothing,
+  found, has_named_fields, has_parent, is_in_section, move_fits, moved, position, reads_nothing,
 }
 import ./nodes { Field, Node }
 import ./paths { Segment }
@@ -122,7 +122,7 @@ fn needs_a_value(node: Node) -> Bool {
   match node {
     :value(_, rule) => rule is :required
     :object(_, fields) => fields.any(field => needs_a_value(field.node))
-    :list(_, _) | :map(_, _) | :json(_) | :items(_) | :entries(_) => false
+    :list(_, _) | :map(_, _) | :section(_, _) | :json(_) | :items(_) | :entries(_) => false
   }
 }
 
@@ -162,9 +162,10 @@ pub fn apply(edit node: Node, at: [Segment], action: Action) fails Reason {
   claim succeeds == fits(old node, at, action)
   claim if succeeds { node == after_edit(old node, at, action) }
   claim if not has_named_fields(old node, at, action) { fails }
-  decreases at.size
 
-  match at.first() else return act(edit node, action) {
+  segment = at.first() else return act(edit node, action)
+  if edit node is :section(_, inner) { return apply(edit inner, at, action) }
+  match segment {
     :field(name) => {
       if node is :map(_, _) { fail :names_a_key(name) }
       :object(_, fields) = edit node else fail :missing(name)
@@ -175,8 +176,10 @@ pub fn apply(edit node: Node, at: [Segment], action: Action) fails Reason {
     }
     :items => match edit node {
       :list(_, item) => {
+        was_a_section = item is :section(_, _)
         apply(edit item, at[1..], action)
         if item is :value(_, :optional) { fail :optional_item }
+        if item is :section(_, _) and not was_a_section { fail :unwraps_to_a_section }
       }
       :items(items) => {
         spec before = items
@@ -191,8 +194,10 @@ pub fn apply(edit node: Node, at: [Segment], action: Action) fails Reason {
     }
     :entries => match edit node {
       :map(_, entry) => {
+        was_a_section = entry is :section(_, _)
         apply(edit entry, at[1..], action)
         if entry is :value(_, :optional) { fail :optional_entry }
+        if entry is :section(_, _) and not was_a_section { fail :unwraps_to_a_section }
       }
       :entries(entries) => for edit entry in entries { apply(edit entry.node, at[1..], action) }
       else => fail :not_a_map
@@ -209,15 +214,13 @@ fn act(edit node: Node, action: Action) fails Reason {
   match action {
     :add(to, added) => attach(edit node, to, added)
     :drop(from) => _ = detach(edit node, from)
-    :move(from, to) => {
-      moved = detach(edit node, from)
-      attach(edit node, to, moved)
-    }
+    :move(from, to) => move(edit node, from, to)
     :wrap(name) => {
       inner = replace(edit node, :items([]))
       node = :object(none, [Field { name, node: inner }])
     }
     :unwrap(name) => {
+      if node is :section(_, _) { fail :unwraps_a_section }
       inner = detach(edit node, [name])
       if node is :object(_, [_, ..]) { fail :not_the_only_field(name) }
       node = inner
@@ -230,6 +233,35 @@ fn act(edit node: Node, action: Action) fails Reason {
   }
 }
 
+fn move(edit node: Node, from: [Text], to: [Text]) fails Reason {
+  require from.size > 0, to.size > 0
+  claim succeeds == move_fits(old node, from, to)
+  claim if succeeds { node == moved(old node, from, to) }
+
+  // The field stays in any section that holds both its places.
+  if edit node is :section(_, inner) { return move(edit inner, from, to) }
+  if from.size > 1 and to.size > 1 and from[0] == to[0] and edit node is :object(_, fields) {
+    index = find_field(fields, from[0])
+    return move(edit fields[index].node, from[1..], to[1..])
+  }
+
+  (leaves, enters) = (passes_a_section(node, from), passes_a_section(node, to))
+  field = detach(edit node, from)
+  attach(edit node, to, field)
+  if enters { fail :into_a_section }
+  if leaves { fail :out_of_a_section }
+}
+
+fn passes_a_section(node: Node, names: [Text]) -> Bool {
+  require names.size > 0
+  claim result == is_in_section(node, names)
+
+  :object(_, fields) = node else return node is :section(_, _)
+  names.size > 1
+    and fields.find_where(field => field.name == names[0]) is some(index)
+    and passes_a_section(fields[index].node, names[1..])
+}
+
 // Removes the field that the names lead to, and returns it.
 fn detach(edit node: Node, names: [Text]) -> Node fails Reason {
   require names.size > 0
@@ -238,6 +270,7 @@ fn detach(edit node: Node, names: [Text]) -> Node fails Reason {
     found(old node, names) == result and node == detached(old node, names)
   }
 
+  if edit node is :section(_, inner) { return detach(edit inner, names) }
   if node is :map(_, _) { fail :names_a_key(names[0]) }
   :object(_, fields) = edit node else fail :missing(names[0])
   index = find_field(fields, names[0])
@@ -258,6 +291,7 @@ fn attach(edit node: Node, names: [Text], take added: Node) fails Reason {
   // Nothing is overwritten.
   claim if succeeds { found(old node, names) is none }
 
+  if edit node is :section(_, inner) { return attach(edit inner, names, added) }
   if node is :map(_, _) { fail :names_a_key(names[0]) }
   :object(_, fields) = edit node else fail :not_an_object
   if names.size == 1 { return nodes.insert_field(edit fields, names[0], added) }

@@ -29,7 +29,8 @@ spec fn copies(tree: Node, value: Text) -> Int {
     :object(_, fields) => fields.sum(field => copies(field.node, value))
     :items(items) => items.sum(item => copies(item, value))
     :entries(entries) => entries.sum(entry => copies(entry.node, value))
-    :value(_, _) | :list(_, _) | :map(_, _) => 0
+    :section(:present, inner) => copies(inner, value)
+    :value(_, _) | :list(_, _) | :map(_, _) | :section(_, _) => 0
   }
 }
 

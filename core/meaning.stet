@@ -2,7 +2,7 @@
 // tree, these leave the tree as it is.
 import ./documents { Row }
 import ./edits { Action, Edit }
-import ./nodes { Entry, Field, Node }
+import ./nodes { Entry, Field, Node, Presence }
 import ./paths { Segment }
 
 // The tree after each of the edits in turn.
@@ -12,10 +12,9 @@ pub spec fn after_all(node: Node, changes: [Edit]) -> Node {
 }
 
 pub spec fn after_edit(node: Node, at: [Segment], action: Action) -> Node {
-  decreases at.size
-
   if at.size == 0 { return after_action(node, action) }
   match (at[0], node) {
+    (_, :section(presence, inner)) => :section(presence, after_edit(inner, at, action))
     (:field(name), :object(origin, fields)) => {
       index = position(fields, name) else return node
       :object(origin, with_node_at(fields, index, after_edit(fields[index].node, at[1..], action)))
@@ -35,13 +34,7 @@ pub spec fn after_action(node: Node, action: Action) -> Node {
   match action {
     :add(to, added) => attached(node, to, added)
     :drop(from) => detached(node, from)
-    :move(from, to) => {
-      if found(node, from) is some(moved) {
-        attached(detached(node, from), to, moved)
-      } else {
-        node
-      }
-    }
+    :move(from, to) => moved(node, from, to)
     :wrap(name) => :object(none, [Field { name, node }])
     :unwrap(name) => found(node, [name]) else node
     :change_default(value) => {
@@ -54,19 +47,38 @@ pub spec fn after_action(node: Node, action: Action) -> Node {
   }
 }
 
+// A move happens in the innermost object that holds both its ends.
+pub spec fn moved(node: Node, from: [Text], to: [Text]) -> Node {
+  if node is :section(presence, inner) { return :section(presence, moved(inner, from, to)) }
+  if have_same_start(from, to) {
+    :object(origin, fields) = node else return node
+    index = position(fields, from[0]) else return node
+    return :object(
+      origin,
+      with_node_at(fields, index, moved(fields[index].node, from[1..], to[1..])),
+    )
+  }
+
+  field = found(node, from) else return node
+  attached(detached(node, from), to, field)
+}
+
+// Whether both lead into the same field.
+pub spec fn have_same_start(from: [Text], to: [Text]) -> Bool {
+  from.size > 1 and to.size > 1 and from[0] == to[0]
+}
+
 // The field that the names lead to, if there is one.
 pub spec fn found(node: Node, names: [Text]) -> Node? {
-  decreases names.size
-
   if names.size == 0 { return node }
+  if node is :section(_, inner) { return found(inner, names) }
   :object(_, fields) = node else return none
   found(fields[try position(fields, names[0])].node, names[1..])
 }
 
 pub spec fn detached(node: Node, names: [Text]) -> Node {
-  decreases names.size
-
   if names.size == 0 { return node }
+  if node is :section(presence, inner) { return :section(presence, detached(inner, names)) }
   :object(origin, fields) = node else return node
   index = position(fields, names[0]) else return node
   if names.size == 1 { return :object(origin, fields.without(index)) }
@@ -74,9 +86,8 @@ pub spec fn detached(node: Node, names: [Text]) -> Node {
 }
 
 pub spec fn attached(node: Node, names: [Text], added: Node) -> Node {
-  decreases names.size
-
   if names.size == 0 { return node }
+  if node is :section(presence, inner) { return :section(presence, attached(inner, names, added)) }
   :object(origin, fields) = node else return node
   if names.size == 1 {
     if fields.size >= 1 << 48 { return node }  // No list can be longer.
@@ -85,6 +96,13 @@ pub spec fn attached(node: Node, names: [Text], added: Node) -> Node {
 
   index = position(fields, names[0]) else return node
   :object(origin, with_node_at(fields, index, attached(fields[index].node, names[1..], added)))
+}
+
+// Whether the way to the field goes through a section.
+pub spec fn is_in_section(node: Node, names: [Text]) -> Bool {
+  if names.size == 0 { return false }
+  :object(_, fields) = node else return node is :section(_, _)
+  position(fields, names[0]) is some(index) and is_in_section(fields[index].node, names[1..])
 }
 
 pub spec fn position(fields: [Field], name: Text) -> Int? {
@@ -128,7 +146,17 @@ pub spec fn filled(node: Node, row: Row) -> Node {
         :entries([])
       }
     }
+    :section(presence, inner) => :section(presence_in(row, presence), filled(inner, row))
     else => node
+  }
+}
+
+pub spec fn presence_in(row: Row, presence: Presence) -> Presence {
+  :as_read(origin) = presence else return presence
+  match row.get(origin) {
+    some(:present) => :present
+    some(:null) => :null
+    else => :absent
   }
 }
 
@@ -160,6 +188,7 @@ pub spec fn is_new(node: Node) -> Bool {
   match node {
     :value(origin, _) | :list(origin, _) | :map(origin, _) => origin is none
     :object(origin, fields) => origin is none and every field in fields { is_new(field.node) }
+    :section(presence, inner) => presence is :absent and is_new(inner)
     else => true
   }
 }
@@ -178,8 +207,6 @@ pub spec fn without_origins(node: Node) -> Node {
 
 // Whether the schema has every field that the edit names, apart from the one that it creates.
 pub spec fn has_named_fields(schema: Node, at: [Segment], action: Action) -> Bool {
-  decreases at.size
-
   if at.size == 0 {
     return match action {
       :add(to, _) => has_parent(schema, to)
@@ -191,6 +218,7 @@ pub spec fn has_named_fields(schema: Node, at: [Segment], action: Action) -> Boo
   }
 
   match (at[0], schema) {
+    (_, :section(_, inner)) => has_named_fields(inner, at, action)
     (:field(name), :object(_, fields)) => {
       position(fields, name) is some(index)
         and has_named_fields(fields[index].node, at[1..], action)
@@ -202,7 +230,7 @@ pub spec fn has_named_fields(schema: Node, at: [Segment], action: Action) -> Boo
 }
 
 pub spec fn has_parent(node: Node, names: [Text]) -> Bool {
-  names.size > 0 and found(node, names[..names.size - 1]) is some(:object(_, _))
+  names.size > 0 and found(node, names[..names.size - 1]) is some(:object(_, _) | :section(_, _))
 }
 
 // Whether each edit fits the tree that the earlier ones left.
@@ -214,15 +242,14 @@ pub spec fn all_fit(node: Node, changes: [Edit]) -> Bool {
 
 // Whether the edit can be made, wherever its path reaches. One that doesn't fit is refused.
 pub spec fn fits(node: Node, at: [Segment], action: Action) -> Bool {
-  decreases at.size
-
   if at.size == 0 { return action_fits(node, action) }
   match (at[0], node) {
+    (_, :section(_, inner)) => fits(inner, at, action)
     (:field(name), :object(_, fields)) => {
       position(fields, name) is some(index) and fits(fields[index].node, at[1..], action)
     }
     (:items, :list(_, item)) | (:entries, :map(_, item)) => {
-      fits(item, at[1..], action) and after_edit(item, at[1..], action) is not :value(_, :optional)
+      fits(item, at[1..], action) and not leaves_a_hole(item, after_edit(item, at[1..], action))
     }
     (:items, :items(items)) => every item in items { fits(item, at[1..], action) }
     (:entries, :entries(entries)) => every entry in entries { fits(entry.node, at[1..], action) }
@@ -230,24 +257,42 @@ pub spec fn fits(node: Node, at: [Segment], action: Action) -> Bool {
   }
 }
 
+// Whether an item or an entry could be absent after an edit. One that was a section all along can
+// only be null.
+pub spec fn leaves_a_hole(before: Node, after: Node) -> Bool {
+  after is :value(_, :optional) or (after is :section(_, _) and before is not :section(_, _))
+}
+
 pub spec fn action_fits(node: Node, action: Action) -> Bool {
   match action {
     :add(to, _) => is_free(node, to)
     :drop(from) => from.size > 0 and found(node, from) is not none
-    :move(from, to) => {
-      from.size > 0 and found(node, from) is not none and is_free(detached(node, from), to)
-    }
+    :move(from, to) => move_fits(node, from, to)
     :wrap(_) => true
     :unwrap(name) => node is :object(_, [only]) and only.name == name
     :change_default(_) => node is :value(_, :default(_, _)) | :json(_)
   }
 }
 
+pub spec fn move_fits(node: Node, from: [Text], to: [Text]) -> Bool {
+  if node is :section(_, inner) { return move_fits(inner, from, to) }
+  if have_same_start(from, to) {
+    return node is :object(_, fields)
+      and position(fields, from[0]) is some(index)
+      and move_fits(fields[index].node, from[1..], to[1..])
+  }
+
+  from.size > 0
+    and found(node, from) is not none
+    and not is_in_section(node, from)
+    and is_free(detached(node, from), to)
+    and not is_in_section(node, to)
+}
+
 // Whether the names lead to an object that has no field with the last of them, and room for one.
 pub spec fn is_free(node: Node, names: [Text]) -> Bool {
-  decreases names.size
-
   if names.size == 0 { return false }
+  if node is :section(_, inner) { return is_free(inner, names) }
   :object(_, fields) = node else return false
   if names.size == 1 {
     return position(fields, names[0]) is none and fields.size < 1 << 48 and names[0].size <= 1 << 48

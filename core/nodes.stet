@@ -20,6 +20,7 @@ pub type Node =
   | object(Origin, List<Field>)
   | list(Origin, Node)
   | map(Origin, Node)
+  | section(Presence, Node)
   | json(Text)
   | items(List<Node>)
   | entries(List<Entry>)
@@ -32,6 +33,10 @@ pub data Entry { key: Text, node: Node }
 // A node's number in the schema that documents are read by, or none if a later step made it.
 // A list's item or a map's entry starts again from 0.
 pub type Origin = Int?
+
+// Whether a section is there. A schema leaves that to the document, by the section's number. One
+// that's absent or null still has its fields, with no values, so that steps can be checked on them.
+pub type Presence = as_read(Int) | absent | null | present
 
 // What it means for a document to leave a value out. Defaults are JSON text. The document gets
 // `given`, and `current` is for documents of the version that the steps have reached.
@@ -50,6 +55,10 @@ pub fn from_shape(shape: Shape) -> Node fails Reason {
     :list(item) => :list(none, from_shape(item))
     :map(:optional) => fail :optional_entry
     :map(entry) => :map(none, from_shape(entry))
+    :maybe(inner) => {
+      if inner is not (:object(_) | :list(_) | :map(_)) { fail :bad_section }
+      :section(:absent, from_shape(inner))
+    }
     :object(members) => {
       var fields = List<Field>()
       spec declared = members.map(member => Field { name: member.0, node: node_of(member.1) })
@@ -87,6 +96,7 @@ pub fn Node.shape(self) -> Shape? {
     }
     :list(_, item) => :list(try item.shape())
     :map(_, entry) => :map(try entry.shape())
+    :section(_, inner) => :maybe(try inner.shape())
     :json(_) | :items(_) | :entries(_) => none
   }
 }
@@ -94,7 +104,8 @@ pub fn Node.shape(self) -> Shape? {
 pub fn Node.origin(self) -> Origin {
   match self {
     :value(origin, _) | :object(origin, _) | :list(origin, _) | :map(origin, _) => origin
-    :json(_) | :items(_) | :entries(_) => none
+    :section(:as_read(origin), _) => origin
+    :section(_, _) | :json(_) | :items(_) | :entries(_) => none
   }
 }
 
@@ -111,12 +122,13 @@ pub fn Node.without_object_origins(self) -> Node {
     }
     :list(some(origin), item) => :list(origin, item.without_object_origins())
     :map(some(origin), entry) => :map(origin, entry.without_object_origins())
+    :section(presence, inner) => :section(presence, inner.without_object_origins())
     else => self
   }
 }
 
 // Returns the schema that reads documents of the version that this one has reached. Its nodes are
-// numbered in order, each object before its fields.
+// numbered in order, each object or section before what it holds.
 pub fn Node.numbered(self) -> Node {
   claim has_current_defaults(result, self) and is_numbered(result, 0)
 
@@ -141,6 +153,7 @@ fn number_from(node: Node, edit next: Int) -> Node {
     }
     :list(_, item) => :list(origin, item.numbered())
     :map(_, entry) => :map(origin, entry.numbered())
+    :section(_, inner) => :section(:as_read(origin), number_from(inner, edit next))
     :json(_) | :items(_) | :entries(_) => panic("only a schema is numbered")
   }
 }

@@ -14,11 +14,12 @@ pub spec fn has_current_defaults(schema: Node, node: Node) -> Bool {
     }
     (:list(_, item), :list(_, same_item)) => has_current_defaults(item, same_item)
     (:map(_, entry), :map(_, same_entry)) => has_current_defaults(entry, same_entry)
+    (:section(_, inner), :section(_, same_inner)) => has_current_defaults(inner, same_inner)
     else => false
   }
 }
 
-// Whether the nodes count up from `first`, each object before its fields.
+// Whether the nodes count up from `first`, each object or section before what it holds.
 pub spec fn is_numbered(schema: Node, first: Int) -> Bool {
   match schema {
     :value(some(origin), _) => origin == first
@@ -27,6 +28,7 @@ pub spec fn is_numbered(schema: Node, first: Int) -> Bool {
         and every i, field in fields { is_numbered(field.node, field_number(fields, i, first)) }
     }
     :list(some(origin), item) | :map(some(origin), item) => origin == first and is_numbered(item, 0)
+    :section(:as_read(origin), inner) => origin == first and is_numbered(inner, first + 1)
     else => false
   }
 }
@@ -42,5 +44,9 @@ pub spec fn field_number(fields: [Field], index: Int, first: Int) -> Int {
 pub spec fn node_count(node: Node) -> Int {
   claim result >= 1
 
-  if node is :object(_, fields) { 1 + fields.sum(field => node_count(field.node)) } else { 1 }
+  match node {
+    :object(_, fields) => 1 + fields.sum(field => node_count(field.node))
+    :section(_, inner) => 1 + node_count(inner)
+    else => 1
+  }
 }

@@ -18,7 +18,8 @@ type Piece {
   goal: Place? = none,  // None if it has to go.
   children: Map<Text, Id> = Map(),
   goal_children: Map<Text, Id> = Map(),
-  leaf: Node? = none,  // None for an object.
+  leaf: Node? = none,        // None for an object.
+  is_section: Bool = false,  // A section and its object, list or map are one piece.
 }
 
 // The parent of the top node, which can be wrapped and unwrapped but has no name to change.
@@ -86,6 +87,7 @@ fn default_changes(node: Node, path: [Segment]) -> List<Step> {
       fields.flat_map(field => default_changes(field.node, path + [:field(field.name)]))
     :list(_, item) => default_changes(item, path + [:items])
     :map(_, entry) => default_changes(entry, path + [:entries])
+    :section(_, inner) => default_changes(inner, path)
     else => []
   }
 }
@@ -93,6 +95,14 @@ fn default_changes(node: Node, path: [Segment]) -> List<Step> {
 // Adds the pieces in the order of their numbers, so a piece's id is its origin plus 1.
 fn Planner.note_start(edit self, node: Node, place: Place) {
   max_depth deepest
+
+  if node is :section(_, inner) {
+    @pieces.push(Piece {})  // This only uses up the section's number.
+    inner_id = @pieces.size
+    @note_start(inner, place)
+    @piece(inner_id).is_section = true
+    return
+  }
 
   id = @add_piece(node)
   @put(id, place)
@@ -108,6 +118,7 @@ fn Planner.note_start(edit self, node: Node, place: Place) {
 fn Planner.note_goals(edit self, node: Node) -> Id {
   max_depth deepest
 
+  if node is :section(:as_read(_), inner) { return @note_goals(inner) }
   id = if node.origin() is some(origin) {
     origin.checked_add(1) else fail Stuck {}
   } else {
@@ -130,8 +141,13 @@ fn Planner.note_goals(edit self, node: Node) -> Id {
   id
 }
 
+// A new section is a leaf, since nothing can move into it.
 fn Planner.add_piece(edit self, node: Node) -> Id {
-  @pieces.push(Piece { leaf: if node is :object(_, _) { none } else { node } })
+  @pieces.push(Piece {
+    leaf: if node is :object(_, _) { none } else { node },
+    is_section: node is :section(_, _),
+  })
+
   @pieces.size - 1
 }
 
@@ -147,7 +163,7 @@ fn Planner.reuse_objects(edit self) {
     fields = @piece(id).goal_children.values()
     first = fields.first() else continue
     holder = @piece(first).now?.parent else continue
-    if holder == outside or not @has_to_go(holder) { continue }
+    if holder == outside or not @can_be_taken_apart(holder) { continue }
     if @piece(holder).children.values().sorted() != fields.sorted() { continue }
 
     for field in fields {
@@ -172,7 +188,11 @@ fn Planner.try_to_settle(edit self, id: Id) {
   goal = @goal(id)
   if @piece(id).now == goal or not @exists(goal.parent) or @is_inside(goal.parent, id) { return }
   occupant = @occupant(goal) else return @bring(id, goal)
-  if @has_to_go(occupant) { @try_to_unwrap(occupant, id) } else { @try_to_wrap(occupant, id) }
+  if @can_be_taken_apart(occupant) {
+    @try_to_unwrap(occupant, id)
+  } else {
+    @try_to_wrap(occupant, id)
+  }
 }
 
 // Makes the new object `id` by wrapping the occupant of its place, if that belongs inside it.
@@ -186,9 +206,9 @@ fn Planner.try_to_wrap(edit self, occupant: Id, id: Id) {
 fn Planner.try_to_unwrap(edit self, occupant: Id, id: Id) {
   children = @piece(occupant).children.values()
   [kept] = children.filter(child => not @is_unwanted(child)) else return
-  holds_it = kept == id or (@has_to_go(kept) and @is_inside(id, kept))
-  can_be_wrapped = @name_toward(id, kept) is not none
-    and not (@is_top(occupant) and @piece(kept).leaf is some(:value(_, :optional)))
+  holds_it = kept == id or (@can_be_taken_apart(kept) and @is_inside(id, kept))
+  can_be_wrapped =
+    @name_toward(id, kept) is not none and not (@is_top(occupant) and @may_be_absent(kept))
   if not (holds_it or can_be_wrapped) { return }
   if children.size - 1 > max_extra_steps and not @is_top(occupant) { return }
 
@@ -211,7 +231,7 @@ fn Planner.make_way(edit self, order: [Id]) -> Bool {
     @bring(occupant, @spare_place(goal.parent))
   } else if not @exists(id) and @piece(id).leaf is none {
     @wrap(occupant, id, @spare_place(id).name)
-  } else if @has_to_go(occupant) and @piece(occupant).leaf is none {
+  } else if @can_be_taken_apart(occupant) {
     @bring(id, @spare_place(occupant))
   } else {
     @wrap(occupant, @add_piece(:object(none, [])), "old")
@@ -225,7 +245,7 @@ fn Planner.is_parked(self, id: Id) -> Bool {
   @goal(id).parent == outside
     and @piece(id).now is some(place)
     and @is_top(place.parent)
-    and @has_to_go(place.parent)
+    and @can_be_taken_apart(place.parent)
 }
 
 fn Planner.spare_place(self, parent: Id) -> Place {
@@ -311,6 +331,15 @@ fn Planner.exists(self, id: Id) -> Bool { id == outside or @piece(id).now is not
 fn Planner.is_top(self, id: Id) -> Bool { @piece(id).now?.parent == outside }
 
 fn Planner.has_to_go(self, id: Id) -> Bool { @piece(id).goal is none }
+
+// Whether it's an object that has to go, and isn't a section.
+fn Planner.can_be_taken_apart(self, id: Id) -> Bool {
+  @has_to_go(id) and @piece(id).leaf is none and not @piece(id).is_section
+}
+
+fn Planner.may_be_absent(self, id: Id) -> Bool {
+  @piece(id).is_section or @piece(id).leaf is some(:value(_, :optional))
+}
 
 fn Planner.is_unwanted(self, id: Id) -> Bool {
   max_depth deepest

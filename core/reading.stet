@@ -1,6 +1,6 @@
 // What a document holds, with no rows or numbers in between, and why filling a schema gives that.
 import json
-import ./documents { Row, entries_in, items_in, members_in, text_of }
+import ./documents { Row, entries_in, items_in, members_in, presence_of, text_of }
 import ./meaning { filled }
 import ./nodes { Entry, Field, Node }
 import ./numbering { field_number, is_numbered, node_count }
@@ -15,7 +15,24 @@ pub spec fn document_tree(schema: Node, source: json.Node) -> Node {
     :object(_, fields) => :object(none, document_fields(fields, source))
     :list(_, item) => :items(document_items(item, list_in(source) else []))
     :map(_, entry) => :entries(document_entries(entry, map_in(source) else []))
+    :section(_, inner) => match presence_of(source) {
+      :present => :section(:present, document_tree(inner, source))
+      else => :section(presence_of(source), left_out(inner))
+    }
     :json(_) | :items(_) | :entries(_) => schema
+  }
+}
+
+// The inside of a section that's absent or null, which has nothing from the document.
+pub spec fn left_out(schema: Node) -> Node {
+  match schema {
+    :object(_, fields) => {
+      :object(none, fields.map(field => Field { name: field.name, node: left_out(field.node) }))
+    }
+    :list(_, _) => :items([])
+    :map(_, _) => :entries([])
+    :section(_, inner) => :section(:absent, left_out(inner))
+    else => schema
   }
 }
 
@@ -89,6 +106,7 @@ pub spec fn fits_schema(schema: Node, source: json.Node, version_field: Str?) ->
       members = map_in(source) else return false
       every member in members { fits_schema(entry, member.1.value, none) }
     }
+    :section(_, inner) => presence_of(source) is not :present or fits_schema(inner, source, none)
     :json(_) | :items(_) | :entries(_) => false
   }
 }
@@ -166,7 +184,7 @@ spec fn weight(schema: Node) -> Int {
 
   match schema {
     :object(_, fields) => 1 + fields.sum(field => weight(field.node))
-    :list(_, item) | :map(_, item) => 1 + weight(item)
+    :list(_, inner) | :map(_, inner) | :section(_, inner) => 1 + weight(inner)
     else => 1
   }
 }

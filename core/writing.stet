@@ -11,7 +11,9 @@ pub spec fn document_json(tree: Node, version_field: Str, version: Int) -> [u8] 
 pub spec fn json_of(node: Node) -> [u8] {
   match node {
     :json(text) | :value(_, :default(text, _)) => text
-    :value(_, _) => []
+    :section(:present, inner) => json_of(inner)
+    :section(:null, _) => "null"
+    :value(_, _) | :section(_, _) => []
     :object(_, _) => "\{" + listed(members_of(node), "") + "}"
     :list(_, _) => "[]"
     :items(items) => "[" + listed(items.map(item => some(json_of(item))), "") + "]"
@@ -29,7 +31,11 @@ spec fn members_of(node: Node) -> [[u8]?] {
 
 // None for a field that stays out.
 pub spec fn member_json(name: Text, node: Node) -> [u8]? {
-  if node is :value(_, :optional) { none } else { json.quoted(name) + ":" + json_of(node) }
+  if node is :value(_, :optional) | :section(:absent, _) {
+    none
+  } else {
+    json.quoted(name) + ":" + json_of(node)
+  }
 }
 
 // The parts that are there, each after a separator.

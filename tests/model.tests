@@ -5,6 +5,8 @@
 // JSON text, so that steps can't reach inside one.
 //
 // A map is the word "map" in a list, followed by an object of its entries. A schema's has one.
+// A schema's section is the word "maybe" in a list, followed by its inner schema. A document's is
+// just what it holds, or else a value that's absent or null.
 import json { Tree }
 import migrations { Shape, Step }
 
@@ -23,6 +25,7 @@ pub fn schema_of(shape: Shape) -> Tree {
       json.from_members(fields.map(((name, inner)) => (name[..], schema_of(inner))))
     :list(item) => :list([schema_of(item)])
     :map(entry) => map_of(json.from_members([("*", schema_of(entry))]))
+    :maybe(inner) => :list([:text("maybe"), schema_of(inner)])
   }
 }
 

@@ -1,0 +1,97 @@
+import json
+import migrations { Chain, History, Reason, Refusal, Shape, Step }
+import ./examples { default, expect_invalid, expect_refusal, expect_upgrade, history_of, plan_of }
+
+fn section(fields: [(Text, Shape)]) -> Shape { :maybe(:object(fields)) }
+
+fn proxy() -> List<(Text, Shape)> {
+  [("proxy", section([("host", :required), ("port", default(8080))]))]
+}
+
+test "a step inside a section changes only one that's present" {
+  steps: List<Step> = [:rename("proxy.host", "server"), :add("proxy.tls", :default(:bool(false)))]
+  (document, expected) = each(
+    (`{"version":1}`, `{"version":2}`),
+    (`{"version":1,"proxy":null}`, `{"version":2,"proxy":null}`),
+    (
+      `{"version":1,"proxy":{"host":"h"}}`,
+      `{"version":2,"proxy":{"port":8080,"server":"h","tls":false}}`,
+    ),
+  )
+
+  expect_upgrade(history_of(proxy(), [steps]), document, expected)
+}
+
+test "a section that's present has to fit its inner shape" {
+  expect_invalid(proxy(), `{"version":1,"proxy":{}}`, `"proxy.host" is needed`)
+  expect_invalid(proxy(), `{"version":1,"proxy":false}`, `"proxy" must be an object`)
+}
+
+test "an empty section is neither absent nor null" {
+  (inner, empty): (Shape, Str) =
+    each((:object([]), `{}`), (:list(:required), "[]"), (:map(:required), `{}`))
+  history = history_of([("a", :maybe(inner))], [[:rename("a", "b")]])
+  expect_upgrade(history, `{"version":1,"a":` + empty + "}", `{"version":2,"b":` + empty + "}")
+}
+
+test "shapes nest, and a null item keeps its place" {
+  expect_upgrade(
+    history_of(
+      [("bags", :map(:list(section([("id", :required)]))))],
+      [[:add("bags[*][].count", default(1)), :wrap("bags[*]", "slots")]],
+    ),
+    `{"version":1,"bags":{"b":[null,{"id":7}],"a":[]}}`,
+    `{"version":2,"bags":{"b":{"slots":[null,{"count":1,"id":7}]},"a":{"slots":[]}}}`,
+  )
+}
+
+test "a whole section is wrapped or added as an optional value is" {
+  steps: List<Step> = [:wrap("proxy", "http"), :add("sync", section([("url", :required)]))]
+  history = history_of(proxy(), [steps])
+  expect_upgrade(history, `{"version":1}`, `{"version":2,"proxy":{}}`)
+  expect_upgrade(history, `{"version":1,"proxy":null}`, `{"version":2,"proxy":{"http":null}}`)
+}
+
+test "renames fold and steps cancel inside a section" {
+  history = history_of(proxy(), [
+    [:rename("proxy.host", "name"), :add("proxy.beta", :optional), :wrap("proxy.port", "n")],
+    [:rename("proxy.name", "server"), :drop("proxy.beta"), :unwrap("proxy.port", "n")],
+  ])
+
+  expect plan_of(history) == [:rename("proxy.host", "server")]
+}
+
+test "a step that doesn't fit a section is refused" {
+  (steps, reason): (List<Step>, Reason) = each(
+    ([:move("proxy.host", "host")], :out_of_a_section),
+    ([:add("user", :optional), :move("user", "proxy.user")], :into_a_section),
+    ([:add("sync", section([])), :move("proxy.port", "sync.port")], :into_a_section),
+    ([:add("proxy.tcp", section([])), :move("proxy.port", "proxy.tcp.port")], :into_a_section),
+    ([:drop("proxy.port"), :unwrap("proxy", "host")], :unwraps_a_section),
+    ([:add("all", :list(:object(proxy()))), :unwrap("all[]", "proxy")], :unwraps_to_a_section),
+    ([:add("all", :map(:object(proxy()))), :unwrap("all[*]", "proxy")], :unwraps_to_a_section),
+    ([:add("proxy.user", :required)], :no_default),
+    ([:change_default("proxy", :null)], :no_default),
+    ([:drop("proxy.gone")], :missing("gone")),
+    ([:rename("proxy.host", "port")], :already_exists("port")),
+  )
+
+  expect_refusal(proxy(), steps, reason)
+}
+
+test "a section is an object, a list or a map" {
+  shape = Shape.maybe(each(:required, :optional, default(1), :maybe(:list(:required))))
+  expect Chain.new(history_of([("a", shape)], [])) fails Refusal {
+    version: 1,
+    step_index: none,
+    reason: :bad_section,
+  }
+
+  expect_refusal([], [:add("a", shape)], :bad_section)
+}
+
+test "a section is shown in a schema, and can be declared in JSON" {
+  schema = Chain.new(history_of(proxy(), [])).schema_at(1) else panic("the version was declared")
+  expect "{schema}" == `{proxy: maybe {host: required, port: default 8080}}`
+  expect json.decode_strict<Shape>(`{"maybe":{"list":"required"}}`) == :maybe(:list(:required))
+}
