@@ -100,7 +100,7 @@ pub type Reason =
   | unwraps_a_section
   | unwraps_to_a_section
   | into_a_section
-  | out_of_a_section
+  | required_leaves_a_section
 
 Reason is Shown {
   fn text(self) -> Text {
@@ -126,7 +126,8 @@ Reason is Shown {
       :unwraps_to_a_section =>
         "an item or an entry can't be unwrapped to a section, since that could leave a hole"
       :into_a_section => "a field can't move into a section, since that may be absent or null"
-      :out_of_a_section => "a field can't move out of a section"
+      :required_leaves_a_section =>
+        "a required value can't move out of a section, since that may be absent or null"
     }
   }
 }

@@ -11,7 +11,7 @@ pub spec fn node_of(shape: Shape) -> Node {
   match shape {
     :required => :value(none, :required)
     :optional => :value(none, :optional)
-    :default(value) => :value(none, :default(value.json(), value.json()))
+    :default(value) => :value(none, :default(value.json(), value.json(), []))
     :list(item) => :list(none, node_of(item))
     :map(entry) => :map(none, node_of(entry))
     :maybe(inner) => :section(:absent, node_of(inner))

@@ -1,7 +1,7 @@
 // Reads a document's values by its schema, fills a schema with them, and writes the result.
 import json
-import ./meaning { filled, filled_items, presence_in }
-import ./nodes { Entry, Field, Node, Origin, Presence }
+import ./meaning { filled, filled_items, given_in, presence_in }
+import ./nodes { Entry, Exit, Field, Node, Origin, Presence }
 import ./numbering { field_number, is_numbered, node_count }
 import ./reading { document_tree, fits_schema, is_read }
 import ./writing { document_json, json_of, listed, member_json, separator_after }
@@ -195,7 +195,9 @@ pub fn fill(node: Node, row: Row) -> Node {
   claim result == filled(node, row)
 
   match node {
-    :value(some(origin), _) => if row.get(origin) is some(:json(text)) { :json(text) } else { node }
+    :value(some(origin), _) if row.get(origin) is some(:json(text)) => :json(text)
+    :value(origin, :default(given, current, exits)) =>
+      :value(origin, :default(default_for(row, given, exits), current, []))
     :object(_, fields) => {
       :object(none, fields.map(field => Field { name: field.name, node: fill(field.node, row) }))
     }
@@ -209,6 +211,17 @@ pub fn fill(node: Node, row: Row) -> Node {
     }
     :section(presence, inner) => :section(fill_presence(presence, row), fill(inner, row))
     else => node
+  }
+}
+
+// Goes back through a value's exits, for as long as the document has their sections.
+fn default_for(row: Row, given: Str, exits: [Exit]) -> Str {
+  claim result == given_in(row, given, exits)
+
+  if exits.last() is some(last) and row.get(last.section) is some(:present) {
+    default_for(row, last.given, exits[..exits.size - 1])
+  } else {
+    given
   }
 }
 
@@ -274,7 +287,8 @@ fn write_node(edit out: Text, node: Node, row: Row) {
 
   match node {
     :value(origin, _) if cell_at(row, origin) is some(:json(text)) => out.add(text)
-    :json(text) | :value(_, :default(text, _)) => out.add(text)
+    :json(text) => out.add(text)
+    :value(_, :default(given, _, exits)) => out.add(default_for(row, given, exits))
     :value(_, _) => panic("only an optional field is left without a value")
     :object(_, fields) => {
       out.add("\{")

@@ -4,10 +4,11 @@ import ./declared {
   action_of, is_required, is_well_formed, step_fits, lists_in, names_in, place_of,
 }
 import ./meaning {
-  action_fits, all_fit, fits, is_free, after_action, after_all, after_edit, attached, detached,
-  found, has_named_fields, has_parent, is_in_section, move_fits, moved, position, reads_nothing,
+  action_fits, all_fit, fits, is_free, after_action, after_all, after_edit, after_leaving, attached,
+  detached, found, has_named_fields, has_parent, is_in_section, move_fits, moved, position,
+  reads_nothing, taken,
 }
-import ./nodes { Field, Node }
+import ./nodes { Exit, Field, Node, Presence }
 import ./paths { Segment }
 
 // A step whose paths have been parsed. The action happens at each node that `at` reaches.
@@ -226,7 +227,7 @@ fn act(edit node: Node, action: Action) fails Reason {
       node = inner
     }
     :change_default(value) => match edit node {
-      :value(_, :default(_, current)) => current = value
+      :value(_, :default(_, current, _)) => current = value
       :json(_) => {}  // The document has a value of its own.
       else => fail :no_default
     }
@@ -247,9 +248,10 @@ fn move(edit node: Node, from: [Text], to: [Text]) fails Reason {
 
   (leaves, enters) = (passes_a_section(node, from), passes_a_section(node, to))
   field = detach(edit node, from)
+  may_lack_a_value = leaves and needs_a_value(field)
   attach(edit node, to, field)
   if enters { fail :into_a_section }
-  if leaves { fail :out_of_a_section }
+  if may_lack_a_value { fail :required_leaves_a_section }
 }
 
 fn passes_a_section(node: Node, names: [Text]) -> Bool {
@@ -262,15 +264,15 @@ fn passes_a_section(node: Node, names: [Text]) -> Bool {
     and passes_a_section(fields[index].node, names[1..])
 }
 
-// Removes the field that the names lead to, and returns it.
+// Removes the field that the names lead to, and returns it as it is outside any section on the way.
 fn detach(edit node: Node, names: [Text]) -> Node fails Reason {
   require names.size > 0
   claim succeeds == (found(old node, names) is not none)
   claim if succeeds {
-    found(old node, names) == result and node == detached(old node, names)
+    taken(old node, names) == result and node == detached(old node, names)
   }
 
-  if edit node is :section(_, inner) { return detach(edit inner, names) }
+  if edit node is :section(presence, inner) { return leave(detach(edit inner, names), presence) }
   if node is :map(_, _) { fail :names_a_key(names[0]) }
   :object(_, fields) = edit node else fail :missing(names[0])
   index = find_field(fields, names[0])
@@ -278,6 +280,26 @@ fn detach(edit node: Node, names: [Text]) -> Node fails Reason {
     fields.remove(index).node
   } else {
     detach(edit fields[index].node, names[1..])
+  }
+}
+
+// Returns what a field becomes as it leaves a section.
+fn leave(node: Node, presence: Presence) -> Node {
+  claim result == after_leaving(node, presence)
+
+  match node {
+    :value(origin, :default(given, current, exits)) => match presence {
+      :present => node
+      :absent | :null => :value(origin, :default(current, current, []))
+      :as_read(_) if given == current and exits.is_empty() => node
+      :as_read(section) =>
+        :value(origin, :default(current, current, exits + [Exit { section, given }]))
+    }
+    :object(origin, fields) => :object(origin, fields.map(field => Field {
+      name: field.name,
+      node: leave(field.node, presence),
+    }))
+    else => node
   }
 }
 

@@ -25,7 +25,7 @@ spec fn copies(tree: Node, value: Text) -> Int {
   claim result >= 0
 
   match tree {
-    :json(text) | :value(_, :default(text, _)) => if text == value { 1 } else { 0 }
+    :json(text) | :value(_, :default(text, _, _)) => if text == value { 1 } else { 0 }
     :object(_, fields) => fields.sum(field => copies(field.node, value))
     :items(items) => items.sum(item => copies(item, value))
     :entries(entries) => entries.sum(entry => copies(entry.node, value))

@@ -1,8 +1,9 @@
 // What steps and filling mean, as plain definitions for the claims. Where a step doesn't fit a
 // tree, these leave the tree as it is.
+import ./declared { is_required }
 import ./documents { Row }
 import ./edits { Action, Edit }
-import ./nodes { Entry, Field, Node, Presence }
+import ./nodes { Entry, Exit, Field, Node, Presence }
 import ./paths { Segment }
 
 // The tree after each of the edits in turn.
@@ -38,8 +39,8 @@ pub spec fn after_action(node: Node, action: Action) -> Node {
     :wrap(name) => :object(none, [Field { name, node }])
     :unwrap(name) => found(node, [name]) else node
     :change_default(value) => {
-      if node is :value(origin, :default(given, _)) {
-        :value(origin, :default(given, value))
+      if node is :value(origin, :default(given, _, exits)) {
+        :value(origin, :default(given, value, exits))
       } else {
         node
       }
@@ -59,7 +60,7 @@ pub spec fn moved(node: Node, from: [Text], to: [Text]) -> Node {
     )
   }
 
-  field = found(node, from) else return node
+  field = taken(node, from) else return node
   attached(detached(node, from), to, field)
 }
 
@@ -74,6 +75,33 @@ pub spec fn found(node: Node, names: [Text]) -> Node? {
   if node is :section(_, inner) { return found(inner, names) }
   :object(_, fields) = node else return none
   found(fields[try position(fields, names[0])].node, names[1..])
+}
+
+// The same field, once it has left each section on the way.
+pub spec fn taken(node: Node, names: [Text]) -> Node? {
+  if names.size == 0 { return node }
+  if node is :section(presence, inner) { return after_leaving(try taken(inner, names), presence) }
+  :object(_, fields) = node else return none
+  taken(fields[try position(fields, names[0])].node, names[1..])
+}
+
+// A field that leaves an absent or null section has no value, and gets the defaults that are
+// current. A schema can't tell if that's so, and records an exit wherever it could matter.
+pub spec fn after_leaving(node: Node, presence: Presence) -> Node {
+  match node {
+    :value(origin, :default(given, current, exits)) => match presence {
+      :present => node
+      :absent | :null => :value(origin, :default(current, current, []))
+      :as_read(_) if given == current and exits.is_empty() => node
+      :as_read(section) =>
+        :value(origin, :default(current, current, exits + [Exit { section, given }]))
+    }
+    :object(origin, fields) => :object(origin, fields.map(field => Field {
+      name: field.name,
+      node: after_leaving(field.node, presence),
+    }))
+    else => node
+  }
 }
 
 pub spec fn detached(node: Node, names: [Text]) -> Node {
@@ -128,7 +156,9 @@ pub spec fn with_node_at(fields: [Field], index: Int, node: Node) -> [Field] {
 // The tree with a document's values in it.
 pub spec fn filled(node: Node, row: Row) -> Node {
   match node {
-    :value(some(origin), _) => if row.get(origin) is some(:json(text)) { :json(text) } else { node }
+    :value(some(origin), _) if row.get(origin) is some(:json(text)) => :json(text)
+    :value(origin, :default(given, current, exits)) =>
+      :value(origin, :default(given_in(row, given, exits), current, []))
     :object(_, fields) => {
       :object(none, fields.map(field => Field { name: field.name, node: filled(field.node, row) }))
     }
@@ -149,6 +179,13 @@ pub spec fn filled(node: Node, row: Row) -> Node {
     :section(presence, inner) => :section(presence_in(row, presence), filled(inner, row))
     else => node
   }
+}
+
+// The default that a document gets, by which of the sections that a value has left are present.
+pub spec fn given_in(row: Row, given: Text, exits: [Exit]) -> Text {
+  last = exits.last() else return given
+  if row.get(last.section) is not some(:present) { return given }
+  given_in(row, last.given, exits[..exits.size - 1])
 }
 
 pub spec fn presence_in(row: Row, presence: Presence) -> Presence {
@@ -186,7 +223,8 @@ pub spec fn reads_nothing(action: Action) -> Bool {
 
 pub spec fn is_new(node: Node) -> Bool {
   match node {
-    :value(origin, _) | :list(origin, _) | :map(origin, _) => origin is none
+    :value(origin, rule) => origin is none and rule is not :default(_, _, [_, ..])
+    :list(origin, _) | :map(origin, _) => origin is none
     :object(origin, fields) => origin is none and every field in fields { is_new(field.node) }
     :section(presence, inner) => presence is :absent and is_new(inner)
     else => true
@@ -270,7 +308,7 @@ pub spec fn action_fits(node: Node, action: Action) -> Bool {
     :move(from, to) => move_fits(node, from, to)
     :wrap(_) => true
     :unwrap(name) => node is :object(_, [only]) and only.name == name
-    :change_default(_) => node is :value(_, :default(_, _)) | :json(_)
+    :change_default(_) => node is :value(_, :default(_, _, _)) | :json(_)
   }
 }
 
@@ -283,8 +321,8 @@ pub spec fn move_fits(node: Node, from: [Text], to: [Text]) -> Bool {
   }
 
   from.size > 0
-    and found(node, from) is not none
-    and not is_in_section(node, from)
+    and found(node, from) is some(field)
+    and not (is_in_section(node, from) and is_required(field))
     and is_free(detached(node, from), to)
     and not is_in_section(node, to)
 }

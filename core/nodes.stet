@@ -40,7 +40,11 @@ pub type Presence = as_read(Int) | absent | null | present
 
 // What it means for a document to leave a value out. Defaults are JSON text. The document gets
 // `given`, and `current` is for documents of the version that the steps have reached.
-pub type Rule = required | optional | default(given: Text, current: Text)
+pub type Rule = required | optional | default(given: Text, current: Text, exits: List<Exit>)
+
+// A section that a value has moved out of, and the default that it was given until then. A document
+// in which that section is present still gets that default. A value's latest exit comes last.
+pub data Exit { section: Int, given: Text }
 
 pub fn from_shape(shape: Shape) -> Node fails Reason {
   claim succeeds == is_valid_shape(shape)
@@ -49,7 +53,7 @@ pub fn from_shape(shape: Shape) -> Node fails Reason {
   match shape {
     :required => :value(none, :required)
     :optional => :value(none, :optional)
-    :default(value) => :value(none, :default(value.json(), value.json()))
+    :default(value) => :value(none, :default(value.json(), value.json(), []))
     // An item that's left out would shift the ones after it.
     :list(:optional) => fail :optional_item
     :list(item) => :list(none, from_shape(item))
@@ -88,7 +92,7 @@ pub fn Node.shape(self) -> Shape? {
   match self {
     :value(_, :required) => :required
     :value(_, :optional) => :optional
-    :value(_, :default(given, _)) => :default(try default_tree(given))
+    :value(_, :default(given, _, _)) => :default(try default_tree(given))
     :object(_, fields) => {
       var members = List<(Text, Shape)>()
       for field in fields { members.push((field.name, try field.node.shape())) }
@@ -143,7 +147,7 @@ fn number_from(node: Node, edit next: Int) -> Node {
   origin = next
   next += 1
   match node {
-    :value(_, :default(_, current)) => :value(origin, :default(current, current))
+    :value(_, :default(_, current, _)) => :value(origin, :default(current, current, []))
     :value(_, rule) => :value(origin, rule)
     :object(_, fields) => {
       :object(origin, fields.map(field => Field {

@@ -5,7 +5,7 @@ import ./nodes { Field, Node }
 // that are current in `node`.
 pub spec fn has_current_defaults(schema: Node, node: Node) -> Bool {
   match (schema, node) {
-    (:value(_, rule), :value(_, :default(_, current))) => rule == :default(current, current)
+    (:value(_, rule), :value(_, :default(_, current, _))) => rule == :default(current, current, [])
     (:value(_, rule), :value(_, same_rule)) => rule == same_rule
     (:object(_, fields), :object(_, same_fields)) => {
       fields.size == same_fields.size and every i, field in fields {
@@ -19,10 +19,11 @@ pub spec fn has_current_defaults(schema: Node, node: Node) -> Bool {
   }
 }
 
-// Whether the nodes count up from `first`, each object or section before what it holds.
+// Whether the nodes count up from `first`, each object or section before what it holds. No
+// default has an exit, which would be by an older number.
 pub spec fn is_numbered(schema: Node, first: Int) -> Bool {
   match schema {
-    :value(some(origin), _) => origin == first
+    :value(some(origin), rule) => origin == first and rule is not :default(_, _, [_, ..])
     :object(some(origin), fields) => {
       origin == first
         and every i, field in fields { is_numbered(field.node, field_number(fields, i, first)) }

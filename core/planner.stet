@@ -80,7 +80,7 @@ fn default_changes(node: Node, path: [Segment]) -> List<Step> {
   max_depth deepest
 
   match node {
-    :value(_, :default(given, current)) if given != current => {
+    :value(_, :default(given, current, _)) if given != current => {
       [:change_default(paths.format(path), nodes.default_tree(current) else fail Stuck {})]
     }
     :object(_, fields) =>

@@ -10,7 +10,7 @@ pub spec fn document_json(tree: Node, version_field: Str, version: Int) -> [u8] 
 
 pub spec fn json_of(node: Node) -> [u8] {
   match node {
-    :json(text) | :value(_, :default(text, _)) => text
+    :json(text) | :value(_, :default(text, _, _)) => text
     :section(:present, inner) => json_of(inner)
     :section(:null, _) => "null"
     :value(_, _) | :section(_, _) => []

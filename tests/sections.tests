@@ -61,9 +61,71 @@ test "renames fold and steps cancel inside a section" {
   expect plan_of(history) == [:rename("proxy.host", "server")]
 }
 
+test "a field that leaves an absent or null section gets the default that it has at that step" {
+  history = history_of(proxy(), [
+    [:change_default("proxy.port", json.from_int(3128))],
+    [:move("proxy.port", "port")],
+    [:change_default("port", json.from_int(80))],
+  ])
+
+  (document, expected) = each(
+    (`{"version":1,"proxy":{"host":"h"}}`, `{"version":4,"port":8080,"proxy":{"host":"h"}}`),
+    (`{"version":1,"proxy":{"host":"h","port":1}}`, `{"version":4,"port":1,"proxy":{"host":"h"}}`),
+    (`{"version":1}`, `{"version":4,"port":3128}`),
+    (`{"version":1,"proxy":null}`, `{"version":4,"port":3128,"proxy":null}`),
+    (`{"version":4}`, `{"version":4,"port":80}`),
+  )
+
+  expect_upgrade(history, document, expected)
+}
+
+test "a field that leaves two sections in turn has a default for each" {
+  history = history_of(
+    [("a", section([("b", section([("x", default(1))]))]))],
+    [
+      [:change_default("a.b.x", json.from_int(2)), :move("a.b.x", "a.x")],
+      [:change_default("a.x", json.from_int(3)), :move("a.x", "x")],
+    ],
+  )
+
+  (member, x) =
+    each((`,"a":{"b":{}}`, 1), (`,"a":{"b":null}`, 2), (`,"a":{}`, 2), (`,"a":null`, 3), ("", 3))
+  expect_upgrade(history, "\{\"version\":1{member}}", "\{\"version\":3{member},\"x\":{x}}")
+}
+
+test "an object that leaves a null section arrives as if it were added" {
+  inner = Shape.object([
+    ("list", :list(:required)),
+    ("map", :map(:required)),
+    ("optional", :optional),
+    ("section", section([("y", :required)])),
+    ("x", default(1)),
+  ])
+
+  expect_upgrade(
+    history_of(
+      [("a", section([("b", inner)]))],
+      [[:change_default("a.b.x", json.from_int(2)), :move("a.b", "b")]],
+    ),
+    `{"version":1,"a":null}`,
+    `{"version":2,"a":null,"b":{"list":[],"map":{},"x":2}}`,
+  )
+}
+
+test "a required field can move within its section" {
+  history = history_of(proxy(), [[:wrap("proxy.port", "n"), :move("proxy.host", "proxy.port.at")]])
+  expect_upgrade(history, `{"version":1}`, `{"version":2}`)
+  expect_upgrade(
+    history,
+    `{"version":1,"proxy":{"host":"h"}}`,
+    `{"version":2,"proxy":{"port":{"at":"h","n":8080}}}`,
+  )
+}
+
 test "a step that doesn't fit a section is refused" {
   (steps, reason): (List<Step>, Reason) = each(
-    ([:move("proxy.host", "host")], :out_of_a_section),
+    ([:move("proxy.host", "host")], :required_leaves_a_section),
+    ([:wrap("proxy.host", "name"), :move("proxy.host", "host")], :required_leaves_a_section),
     ([:add("user", :optional), :move("user", "proxy.user")], :into_a_section),
     ([:add("sync", section([])), :move("proxy.port", "sync.port")], :into_a_section),
     ([:add("proxy.tcp", section([])), :move("proxy.port", "proxy.tcp.port")], :into_a_section),
