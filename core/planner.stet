@@ -6,7 +6,7 @@
 // A chain can do without a proposal, so a mistake here mustn't stop one from being built. Where
 // other code would panic or run on, this gives up.
 import ./declarations { Shape, Step }
-import ./nodes { Node }
+import ./nodes { Exit, Node }
 import ./paths { Segment }
 
 // A piece is a node of either tree, and is known by its index in `Planner.pieces`.
@@ -80,9 +80,7 @@ fn default_changes(node: Node, path: [Segment]) -> List<Step> {
   max_depth deepest
 
   match node {
-    :value(_, :default(given, current, _)) if given != current => {
-      [:change_default(paths.format(path), nodes.default_tree(current) else fail Stuck {})]
-    }
+    :value(_, :default(given, current, _)) if given != current => [default_change(path, current)]
     :object(_, fields) =>
       fields.flat_map(field => default_changes(field.node, path + [:field(field.name)]))
     :list(_, item) => default_changes(item, path + [:items])
@@ -90,6 +88,10 @@ fn default_changes(node: Node, path: [Segment]) -> List<Step> {
     :section(_, inner) => default_changes(inner, path)
     else => []
   }
+}
+
+fn default_change(path: [Segment], value: Str) -> Step {
+  :change_default(paths.format(path), nodes.default_tree(value) else fail Stuck {})
 }
 
 // Adds the pieces in the order of their numbers, so a piece's id is its origin plus 1.
@@ -135,10 +137,28 @@ fn Planner.note_goals(edit self, node: Node) -> Id {
       planner = Planner { prefix, version_field: @version_field, max_steps: @max_steps }
       @steps.append(rearrange(planner, first_item, item))
     }
+    :value(_, :default(given, _, exits)) => @prepare_exits(id, exits, given)
     else => {}
   }
 
   id
+}
+
+// Gives a value the default with which it has to leave each section, while those are still where
+// they began. It's left in the last one that needs a change, and goes on like any other piece.
+fn Planner.prepare_exits(edit self, id: Id, exits: [Exit], last_default: Str) {
+  for at, exit in exits {
+    default = if exits.get(at + 1) is some(next) { next.given[..] } else { last_default }
+    if default == exit.given { continue }
+
+    section = exit.section.checked_add(2) else fail Stuck {}  // Its object has the next number.
+    if not @exists(id) {
+      @piece(id).leaf = :value(none, :default(exit.given, exit.given, []))
+    }
+
+    if @section_at(id) != section { @bring(id, @spare_place(section)) }
+    @steps.push(default_change(@path(id), default))
+  }
 }
 
 // A new section is a leaf, since nothing can move into it.
@@ -187,12 +207,48 @@ fn Planner.drop_unwanted(edit self) {
 fn Planner.try_to_settle(edit self, id: Id) {
   goal = @goal(id)
   if @piece(id).now == goal or not @exists(goal.parent) or @is_inside(goal.parent, id) { return }
-  occupant = @occupant(goal) else return @bring(id, goal)
+  occupant = @occupant(goal) else {
+    if @can_go_now(id, goal.parent) { @bring(id, goal) }
+    return
+  }
+
   if @can_be_taken_apart(occupant) {
     @try_to_unwrap(occupant, id)
   } else {
     @try_to_wrap(occupant, id)
   }
+}
+
+// Whether a piece can get there without entering a section, or taking too much out of one.
+fn Planner.can_go_now(self, id: Id, parent: Id) -> Bool {
+  if not @exists(id) { return true }
+  section = @section_at(parent)
+  (section == outside or @is_inside(id, section)) and @straggler(id, parent) is none
+}
+
+// Returns a piece in `id` that mustn't go along to `parent`. Either it belongs in a section that it
+// would leave, and could never enter again, or it's required and has yet to be dropped.
+fn Planner.straggler(self, id: Id, parent: Id) -> Id? {
+  holder = try @piece(id).now?.parent
+  if @section_at(holder) == @section_at(parent) { return none }
+  for inner in @held_by(id) {
+    if @piece(inner).goal is some(goal) {
+      home = @goal_section_at(goal.parent)
+      if @is_inside(holder, home) and not @is_inside(parent, home) { return inner }
+    } else if @piece(inner).leaf is some(:value(_, :required)) {
+      return inner
+    }
+  }
+
+  none
+}
+
+// Brings a piece to a free place, or else gets one straggler out of it.
+fn Planner.work_toward(edit self, id: Id, place: Place) {
+  max_depth deepest
+
+  inner = @straggler(id, place.parent) else return @bring(id, place)
+  if @has_to_go(inner) { @drop(inner) } else { @work_toward(inner, @spare_place(@now(id).parent)) }
 }
 
 // Makes the new object `id` by wrapping the occupant of its place, if that belongs inside it.
@@ -225,14 +281,18 @@ fn Planner.make_way(edit self, order: [Id]) -> Bool {
     else return false
   goal = @goal(id)
 
-  // The first unsettled piece can only be waiting for its place.
-  occupant = @occupant(goal) else fail Stuck {}
+  // The first unsettled piece can only be waiting for its place, or for a straggler.
+  occupant = @occupant(goal) else {
+    @work_toward(id, goal)
+    return true
+  }
+
   if not @is_top(occupant) {
     @bring(occupant, @spare_place(goal.parent))
   } else if not @exists(id) and @piece(id).leaf is none {
     @wrap(occupant, id, @spare_place(id).name)
   } else if @can_be_taken_apart(occupant) {
-    @bring(id, @spare_place(occupant))
+    @work_toward(id, @spare_place(occupant))
   } else {
     @wrap(occupant, @add_piece(:object(none, [])), "old")
   }
@@ -351,6 +411,28 @@ fn Planner.is_inside(self, id: Id, ancestor: Id) -> Bool {
   max_depth deepest
 
   id == ancestor or (@piece(id).now is some(place) and @is_inside(place.parent, ancestor))
+}
+
+// The innermost section that is or holds the piece, or else `outside`.
+fn Planner.section_at(self, id: Id) -> Id {
+  max_depth deepest
+
+  if @piece(id).is_section { id } else { @section_at(@piece(id).now?.parent else return outside) }
+}
+
+// The same, once every piece is at its goal.
+fn Planner.goal_section_at(self, id: Id) -> Id {
+  max_depth deepest
+
+  if @piece(id).is_section { return id }
+  @goal_section_at(@piece(id).goal?.parent else return outside)
+}
+
+// Lists all that's in a piece now, parents first.
+fn Planner.held_by(self, id: Id) -> List<Id> {
+  max_depth deepest
+
+  @piece(id).children.values().flat_map(child => [child] + @held_by(child))
 }
 
 // If `wrapper` has yet to be made and will hold `id`, returns the name of its field that leads

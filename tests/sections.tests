@@ -112,6 +112,32 @@ test "an object that leaves a null section arrives as if it were added" {
   )
 }
 
+test "a plan keeps just the default with which a field left its section, and the last" {
+  history = history_of(proxy(), [
+    [:change_default("proxy.port", json.from_int(1)), :rename("proxy.port", "p")],
+    [:change_default("proxy.p", json.from_int(2)), :rename("proxy", "via"), :move("via.p", "p")],
+    [:change_default("p", json.from_int(3)), :rename("p", "port"), :drop("via")],
+    [:change_default("port", json.from_int(4))],
+  ])
+
+  expect plan_of(history) == [
+    :change_default("proxy.port", json.from_int(2)),
+    :move("proxy.port", "port"),
+    :drop("proxy"),
+    :change_default("port", json.from_int(4)),
+  ]
+}
+
+test "a plan doesn't take a field out of the section that it belongs in" {
+  fields: List<(Text, Shape)> = [("z", section([("a", :object([("x", :optional)]))]))]
+  history = history_of(fields, [
+    [:move("z.a.x", "z.x"), :move("z.a", "a"), :rename("z.x", "a")],
+    [:wrap("a", "b"), :unwrap("a", "b")],
+  ])
+
+  expect plan_of(history) == [:move("z.a.x", "z.tmp"), :move("z.a", "a"), :rename("z.tmp", "a")]
+}
+
 test "a required field can move within its section" {
   history = history_of(proxy(), [[:wrap("proxy.port", "n"), :move("proxy.host", "proxy.port.at")]])
   expect_upgrade(history, `{"version":1}`, `{"version":2}`)
