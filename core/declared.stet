@@ -14,7 +14,7 @@ pub spec fn node_of(shape: Shape) -> Node {
     :default(value) => :value(none, :default(value.json(), value.json(), []))
     :list(item) => :list(none, node_of(item))
     :map(entry) => :map(none, node_of(entry))
-    :maybe(inner) => :section(:absent, node_of(inner))
+    :maybe(inner) => :section(:added, node_of(inner))
     :object(members) => {
       :object(none, by_name(members.map(member => Field {
         name: member.0,

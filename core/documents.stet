@@ -1,6 +1,6 @@
 // Reads a document's values by its schema, fills a schema with them, and writes the result.
 import json
-import ./meaning { filled, filled_items, given_in, presence_in }
+import ./meaning { default_of, filled, filled_exits, filled_items, presence_in }
 import ./nodes { Entry, Exit, Field, Node, Origin, Presence }
 import ./numbering { field_number, is_numbered, node_count }
 import ./reading { document_tree, fits_schema, is_read }
@@ -196,8 +196,10 @@ pub fn fill(node: Node, row: Row) -> Node {
 
   match node {
     :value(some(origin), _) if row.get(origin) is some(:json(text)) => :json(text)
-    :value(origin, :default(given, current, exits)) =>
-      :value(origin, :default(default_for(row, given, exits), current, []))
+    :value(origin, :default(given, current, exits)) => {
+      known = exits.map(exit => Exit { ..exit, section: fill_presence(exit.section, row) })
+      :value(origin, :default(given, current, known))
+    }
     :object(_, fields) => {
       :object(none, fields.map(field => Field { name: field.name, node: fill(field.node, row) }))
     }
@@ -211,17 +213,6 @@ pub fn fill(node: Node, row: Row) -> Node {
     }
     :section(presence, inner) => :section(fill_presence(presence, row), fill(inner, row))
     else => node
-  }
-}
-
-// Goes back through a value's exits, for as long as the document has their sections.
-fn default_for(row: Row, given: Str, exits: [Exit]) -> Str {
-  claim result == given_in(row, given, exits)
-
-  if exits.last() is some(last) and row.get(last.section) is some(:present) {
-    default_for(row, last.given, exits[..exits.size - 1])
-  } else {
-    given
   }
 }
 
@@ -277,7 +268,7 @@ fn write_fields(edit out: Text, fields: [Field], row: Row, first_separator: Str)
 fn stays_out(node: Node, row: Row) -> Bool {
   match node {
     :value(origin, :optional) => cell_at(row, origin) is not some(:json(_))
-    :section(presence, _) => fill_presence(presence, row) is :absent
+    :section(presence, _) => fill_presence(presence, row) is :absent | :added
     else => false
   }
 }
@@ -351,6 +342,14 @@ fn write_node(edit out: Text, node: Node, row: Row) {
       out.add("}")
     }
   }
+}
+
+fn default_for(row: Row, given: Str, exits: [Exit]) -> Str {
+  claim result == default_of(given, filled_exits(exits, row))
+
+  index = exits.find_last_where(exit => fill_presence(exit.section, row) is not :present)
+    else return given
+  exits[index].default
 }
 
 fn cell_at(row: Row, origin: Origin) -> read Cell? { row.get(try origin) }

@@ -288,12 +288,11 @@ fn leave(node: Node, presence: Presence) -> Node {
   claim result == after_leaving(node, presence)
 
   match node {
-    :value(origin, :default(given, current, exits)) => match presence {
-      :present => node
-      :absent | :null => :value(origin, :default(current, current, []))
-      :as_read(_) if given == current and exits.is_empty() => node
-      :as_read(section) =>
-        :value(origin, :default(current, current, exits + [Exit { section, given }]))
+    :value(origin, :default(_, current, _)) if presence is :added =>
+      :value(origin, :default(current, current, []))
+    :value(origin, :default(given, current, exits)) if nodes.has_changed(given, current, exits) => {
+      exit = Exit { section: presence, default: current }
+      :value(origin, :default(given, current, exits + [exit]))
     }
     :object(origin, fields) => :object(origin, fields.map(field => Field {
       name: field.name,

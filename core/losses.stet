@@ -5,8 +5,8 @@ import ./declared { action_of, after_steps, place_of }
 import ./edits { Action, Edit }
 import ./laws
 import ./meaning {
-  action_fits, after_action, after_all, after_edit, all_fit, attached, detached, fits, found,
-  is_free, position,
+  action_fits, after_action, after_all, after_edit, all_fit, attached, default_of, detached, fits,
+  found, is_free, position,
 }
 import ./nodes { Node }
 import ./paths { Segment }
@@ -25,7 +25,8 @@ spec fn copies(tree: Node, value: Text) -> Int {
   claim result >= 0
 
   match tree {
-    :json(text) | :value(_, :default(text, _, _)) => if text == value { 1 } else { 0 }
+    :json(text) => if text == value { 1 } else { 0 }
+    :value(_, :default(given, _, exits)) => if default_of(given, exits) == value { 1 } else { 0 }
     :object(_, fields) => fields.sum(field => copies(field.node, value))
     :items(items) => items.sum(item => copies(item, value))
     :entries(entries) => entries.sum(entry => copies(entry.node, value))

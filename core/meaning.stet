@@ -85,16 +85,18 @@ pub spec fn taken(node: Node, names: [Text]) -> Node? {
   taken(fields[try position(fields, names[0])].node, names[1..])
 }
 
-// A field that leaves an absent or null section has no value, and gets the defaults that are
-// current. A schema can't tell if that's so, and records an exit wherever it could matter.
+// A field that leaves a section that isn't present has no value, and gets its current defaults. One
+// that hasn't changed needs no exit, since any section that it left before was inside this one.
 pub spec fn after_leaving(node: Node, presence: Presence) -> Node {
   match node {
-    :value(origin, :default(given, current, exits)) => match presence {
-      :present => node
-      :absent | :null => :value(origin, :default(current, current, []))
-      :as_read(_) if given == current and exits.is_empty() => node
-      :as_read(section) =>
-        :value(origin, :default(current, current, exits + [Exit { section, given }]))
+    :value(origin, :default(given, current, exits)) => {
+      if presence is :added { return :value(origin, :default(current, current, [])) }
+      if current == (exits.last()?.default else given) { return node }
+      if exits.size >= 1 << 48 { return node }  // No list can be longer.
+      :value(
+        origin,
+        :default(given, current, exits + [Exit { section: presence, default: current }]),
+      )
     }
     :object(origin, fields) => :object(origin, fields.map(field => Field {
       name: field.name,
@@ -158,7 +160,7 @@ pub spec fn filled(node: Node, row: Row) -> Node {
   match node {
     :value(some(origin), _) if row.get(origin) is some(:json(text)) => :json(text)
     :value(origin, :default(given, current, exits)) =>
-      :value(origin, :default(given_in(row, given, exits), current, []))
+      :value(origin, :default(given, current, filled_exits(exits, row)))
     :object(_, fields) => {
       :object(none, fields.map(field => Field { name: field.name, node: filled(field.node, row) }))
     }
@@ -181,11 +183,14 @@ pub spec fn filled(node: Node, row: Row) -> Node {
   }
 }
 
-// The default that a document gets, by which of the sections that a value has left are present.
-pub spec fn given_in(row: Row, given: Text, exits: [Exit]) -> Text {
-  last = exits.last() else return given
-  if row.get(last.section) is not some(:present) { return given }
-  given_in(row, last.given, exits[..exits.size - 1])
+pub spec fn filled_exits(exits: [Exit], row: Row) -> [Exit] {
+  exits.map(exit => Exit { section: presence_in(row, exit.section), default: exit.default })
+}
+
+// The default that a document gets.
+pub spec fn default_of(given: Text, exits: [Exit]) -> Text {
+  index = exits.find_last_where(exit => exit.section is not :present) else return given
+  exits[index].default
 }
 
 pub spec fn presence_in(row: Row, presence: Presence) -> Presence {
@@ -226,7 +231,7 @@ pub spec fn is_new(node: Node) -> Bool {
     :value(origin, rule) => origin is none and rule is not :default(_, _, [_, ..])
     :list(origin, _) | :map(origin, _) => origin is none
     :object(origin, fields) => origin is none and every field in fields { is_new(field.node) }
-    :section(presence, inner) => presence is :absent and is_new(inner)
+    :section(presence, inner) => presence is :added and is_new(inner)
     else => true
   }
 }

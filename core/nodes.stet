@@ -34,17 +34,18 @@ pub data Entry { key: Text, node: Node }
 // A list's item or a map's entry starts again from 0.
 pub type Origin = Int?
 
-// Whether a section is there. A schema leaves that to the document, by the section's number. One
-// that's absent or null still has its fields, with no values, so that steps can be checked on them.
-pub type Presence = as_read(Int) | absent | null | present
+// Whether a section is there. A schema leaves that to the document, by the section's number, unless
+// a later step added it. One that isn't present still has its fields, with no values, so that steps
+// can be checked on them and move them out.
+pub type Presence = as_read(Int) | added | absent | null | present
 
 // What it means for a document to leave a value out. Defaults are JSON text. The document gets
 // `given`, and `current` is for documents of the version that the steps have reached.
 pub type Rule = required | optional | default(given: Text, current: Text, exits: List<Exit>)
 
-// A section that a value has moved out of, and the default that it was given until then. A document
-// in which that section is present still gets that default. A value's latest exit comes last.
-pub data Exit { section: Int, given: Text }
+// A value moved out of this section after its default had changed. If the section isn't present,
+// the document gets that default in place of `given`, or of an earlier exit's.
+pub data Exit { section: Presence, default: Text }
 
 pub fn from_shape(shape: Shape) -> Node fails Reason {
   claim succeeds == is_valid_shape(shape)
@@ -61,7 +62,7 @@ pub fn from_shape(shape: Shape) -> Node fails Reason {
     :map(entry) => :map(none, from_shape(entry))
     :maybe(inner) => {
       if inner is not (:object(_) | :list(_) | :map(_)) { fail :bad_section }
-      :section(:absent, from_shape(inner))
+      :section(:added, from_shape(inner))
     }
     :object(members) => {
       var fields = List<Field>()
@@ -160,6 +161,11 @@ fn number_from(node: Node, edit next: Int) -> Node {
     :section(_, inner) => :section(:as_read(origin), number_from(inner, edit next))
     :json(_) | :items(_) | :entries(_) => panic("only a schema is numbered")
   }
+}
+
+// Whether a default has changed since the value's last exit, or else since it was given.
+pub fn has_changed(given: Str, current: Str, exits: [Exit]) -> Bool {
+  if exits.last() is some(last) { current != last.default } else { current != given }
 }
 
 // Returns none if the default is too large to read.

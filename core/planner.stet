@@ -80,7 +80,9 @@ fn default_changes(node: Node, path: [Segment]) -> List<Step> {
   max_depth deepest
 
   match node {
-    :value(_, :default(given, current, _)) if given != current => [default_change(path, current)]
+    :value(_, :default(given, current, exits)) if nodes.has_changed(given, current, exits) => [
+      default_change(path, current),
+    ]
     :object(_, fields) =>
       fields.flat_map(field => default_changes(field.node, path + [:field(field.name)]))
     :list(_, item) => default_changes(item, path + [:items])
@@ -137,7 +139,7 @@ fn Planner.note_goals(edit self, node: Node) -> Id {
       planner = Planner { prefix, version_field: @version_field, max_steps: @max_steps }
       @steps.append(rearrange(planner, first_item, item))
     }
-    :value(_, :default(given, _, exits)) => @prepare_exits(id, exits, given)
+    :value(_, :default(_, _, exits)) => @prepare_exits(id, exits)
     else => {}
   }
 
@@ -145,19 +147,13 @@ fn Planner.note_goals(edit self, node: Node) -> Id {
 }
 
 // Gives a value the default with which it has to leave each section, while those are still where
-// they began. It's left in the last one that needs a change, and goes on like any other piece.
-fn Planner.prepare_exits(edit self, id: Id, exits: [Exit], last_default: Str) {
-  for at, exit in exits {
-    default = if exits.get(at + 1) is some(next) { next.given[..] } else { last_default }
-    if default == exit.given { continue }
-
-    section = exit.section.checked_add(2) else fail Stuck {}  // Its object has the next number.
-    if not @exists(id) {
-      @piece(id).leaf = :value(none, :default(exit.given, exit.given, []))
-    }
-
+// they began. It's left in the last of them, and goes on from there like any other piece.
+fn Planner.prepare_exits(edit self, id: Id, exits: [Exit]) {
+  for exit in exits {
+    :as_read(origin) = exit.section else fail Stuck {}
+    section = origin.checked_add(2) else fail Stuck {}  // Its object has the next number.
     if @section_at(id) != section { @bring(id, @spare_place(section)) }
-    @steps.push(default_change(@path(id), default))
+    @steps.push(default_change(@path(id), exit.default))
   }
 }
 

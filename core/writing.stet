@@ -1,7 +1,7 @@
 // The text of a filled tree, as plain definitions for the claims.
 import json
 import ./documents { Row, opening }
-import ./meaning { filled }
+import ./meaning { default_of, filled }
 import ./nodes { Entry, Node }
 
 pub spec fn document_json(tree: Node, version_field: Str, version: Int) -> [u8] {
@@ -10,7 +10,8 @@ pub spec fn document_json(tree: Node, version_field: Str, version: Int) -> [u8] 
 
 pub spec fn json_of(node: Node) -> [u8] {
   match node {
-    :json(text) | :value(_, :default(text, _, _)) => text
+    :json(text) => text
+    :value(_, :default(given, _, exits)) => default_of(given, exits)
     :section(:present, inner) => json_of(inner)
     :section(:null, _) => "null"
     :value(_, _) | :section(_, _) => []
@@ -31,7 +32,7 @@ spec fn members_of(node: Node) -> [[u8]?] {
 
 // None for a field that stays out.
 pub spec fn member_json(name: Text, node: Node) -> [u8]? {
-  if node is :value(_, :optional) | :section(:absent, _) {
+  if node is :value(_, :optional) | :section(:absent | :added, _) {
     none
   } else {
     json.quoted(name) + ":" + json_of(node)

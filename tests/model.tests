@@ -10,11 +10,11 @@
 import json { Tree }
 import migrations { Shape, Step }
 
-// Stands in a document for an optional value that was left out.
+// Stands in a document for an optional value or a section that was left out.
 const absent = "absent"
 
-// One part of a path.
-type Part = name(Text) | items | entries
+// One part of a path. `inside` only enters a section, if there is one.
+type Part = name(Text) | items | entries | inside
 
 pub fn schema_of(shape: Shape) -> Tree {
   match shape {
@@ -36,10 +36,17 @@ pub fn entry_of(schema: Tree) -> read Tree? {
   if schema is :list([:text("map"), entries]) { entries.get("*") } else { none }
 }
 
+// What's in a section. Any other schema is returned as it is.
+pub fn inner_of(schema: Tree) -> read Tree {
+  if schema is :list([:text("maybe"), inner]) { inner } else { schema }
+}
+
+pub fn is_section(schema: Tree) -> Bool { schema is :list([:text("maybe"), _]) }
+
 // What a document that leaves this field out is taken to hold, or none if it can't leave it out.
 pub fn default_of(schema: Tree) -> Tree? {
   match schema {
-    :text("optional") => :text(absent)
+    :text("optional") | :list([:text("maybe"), _]) => :text(absent)
     :text(rule) => :text(try rule.strip_prefix("default "))
     :object(fields) => {
       var object = json.from_members([])
@@ -56,6 +63,8 @@ pub fn default_of(schema: Tree) -> Tree? {
 pub fn read(schema: Tree, saved: Tree) -> Tree? {
   match (schema, saved) {
     (:text(_), _) => :text(saved.json())
+    (:list([:text("maybe"), _]), :null) => :text("null")
+    (:list([:text("maybe"), inner]), _) => read(inner, saved)
     (:list([item]), :list(items)) => {
       var list = List<Tree>()
       for each_item in items { list.push(try read(item, each_item)) }
@@ -96,7 +105,13 @@ pub fn next_schema(schema: Tree, step: Step, version_field: Str) -> Tree? {
       before = replace(edit rule, :text("default {value.json()}"))
       before is :text(text) and text.starts_with("default ")
     })
-    else => run(edit next, step)
+    :move(path, to) => may_move(schema, split(path), split(to)) and run(edit next, step, schema)
+    :unwrap(path, name) => {
+      leaves_a_hole =
+        last(path) is not :name(_) and has_section_at(schema, split(path) + [:name(name)])
+      not leaves_a_hole and run(edit next, step, schema)
+    }
+    else => run(edit next, step, schema)
   }
 
   if not is_done or next.get(version_field) is not none { return none }
@@ -107,14 +122,46 @@ pub fn next_schema(schema: Tree, step: Step, version_field: Str) -> Tree? {
   }
 }
 
-// Runs a step on a document, and returns false if it can't.
-pub fn run(edit tree: Tree, step: Step) -> Bool {
+// A field enters no section, and only leaves one if it could be added.
+fn may_move(schema: Tree, from: [Part], to: [Part]) -> Bool {
+  (before, after) = (sections_around(schema, from), sections_around(schema, to))
+  after.all(section => before.has(section))
+    and (before == after or as_added(schema, from) is not none)
+}
+
+fn sections_around(schema: Tree, path: [Part]) -> List<List<Part>> {
+  List
+    .filled_by(path.size, size => copy path[..size])
+    .filter(outer => has_section_at(schema, outer))
+}
+
+fn has_section_at(schema: Tree, path: [Part]) -> Bool {
+  schema_at(schema, path) is some(field) and is_section(field)
+}
+
+fn as_added(schema: Tree, path: [Part]) -> Tree? { default_of(try schema_at(schema, path)) }
+
+fn schema_at(take schema: Tree, path: [Part]) -> Tree? {
+  var found: Tree? = none
+  _ = visit(edit schema, path, (edit field) => {
+    found = replace(edit field, :null)
+    true
+  })
+
+  found
+}
+
+// Runs a step on a document that has this schema, and returns false if it can't.
+pub fn run(edit tree: Tree, step: Step, schema: Tree) -> Bool {
   match step {
     :add(path, shape) => put(edit tree, path, default_of(schema_of(shape)) else return false)
-    :drop(path) =>
-      visit(edit tree, parent(path), (edit object) => remove(edit object, last(path)) is not none)
-    :rename(path, name) => move(edit tree, split(path), parent(path) + [:name(name)])
-    :move(path, to) => move(edit tree, split(path), split(to))
+    :drop(path) => visit_object(
+      edit tree,
+      parent(path),
+      (edit object) => remove(edit object, last(path)) is not none,
+    )
+    :rename(path, name) => move(edit tree, split(path), parent(path) + [:name(name)], none)
+    :move(path, to) => move(edit tree, split(path), split(to), as_added(schema, split(path)))
     :wrap(path, name) => visit(edit tree, split(path), (edit value) => {
       value = json.from_members([(name, value)])
       true
@@ -129,7 +176,7 @@ pub fn run(edit tree: Tree, step: Step) -> Bool {
 }
 
 fn put(edit tree: Tree, path: Str, value: Tree) -> Bool {
-  visit(edit tree, parent(path), (edit object) => put_new(edit object, last(path), value))
+  visit_object(edit tree, parent(path), (edit object) => put_new(edit object, last(path), value))
 }
 
 fn put_new(edit object: Tree, part: Part, value: Tree) -> Bool {
@@ -140,22 +187,24 @@ fn remove(edit object: Tree, part: Part) -> Tree? {
   if part is :name(name) { object.remove(name) } else { none }
 }
 
-fn move(edit tree: Tree, from: [Part], to: [Part]) -> Bool {
+// `added` is what arrives if the field's section isn't there.
+fn move(edit tree: Tree, from: [Part], to: [Part], added: Tree?) -> Bool {
   var shared = 0
   while shared < min(from.size, to.size) - 1 and from[shared] == to[shared] { shared += 1 }
   if from == to or (from[shared..] + to[shared..]).any(part => part is not :name(_)) {
     return false
   }
 
-  visit(edit tree, from[..shared], (edit top) => {
-    var moved: Tree? = none
-    _ = visit(edit top, from[shared..from.size - 1], (edit object) => {
+  visit_object(edit tree, from[..shared], (edit top) => {
+    var moved = added
+    is_found = visit_object(edit top, from[shared..from.size - 1], (edit object) => {
       moved = remove(edit object, from[from.size - 1])
       true
     })
 
+    if not is_found { return false }
     value = moved else return false
-    visit(
+    visit_object(
       edit top,
       to[shared..to.size - 1],
       (edit object) => put_new(edit object, to[to.size - 1], value),
@@ -163,9 +212,16 @@ fn move(edit tree: Tree, from: [Part], to: [Part]) -> Bool {
   })
 }
 
+fn visit_object(edit tree: Tree, path: [Part], change: fn(edit Tree) -> Bool) -> Bool {
+  visit(edit tree, path + [:inside], change)
+}
+
 // Calls `change` on each value that the path reaches.
 fn visit(edit tree: Tree, path: [Part], change: fn(edit Tree) -> Bool) -> Bool {
   [first, ..] = path else return change(edit tree)
+  if tree.as_text() == absent or tree.as_text() == "null" { return true }
+  if is_section(tree) and edit tree is :list(parts) { return visit(edit parts[1], path, change) }
+  if first is :inside { return change(edit tree) }
   if (first is :entries) != (tree is :list([:text("map"), _])) { return false }
   if tree is :list([:text("map"), :object(before)]) {
     var entries = json.from_members([])

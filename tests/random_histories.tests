@@ -52,7 +52,8 @@ pub fn example(edit rng: Rng, releases: Size) -> Example {
 
   // Often it's a name that a step or the planner would like to use.
   version_field = one_of(edit rng, ["version", "", "tmp", "tmp", "tmp_", names[0]])
-  fields = random_fields(edit rng, names, 3).filter(((name, _)) => name != version_field)
+  var fields = random_fields(edit rng, names, 3).filter(((name, _)) => name != version_field)
+  if rng.below(3) == 0 { fields.push(("nest", nested_sections(edit rng, names, 3))) }
   first_version = [1, 0, -7, Int.min_value() + 1, Int.max_value() - 1000][rng.below(5)]
   var history = History { fields, releases: [], first_version, version_field }
   var schema = model.schema_of(:object(fields)), version = first_version
@@ -92,9 +93,11 @@ pub fn Example.saved(self, edit rng: Rng, document: Tree, version: Int) -> Text 
 
 // Returns what the model makes of a document with these steps, or none if it's invalid.
 pub fn Example.upgraded(self, index: Int, document: Tree, steps: [Step]) -> Text? {
-  var tree = try model.read(@schemas[index], document)
+  var tree = try model.read(@schemas[index], document), schema = @schemas[index]
   for step in steps {
-    if not model.run(edit tree, step) { panic("the model can't {step}") }
+    if not model.run(edit tree, step, schema) { panic("the model can't {step}") }
+    schema = model.next_schema(schema, step, @history.version_field)
+      else panic("the model refuses to {step}")
   }
 
   model.written(tree, @history.version_field, @latest_version())
@@ -148,6 +151,7 @@ fn random_path(edit rng: Rng, names: [Text], schema: Tree) -> Target {
 }
 
 pub fn paths_in(schema: Tree, path: Str) -> List<Target> {
+  if model.is_section(schema) { return paths_in(model.inner_of(schema), path) }
   var paths = List<Target>()
   if schema is :list([item]) {
     paths.push(("{path}[]", "", ""))
@@ -174,7 +178,7 @@ pub fn joined(path: Str, name: Str) -> Text {
 }
 
 fn random_shape(edit rng: Rng, names: [Text], depth: Int) -> Shape {
-  match rng.below(if depth == 0 { 4 } else { 9 }) {
+  shape: Shape = match rng.below(if depth == 0 { 4 } else { 9 }) {
     0 => :required
     1 => :optional
     2 | 3 => :default(random_value(edit rng))
@@ -182,6 +186,18 @@ fn random_shape(edit rng: Rng, names: [Text], depth: Int) -> Shape {
     6 | 7 => :list(random_item(edit rng, names, depth - 1))
     else => :map(random_item(edit rng, names, depth - 1))
   }
+
+  if shape is :object(_) | :list(_) | :map(_) and rng.below(3) == 0 { :maybe(shape) } else { shape }
+}
+
+// Sections in sections, with defaults to change and move out. Random shapes seldom have those.
+fn nested_sections(edit rng: Rng, names: [Text], depth: Int) -> Shape {
+  if depth == 0 { return :default(random_value(edit rng)) }
+  :maybe(:object([
+    (names[0], nested_sections(edit rng, names, depth - 1)),
+    (names[1], :default(random_value(edit rng))),
+    (names[2], random_shape(edit rng, names, 1)),
+  ]))
 }
 
 fn random_item(edit rng: Rng, names: [Text], depth: Int) -> Shape {
@@ -200,6 +216,10 @@ fn random_fields(edit rng: Rng, names: [Text], depth: Int) -> List<(Text, Shape)
 
 // Returns a valid document with no version. It may leave fields out, and has the rest in any order.
 pub fn random_document(edit rng: Rng, schema: Tree) -> Tree {
+  if model.is_section(schema) {
+    return if rng.below(4) == 0 { :null } else { random_document(edit rng, model.inner_of(schema)) }
+  }
+
   if schema is :list([item]) {
     return :list(List.filled_by(rng.below(3), _ => random_document(edit rng, item)))
   }

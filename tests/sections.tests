@@ -138,6 +138,21 @@ test "a plan doesn't take a field out of the section that it belongs in" {
   expect plan_of(history) == [:move("z.a.x", "z.tmp"), :move("z.a", "a"), :rename("z.tmp", "a")]
 }
 
+test "a plan is found whether a field leaves its section before or after that moves out" {
+  fields: List<(Text, Shape)> = [("z", section([("b", section([("x", default(1))]))]))]
+  name = each("a", "c")
+  moves: List<Step> =
+    each([:move("z.b.x", name), :move("z.b", "b")], [:move("z.b", "b"), :move("b.x", name)])
+
+  // Only the planner can cancel a wrap.
+  history = history_of(fields, [
+    [:change_default("z.b.x", :null)],
+    moves,
+    [:wrap("b", "w"), :unwrap("b", "w")],
+  ])
+  expect plan_of(history).size == 3
+}
+
 test "a required field can move within its section" {
   history = history_of(proxy(), [[:wrap("proxy.port", "n"), :move("proxy.host", "proxy.port.at")]])
   expect_upgrade(history, `{"version":1}`, `{"version":2}`)
