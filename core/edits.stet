@@ -272,7 +272,12 @@ fn detach(edit node: Node, names: [Text]) -> Node fails Reason {
     taken(old node, names) == result and node == detached(old node, names)
   }
 
-  if edit node is :section(presence, inner) { return leave(detach(edit inner, names), presence) }
+  if edit node is :section(presence, inner) {
+    var field = detach(edit inner, names)
+    leave(edit field, presence)
+    return field
+  }
+
   if node is :map(_, _) { fail :names_a_key(names[0]) }
   :object(_, fields) = edit node else fail :missing(names[0])
   index = find_field(fields, names[0])
@@ -283,22 +288,19 @@ fn detach(edit node: Node, names: [Text]) -> Node fails Reason {
   }
 }
 
-// Returns what a field becomes as it leaves a section.
-fn leave(node: Node, presence: Presence) -> Node {
-  claim result == after_leaving(node, presence)
+// Tells a field's defaults that they're leaving a section.
+fn leave(edit node: Node, section: Presence) {
+  claim node == after_leaving(old node, section)
 
-  match node {
-    :value(origin, :default(_, current, _)) if presence is :added =>
-      :value(origin, :default(current, current, []))
-    :value(origin, :default(given, current, exits)) if nodes.has_changed(given, current, exits) => {
-      exit = Exit { section: presence, default: current }
-      :value(origin, :default(given, current, exits + [exit]))
+  match edit node {
+    :value(_, :default(given, current, exits)) => if section is :added {
+      given = current
+      exits.clear()
+    } else if nodes.has_changed(given, current, exits) {
+      exits.push(Exit { section, default: current })
     }
-    :object(origin, fields) => :object(origin, fields.map(field => Field {
-      name: field.name,
-      node: leave(field.node, presence),
-    }))
-    else => node
+    :object(_, fields) => for edit field in fields { leave(edit field.node, section) }
+    else => {}
   }
 }
 

@@ -29,6 +29,8 @@ test "a field that's left out and then dropped takes no memory" {
     :default(:text("x".repeat(100))),
     :list(:required),
     :object([("inner", :list(:required))]),
+    :map(:required),
+    :maybe(:object([("inner", :required)])),
   )
 
   steps = List.filled_by(100, n => Step.drop("rows[].f{n}"))
@@ -45,6 +47,8 @@ test "a field that stays out takes no memory, wherever it comes from and goes" {
   (step, row): (Step, Str) = each(
     (:add("rows[].b", wide), `{"a":[{}],"b":{}}`),
     (:add("rows[].b", :list(wide)), `{"a":[{}],"b":[]}`),
+    (:add("rows[].b", :map(wide)), `{"a":[{}],"b":{}}`),
+    (:add("rows[].b", :maybe(wide)), `{"a":[{}]}`),
     (:rename("rows[].a", "b"), `{"b":[{}]}`),
     (:wrap("rows[].a[]", "b"), `{"a":[{"b":{}}]}`),
     (:unwrap("rows[]", "a"), `[{}]`),
@@ -57,4 +61,12 @@ test "a field that stays out takes no memory, wherever it comes from and goes" {
   })
 
   expect_upgrade(chain, with_rows(1, `{"a":[{}]}`), with_rows(2, row))
+}
+
+test "entries and sections take no memory for the fields that they leave out" {
+  wide = Shape.object(fields_of(200, :optional))
+  (shape, row): (Shape, Str) =
+    each((:map(wide), `{"key":{}}`), (:maybe(wide), "null"), (:maybe(wide), `{"f0":0}`))
+  chain = Chain.new(History { fields: [("rows", :list(shape))], releases: [] })
+  expect_upgrade(chain, with_rows(1, row), with_rows(1, row))
 }
