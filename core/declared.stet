@@ -11,7 +11,7 @@ pub spec fn node_of(shape: Shape) -> Node {
   match shape {
     :required => :value(none, :required)
     :optional => :value(none, :optional)
-    :default(value) => :value(none, :default(value.json(), value.json(), []))
+    :default(value) => :value(none, :default(Frozen.of(value.json()), Frozen.of(value.json()), []))
     :list(item) => :list(none, node_of(item))
     :map(entry) => :map(none, node_of(entry))
     :maybe(inner) => :section(:added, node_of(inner))
@@ -132,7 +132,7 @@ pub spec fn action_of(step: Step) -> Action {
     :move(path, to) => :move(names_in(path), names_in(to))
     :wrap(_, name) => :wrap(name)
     :unwrap(_, name) => :unwrap(name)
-    :change_default(_, value) => :change_default(value.json())
+    :change_default(_, value) => :change_default(Frozen.of(value.json()))
   }
 }
 

@@ -8,7 +8,7 @@ import ./meaning {
   detached, found, has_named_fields, has_parent, is_in_section, move_fits, moved, position,
   reads_nothing, taken,
 }
-import ./nodes { Exit, Field, Node, Presence }
+import ./nodes { Default, Exit, Field, Node, Presence }
 import ./paths { Segment }
 
 // A step whose paths have been parsed. The action happens at each node that `at` reaches.
@@ -28,7 +28,7 @@ pub type Action =
   | move(from: List<Text>, to: List<Text>)
   | wrap(Text)
   | unwrap(Text)
-  | change_default(Text)
+  | change_default(Default)
 
 // An action that's about a field has a name for it.
 fn has_names(action: Action) -> Bool {
@@ -70,7 +70,7 @@ pub fn compile(step: Step) -> Edit fails Reason {
     :wrap(path, name) => Edit { step, at: parse_path(path), action: :wrap(checked_name(name)) }
     :unwrap(path, name) => Edit { step, at: parse_path(path), action: :unwrap(checked_name(name)) }
     :change_default(path, value) => {
-      Edit { step, at: parse_path(path), action: :change_default(value.json()) }
+      Edit { step, at: parse_path(path), action: :change_default(Frozen.of(value.json())) }
     }
   }
 }
@@ -294,7 +294,7 @@ fn leave(edit node: Node, section: Presence) {
 
   match edit node {
     :value(_, :default(given, current, exits)) => if section is :added {
-      given = current
+      given = copy current
       exits.clear()
     } else if nodes.has_changed(given, current, exits) {
       exits.push(Exit { section, default: current })

@@ -39,13 +39,16 @@ pub type Origin = Int?
 // can be checked on them and move them out.
 pub type Presence = as_read(Int) | added | absent | null | present
 
-// What it means for a document to leave a value out. Defaults are JSON text. The document gets
-// `given`, and `current` is for documents of the version that the steps have reached.
-pub type Rule = required | optional | default(given: Text, current: Text, exits: List<Exit>)
+// What it means for a document to leave a value out. The document gets `given`, and `current` is
+// for documents of the version that the steps have reached.
+pub type Rule = required | optional | default(given: Default, current: Default, exits: List<Exit>)
+
+// JSON text. It's behind a pointer to keep nodes small, since steps spend their time moving them.
+pub type Default = Frozen<Text>
 
 // A value moved out of this section after its default had changed. If the section isn't present,
 // the document gets that default in place of `given`, or of an earlier exit's.
-pub data Exit { section: Presence, default: Text }
+pub data Exit { section: Presence, default: Default }
 
 pub fn from_shape(shape: Shape) -> Node fails Reason {
   claim succeeds == is_valid_shape(shape)
@@ -54,7 +57,7 @@ pub fn from_shape(shape: Shape) -> Node fails Reason {
   match shape {
     :required => :value(none, :required)
     :optional => :value(none, :optional)
-    :default(value) => :value(none, :default(value.json(), value.json(), []))
+    :default(value) => :value(none, :default(Frozen.of(value.json()), Frozen.of(value.json()), []))
     // An item that's left out would shift the ones after it.
     :list(:optional) => fail :optional_item
     :list(item) => :list(none, from_shape(item))
@@ -164,7 +167,7 @@ fn number_from(node: Node, edit next: Int) -> Node {
 }
 
 // Whether a default has changed since the value's last exit, or else since it was given.
-pub fn has_changed(given: Str, current: Str, exits: [Exit]) -> Bool {
+pub fn has_changed(given: Default, current: Default, exits: [Exit]) -> Bool {
   if exits.last() is some(last) { current != last.default } else { current != given }
 }
 
