@@ -2,7 +2,7 @@
 // `paths.parse`, which is only tested.
 import ./declarations { Shape, Step }
 import ./edits { Action }
-import ./meaning { after_edit, fits, found, has_named_fields, inserted }
+import ./meaning { after_edit, fits, has_field, has_named_fields, inserted }
 import ./nodes { Field, Node }
 import ./paths { Segment }
 
@@ -67,7 +67,7 @@ pub spec fn steps_fit(schema: Node, steps: [Step], version_field: Text) -> Bool 
 pub spec fn step_fits(schema: Node, step: Step, version_field: Text) -> Bool {
   is_well_formed(step)
     and fits(schema, place_of(step), action_of(step))
-    and found(after_edit(schema, place_of(step), action_of(step)), [version_field]) is none
+    and not has_field(after_edit(schema, place_of(step), action_of(step)), version_field)
 }
 
 // What a loop over the steps needs at each one. Without it, those proofs take many seconds.

@@ -1,10 +1,10 @@
 // Reads a document's values by its schema, fills a schema with them, and writes the result.
 import json
-import ./meaning { default_of, filled, filled_exits, filled_items, presence_in }
+import ./meaning { default_of, filled, filled_entries, filled_exits, filled_items, presence_in }
 import ./nodes { Entry, Exit, Field, Node, Origin, Presence }
 import ./numbering { field_number, is_numbered, node_count }
 import ./reading { document_tree, fits_schema, is_read }
-import ./writing { document_json, json_of, listed, member_json, separator_after }
+import ./writing { document_json, entry_json, json_of, listed, member_json, separator_after }
 
 // What a document, an item or an entry holds for each node of its schema, by the node's number.
 // What it leaves out has no cell, and so takes no memory.
@@ -98,7 +98,14 @@ fn read_into(edit row: Row, schema: Node, source: json.Node, ignored: Str?) fail
     :map(some(origin), entry) => {
       members = entries_in(source)
       var rows = List<(Text, Row)>()
-      for (key, member) in members {
+      for done, (key, member) in members {
+        invariant rows.size == done
+        invariant if numbers_match {
+          every i in 0..done {
+            rows[i].0 == members[i].0 and is_read(rows[i].1, entry, members[i].1.value)
+          }
+        }
+
         var entry_row = Row()
         read_into(edit entry_row, entry, member.value, none) catch error {
           fail with_key(error, member.name)
@@ -196,10 +203,8 @@ pub fn fill(node: Node, row: Row) -> Node {
 
   match node {
     :value(some(origin), _) if row.get(origin) is some(:json(text)) => :json(text)
-    :value(origin, :default(given, current, exits)) => {
-      known = exits.map(exit => Exit { ..exit, section: fill_presence(exit.section, row) })
-      :value(origin, :default(given, current, known))
-    }
+    :value(origin, :default(given, current, exits)) =>
+      :value(origin, :default(given, current, fill_exits(exits, row)))
     :object(_, fields) => {
       :object(none, fields.map(field => Field { name: field.name, node: fill(field.node, row) }))
     }
@@ -209,11 +214,30 @@ pub fn fill(node: Node, row: Row) -> Node {
     }
     :map(some(origin), entry) => {
       some(:keyed_rows(rows)) = row.get(origin) else return :entries([])
-      :entries(rows.map(((key, entry_row)) => Entry { key, node: fill(entry, entry_row) }))
+      :entries(fill_entries(entry, rows))
     }
     :section(presence, inner) => :section(fill_presence(presence, row), fill(inner, row))
     else => node
   }
+}
+
+fn fill_entries(entry: Node, rows: [(Text, Row)]) -> List<Entry> {
+  claim result == filled_entries(entry, rows)
+
+  var entries = List<Entry>()
+  for done, (key, row) in rows {
+    invariant entries == filled_entries(entry, rows[..done])
+
+    entries.push(Entry { key, node: fill(entry, row) })
+  }
+
+  entries
+}
+
+fn fill_exits(exits: [Exit], row: Row) -> List<Exit> {
+  claim result == filled_exits(exits, row)
+
+  exits.map(exit => Exit { section: fill_presence(exit.section, row), default: exit.default })
 }
 
 fn fill_presence(presence: Presence, row: Row) -> Presence {
@@ -321,7 +345,10 @@ fn write_node(edit out: Text, node: Node, row: Row) {
     :map(origin, entry) => {
       some(:keyed_rows(rows)) = cell_at(row, origin) else return out.add("\{}")
       out.add("\{")
+      spec parts = filled_entries(entry, rows).map(each_entry => entry_json(each_entry))
       for index, (key, entry_row) in rows {
+        invariant out == old out + "\{" + listed(parts[..index], "")
+
         if index > 0 { out.add(",") }
         out.add(key)
         out.add(":")
@@ -332,7 +359,11 @@ fn write_node(edit out: Text, node: Node, row: Row) {
     }
     :entries(entries) => {
       out.add("\{")
+      spec parts = entries.map(entry => entry_json(entry))
       for index, entry in entries {
+        invariant out == old out + "\{" + listed(parts[..index], "")
+
+        proof writing.empty_row_changes_nothing(entry.node, Row())
         if index > 0 { out.add(",") }
         out.add(entry.key)
         out.add(":")

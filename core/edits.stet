@@ -5,8 +5,8 @@ import ./declared {
 }
 import ./meaning {
   action_fits, all_fit, fits, is_free, after_action, after_all, after_edit, after_leaving, attached,
-  detached, found, has_named_fields, has_parent, is_in_section, move_fits, moved, position,
-  reads_nothing, taken,
+  detached, found, has_field, has_named_fields, has_parent, is_in_section, move_fits, moved,
+  position, reads_nothing, taken,
 }
 import ./nodes { Default, Exit, Field, Node, Presence }
 import ./paths { Segment }
@@ -139,7 +139,7 @@ pub fn advance(edit schema: Node, change: Edit, version_field: Str) fails Reason
 
 // A field with this name would collide with the document's version.
 pub fn check_version_field(schema: Node, version_field: Str) fails Reason {
-  claim succeeds == (found(schema, [version_field]) is none)
+  claim succeeds == not has_field(schema, version_field)
 
   if schema is :object(_, fields) and fields.any(field => field.name == version_field) {
     fail :already_exists(version_field)
@@ -165,6 +165,8 @@ pub fn apply(edit node: Node, at: [Segment], action: Action) fails Reason {
   claim if not has_named_fields(old node, at, action) { fails }
 
   segment = at.first() else return act(edit node, action)
+
+  // allow(may-not-terminate): each call goes further into the declared schema.
   if edit node is :section(_, inner) { return apply(edit inner, at, action) }
   match segment {
     :field(name) => {
@@ -200,7 +202,18 @@ pub fn apply(edit node: Node, at: [Segment], action: Action) fails Reason {
         if entry is :value(_, :optional) { fail :optional_entry }
         if entry is :section(_, _) and not was_a_section { fail :unwraps_to_a_section }
       }
-      :entries(entries) => for edit entry in entries { apply(edit entry.node, at[1..], action) }
+      :entries(entries) => {
+        spec before = entries
+        for index, edit entry in entries {
+          invariant entries.size == before.size
+          invariant every i in 0..index {
+            entries[i].key == before[i].key
+              and entries[i].node == after_edit(before[i].node, at[1..], action)
+          }
+
+          apply(edit entry.node, at[1..], action)
+        }
+      }
       else => fail :not_a_map
     }
   }
@@ -238,6 +251,9 @@ fn move(edit node: Node, from: [Text], to: [Text]) fails Reason {
   require from.size > 0, to.size > 0
   claim succeeds == move_fits(old node, from, to)
   claim if succeeds { node == moved(old node, from, to) }
+  claim if succeeds {
+    found(old node, from) is not none and has_parent(detached(old node, from), to)
+  }
 
   // The field stays in any section that holds both its places.
   if edit node is :section(_, inner) { return move(edit inner, from, to) }
@@ -246,9 +262,10 @@ fn move(edit node: Node, from: [Text], to: [Text]) fails Reason {
     return move(edit fields[index].node, from[1..], to[1..])
   }
 
-  (leaves, enters) = (passes_a_section(node, from), passes_a_section(node, to))
+  leaves = passes_a_section(node, from)
   field = detach(edit node, from)
   may_lack_a_value = leaves and needs_a_value(field)
+  enters = passes_a_section(node, to)
   attach(edit node, to, field)
   if enters { fail :into_a_section }
   if may_lack_a_value { fail :required_leaves_a_section }
@@ -272,12 +289,11 @@ fn detach(edit node: Node, names: [Text]) -> Node fails Reason {
     taken(old node, names) == result and node == detached(old node, names)
   }
 
-  if edit node is :section(presence, inner) {
-    var field = detach(edit inner, names)
-    leave(edit field, presence)
-    return field
+  claim if succeeds and found(old node, names) is some(before) {
+    is_required(result) == is_required(before)
   }
 
+  if edit node is :section(presence, inner) { return leave(detach(edit inner, names), presence) }
   if node is :map(_, _) { fail :names_a_key(names[0]) }
   :object(_, fields) = edit node else fail :missing(names[0])
   index = find_field(fields, names[0])
@@ -288,19 +304,20 @@ fn detach(edit node: Node, names: [Text]) -> Node fails Reason {
   }
 }
 
-// Tells a field's defaults that they're leaving a section.
-fn leave(edit node: Node, section: Presence) {
-  claim node == after_leaving(old node, section)
+// Returns what a field becomes as it leaves a section.
+fn leave(node: Node, section: Presence) -> Node {
+  claim result == after_leaving(node, section) and is_required(result) == is_required(node)
 
-  match edit node {
-    :value(_, :default(given, current, exits)) => if section is :added {
-      given = copy current
-      exits.clear()
-    } else if nodes.has_changed(given, current, exits) {
-      exits.push(Exit { section, default: current })
-    }
-    :object(_, fields) => for edit field in fields { leave(edit field.node, section) }
-    else => {}
+  match node {
+    :value(origin, :default(_, current, _)) if section is :added =>
+      :value(origin, :default(current, current, []))
+    :value(origin, :default(given, current, exits)) if nodes.has_changed(given, current, exits) =>
+      :value(origin, :default(given, current, exits + [Exit { section, default: current }]))
+    :object(origin, fields) => :object(origin, fields.map(field => Field {
+      name: field.name,
+      node: leave(field.node, section),
+    }))
+    else => node
   }
 }
 

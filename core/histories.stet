@@ -2,13 +2,13 @@
 // position in the history, so the first version's is 0.
 import ./declarations { History, Release, Step }
 import ./declared { after_steps, is_valid_shape, node_of, steps_fit }
-import ./meaning { found }
+import ./meaning { has_field }
 import ./nodes { Node }
 
 // Whether a chain can be built from the history.
 pub spec fn is_valid(history: History) -> Bool {
   is_valid_shape(:object(history.fields))
-    and found(node_of(:object(history.fields)), [history.version_field]) is none
+    and not has_field(node_of(:object(history.fields)), history.version_field)
     and every index, release in history.releases {
       release.version > version_at(history, index)
         and steps_fit(schema_of(history, index), release.steps, history.version_field)

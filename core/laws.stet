@@ -1,12 +1,13 @@
 // Proves that it makes no difference whether steps run before or after a schema is filled.
-import ./declared { after_steps }
+import ./declared { after_steps, is_required }
 import ./documents { Row }
 import ./edits { Action, Edit }
 import ./meaning {
   action_fits, all_fit, fits, is_free, after_action, after_all, after_edit, attached, detached,
-  filled, found, is_new, position, sorted_position, without_origins, reads_nothing,
+  filled, found, is_new, position, sorted_position, without_origins, reads_nothing, after_leaving,
+  have_same_start, is_in_section, move_fits, moved, presence_in, taken,
 }
-import ./nodes { Field, Node }
+import ./nodes { Field, Node, Presence }
 import ./paths { Segment }
 
 pub proof fn steps_commute_with_filling(node: Node, changes: [Edit], row: Row) {
@@ -21,11 +22,12 @@ pub proof fn steps_commute_with_filling(node: Node, changes: [Edit], row: Row) {
 
 proof fn edit_commutes(node: Node, at: [Segment], action: Action, row: Row) {
   require reads_nothing(action)
-  decreases at.size
   claim after_edit(filled(node, row), at, action) == filled(after_edit(node, at, action), row)
 
   if at.size == 0 {
     action_commutes(node, action, row)
+  } else if node is :section(_, inner) {
+    edit_commutes(inner, at, action, row)
   } else if at[0] is :field(name) {
     names_are_kept(node, name, row)
     if node is :object(_, fields) and position(fields, name) is some(index) {
@@ -37,6 +39,13 @@ proof fn edit_commutes(node: Node, at: [Segment], action: Action, row: Row) {
         == filled(after_edit(item, at[1..], action), rows[i])
     } by {
       edit_commutes(item, at[1..], action, rows[i])
+    }
+  } else if node is :map(some(origin), entry) and row.get(origin) is some(:keyed_rows(rows)) {
+    prove every i in 0..rows.size {
+      after_edit(filled(entry, rows[i].1), at[1..], action)
+        == filled(after_edit(entry, at[1..], action), rows[i].1)
+    } by {
+      edit_commutes(entry, at[1..], action, rows[i].1)
     }
   }
 }
@@ -51,26 +60,72 @@ proof fn action_commutes(node: Node, action: Action, row: Row) {
       attaching_commutes(node, to, added, row)
     }
     :drop(from) => detaching_commutes(node, from, row)
-    :move(from, to) => {
-      finding_commutes(node, from, row)
-      if found(node, from) is some(moved) {
-        attaching_commutes(detached(node, from), to, moved, row)
-      }
-    }
+    :move(from, to) => moving_commutes(node, from, to, row)
     :unwrap(name) => finding_commutes(node, [name], row)
     :wrap(_) | :change_default(_) => {}
   }
 }
 
+proof fn moving_commutes(node: Node, from: [Text], to: [Text], row: Row) {
+  claim moved(filled(node, row), from, to) == filled(moved(node, from, to), row)
+
+  if node is :section(_, inner) {
+    moving_commutes(inner, from, to, row)
+  } else if have_same_start(from, to) {
+    names_are_kept(node, from[0], row)
+    if node is :object(_, fields) and position(fields, from[0]) is some(index) {
+      moving_commutes(fields[index].node, from[1..], to[1..], row)
+    }
+  } else {
+    taking_commutes(node, from, row)
+    detaching_commutes(node, from, row)
+    if taken(node, from) is some(field) { attaching_commutes(detached(node, from), to, field, row) }
+  }
+}
+
+proof fn taking_commutes(node: Node, names: [Text], row: Row) {
+  claim if taken(node, names) is some(field) {
+    taken(filled(node, row), names) == filled(field, row)
+  } else {
+    taken(filled(node, row), names) is none
+  }
+
+  if names.size == 0 { return }
+  names_are_kept(node, names[0], row)
+  if node is :section(presence, inner) {
+    taking_commutes(inner, names, row)
+    if taken(inner, names) is some(field) { leaving_commutes(field, presence, row) }
+  } else if node is :object(_, fields) and position(fields, names[0]) is some(index) {
+    taking_commutes(fields[index].node, names[1..], row)
+  }
+}
+
+proof fn leaving_commutes(node: Node, presence: Presence, row: Row) {
+  spec known = presence_in(row, presence)
+  claim after_leaving(filled(node, row), known) == filled(after_leaving(node, presence), row)
+
+  if node is :object(_, fields) {
+    prove every field in fields {
+      after_leaving(filled(field.node, row), known)
+        == filled(after_leaving(field.node, presence), row)
+    } by {
+      leaving_commutes(field.node, presence, row)
+    }
+  }
+}
+
 proof fn finding_commutes(node: Node, names: [Text], row: Row) {
-  decreases names.size
   claim if found(node, names) is some(inner) {
     found(filled(node, row), names) == filled(inner, row)
   } else {
     found(filled(node, row), names) is none
   }
 
+  claim is_in_section(filled(node, row), names) == is_in_section(node, names)
+
+  if node is :section(_, inner) { finding_commutes(inner, names, row) }
   if names.size > 0 and node is :object(_, fields) {
+    names_are_kept(node, names[0], row)
     if position(fields, names[0]) is some(index) {
       finding_commutes(fields[index].node, names[1..], row)
     }
@@ -78,9 +133,9 @@ proof fn finding_commutes(node: Node, names: [Text], row: Row) {
 }
 
 proof fn detaching_commutes(node: Node, names: [Text], row: Row) {
-  decreases names.size
   claim detached(filled(node, row), names) == filled(detached(node, names), row)
 
+  if node is :section(_, inner) { detaching_commutes(inner, names, row) }
   if names.size > 0 and node is :object(_, fields) {
     names_are_kept(node, names[0], row)
     if position(fields, names[0]) is some(index) {
@@ -90,10 +145,10 @@ proof fn detaching_commutes(node: Node, names: [Text], row: Row) {
 }
 
 proof fn attaching_commutes(node: Node, names: [Text], added: Node, row: Row) {
-  decreases names.size
   claim attached(filled(node, row), names, filled(added, row))
     == filled(attached(node, names, added), row)
 
+  if node is :section(_, inner) { attaching_commutes(inner, names, added, row) }
   if names.size > 0 and node is :object(_, fields) {
     names_are_kept(node, names[0], row)
     if position(fields, names[0]) is some(index) {
@@ -115,6 +170,7 @@ proof fn new_nodes_are_kept(node: Node, row: Row) {
   require is_new(node)
   claim filled(node, row) == node
 
+  if node is :section(_, inner) { new_nodes_are_kept(inner, row) }
   if node is :object(_, fields) {
     prove every field in fields { filled(field.node, row) == field.node } by {
       new_nodes_are_kept(field.node, row)
@@ -137,6 +193,14 @@ pub proof fn object_origins_are_ignored(node: Node, row: Row) {
     } by {
       object_origins_are_ignored(item, rows[i])
     }
+  } else if node is :map(some(origin), entry) and row.get(origin) is some(:keyed_rows(rows)) {
+    prove every i in 0..rows.size {
+      filled(without_origins(entry), rows[i].1) == filled(entry, rows[i].1)
+    } by {
+      object_origins_are_ignored(entry, rows[i].1)
+    }
+  } else if node is :section(_, inner) {
+    object_origins_are_ignored(inner, row)
   }
 }
 
@@ -155,11 +219,12 @@ pub proof fn steps_fit_documents(node: Node, changes: [Edit], row: Row) {
 
 proof fn edit_fits_documents(node: Node, at: [Segment], action: Action, row: Row) {
   require fits(node, at, action)
-  decreases at.size
   claim fits(filled(node, row), at, action)
 
   if at.size == 0 {
     action_fits_documents(node, action, row)
+  } else if node is :section(_, inner) {
+    edit_fits_documents(inner, at, action, row)
   } else if at[0] is :field(name) {
     if node is :object(_, fields) and position(fields, name) is some(index) {
       edit_fits_documents(fields[index].node, at[1..], action, row)
@@ -167,6 +232,10 @@ proof fn edit_fits_documents(node: Node, at: [Segment], action: Action, row: Row
   } else if node is :list(some(origin), item) and row.get(origin) is some(:rows(rows)) {
     prove every i in 0..rows.size { fits(filled(item, rows[i]), at[1..], action) } by {
       edit_fits_documents(item, at[1..], action, rows[i])
+    }
+  } else if node is :map(some(origin), entry) and row.get(origin) is some(:keyed_rows(rows)) {
+    prove every i in 0..rows.size { fits(filled(entry, rows[i].1), at[1..], action) } by {
+      edit_fits_documents(entry, at[1..], action, rows[i].1)
     }
   }
 }
@@ -178,21 +247,49 @@ proof fn action_fits_documents(node: Node, action: Action, row: Row) {
   match action {
     :add(to, _) => places_stay_free(node, to, row)
     :drop(from) => finding_commutes(node, from, row)
-    :move(from, to) => {
-      // The field is still found.
-      finding_commutes(node, from, row)
-      detaching_commutes(node, from, row)
-      places_stay_free(detached(node, from), to, row)  // Its new place is still free.
-    }
+    :move(from, to) => move_fits_documents(node, from, to, row)
     :wrap(_) | :unwrap(_) | :change_default(_) => {}
+  }
+}
+
+proof fn move_fits_documents(node: Node, from: [Text], to: [Text], row: Row) {
+  require move_fits(node, from, to)
+  claim move_fits(filled(node, row), from, to)
+
+  if node is :section(_, inner) {
+    move_fits_documents(inner, from, to, row)
+  } else if have_same_start(from, to) {
+    names_are_kept(node, from[0], row)
+    if node is :object(_, fields) and position(fields, from[0]) is some(index) {
+      move_fits_documents(fields[index].node, from[1..], to[1..], row)
+    }
+  } else {
+    // The field is still found, and each of its places is in the same sections.
+    finding_commutes(node, from, row)
+    finding_commutes(detached(node, from), to, row)
+    if found(node, from) is some(field) { nothing_becomes_required(field, row) }
+    detaching_commutes(node, from, row)
+    places_stay_free(detached(node, from), to, row)  // Its new place is still free.
+  }
+}
+
+proof fn nothing_becomes_required(node: Node, row: Row) {
+  claim is_required(node) or not is_required(filled(node, row))
+
+  if node is :object(_, fields) {
+    prove every field in fields {
+      is_required(field.node) or not is_required(filled(field.node, row))
+    } by {
+      nothing_becomes_required(field.node, row)
+    }
   }
 }
 
 proof fn places_stay_free(node: Node, names: [Text], row: Row) {
   require is_free(node, names)
-  decreases names.size
   claim is_free(filled(node, row), names)
 
+  if node is :section(_, inner) { places_stay_free(inner, names, row) }
   if names.size > 1 and node is :object(_, fields) and position(fields, names[0]) is some(index) {
     places_stay_free(fields[index].node, names[1..], row)
   }

@@ -6,7 +6,7 @@ import ./edits { Action, Edit }
 import ./laws
 import ./meaning {
   action_fits, after_action, after_all, after_edit, all_fit, attached, default_of, detached, fits,
-  found, is_free, position,
+  found, is_free, position, after_leaving, have_same_start, is_in_section, move_fits, moved, taken,
 }
 import ./nodes { Node }
 import ./paths { Segment }
@@ -44,14 +44,10 @@ spec fn dropped(tree: Node, steps: [Step], value: Text) -> Int {
 
 // The copies in the fields that a drop names. Any other action has none.
 spec fn dropped_by(tree: Node, at: [Segment], action: Action, value: Text) -> Int {
-  decreases at.size
-
   :drop(names) = action else return 0
-  if at.size == 0 {
-    return if found(tree, names) is some(field) { copies(field, value) } else { 0 }
-  }
-
+  if at.size == 0 { return copies_at(tree, names, value) }
   match (at[0], tree) {
+    (_, :section(:present, inner)) => dropped_by(inner, at, action, value)
     (:field(name), :object(_, fields)) => {
       index = position(fields, name) else return 0
       dropped_by(fields[index].node, at[1..], action, value)
@@ -61,6 +57,15 @@ spec fn dropped_by(tree: Node, at: [Segment], action: Action, value: Text) -> In
       entries.sum(entry => dropped_by(entry.node, at[1..], action, value))
     else => 0
   }
+}
+
+// The copies in the field that the names lead to.
+spec fn copies_at(tree: Node, names: [Text], value: Text) -> Int {
+  if names.size == 0 { return copies(tree, value) }
+  if tree is :section(:present, inner) { return copies_at(inner, names, value) }
+  :object(_, fields) = tree else return 0
+  index = position(fields, names[0]) else return 0
+  copies_at(fields[index].node, names[1..], value)
 }
 
 pub proof fn steps_that_fit_lose_nothing(tree: Node, changes: [Edit]) {
@@ -92,12 +97,13 @@ proof fn edits_keep(tree: Node, changes: [Edit], value: Text) {
 
 proof fn edit_keeps(tree: Node, at: [Segment], action: Action, value: Text) {
   require fits(tree, at, action)
-  decreases at.size
   claim copies(after_edit(tree, at, action), value)
     >= copies(tree, value) - dropped_by(tree, at, action, value)
 
   if at.size == 0 {
     action_keeps(tree, action, value)
+  } else if tree is :section(_, inner) {
+    edit_keeps(inner, at, action, value)
   } else if at[0] is :field(name) {
     if tree is :object(_, fields) and position(fields, name) is some(index) {
       edit_keeps(fields[index].node, at[1..], action, value)
@@ -108,6 +114,13 @@ proof fn edit_keeps(tree: Node, at: [Segment], action: Action, value: Text) {
         >= copies(item, value) - dropped_by(item, at[1..], action, value)
     } by {
       edit_keeps(item, at[1..], action, value)
+    }
+  } else if tree is :entries(entries) {
+    prove every entry in entries {
+      copies(after_edit(entry.node, at[1..], action), value)
+        >= copies(entry.node, value) - dropped_by(entry.node, at[1..], action, value)
+    } by {
+      edit_keeps(entry.node, at[1..], action, value)
     }
   }
 }
@@ -120,19 +133,35 @@ proof fn action_keeps(tree: Node, action: Action, value: Text) {
   match action {
     :add(to, added) => attaching_adds(tree, to, added, value)
     :drop(from) => detaching_subtracts(tree, from, value)
-    :move(from, to) => {
-      detaching_subtracts(tree, from, value)
-      if found(tree, from) is some(moved) { attaching_adds(detached(tree, from), to, moved, value) }
-    }
+    :move(from, to) => moving_keeps(tree, from, to, value)
     :wrap(_) | :unwrap(_) | :change_default(_) => {}
+  }
+}
+
+proof fn moving_keeps(tree: Node, from: [Text], to: [Text], value: Text) {
+  require move_fits(tree, from, to)
+  claim copies(moved(tree, from, to), value) >= copies(tree, value)
+
+  if tree is :section(_, inner) {
+    moving_keeps(inner, from, to, value)
+  } else if have_same_start(from, to) {
+    if tree is :object(_, fields) and position(fields, from[0]) is some(index) {
+      moving_keeps(fields[index].node, from[1..], to[1..], value)
+    }
+  } else {
+    detaching_subtracts(tree, from, value)
+    taking_keeps(tree, from, value)
+    if taken(tree, from) is some(field) { attaching_adds(detached(tree, from), to, field, value) }
   }
 }
 
 proof fn attaching_adds(tree: Node, names: [Text], added: Node, value: Text) {
   require is_free(tree, names)
-  decreases names.size
-  claim copies(attached(tree, names, added), value) == copies(tree, value) + copies(added, value)
 
+  spec gain = copies(attached(tree, names, added), value) - copies(tree, value)
+  claim gain == copies(added, value) or (gain == 0 and is_in_section(tree, names))
+
+  if tree is :section(_, inner) { attaching_adds(inner, names, added, value) }
   if names.size > 1 and tree is :object(_, fields) and position(fields, names[0]) is some(index) {
     attaching_adds(fields[index].node, names[1..], added, value)
   }
@@ -140,12 +169,35 @@ proof fn attaching_adds(tree: Node, names: [Text], added: Node, value: Text) {
 
 proof fn detaching_subtracts(tree: Node, names: [Text], value: Text) {
   require names.size > 0
-  decreases names.size
-  claim if found(tree, names) is some(field) {
-    copies(detached(tree, names), value) == copies(tree, value) - copies(field, value)
-  }
+  claim copies(detached(tree, names), value) == copies(tree, value) - copies_at(tree, names, value)
 
+  if tree is :section(_, inner) { detaching_subtracts(inner, names, value) }
   if names.size > 1 and tree is :object(_, fields) and position(fields, names[0]) is some(index) {
     detaching_subtracts(fields[index].node, names[1..], value)
+  }
+}
+
+proof fn taking_keeps(tree: Node, names: [Text], value: Text) {
+  require found(tree, names) is not none
+  claim taken(tree, names) is some(field) and copies(field, value) >= copies_at(tree, names, value)
+
+  if names.size == 0 { return }
+  if tree is :section(_, inner) {
+    taking_keeps(inner, names, value)
+    if taken(inner, names) is some(field) { leaving_keeps(field, value) }
+  } else if tree is :object(_, fields) and position(fields, names[0]) is some(index) {
+    taking_keeps(fields[index].node, names[1..], value)
+  }
+}
+
+proof fn leaving_keeps(tree: Node, value: Text) {
+  claim copies(after_leaving(tree, :present), value) == copies(tree, value)
+
+  if tree is :object(_, fields) {
+    prove every field in fields {
+      copies(after_leaving(field.node, :present), value) == copies(field.node, value)
+    } by {
+      leaving_keeps(field.node, value)
+    }
   }
 }

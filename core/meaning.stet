@@ -135,6 +135,10 @@ pub spec fn is_in_section(node: Node, names: [Text]) -> Bool {
   position(fields, names[0]) is some(index) and is_in_section(fields[index].node, names[1..])
 }
 
+pub spec fn has_field(node: Node, name: Text) -> Bool {
+  node is :object(_, fields) and position(fields, name) is not none
+}
+
 pub spec fn position(fields: [Field], name: Text) -> Int? {
   fields.find_where(field => field.name == name)
 }
@@ -213,12 +217,12 @@ pub spec fn filled_items(item: Node, rows: [Row]) -> [Node] {
 pub spec fn filled_entries(entry: Node, rows: [(Text, Row)]) -> [Entry] {
   claim result.size == rows.size
   claim every i in 0..rows.size {
-    result[i] == Entry { key: rows[i].0, node: filled(entry, rows[i].1) }
+    result[i].key == rows[i].0 and result[i].node == filled(entry, rows[i].1)
   }
 
   last = rows.last() else return []
-  filled_entries(entry, rows[..rows.size - 1])
-    + [Entry { key: last.0, node: filled(entry, last.1) }]
+  node = filled(entry, last.1)
+  filled_entries(entry, rows[..rows.size - 1]) + [Entry { key: last.0, node }]
 }
 
 // What a step adds takes nothing from the document.
@@ -244,6 +248,7 @@ pub spec fn without_origins(node: Node) -> Node {
     }))
     :list(some(origin), item) => :list(origin, without_origins(item))
     :map(some(origin), entry) => :map(origin, without_origins(entry))
+    :section(presence, inner) => :section(presence, without_origins(inner))
     else => node
   }
 }
@@ -329,7 +334,7 @@ pub spec fn move_fits(node: Node, from: [Text], to: [Text]) -> Bool {
     and found(node, from) is some(field)
     and not (is_in_section(node, from) and is_required(field))
     and is_free(detached(node, from), to)
-    and not is_in_section(node, to)
+    and not is_in_section(detached(node, from), to)
 }
 
 // Whether the names lead to an object that has no field with the last of them, and room for one.

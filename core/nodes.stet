@@ -152,7 +152,7 @@ fn number_from(node: Node, edit next: Int) -> Node {
   next += 1
   match node {
     :value(_, :default(_, current, _)) => :value(origin, :default(current, current, []))
-    :value(_, rule) => :value(origin, rule)
+    :value(_, rule) => :value(origin, copy rule)
     :object(_, fields) => {
       :object(origin, fields.map(field => Field {
         name: field.name,

@@ -1,7 +1,7 @@
 // What a document holds, with no rows or numbers in between, and why filling a schema gives that.
 import json
 import ./documents { Row, entries_in, items_in, members_in, presence_of, text_of }
-import ./meaning { filled }
+import ./meaning { filled, presence_in }
 import ./nodes { Entry, Field, Node }
 import ./numbering { field_number, is_numbered, node_count }
 
@@ -116,9 +116,9 @@ pub spec fn is_read(row: Row, schema: Node, source: json.Node) -> Bool {
   decreases weight(schema)
 
   match schema {
-    :value(some(origin), _) => match text_of(source) {
+    :value(some(origin), rule) => match text_of(source) {
       some(text) => row.get(origin) is some(:json(held)) and held == text
-      none => row.get(origin) is none
+      none => row.get(origin) is none and rule is not :default(_, _, [_, ..])
     }
     :object(_, fields) => every field in fields { is_read(row, field.node, source.at(field.name)) }
     :list(some(origin), item) => {
@@ -126,7 +126,29 @@ pub spec fn is_read(row: Row, schema: Node, source: json.Node) -> Bool {
       some(:rows(rows)) = row.get(origin) else return items.is_empty()
       rows.size == items.size and every i in 0..rows.size { is_read(rows[i], item, items[i]) }
     }
+    :map(some(origin), entry) => {
+      members = map_in(source) else return false
+      some(:keyed_rows(rows)) = row.get(origin) else return members.is_empty()
+      rows.size == members.size and every i in 0..rows.size {
+        rows[i].0 == members[i].0 and is_read(rows[i].1, entry, members[i].1.value)
+      }
+    }
+    :section(:as_read(origin), inner) => {
+      if presence_in(row, :as_read(origin)) != presence_of(source) { return false }
+      if presence_of(source) is :present {
+        is_read(row, inner, source)
+      } else {
+        is_unread(row, inner, origin + 1)
+      }
+    }
     else => false
+  }
+}
+
+// Whether the row has no cell for any part of the schema, whose numbers start at `first`.
+spec fn is_unread(row: Row, schema: Node, first: Int) -> Bool {
+  is_numbered(schema, first) and every number: Int {
+    if first <= number < first + node_count(schema) { row.get(number) is none }
   }
 }
 
@@ -144,6 +166,10 @@ pub proof fn later_cells_are_ignored(
 
   decreases weight(schema)
   claim is_read(longer, schema, source)
+
+  if schema is :section(_, inner) and presence_of(source) is :present {
+    later_cells_are_ignored(row, longer, inner, source, first + 1)
+  }
 
   if schema is :object(_, fields) {
     prove every i, field in fields { is_read(longer, field.node, source.at(field.name)) } by {
@@ -174,6 +200,32 @@ pub proof fn filling_gives_the_document(row: Row, schema: Node, source: json.Nod
       and list_in(source) is some(items) {
     prove every i in 0..rows.size { filled(item, rows[i]) == document_tree(item, items[i]) } by {
       filling_gives_the_document(rows[i], item, items[i])
+    }
+  } else if schema is :map(some(origin), entry)
+      and row.get(origin) is some(:keyed_rows(rows))
+      and map_in(source) is some(members) {
+    prove every i in 0..rows.size {
+      filled(entry, rows[i].1) == document_tree(entry, members[i].1.value)
+    } by {
+      filling_gives_the_document(rows[i].1, entry, members[i].1.value)
+    }
+  } else if schema is :section(:as_read(origin), inner) {
+    if presence_of(source) is :present {
+      filling_gives_the_document(row, inner, source)
+    } else {
+      unread_is_left_out(row, inner, origin + 1)
+    }
+  }
+}
+
+proof fn unread_is_left_out(row: Row, schema: Node, first: Int) {
+  require is_unread(row, schema, first)
+  claim filled(schema, row) == left_out(schema)
+
+  if schema is :section(_, inner) { unread_is_left_out(row, inner, first + 1) }
+  if schema is :object(_, fields) {
+    prove every i, field in fields { filled(field.node, row) == left_out(field.node) } by {
+      unread_is_left_out(row, field.node, field_number(fields, i, first))
     }
   }
 }

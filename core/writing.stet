@@ -32,7 +32,7 @@ spec fn members_of(node: Node) -> [[u8]?] {
 
 // None for a field that stays out.
 pub spec fn member_json(name: Text, node: Node) -> [u8]? {
-  if node is :value(_, :optional) | :section(:absent | :added, _) {
+  if node is :value(_, :optional) | :section(:absent | :added | :as_read(_), _) {
     none
   } else {
     json.quoted(name) + ":" + json_of(node)
@@ -57,6 +57,7 @@ pub proof fn empty_row_changes_nothing(node: Node, row: Row) {
   claim json_of(filled(node, row)) == json_of(node)
   claim members_of(filled(node, row)) == members_of(node)
 
+  if node is :section(_, inner) { empty_row_changes_nothing(inner, row) }
   if node is :object(_, fields) {
     prove every field in fields {
       member_json(field.name, filled(field.node, row)) == member_json(field.name, field.node)
