@@ -16,6 +16,7 @@ import ./core/losses { only_drops_lose }
 import ./core/meaning { filled }
 import ./core/nodes { Node }
 import ./core/numbering { is_numbered }
+import ./core/outlines { keeps_outlines }
 import ./core/reading { document_tree, fits_schema }
 import ./core/stages { Stage, do_the_same, gives_outcome }
 import ./core/writing { document_json }
@@ -275,11 +276,19 @@ pub fn Chain.upgrade(self, document: Str) -> Text fails Problem {
     only_drops_lose(tree, steps_since(@history, index))
   }
 
+  // No section or entry is made up. Unless a step drops it, a section stays absent, null or
+  // present, and a map keeps exactly its keys, in order.
+  claim if succeeds and index_of(@history, @version_of(document)) is some(index) {
+    spec tree = document_tree(schema_of(@history, index), parse(document).root())
+    keeps_outlines(tree, steps_since(@history, index))
+  }
+
   (index, row) = @read(document)
   spec as_read = filled(@stages[index].schema, row)
   spec changes = @edits[@stages[index].first_edit..]
   proof laws.edits_follow_steps(as_read, changes)
   proof losses.steps_that_fit_lose_nothing(as_read, changes)
+  proof outlines.steps_that_fit_keep_outlines(as_read, changes)
   documents.write(@stages[index].outcome, row, @version_field, @latest_version())
 }
 

@@ -236,7 +236,7 @@ pub spec fn is_new(node: Node) -> Bool {
     :list(origin, _) | :map(origin, _) => origin is none
     :object(origin, fields) => origin is none and every field in fields { is_new(field.node) }
     :section(presence, inner) => presence is :added and is_new(inner)
-    else => true
+    :json(_) | :items(_) | :entries(_) => false
   }
 }
 
