@@ -30,8 +30,9 @@ None.
 - Items and entries can't be optional, whether they're declared so or unwrapped.
 - A section that moves out of an absent or null one arrives absent.
 - Wrapping a null item or entry gives an object that holds the null.
+- A problem's path cuts a long key short and hides its control characters. The whole key then follows it, as in `(in the entry …)`.
 - Renaming or moving a field onto itself is refused.
 - A plan may park a field under a spare name, such as `tmp`, as when two fields swap names.
-- If the planner finds nothing shorter, or the schema has about 1,000 levels or more, a plan is the declared steps with two kinds taken out. Renames and moves of a field fold, unless a step in between touches it or its parents, or needs both its places. A field that has an `add` of its own cancels if it's dropped, unless another field passed through it or it replaced its parent.
-- A value or a default can have any depth. Below 10,000 levels, its strings keep their escapes and a repeated name isn't noticed. A document is invalid if it has a declared object or list that deep.
+- If the planner finds nothing shorter, or the schema has about 1,000 levels or more (a section counts as one of its own), a plan is the declared steps with two kinds taken out. Renames and moves of a field fold, unless a step in between touches it or its parents, or needs both its places. A field that has an `add` of its own cancels if it's dropped, unless another field passed through it or it replaced its parent.
+- A value or a default can have any depth. Below 10,000 levels, its strings keep their escapes and a repeated name isn't noticed. A document is invalid if it has a declared object, list or map that deep.
 - A document of 1 GiB or more is invalid, even if an upgrade made it so, and `schema_at` panics on a default that large.

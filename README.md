@@ -54,8 +54,10 @@ A document is a JSON object with its version in the member `"version"`, and the 
 | `:default(value)` | any JSON value | It gets the default of the document's own version. |
 | `:object(fields)` | just these fields | It's read as `{}`. |
 | `:list(shape)` | items of that shape | It's read as `[]`. |
+| `:map(shape)` | entries of that shape, under any keys | It's read as `{}`. |
+| `:maybe(shape)` | that object, list or map, or null | It stays out. |
 
-Steps can only reach inside an `:object` or a `:list`, and neither can be null. Declare anything else, such as a map with free-form keys, as one of the first three. A member that isn't in the schema makes the document invalid.
+Steps can't reach inside the first three, and the others nest freely. An object, a list or a map can only be null if it's in a `:maybe`. A member that isn't in the schema makes the document invalid. A map's keys are data: any string will do, and entries keep the document's order.
 
 ### Steps
 | Step | What it does |
@@ -63,41 +65,50 @@ Steps can only reach inside an `:object` or a `:list`, and neither can be null. 
 | `:add(path, shape)` | Adds a field, which older documents get as if they had left it out. |
 | `:drop(path)` | Removes a field and all that it holds. |
 | `:rename(path, name)` | Gives a field a new name. |
-| `:move(path, to)` | Moves a field to a new path, whose parent has to exist. It can't enter or leave a list's items. |
+| `:move(path, to)` | Moves a field to a new path, whose parent has to exist. It can't enter or leave items or entries. |
 | `:wrap(path, name)` | Replaces `x` with `{name: x}`. |
 | `:unwrap(path, name)` | Replaces `{name: x}` with `x`, if that's its only field. |
 | `:change_default(path, value)` | Changes a field's default from this version on. |
 
-A path is written as `window.width`, and `layers[].name` reaches into every item of a list. A backslash escapes `.`, `[`, `]` or itself.
+A path is written as `window.width`, `rows[].name` reaches into every item of a list, and `layers[*].name` into every entry of a map. No path names a single key. A backslash escapes `.`, `[`, `]` or itself.
+
+### Sections
+A `:maybe` is a *section*, such as a proxy that most files don't have. One that's absent stays absent, and a null one stays null, with no default filled in and nothing required.
+- A path goes through a section with no mark, as in `proxy.host`. The step changes only the sections that are present.
+- A whole section can be added, dropped, renamed, moved or wrapped, as an optional value can. It can't be unwrapped, and an item or an entry can't be unwrapped to one.
+- A field can't move into a section that it isn't already in.
+- A field can move out, if `:add` would accept its shape. Where the section is absent or null, the field arrives as if that step had added it, with the defaults that it has at that step.
 
 ## What's proved
 These hold for every history and document, whenever the calls return. They're stated in terms of the history that you declared, and what each step means is defined in core/declared.stet and core/meaning.stet.
-- **Building a chain.** `Chain.new` accepts a history just when its first schema is valid, its versions rise and each step fits the schema that the earlier ones left. So a step that names a missing field is refused, and so is one that would overwrite a field, or unwrap an object that has other fields.
+- **Building a chain.** `Chain.new` accepts a history just when its first schema is valid, its versions rise and each step fits the schema that the earlier ones left. So a step that names a missing field is refused, and so is one that would overwrite a field, unwrap a section or an object that has other fields, or move a field into a section or a required value out of one.
 - **Upgrading.** `upgrade` takes a document's values by name, with its own version's schema and defaults. It writes what the steps declared since that version make of them.
-- **No member is ignored.** A document of a declared version is accepted just when it has each required value, each declared object and list can be read as one, and none of those objects has a member that the schema lacks, apart from the version at the top.
+- **No member is ignored.** A document of a declared version is accepted just when it has each required value, each declared object, list and map can be read as one, and none of those objects has a member that the schema lacks, apart from the version at the top. Nothing is asked of a section that's absent or null.
 - **Both ways agree.** `upgrade` and `upgrade_step_by_step` give exactly the same text, or refuse the document with the same problem.
 - **Nothing is lost.** Each value that was read, or that the document got by default, is still there after the steps, unless a step dropped a field that held it. No later step changes such a default.
+- **No section or entry is made up.** Apart from those that a step drops, the steps leave as many absent, null and present sections as the document had, and as many maps with each list of keys, in order. A section that a step adds is absent, and a map is empty.
 - **Plans.** `plan_from` has a plan for each declared version, and for no other. Its steps make of every document what the declared ones do, and there are never more of them. `Chain.new` accepts them as a release in place of the ones that they came from.
 - **Other versions.** If a document's version can be read, `upgrade` fails with `:from_the_future` when it's above the latest, and with `:unknown_version` when it otherwise wasn't declared. It only borrows the text, so it can't alter it.
 
 The planner's answers aren't proved. Each is checked as the chain is built. If it fails, or isn't shorter, or the planner gives up, a simpler pass folds renames and cancels fields among the declared steps. That gets the same check, and the declared steps are kept if it fails too. What's proved is that passing this check is enough for every document, that both passes end, and that neither they nor the check panic unless the stack runs out. The planner also gives up at 1,000 levels of recursion.
 
-The proofs stop at text. They take as given how a path is parsed, how JSON is parsed, how a value's text, members and items are taken from it, and how the version is written.
+The proofs stop at text. They take as given how a path is parsed, how JSON is parsed, how a value's text, members, keys and items are taken from it, how a section is seen to be absent or null, and how the version is written.
 
 ## What's only tested
-Random histories and documents are compared with a plain model (tests/model.tests). They have names that need escaping, values of every kind, versions that skip numbers, and documents that are damaged or meant for another version. That covers:
+Random histories and documents are compared with a plain model (tests/model.tests). They have maps and nested sections, names that need escaping, values of every kind, versions that skip numbers, and documents that are damaged or meant for another version. That covers:
 - parsing paths and JSON, and writing documents
-- that a document is refused if it isn't JSON, or has another kind of value where an object or a list is declared
+- that a document is refused if it isn't JSON, or has another kind of value where an object, a list or a map is declared
 - the `Shape` that `schema_at` makes of a version's schema
 - that a plan leaves the same latest schema as the steps that it replaces
 - that a plan has no step for a field that came and went, or a name that didn't last, even where the planner is no use (tests/squashing.tests)
+- that a field which leaves an absent or null section is just what an `:add` would have made (the proofs follow a definition of it, in core/meaning.stet)
 - that upgrading at every release ends the same as upgrading once
 - that the other calls don't panic
 
-Examples test the reason that a `Refusal` gives, that renames fold, that steps cancel and that defaults are carried. A plan is short, but not always the shortest possible. Others test a `Problem`'s message, values and defaults of over 10,000 levels, and `upgrade`'s memory.
+Examples test the reason that a `Refusal` gives, that renames fold, that steps cancel and that defaults are carried. A plan is short, but not always the shortest possible. Others test a `Problem`'s message, odd keys, values and defaults of over 10,000 levels, and `upgrade`'s memory.
 
 test/importer.sh proves a program that imports the package, and slow/relying_importer.sh one whose own claim relies on `upgrade`'s.
 
-test/forty_versions.stet runs 40 versions with 920 steps, which squash to 23. The chain builds in about 20 ms, and a 2.3 MB document is upgraded in 40 ms, against 400 ms step by step. A document and its result are held in memory. That one takes about 20 times its size, and one that's all one-digit items takes about 110 times. `upgrade` takes no memory for a field that stays out, but `upgrade_step_by_step` holds every field of every item, so keep it for checks.
+test/forty_versions.stet runs 40 versions with 920 steps, which squash to 23. The chain builds in about 20 ms, and a 2.3 MB document is upgraded in 40 ms, against 400 ms step by step. A document and its result are held in memory. That one takes about 20 times its size, and one that's all one-digit items takes about 110 times. `upgrade` takes no memory for a field that stays out, but `upgrade_step_by_step` holds every field of every item, so keep it for checks. test/large_map.stet upgrades a 4.7 MB map of 200,000 sections in about 170 ms.
 
 Two costs grow faster than the history. `Chain.new` runs the later steps once for each version, so with 1,000 fields and 20 steps a version, 40 versions take 0.2 s and 400 take 15 s. And fields are found by a linear search, so reading one full object takes 3 ms if it declares 1,000 fields, and 0.3 s if it declares 10,000.
