@@ -225,11 +225,7 @@ fn fill_entries(entry: Node, rows: [(Text, Row)]) -> List<Entry> {
   claim result == filled_entries(entry, rows)
 
   var entries = List<Entry>()
-  for done, (key, row) in rows {
-    invariant entries == filled_entries(entry, rows[..done])
-
-    entries.push(Entry { key, node: fill(entry, row) })
-  }
+  for (key, row) in rows { entries.push(Entry { key, node: fill(entry, row) }) }
 
   entries
 }

@@ -259,7 +259,6 @@ proof fn move_fits_documents(node: Node, from: [Text], to: [Text], row: Row) {
   if node is :section(_, inner) {
     move_fits_documents(inner, from, to, row)
   } else if have_same_start(from, to) {
-    names_are_kept(node, from[0], row)
     if node is :object(_, fields) and position(fields, from[0]) is some(index) {
       move_fits_documents(fields[index].node, from[1..], to[1..], row)
     }
