@@ -67,3 +67,11 @@ test "a document is refused if its fields are too deep to read, and none is skip
   document = `{"version":1,"a":` + opening.repeat(10_001) + "1" + closing.repeat(10_001) + "}"
   expect chain.upgrade(document) fails :invalid(_)
 }
+
+test "maps and sections that are too deep to read are refused, and not taken for absent" {
+  var shape = Shape.required
+  for _ in 0..10_001 { shape = :maybe(:map(take shape)) }
+  chain = Chain.new(History { fields: [("a", shape)], releases: [] })
+  document = `{"version":1,"a":` + `{"a":`.repeat(10_001) + "1" + "}".repeat(10_002)
+  expect chain.upgrade(document) fails :invalid(_)
+}
