@@ -13,9 +13,13 @@ pub type Row = Map<Int, Cell>
 pub type Cell =
   | json(Text)
   | rows(List<Map<Int, Cell>>)
-  | keyed_rows(List<(Text, Map<Int, Cell>)>)
+  | keyed_rows(List<KeyedRow>)
   | present  // This and `null` are for a section.
   | null
+
+// A map's entry, before and after it's read. Its key is the JSON of its name.
+pub data KeyedMember { key: Text, name: Str, value: json.Node }
+pub data KeyedRow { key: Text, row: Map<Int, Cell> }
 
 // Fails if the document lacks a required value, or has a member that the schema doesn't.
 pub fn read(schema: Node, document: json.Node, version_field: Str) -> Row fails json.Error {
@@ -97,12 +101,12 @@ fn read_into(edit row: Row, schema: Node, source: json.Node, ignored: Str?) fail
     }
     :map(some(origin), entry) => {
       members = entries_in(source)
-      var rows = List<(Text, Row)>()
-      for done, (key, member) in members {
+      var rows = List<KeyedRow>()
+      for done, member in members {
         invariant rows.size == done
         invariant if numbers_match {
           every i in 0..done {
-            rows[i].0 == members[i].0 and is_read(rows[i].1, entry, members[i].1.value)
+            rows[i].key == members[i].key and is_read(rows[i].row, entry, members[i].value)
           }
         }
 
@@ -111,7 +115,7 @@ fn read_into(edit row: Row, schema: Node, source: json.Node, ignored: Str?) fail
           fail with_key(error, member.name)
         }
 
-        rows.push((key, entry_row))
+        rows.push(KeyedRow { key: member.key, row: entry_row })
       }
 
       if rows.size > 0 { row[origin] = :keyed_rows(rows) }
@@ -153,27 +157,30 @@ pub fn members_in(source: json.Node) -> List<json.Member> fails json.Error {
   if source.value() is :missing { [] } else { source.entries().list() }
 }
 
-// Returns a map's members, each with the JSON of its key.
-pub fn entries_in(source: json.Node) -> List<(Text, json.Member)> fails json.Error {
+pub fn entries_in(source: json.Node) -> List<KeyedMember> fails json.Error {
   members = members_in(source)
   if not members.any(member => member.name.contains("\u{FFFD}")) {
-    return members.map(member => (json.quote(member.name), member))
+    return members.map(member => keyed(member, json.quote(member.name)))
   }
 
   // U+FFFD may stand for half a surrogate pair, which only the text of the whole map keeps.
   text = source.json()
-  var entries = List<(Text, json.Member)>(), start = "\{".size
+  var entries = List<KeyedMember>(), start = "\{".size
   for member in members {
     var end = start + 1
     while text[end] != '"' {
       end += if text[end] == '\\' { 2 } else { 1 }
     }
 
-    entries.push((text[start..end + 1], member))
+    entries.push(keyed(member, text[start..end + 1]))
     start = end + `":`.size + member.value.json().size + ",".size
   }
 
   entries
+}
+
+fn keyed(member: json.Member, take key: Text) -> KeyedMember {
+  KeyedMember { key, name: member.name, value: member.value }
 }
 
 // The JSON library cuts a long name or path short, and hides control characters.
@@ -221,11 +228,13 @@ pub fn fill(node: Node, row: Row) -> Node {
   }
 }
 
-fn fill_entries(entry: Node, rows: [(Text, Row)]) -> List<Entry> {
+fn fill_entries(entry: Node, rows: [KeyedRow]) -> List<Entry> {
   claim result == filled_entries(entry, rows)
 
   var entries = List<Entry>()
-  for (key, row) in rows { entries.push(Entry { key, node: fill(entry, row) }) }
+  for each in rows {
+    entries.push(Entry { key: each.key, node: fill(entry, each.row) })
+  }
 
   entries
 }
@@ -342,13 +351,13 @@ fn write_node(edit out: Text, node: Node, row: Row) {
       some(:keyed_rows(rows)) = cell_at(row, origin) else return out.add("\{}")
       out.add("\{")
       spec parts = filled_entries(entry, rows).map(each_entry => entry_json(each_entry))
-      for index, (key, entry_row) in rows {
+      for index, each in rows {
         invariant out == old out + "\{" + listed(parts[..index], "")
 
         if index > 0 { out.add(",") }
-        out.add(key)
+        out.add(each.key)
         out.add(":")
-        write_node(edit out, entry, entry_row)
+        write_node(edit out, entry, each.row)
       }
 
       out.add("}")

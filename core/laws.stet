@@ -42,10 +42,10 @@ proof fn edit_commutes(node: Node, at: [Segment], action: Action, row: Row) {
     }
   } else if node is :map(some(origin), entry) and row.get(origin) is some(:keyed_rows(rows)) {
     prove every i in 0..rows.size {
-      after_edit(filled(entry, rows[i].1), at[1..], action)
-        == filled(after_edit(entry, at[1..], action), rows[i].1)
+      after_edit(filled(entry, rows[i].row), at[1..], action)
+        == filled(after_edit(entry, at[1..], action), rows[i].row)
     } by {
-      edit_commutes(entry, at[1..], action, rows[i].1)
+      edit_commutes(entry, at[1..], action, rows[i].row)
     }
   }
 }
@@ -195,9 +195,9 @@ pub proof fn object_origins_are_ignored(node: Node, row: Row) {
     }
   } else if node is :map(some(origin), entry) and row.get(origin) is some(:keyed_rows(rows)) {
     prove every i in 0..rows.size {
-      filled(without_origins(entry), rows[i].1) == filled(entry, rows[i].1)
+      filled(without_origins(entry), rows[i].row) == filled(entry, rows[i].row)
     } by {
-      object_origins_are_ignored(entry, rows[i].1)
+      object_origins_are_ignored(entry, rows[i].row)
     }
   } else if node is :section(_, inner) {
     object_origins_are_ignored(inner, row)
@@ -234,8 +234,8 @@ proof fn edit_fits_documents(node: Node, at: [Segment], action: Action, row: Row
       edit_fits_documents(item, at[1..], action, rows[i])
     }
   } else if node is :map(some(origin), entry) and row.get(origin) is some(:keyed_rows(rows)) {
-    prove every i in 0..rows.size { fits(filled(entry, rows[i].1), at[1..], action) } by {
-      edit_fits_documents(entry, at[1..], action, rows[i].1)
+    prove every i in 0..rows.size { fits(filled(entry, rows[i].row), at[1..], action) } by {
+      edit_fits_documents(entry, at[1..], action, rows[i].row)
     }
   }
 }

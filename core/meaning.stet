@@ -1,7 +1,7 @@
 // What steps and filling mean, as plain definitions for the claims. Where a step doesn't fit a
 // tree, these leave the tree as it is.
 import ./declared { is_required }
-import ./documents { Row }
+import ./documents { KeyedRow, Row }
 import ./edits { Action, Edit }
 import ./nodes { Entry, Exit, Field, Node, Presence }
 import ./paths { Segment }
@@ -214,15 +214,15 @@ pub spec fn filled_items(item: Node, rows: [Row]) -> [Node] {
   filled_items(item, rows[..rows.size - 1]) + [filled(item, last)]
 }
 
-pub spec fn filled_entries(entry: Node, rows: [(Text, Row)]) -> [Entry] {
+pub spec fn filled_entries(entry: Node, rows: [KeyedRow]) -> [Entry] {
   claim result.size == rows.size
   claim every i in 0..rows.size {
-    result[i].key == rows[i].0 and result[i].node == filled(entry, rows[i].1)
+    result[i].key == rows[i].key and result[i].node == filled(entry, rows[i].row)
   }
 
   last = rows.last() else return []
-  node = filled(entry, last.1)
-  filled_entries(entry, rows[..rows.size - 1]) + [Entry { key: last.0, node }]
+  node = filled(entry, last.row)
+  filled_entries(entry, rows[..rows.size - 1]) + [Entry { key: last.key, node }]
 }
 
 // What a step adds takes nothing from the document.

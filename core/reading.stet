@@ -1,6 +1,6 @@
 // What a document holds, with no rows or numbers in between, and why filling a schema gives that.
 import json
-import ./documents { Row, entries_in, items_in, members_in, presence_of, text_of }
+import ./documents { KeyedMember, Row, entries_in, items_in, members_in, presence_of, text_of }
 import ./meaning { filled, presence_in }
 import ./nodes { Entry, Field, Node }
 import ./numbering { field_number, is_numbered, node_count }
@@ -57,16 +57,16 @@ spec fn document_items(item: Node, items: [json.Node]) -> [Node] {
   document_items(item, items[..items.size - 1]) + [document_tree(item, last)]
 }
 
-spec fn document_entries(entry: Node, members: [(Text, json.Member)]) -> [Entry] {
+spec fn document_entries(entry: Node, members: [KeyedMember]) -> [Entry] {
   decreases (weight(entry), members.size)
   claim result.size == members.size
   claim every i in 0..members.size {
-    result[i] == Entry { key: members[i].0, node: document_tree(entry, members[i].1.value) }
+    result[i] == Entry { key: members[i].key, node: document_tree(entry, members[i].value) }
   }
 
   last = members.last() else return []
-  node = document_tree(entry, last.1.value)
-  document_entries(entry, members[..members.size - 1]) + [Entry { key: last.0, node }]
+  node = document_tree(entry, last.value)
+  document_entries(entry, members[..members.size - 1]) + [Entry { key: last.key, node }]
 }
 
 // To a proof, this is also none if the call doesn't return.
@@ -78,7 +78,7 @@ fn object_in(source: json.Node) -> List<json.Member>? {
   members_in(source) catch _ { none }
 }
 
-fn map_in(source: json.Node) -> List<(Text, json.Member)>? {
+fn map_in(source: json.Node) -> List<KeyedMember>? {
   entries_in(source) catch _ { none }
 }
 
@@ -104,7 +104,7 @@ pub spec fn fits_schema(schema: Node, source: json.Node, version_field: Str?) ->
     }
     :map(_, entry) => {
       members = map_in(source) else return false
-      every member in members { fits_schema(entry, member.1.value, none) }
+      every member in members { fits_schema(entry, member.value, none) }
     }
     :section(_, inner) => presence_of(source) is not :present or fits_schema(inner, source, none)
     :json(_) | :items(_) | :entries(_) => false
@@ -130,7 +130,7 @@ pub spec fn is_read(row: Row, schema: Node, source: json.Node) -> Bool {
       members = map_in(source) else return false
       some(:keyed_rows(rows)) = row.get(origin) else return members.is_empty()
       rows.size == members.size and every i in 0..rows.size {
-        rows[i].0 == members[i].0 and is_read(rows[i].1, entry, members[i].1.value)
+        rows[i].key == members[i].key and is_read(rows[i].row, entry, members[i].value)
       }
     }
     :section(:as_read(origin), inner) => {
@@ -205,9 +205,9 @@ pub proof fn filling_gives_the_document(row: Row, schema: Node, source: json.Nod
       and row.get(origin) is some(:keyed_rows(rows))
       and map_in(source) is some(members) {
     prove every i in 0..rows.size {
-      filled(entry, rows[i].1) == document_tree(entry, members[i].1.value)
+      filled(entry, rows[i].row) == document_tree(entry, members[i].value)
     } by {
-      filling_gives_the_document(rows[i].1, entry, members[i].1.value)
+      filling_gives_the_document(rows[i].row, entry, members[i].value)
     }
   } else if schema is :section(:as_read(origin), inner) {
     if presence_of(source) is :present {
