@@ -85,7 +85,7 @@ These hold for every history and document, whenever the calls return. They're st
 - **Upgrading.** `upgrade` takes a document's values by name, with its own version's schema and defaults. It writes what the steps declared since that version make of them.
 - **No member is ignored.** A document of a declared version is accepted just when it has each required value, each declared object, list and map can be read as one, and none of those objects has a member that the schema lacks, apart from the version at the top. Nothing is asked of a section that's absent or null.
 - **Both ways agree.** `upgrade` and `upgrade_step_by_step` give exactly the same text, or refuse the document with the same problem.
-- **Nothing is lost.** Each value that was read, or that the document got by default, is still there after the steps, unless a step dropped a field that held it. No later step changes such a default.
+- **Nothing is lost.** Each value that was read, or that the document got by default as it was read, is still there after the steps, unless a step dropped a field that held it. No later step changes such a default.
 - **No section or entry is made up.** Apart from those that a step drops, the steps leave as many absent, null and present sections as the document had, and as many maps with each list of keys, in order. A section that a step adds is absent, and a map is empty.
 - **Plans.** `plan_from` has a plan for each declared version, and for no other. Its steps make of every document what the declared ones do, and there are never more of them. `Chain.new` accepts them as a release in place of the ones that they came from.
 - **Other versions.** If a document's version can be read, `upgrade` fails with `:from_the_future` when it's above the latest, and with `:unknown_version` when it otherwise wasn't declared. It only borrows the text, so it can't alter it.
