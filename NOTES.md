@@ -13,6 +13,8 @@ None.
 7. I can declare a plan as a release of its own, in place of the ones that it came from.
 8. If my steps fit, I get a chain, whether or not the planner can shorten them.
 9. An upgrade never makes up a section or an entry. Unless a step drops it, an absent section stays absent, a null one stays null, and a map keeps exactly its keys, in order.
+10. The short form never has a field that holds the latest version's default.
+11. The short form refuses just the documents that the ordinary upgrade refuses, with the same problem.
 
 ## Other rules
 - A document is a JSON object with a whole-number version. One such as `3.0` is invalid, even if it looks like a future one, and so is one that doesn't fit in 64 bits.
@@ -20,7 +22,9 @@ None.
 - So does a repeated name, even in an unopened value, a map or a future document.
 - A plan needn't be the shortest possible.
 - An upgraded document has no whitespace. Its version comes first, and declared fields are sorted by the bytes of their names. Inside a value, members keep their order and numbers their spelling.
-- A document of the latest version is checked and written like any other, so it comes back with its defaults filled in.
+- A document of the latest version is checked and written like any other, so the ordinary upgrade gives it back with its defaults filled in.
+- The short form keeps a section that's null or present, even as `{}` or `[]`, and so the objects around it. Left out, it would load as absent and lose its defaults, against rule 4.
+- Items and entries aren't fields, so the short form keeps each one, even if it's empty or holds its default.
 - A null is a value, and never takes a default.
 - Half a surrogate pair in a member's name counts as U+FFFD when names are compared. A map's key keeps it, and is otherwise escaped like any string.
 - Versions have to rise, and may skip numbers. A document with a skipped number has an unknown version.
