@@ -18,6 +18,7 @@ import ./core/nodes { Node }
 import ./core/numbering { is_numbered }
 import ./core/outlines { keeps_outlines }
 import ./core/reading { document_tree, fits_schema }
+import ./core/shortening
 import ./core/stages { Stage, do_the_same, gives_outcome }
 import ./core/writing { document_json }
 
@@ -303,6 +304,13 @@ pub fn Chain.upgrade_step_by_step(self, document: Str) -> Text fails Problem {
   }
 
   documents.write(tree, Row(), @version_field, @latest_version())
+}
+
+// Returns what `upgrade` does, less the fields that hold the latest version's default, and the
+// objects, lists and maps that are then empty. This is the form to save, and `upgrade` restores it.
+pub fn Chain.upgrade_to_short_form(self, document: Str) -> Text fails Problem {
+  (index, row) = @read(document)
+  shortening.write(@stages[index].outcome, row, @version_field, @latest_version())
 }
 
 // Returns the version that a document says it has.

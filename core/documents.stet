@@ -245,7 +245,7 @@ fn fill_exits(exits: [Exit], row: Row) -> List<Exit> {
   exits.map(exit => Exit { section: fill_presence(exit.section, row), default: exit.default })
 }
 
-fn fill_presence(presence: Presence, row: Row) -> Presence {
+pub fn fill_presence(presence: Presence, row: Row) -> Presence {
   claim result == presence_in(row, presence)
 
   :as_read(origin) = presence else return presence
@@ -294,7 +294,7 @@ fn write_fields(edit out: Text, fields: [Field], row: Row, first_separator: Str)
   }
 }
 
-fn stays_out(node: Node, row: Row) -> Bool {
+pub fn stays_out(node: Node, row: Row) -> Bool {
   match node {
     :value(origin, :optional) => cell_at(row, origin) is not some(:json(_))
     :section(presence, _) => fill_presence(presence, row) is :absent | :added
@@ -380,7 +380,7 @@ fn write_node(edit out: Text, node: Node, row: Row) {
   }
 }
 
-fn default_for(row: Row, given: Str, exits: [Exit]) -> Str {
+pub fn default_for(row: Row, given: Str, exits: [Exit]) -> Str {
   claim result == default_of(given, filled_exits(exits, row))
 
   index = exits.find_last_where(exit => fill_presence(exit.section, row) is not :present)
@@ -388,4 +388,4 @@ fn default_for(row: Row, given: Str, exits: [Exit]) -> Str {
   exits[index].default
 }
 
-fn cell_at(row: Row, origin: Origin) -> read Cell? { row.get(try origin) }
+pub fn cell_at(row: Row, origin: Origin) -> read Cell? { row.get(try origin) }

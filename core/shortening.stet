@@ -1,0 +1,93 @@
+// Writes a document in its short form, which leaves out the fields that reading would put back.
+import json
+import ./documents { Row, cell_at, default_for, fill_presence, opening, stays_out }
+import ./nodes { Field, Node }
+
+// `outcome` is what the steps make of the row's schema, so its current defaults are the latest.
+pub fn write(outcome: Node, row: Row, version_field: Str, version: Int) -> Text {
+  :object(_, fields) = outcome else panic("no step replaces the document itself")
+  var out = opening(version_field, version)
+  _ = write_fields(edit out, fields, row, ",")
+  out + "}"
+}
+
+// Returns whether every field was left out. Each is written and then taken back if it isn't needed,
+// since looking ahead would visit a field again for each object around it.
+fn write_fields(edit out: Text, fields: [Field], row: Row, first_separator: Str) -> Bool {
+  var is_empty = true
+  for field in fields {
+    if stays_out(field.node, row) { continue }
+
+    start = out.size
+    out.add(if is_empty { first_separator } else { "," })
+    json.quote_into(edit out, field.name)
+    out.add(":")
+    if write_node(edit out, field.node, row) { out.truncate(start) } else { is_empty = false }
+  }
+
+  is_empty
+}
+
+// Returns whether a field that holds this node can be left out. An item or an entry never is.
+fn write_node(edit out: Text, node: Node, row: Row) -> Bool {
+  match node {
+    :value(origin, rule) if cell_at(row, origin) is some(:json(text)) => {
+      out.add(text)
+      rule is :default(_, latest, _) and text == latest[..]
+    }
+    :value(_, :default(given, latest, exits)) => {
+      text = default_for(row, given, exits)
+      out.add(text)
+      text == latest[..]
+    }
+    :value(_, _) => panic("only an optional field is left without a value")
+    :object(_, fields) => {
+      out.add("\{")
+      is_empty = write_fields(edit out, fields, row, "")
+      out.add("}")
+      is_empty
+    }
+    :section(presence, inner) => {
+      match fill_presence(presence, row) {
+        :present => _ = write_node(edit out, inner, row)
+        :null => out.add("null")
+        else => panic("only a field can be an absent section")
+      }
+
+      false  // Even an empty one has to stay, or it would be read as absent.
+    }
+    :list(origin, item) => {
+      some(:rows(rows)) = cell_at(row, origin) else {
+        out.add("[]")
+        return true
+      }
+
+      out.add("[")
+      for index, item_row in rows {
+        if index > 0 { out.add(",") }
+        _ = write_node(edit out, item, item_row)
+      }
+
+      out.add("]")
+      rows.is_empty()
+    }
+    :map(origin, entry) => {
+      some(:keyed_rows(rows)) = cell_at(row, origin) else {
+        out.add("\{}")
+        return true
+      }
+
+      out.add("\{")
+      for index, each in rows {
+        if index > 0 { out.add(",") }
+        out.add(each.key)
+        out.add(":")
+        _ = write_node(edit out, entry, each.row)
+      }
+
+      out.add("}")
+      rows.is_empty()
+    }
+    :json(_) | :items(_) | :entries(_) => panic("an outcome is a schema")
+  }
+}
