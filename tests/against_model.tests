@@ -3,7 +3,7 @@ import json
 import migrations { Chain, History, Refusal, Release }
 import random
 import ./model
-import ./random_histories { damage, example, random_document, random_step }
+import ./random_histories { damage, defaults_in, example, random_document, random_step }
 
 test "a document is upgraded as the model upgrades it" (seed: u32) {
   var rng = random.new(seed)
@@ -18,6 +18,21 @@ test "a document is upgraded as the model upgrades it" (seed: u32) {
     expect chain.upgrade_step_by_step(saved) == expected
     expect chain.upgrade(saved) == expected
     expect chain.upgrade(expected) == expected
+  }
+}
+
+test "a short form is the model's, and loads as the document does" (seed: u32) {
+  var rng = random.new(seed)
+  sample = example(edit rng, rng.below(12))
+  chain = Chain.new(sample.history)
+  defaults = defaults_in(sample.schemas[sample.schemas.size - 1])
+  for index, version in sample.versions {
+    document = random_document(edit rng, sample.schemas[index], defaults)
+    saved = sample.saved(edit rng, document, version)
+    expected = sample.short_form(index, document) else panic("the document is valid")
+    expect chain.upgrade_to_short_form(saved) == expected
+    expect chain.upgrade(expected) == chain.upgrade(saved)
+    expect chain.upgrade_to_short_form(chain.upgrade(saved)) == expected
   }
 }
 
@@ -39,9 +54,11 @@ test "a document is refused just when the model refuses it" (seed: u32) {
     if sample.upgraded(index, document, sample.steps_since(index)) is some(expected) {
       expect chain.upgrade(saved) == expected
       expect chain.upgrade_step_by_step(saved) == expected
+      expect sample.short_form(index, document) == chain.upgrade_to_short_form(saved)
     } else {
       expect chain.upgrade(saved) fails :invalid(_)
       expect chain.upgrade_step_by_step(saved) fails :invalid(_)
+      expect chain.upgrade_to_short_form(saved) fails :invalid(_)
     }
   }
 }
@@ -125,6 +142,23 @@ test "upgrading at every release ends the same as upgrading once" (seed: u32) {
   }
 
   expect document == Chain.new(sample.history).upgrade(saved)
+}
+
+test "saving the short form at every release ends the same as upgrading once" (seed: u32) {
+  var rng = random.new(seed)
+  sample = example(edit rng, 6)
+  first = random_document(edit rng, sample.schemas[0], sample.schemas.flat_map(defaults_in))
+  saved = sample.saved(edit rng, first, sample.versions[0])
+
+  var document = saved
+  for count in 0..=6 {
+    history = History { ..sample.history, releases: sample.history.releases[..count] }
+    document = Chain.new(history).upgrade_to_short_form(document)
+  }
+
+  chain = Chain.new(sample.history)
+  expect document == chain.upgrade_to_short_form(saved)
+  expect chain.upgrade(document) == chain.upgrade(saved)
 }
 
 test "a history reads back from JSON" (seed: u32) {

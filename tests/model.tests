@@ -279,6 +279,31 @@ fn parent(path: Str) -> List<Part> {
 
 fn last(path: Str) -> Part { split(path).last() else panic("a split has a part") }
 
+// Returns the document with the fields that its short form leaves out marked as absent.
+pub fn shortened(schema: Tree, document: Tree) -> Tree {
+  shape = inner_of(schema)
+  match (shape, document) {
+    (_, :text(_)) => document
+    (:list([item]), :list(items)) => :list(items.map(each_item => shortened(item, each_item)))
+    (_, :list([_, :object(entries)])) if entry_of(shape) is some(entry) => {
+      map_of(json.from_members(List.filled_by(entries.names.size, at => {
+        (entries.names[at][..], shortened(entry, entries.values[at]))
+      })))
+    }
+    (:object(fields), _) => json.from_members(List.filled_by(fields.names.size, at => {
+      (name, field) = (fields.names[at][..], fields.values[at])
+      value = shortened(field, document.get(name) else panic("a document has every field"))
+      (name, if is_left_out(field, written_value(value)) { Tree.text(absent) } else { value })
+    }))
+    else => panic("a document fits its schema")
+  }
+}
+
+fn is_left_out(field: Tree, text: Str) -> Bool {
+  if field is :text(rule) { return rule == "default {text}" }
+  not is_section(field) and (text == "[]" or text == "\{}")
+}
+
 // Writes a document as the package should: version first, names sorted, and absent values left out.
 pub fn written(document: Tree, version_field: Str, version: Int) -> Text {
   braced(["{json.quote(version_field)}:{version}"] + written_members(document))

@@ -93,6 +93,16 @@ pub fn Example.saved(self, edit rng: Rng, document: Tree, version: Int) -> Text 
 
 // Returns what the model makes of a document with these steps, or none if it's invalid.
 pub fn Example.upgraded(self, index: Int, document: Tree, steps: [Step]) -> Text? {
+  model.written(try @after(index, document, steps), @history.version_field, @latest_version())
+}
+
+pub fn Example.short_form(self, index: Int, document: Tree) -> Text? {
+  tree = try @after(index, document, @steps_since(index))
+  short = model.shortened(@schemas[@schemas.size - 1], tree)
+  model.written(short, @history.version_field, @latest_version())
+}
+
+fn Example.after(self, index: Int, document: Tree, steps: [Step]) -> Tree? {
   var tree = try model.read(@schemas[index], document), schema = @schemas[index]
   for step in steps {
     if not model.run(edit tree, step, schema) { panic("the model can't {step}") }
@@ -100,7 +110,7 @@ pub fn Example.upgraded(self, index: Int, document: Tree, steps: [Step]) -> Text
       else panic("the model refuses to {step}")
   }
 
-  model.written(tree, @history.version_field, @latest_version())
+  tree
 }
 
 // The step may not fit the schema.
@@ -215,31 +225,54 @@ fn random_fields(edit rng: Rng, names: [Text], depth: Int) -> List<(Text, Shape)
 }
 
 // Returns a valid document with no version. It may leave fields out, and has the rest in any order.
-pub fn random_document(edit rng: Rng, schema: Tree) -> Tree {
+// Half of its values are among the `favorites`, if there are any.
+pub fn random_document(edit rng: Rng, schema: Tree, favorites: [Tree] = []) -> Tree {
   if model.is_section(schema) {
-    return if rng.below(4) == 0 { :null } else { random_document(edit rng, model.inner_of(schema)) }
+    return if rng.below(4) == 0 {
+      :null
+    } else {
+      random_document(edit rng, model.inner_of(schema), favorites)
+    }
   }
 
   if schema is :list([item]) {
-    return :list(List.filled_by(rng.below(3), _ => random_document(edit rng, item)))
+    return :list(List.filled_by(rng.below(3), _ => random_document(edit rng, item, favorites)))
   }
 
   if model.entry_of(schema) is some(entry) {
     var keys = ["", "version"] + random_names(edit rng)
     rng.shuffle(edit keys)
     count = rng.below(4)
-    return json.from_members(keys[..count].map(key => (key[..], random_document(edit rng, entry))))
+    return json.from_members(
+      keys[..count].map(key => (key[..], random_document(edit rng, entry, favorites)))
+    )
   }
 
-  :object(fields) = schema else return random_value(edit rng)
+  :object(fields) = schema else {
+    is_favorite = favorites.size > 0 and rng.below(2) == 0
+    return if is_favorite { favorites[rng.below(favorites.size)] } else { random_value(edit rng) }
+  }
+
   var members = List<(Str, Tree)>()
   for at, name in fields.names {
     if rng.below(4) == 0 and model.default_of(fields.values[at]) is not none { continue }
-    members.push((name, random_document(edit rng, fields.values[at])))
+    members.push((name, random_document(edit rng, fields.values[at], favorites)))
   }
 
   rng.shuffle(edit members)
   json.from_members(members)
+}
+
+// Returns each default in a schema.
+pub fn defaults_in(schema: Tree) -> List<Tree> {
+  match schema {
+    :text(rule) if rule.strip_prefix("default ") is some(text) => [
+      Tree.read_json(text) else panic("a default is JSON"),
+    ]
+    :list(parts) => parts.flat_map(defaults_in)
+    :object(fields) => fields.values.flat_map(defaults_in)
+    else => []
+  }
 }
 
 // Makes one change somewhere in an object or a list, which may or may not leave the document valid.
