@@ -1,4 +1,4 @@
-// Upgrades a large document that's forty versions behind, both ways, and prints how long each took.
+// Upgrades a large document that's forty versions behind, each way, and prints how long each took.
 import json
 import migrations { Chain, History, Release, Shape, Step }
 
@@ -45,5 +45,12 @@ fn main() {
   if fast != slow { panic("the two ways gave different documents") }
   if not fast.starts_with(`{"version":41,"rows":[{"flag41":true,"id":0,"text41":"row 0"},`) {
     panic("the document wasn't upgraded as declared")
+  }
+
+  short =
+    timed("to the short form", () => chain.upgrade_to_short_form(document) catch e { panic("{e}") })
+  short_rows = List.filled_by(row_count, n => "\{\"id\":{n},\"text41\":\"row {n}\"}")
+  if short != `{"version":41,"rows":[` + short_rows.join(",") + "]}" {
+    panic("the short form is wrong")
   }
 }

@@ -1,4 +1,4 @@
-// Upgrades a large map of sections both ways, and prints how long each took.
+// Upgrades a large map of sections each way, and prints how long each took.
 import json
 import migrations { Chain, History, Release, Shape }
 
@@ -34,4 +34,9 @@ fn main() {
   middle = Clock.monotonic()
   if chain.upgrade_step_by_step(document) != expected { panic("the steps gave the wrong document") }
   Console.print("in one pass: {middle - start}\nstep by step: {Clock.monotonic() - middle}")
+
+  short = document_of(3, ["null", `{}`, `{"style":null}`, `{"alpha":1,"style":{}}`])
+  last = Clock.monotonic()
+  if chain.upgrade_to_short_form(document) != short { panic("the short form is wrong") }
+  Console.print("to the short form: {Clock.monotonic() - last}")
 }

@@ -56,6 +56,25 @@ test "a default is given, shown and squashed, however deep it is" {
   expect chain.plan_from(1)?.steps == [:add("b", :default(value))]
 }
 
+test "the short form leaves out a default, however deep it is" {
+  value = deep_value()
+  chain = Chain.new(History { fields: [("a", :default(value))], releases: [] })
+  document = `{"version":1,"a":` + value.json() + "}"
+  expect chain.upgrade_to_short_form(document.replace(":", " :\n")) == `{"version":1}`
+
+  changed = document.replace("true", "false")
+  expect chain.upgrade_to_short_form(changed) == changed
+}
+
+test "the short form keeps or leaves out objects as deep as can be read" {
+  var shape = Shape.default(:null)
+  for _ in 0..9_999 { shape = :object([("a", take shape)]) }
+  chain = Chain.new(History { fields: [("a", shape)], releases: [] })
+  document = `{"version":1,"a":` + `{"a":`.repeat(9_999) + "true" + "}".repeat(10_000)
+  expect chain.upgrade_to_short_form(document) == document
+  expect chain.upgrade_to_short_form(document.replace("true", "null")) == `{"version":1}`
+}
+
 test "a document is refused if its fields are too deep to read, and none is skipped" {
   (is_list, opening, closing) = each((true, "[", "]"), (false, `{"a":`, "}"))
   var shape = Shape.default(:null)

@@ -70,3 +70,11 @@ test "entries and sections take no memory for the fields that they leave out" {
   chain = Chain.new(History { fields: [("rows", :list(shape))], releases: [] })
   expect_upgrade(chain, with_rows(1, row), with_rows(1, row))
 }
+
+test "the short form takes no memory for the defaults that it leaves out" {
+  row = Shape.object(fields_of(100, :default(:text("x".repeat(100)))))
+  chain = Chain.new(History { fields: [("rows", :list(row))], releases: [] })
+  document = with_rows(1, `{}`)
+  limits = tasks.Limits { memory: 200 * document.size }
+  expect tasks.isolated(limits: limits, () => chain.upgrade_to_short_form(document)) == document
+}
