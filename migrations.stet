@@ -13,7 +13,7 @@ import ./core/histories {
 }
 import ./core/laws
 import ./core/losses { only_drops_lose }
-import ./core/meaning { filled }
+import ./core/meaning { after_all, filled }
 import ./core/nodes { Node }
 import ./core/numbering { is_numbered }
 import ./core/outlines { keeps_outlines }
@@ -86,6 +86,7 @@ pub type Chain {
   // For every document, a stage's outcome is what the steps since its version would give.
   claim every stage in @stages {
     stage.first_edit <= @edits.size
+      and stage.outcome == after_all(stage.schema, @edits[stage.first_edit..])
       and gives_outcome(@edits[stage.first_edit..], stage.schema, stage.outcome)
       and stage.plan.size <= @edits.size - stage.first_edit
       and steps_fit(stage.schema, stage.plan.map(change => change.step), @version_field)

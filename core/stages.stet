@@ -65,6 +65,7 @@ pub fn Stage.new(
 ) -> Stage {
   claim result.version == version and result.schema == schema and result.first_edit == first_edit
   claim first_edit <= changes.size and gives_outcome(changes[first_edit..], schema, result.outcome)
+  claim result.outcome == after_all(schema, changes[first_edit..])
   claim result.plan.size <= changes.size - first_edit
   claim steps_fit(schema, result.plan.map(change => change.step), version_field)
 
@@ -118,7 +119,9 @@ fn outcome_of(schema: Node, changes: [Edit], version_field: Str) -> Node? {
   spec steps = changes.map(change => change.step)
 
   claim if result is some(outcome) {
-    gives_outcome(changes, schema, outcome) and steps_fit(schema, steps, version_field)
+    outcome == after_all(schema, changes)
+      and gives_outcome(changes, schema, outcome)
+      and steps_fit(schema, steps, version_field)
   }
 
   var node = schema
