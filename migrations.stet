@@ -6,6 +6,7 @@ pub module
 import json { Json }
 import ./core/declarations
 import ./core/declared { after_steps, all_find_their_fields, step_fits, steps_fit }
+import ./core/defaults { latest_schema }
 import ./core/documents { Row }
 import ./core/edits { Edit }
 import ./core/histories {
@@ -18,6 +19,7 @@ import ./core/nodes { Node }
 import ./core/numbering { is_numbered }
 import ./core/outlines { keeps_outlines }
 import ./core/reading { document_tree, fits_schema }
+import ./core/short_forms { shortened }
 import ./core/shortening
 import ./core/stages { Stage, do_the_same, gives_outcome }
 import ./core/writing { document_json }
@@ -310,7 +312,24 @@ pub fn Chain.upgrade_step_by_step(self, document: Str) -> Text fails Problem {
 // Returns what `upgrade` does, less the fields that hold the latest version's default, and the
 // objects, lists and maps that are then empty. This is the form to save, and `upgrade` restores it.
 pub fn Chain.upgrade_to_short_form(self, document: Str) -> Text fails Problem {
+  // It refuses just the documents that `upgrade` does, with the same problem.
+  claim if @upgrade(document) returns _ { succeeds }
+  claim if @upgrade(document) fails problem { fails problem }
+
+  // The result is the tree that `upgrade` writes, shortened by the latest version's schema.
+  claim if succeeds and index_of(@history, @version_of(document)) is some(index) {
+    spec as_read = document_tree(schema_of(@history, index), parse(document).root())
+    spec tree = after_steps(as_read, steps_since(@history, index))
+    spec short = shortened(latest_schema(@history), tree)
+    result == document_json(short, @history.version_field, last_version(@history))
+  }
+
   (index, row) = @read(document)
+  spec schema = @stages[index].schema
+  spec changes = @edits[@stages[index].first_edit..]
+  proof laws.edits_follow_steps(filled(schema, row), changes)
+  proof laws.edits_follow_steps(schema, changes)
+  proof defaults.steps_lead_to_the_latest(@history, index)
   shortening.write(@stages[index].outcome, row, @version_field, @latest_version())
 }
 

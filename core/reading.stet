@@ -230,8 +230,8 @@ proof fn unread_is_left_out(row: Row, schema: Node, first: Int) {
   }
 }
 
-// Shows that the recursions above end.
-spec fn weight(schema: Node) -> Int {
+// Shows that a recursion over a schema ends.
+pub spec fn weight(schema: Node) -> Int {
   claim result >= 1
 
   match schema {

@@ -1,10 +1,24 @@
 // Writes a document in its short form, which leaves out the fields that reading would put back.
 import json
+import ./defaults { as_declared }
 import ./documents { Row, cell_at, default_for, fill_presence, opening, stays_out }
+import ./meaning { filled, filled_entries, filled_items }
 import ./nodes { Field, Node }
+import ./short_forms { is_left_out, shortened }
+import ./writing { document_json, entry_json, json_of, listed, member_json, separator_after }
+
+spec fn short_tree(node: Node, row: Row) -> Node { shortened(as_declared(node), filled(node, row)) }
+
+spec fn goes(node: Node, row: Row) -> Bool { is_left_out(as_declared(node), filled(node, row)) }
+
+spec fn short_member(field: Field, row: Row) -> [u8]? {
+  if goes(field.node, row) { none } else { member_json(field.name, short_tree(field.node, row)) }
+}
 
 // `outcome` is what the steps make of the row's schema, so its current defaults are the latest.
 pub fn write(outcome: Node, row: Row, version_field: Str, version: Int) -> Text {
+  claim result == document_json(short_tree(outcome, row), version_field, version)
+
   :object(_, fields) = outcome else panic("no step replaces the document itself")
   var out = opening(version_field, version)
   _ = write_fields(edit out, fields, row, ",")
@@ -14,8 +28,17 @@ pub fn write(outcome: Node, row: Row, version_field: Str, version: Int) -> Text 
 // Returns whether every field was left out. Each is written and then taken back if it isn't needed,
 // since looking ahead would visit a field again for each object around it.
 fn write_fields(edit out: Text, fields: [Field], row: Row, first_separator: Str) -> Bool {
+  spec members = fields.map(field => short_member(field, row))
+
+  claim out == old out + listed(members, first_separator)
+  claim result == every field in fields { goes(field.node, row) }
+
   var is_empty = true
-  for field in fields {
+  for done, field in fields {
+    invariant out == old out + listed(members[..done], first_separator)
+    invariant is_empty == every i in 0..done { members[i] is none }
+    invariant is_empty == every i in 0..done { goes(fields[i].node, row) }
+
     if stays_out(field.node, row) { continue }
 
     start = out.size
@@ -30,6 +53,9 @@ fn write_fields(edit out: Text, fields: [Field], row: Row, first_separator: Str)
 
 // Returns whether a field that holds this node can be left out. An item or an entry never is.
 fn write_node(edit out: Text, node: Node, row: Row) -> Bool {
+  claim out == old out + json_of(short_tree(node, row))
+  claim result == goes(node, row)
+
   match node {
     :value(origin, rule) if cell_at(row, origin) is some(:json(text)) => {
       out.add(text)
@@ -63,7 +89,10 @@ fn write_node(edit out: Text, node: Node, row: Row) -> Bool {
       }
 
       out.add("[")
+      spec parts = rows.map(item_row => some(json_of(short_tree(item, item_row))))
       for index, item_row in rows {
+        invariant out == old out + "[" + listed(parts[..index], "")
+
         if index > 0 { out.add(",") }
         _ = write_node(edit out, item, item_row)
       }
@@ -78,7 +107,10 @@ fn write_node(edit out: Text, node: Node, row: Row) -> Bool {
       }
 
       out.add("\{")
+      spec parts = rows.map(each => some(each.key + ":" + json_of(short_tree(entry, each.row))))
       for index, each in rows {
+        invariant out == old out + "\{" + listed(parts[..index], "")
+
         if index > 0 { out.add(",") }
         out.add(each.key)
         out.add(":")
