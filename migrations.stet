@@ -19,6 +19,7 @@ import ./core/nodes { Node }
 import ./core/numbering { is_numbered }
 import ./core/outlines { keeps_outlines }
 import ./core/reading { document_tree, fits_schema }
+import ./core/restoring { has_no_defaults, stands_for }
 import ./core/short_forms { shortened }
 import ./core/shortening
 import ./core/stages { Stage, do_the_same, gives_outcome }
@@ -316,12 +317,15 @@ pub fn Chain.upgrade_to_short_form(self, document: Str) -> Text fails Problem {
   claim if @upgrade(document) returns _ { succeeds }
   claim if @upgrade(document) fails problem { fails problem }
 
-  // The result is the tree that `upgrade` writes, shortened by the latest version's schema.
+  // The result is the tree that `upgrade` writes, shortened by the latest version's schema. No
+  // field of it holds that version's default, and reading puts back each one that it leaves out.
   claim if succeeds and index_of(@history, @version_of(document)) is some(index) {
     spec as_read = document_tree(schema_of(@history, index), parse(document).root())
     spec tree = after_steps(as_read, steps_since(@history, index))
     spec short = shortened(latest_schema(@history), tree)
     result == document_json(short, @history.version_field, last_version(@history))
+      and has_no_defaults(latest_schema(@history), short)
+      and stands_for(latest_schema(@history), short, tree)
   }
 
   (index, row) = @read(document)
@@ -330,6 +334,7 @@ pub fn Chain.upgrade_to_short_form(self, document: Str) -> Text fails Problem {
   proof laws.edits_follow_steps(filled(schema, row), changes)
   proof laws.edits_follow_steps(schema, changes)
   proof defaults.steps_lead_to_the_latest(@history, index)
+  proof restoring.only_defaults_go(@stages[index].outcome, row)
   shortening.write(@stages[index].outcome, row, @version_field, @latest_version())
 }
 

@@ -68,7 +68,8 @@ pub spec fn is_left_out(schema: Node, tree: Node) -> Bool {
       declared.size == fields.size
         and every i, field in fields { is_left_out(declared[i].node, field.node) }
     }
-    (_, :list(_, _) | :items([]) | :map(_, _) | :entries([])) => true
+    (:list(_, _), _) => tree is :list(_, _) | :items([])
+    (:map(_, _), _) => tree is :map(_, _) | :entries([])
     else => is_absent(tree)
   }
 }
