@@ -156,7 +156,7 @@ proof fn fields_found_are_alike(a: Node, b: Node, names: [Text]) {
   if (a, b) is (:section(p, x), :section(q, y)) {
     fields_found_are_alike(x, y, names)
     if taken(x, names) is some(field) { leaving_keeps_alike(field, p) }
-    if taken(y, names) is some(field) { leaving_keeps_alike(field, q) }
+    if taken(y, names) is some(field) { leaving_keeps_alike(field, q) }  // On both sides.
   } else if (a, b) is (:object(_, xs), :object(_, ys)) and position(xs, names[0]) is some(i) {
     fields_found_are_alike(xs[i].node, ys[i].node, names[1..])
   }
