@@ -21,12 +21,19 @@ fn main() {
     ],
   })
 
-  Console.print(chain.upgrade(`{"version":1,"title":"Gull","tags":["sea"]}`))
+  // Load with `upgrade`, which spells out every default.
+  loaded = chain.upgrade(`{"version":1,"title":"Gull","tags":["sea"]}`)
+  Console.print(loaded)
+
+  // Save with `upgrade_to_short_form`, which leaves them out again.
+  Console.print(chain.upgrade_to_short_form(loaded))
+
   if chain.plan_from(1) is some(plan) { Console.print("{plan}") }
 }
 ```
 ```
 {"version":4,"caption":"Gull","tags":["sea"],"zoom":{"scale":1}}
+{"version":4,"caption":"Gull","tags":["sea"]}
 version 1 to 4, in 2 steps for the 6 declared
   rename title to caption
   add zoom: {scale: default 1}
@@ -37,7 +44,8 @@ demo/main.stet is a longer example, which also handles documents that are refuse
 |-|-|
 | `Chain.new(history)` | Checks the history, or fails with a `Refusal` that gives the version, the step and the reason. Build it once. |
 | `chain.upgrade(text)` | Returns the document in the latest version, or fails with `:from_the_future`, `:unknown_version` or `:invalid`. |
-| `chain.upgrade_step_by_step(text)` | Gives the same answer by running every declared step in turn. |
+| `chain.upgrade_to_short_form(text)` | Returns that document in its short form, for saving, or fails in the same way. |
+| `chain.upgrade_step_by_step(text)` | Gives the same answer as `upgrade` by running every declared step in turn. |
 | `chain.plan_from(version)` | Returns the squashed plan. Its steps are ordinary ones, so they can replace the releases that they came from, once no document of a version in between is left. |
 | `chain.schema_at(version)` | Returns that version's schema. |
 | `chain.version_of(text)`, `chain.latest_version()` | Tell you whether a document is behind. |
@@ -79,6 +87,15 @@ A `:maybe` is a *section*, such as a proxy that most files don't have. One that'
 - A field can't move into a section that it isn't already in.
 - A field can move out, if `:add` would accept its shape. Where the section is absent or null, the field arrives as if that step had added it, with the defaults that it has at that step.
 
+### The short form
+`upgrade_to_short_form` takes a document of any declared version, and gives what `upgrade` does, in the same order and spelling, less these fields at every level:
+- A `:default` field that holds the latest version's default. The two have to be written as the same text, so `12.0` isn't `12` and the order of members counts, but whitespace doesn't.
+- An `:object`, `:list` or `:map` field that's empty, or whose own fields are all left out.
+
+The rest stays: a required or optional value even if it's `{}` or `[]`, everything inside a value, every item and entry, and a section that's null or present, even with nothing in it. So `upgrade` loads a short form as it would the full one.
+
+A saved file relies on its version's defaults. Once a version is released, change a default only with `:change_default`, and never where it was declared.
+
 ## What's proved
 These hold for every history and document, whenever the calls return. They're stated in terms of the history that you declared, and what each step means is defined in core/declared.stet and core/meaning.stet.
 - **Building a chain.** `Chain.new` accepts a history just when its first schema is valid, its versions rise and each step fits the schema that the earlier ones left. So a step that names a missing field is refused, and so is one that would overwrite a field, unwrap a section or an object that has other fields, or move a field into a section or a required value out of one.
@@ -88,6 +105,7 @@ These hold for every history and document, whenever the calls return. They're st
 - **Nothing is lost.** Each value that was read, or that the document got by default as it was read, is still there after the steps, unless a step dropped a field that held it. No later step changes such a default.
 - **No section or entry is made up.** Apart from those that a step drops, the steps leave as many absent, null and present sections as the document had, and as many maps with each list of keys, in order. A section that a step adds is absent, and a map is empty.
 - **Plans.** `plan_from` has a plan for each declared version, and for no other. Its steps make of every document what the declared ones do, and there are never more of them. `Chain.new` accepts them as a release in place of the ones that they came from.
+- **The short form.** `upgrade_to_short_form` refuses just the documents that `upgrade` does, with the same problem. Otherwise it writes the same document, less just the fields listed above. No field that it writes holds the latest version's default, and each one that it leaves out is just what the latest schema gives a document that lacks it. That its text loads again is only tested.
 - **Other versions.** If a document's version can be read, `upgrade` fails with `:from_the_future` when it's above the latest, and with `:unknown_version` when it otherwise wasn't declared. It only borrows the text, so it can't alter it.
 
 The planner's answers aren't proved. Each is checked as the chain is built. If it fails, or isn't shorter, or the planner gives up, a simpler pass folds renames and cancels fields among the declared steps. That gets the same check, and the declared steps are kept if it fails too. What's proved is that passing this check is enough for every document, that both passes end, and that neither they nor the check panic unless the stack runs out. The planner also gives up at 1,000 levels of recursion.
@@ -103,12 +121,13 @@ Random histories and documents are compared with a plain model (tests/model.test
 - that a plan has no step for a field that came and went, or a name that didn't last, even where the planner is no use (tests/squashing.tests)
 - that a field which leaves an absent or null section is just what an `:add` would have made (the proofs follow a definition of it, in core/meaning.stet)
 - that upgrading at every release ends the same as upgrading once
+- that a short form loads as the full document does, and that saving it at every release ends the same as upgrading once
 - that the other calls don't panic
 
-Examples test the reason that a `Refusal` gives, that renames fold, that steps cancel and that defaults are carried. A plan is short, but not always the shortest possible. Others test a `Problem`'s message, odd keys, values and defaults of over 10,000 levels, and `upgrade`'s memory.
+Examples test the reason that a `Refusal` gives, that renames fold, that steps cancel and that defaults are carried. A plan is short, but not always the shortest possible. Others test a `Problem`'s message, odd keys, values and defaults of over 10,000 levels, and the memory that `upgrade` and the short form take.
 
 test/importer.sh proves a program that imports the package, and slow/relying_importer.sh one whose own claim relies on `upgrade`'s.
 
-test/forty_versions.stet runs 40 versions with 920 steps, which squash to 23. The chain builds in about 20 ms, and a 2.3 MB document is upgraded in 40 ms, against 400 ms step by step. A document and its result are held in memory. That one takes about 20 times its size, and one that's all one-digit items takes about 110 times. `upgrade` takes no memory for a field that stays out, but `upgrade_step_by_step` holds every field of every item, so keep it for checks. test/large_map.stet upgrades a 4.7 MB map of 200,000 sections in about 170 ms.
+test/forty_versions.stet runs 40 versions with 920 steps, which squash to 23. The chain builds in about 20 ms, and a 2.3 MB document is upgraded in 40 ms, against 400 ms step by step. The short form also takes one pass, and about as long. A document and its result are held in memory. That one takes about 20 times its size, and one that's all one-digit items takes about 110 times. `upgrade` takes no memory for a field that stays out, but `upgrade_step_by_step` holds every field of every item, so keep it for checks. test/large_map.stet upgrades a 4.7 MB map of 200,000 sections in about 170 ms.
 
 Two costs grow faster than the history. `Chain.new` runs the later steps once for each version, so with 1,000 fields and 20 steps a version, 40 versions take 0.2 s and 400 take 15 s. And fields are found by a linear search, so reading one full object takes 3 ms if it declares 1,000 fields, and 0.3 s if it declares 10,000.

@@ -1,5 +1,5 @@
 // A drawing program has changed its file format five times. This prints the squashed plan for its
-// oldest files, and then opens a few.
+// oldest files, and then opens and saves a few.
 import json
 import migrations { Chain, History, Release }
 
@@ -44,6 +44,7 @@ fn main() {
   files = [
     `{"version":1,"title":"Gull","width":640,"author":"Ann","layers":["sea.png","sky.png"]}`,
     `{"version":4,"label":"Tern","width":800,"view":{"scale":3},"beta":false}`,
+    `{"version":6,"caption":"Auk","view":{"width":480}}`,
     `{"version":2,"name":"Skua","width":320,"colour":"red"}`,
     `{"version":7,"caption":"Petrel","hologram":true}`,
   ]
@@ -56,5 +57,6 @@ fn main() {
     }
 
     Console.print("  becomes {upgraded}")
+    Console.print("  is saved as {chain.upgrade_to_short_form(upgraded)}")
   }
 }
