@@ -97,20 +97,29 @@ The rest stays: a required or optional value even if it's `{}` or `[]`, everythi
 A saved file relies on its version's defaults. Once a version is released, change a default only with `:change_default`, and never where it was declared.
 
 ## What's proved
-These hold for every history and document, whenever the calls return. They're stated in terms of the history that you declared, and what each step means is defined in core/declared.stet and core/meaning.stet.
-- **Building a chain.** `Chain.new` accepts a history just when its first schema is valid, its versions rise and each step fits the schema that the earlier ones left. So a step that names a missing field is refused, and so is one that would overwrite a field, unwrap a section or an object that has other fields, or move a field into a section or a required value out of one.
-- **Upgrading.** `upgrade` takes a document's values by name, with its own version's schema and defaults. It writes what the steps declared since that version make of them.
-- **No member is ignored.** A document of a declared version is accepted just when it has each required value, each declared object, list and map can be read as one, and none of those objects has a member that the schema lacks, apart from the version at the top. Nothing is asked of a section that's absent or null.
+These hold for every history and document, unless a call panics or never ends. What each step means is defined in core/declared.stet and core/meaning.stet.
+
+The rules about documents start once `version_of` has accepted the text. It refuses one that isn't JSON, repeats a name or has no whole-number version, even if it's from the future, and `upgrade` then fails with the same problem. Which texts it accepts is only tested.
+- **Building a chain.** `Chain.new` accepts a history just when its first schema is valid, its versions rise and each step fits the schema that the earlier ones left. So it refuses a step that would:
+  - name a missing field, or overwrite one
+  - unwrap a section, or an object that has other fields
+  - move a field into a section, or a required value out of one
+- **Upgrading.** `upgrade` reads a document with its own version's schema and defaults, and writes what the steps since that version make of it.
+- **Other versions.** `upgrade` fails with `:from_the_future` for a version above the latest, and with `:unknown_version` for any other that wasn't declared. It only borrows the text, so it can't alter it.
+- **No member is ignored.** A document of a declared version is accepted just when it fits that version's schema. It needs each required value, each declared object, list and map has to be readable as one, and those objects can have no undeclared member, apart from the version at the top. Nothing is asked of a section that's absent or null.
 - **Both ways agree.** `upgrade` and `upgrade_step_by_step` give exactly the same text, or refuse the document with the same problem.
-- **Nothing is lost.** Each value that was read, or that the document got by default as it was read, is still there after the steps, unless a step dropped a field that held it. No later step changes such a default.
-- **No section or entry is made up.** Apart from those that a step drops, the steps leave as many absent, null and present sections as the document had, and as many maps with each list of keys, in order. A section that a step adds is absent, and a map is empty.
-- **Plans.** `plan_from` has a plan for each declared version, and for no other. Its steps make of every document what the declared ones do, and there are never more of them. `Chain.new` accepts them as a release in place of the ones that they came from.
-- **The short form.** `upgrade_to_short_form` refuses just the documents that `upgrade` does, with the same problem. Otherwise it writes the same document, less just the fields listed above. No field that it writes holds the latest version's default, and each one that it leaves out is just what the latest schema gives a document that lacks it. That its text loads again is only tested.
-- **Other versions.** If a document's version can be read, `upgrade` fails with `:from_the_future` when it's above the latest, and with `:unknown_version` when it otherwise wasn't declared. It only borrows the text, so it can't alter it.
+- **Nothing is lost.** Each of a document's values is still there after the steps, unless a step dropped a field that held it. That includes the defaults that it got from its own version, whatever later steps change them to.
+- **No section or entry is made up.** Apart from what they drop, the steps leave as many absent, null and present sections as the document had, and as many maps with the same keys in the same order. A section that a step adds is absent, and a map is empty.
+- **Plans.** `plan_from` has a plan for each declared version, and for no other. It does to each document of that version what the declared steps do, and never has more steps. `Chain.new` accepts it as a release in place of the ones that it came from. That it's any shorter is only tested, and so is that the new chain gives the same latest schema and the same result for older documents.
+- **The short form.** `upgrade_to_short_form` refuses just the documents that `upgrade` does, with the same problem. Otherwise it writes the same document, less just the fields listed above. No field that it writes holds the latest version's default, and each one that it leaves out is just what that version gives a document that lacks it. That its text loads again is only tested.
 
-The planner's answers aren't proved. Each is checked as the chain is built. If it fails, or isn't shorter, or the planner gives up, a simpler pass folds renames and cancels fields among the declared steps. That gets the same check, and the declared steps are kept if it fails too. What's proved is that passing this check is enough for every document, that both passes end, and that neither they nor the check panic unless the stack runs out. The planner also gives up at 1,000 levels of recursion.
+The planner itself isn't proved right, so each plan is checked as the chain is built. If the planner gives up, or its plan fails the check or isn't shorter, a simpler pass folds renames and cancels fields among the declared steps. If that fails the check too, the declared steps are kept. It's proved that a plan which passes the check is right for every document, that both passes end, and that neither they nor the check panic unless the stack runs out.
 
-The proofs stop at text. They take as given how a path is parsed, how JSON is parsed, how a value's text, members, keys and items are taken from it, how a section is seen to be absent or null, and how the version is written.
+The proofs stop at text, so these are only tested:
+- parsing a path, and parsing JSON
+- taking values, members, keys and items from that JSON, and seeing whether a section is absent or null
+- spelling a value and a default alike, so that the short form isn't misled by whitespace or escapes
+- writing the version
 
 ## What's only tested
 Random histories and documents are compared with a plain model (tests/model.tests). They have maps and nested sections, names that need escaping, values of every kind, versions that skip numbers, and documents that are damaged or meant for another version. That covers:
@@ -118,7 +127,7 @@ Random histories and documents are compared with a plain model (tests/model.test
 - that a document is refused if it isn't JSON, or has another kind of value where an object, a list or a map is declared
 - the `Shape` that `schema_at` makes of a version's schema
 - that a plan leaves the same latest schema as the steps that it replaces
-- that a plan has no step for a field that came and went, or a name that didn't last, even where the planner is no use (tests/squashing.tests)
+- that a plan has no step for a field that came and went, or a name that didn't last (tests/squashing.tests). Where the planner is no use some can stay, as NOTES.md says
 - that a field which leaves an absent or null section is just what an `:add` would have made (the proofs follow a definition of it, in core/meaning.stet)
 - that upgrading at every release ends the same as upgrading once
 - that a short form loads as the full document does, and that saving it at every release ends the same as upgrading once
