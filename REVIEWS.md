@@ -28,3 +28,21 @@ README.md or NOTES.md names each of these. I tried them, and they could hurt a u
 - **A future document can be called invalid.** With version 1 the latest, `{"version":2,"x":{"k":1,"k":2}}` is `:invalid`, and the message doesn't say which name is repeated or where. The owner has settled the refusal, but not the message.
 - **Rule 1 fails at 10,000 levels.** Take `a: object(b: required)`, where version 2 unwraps `a` and version 3 has no steps. If `b` is `"\u0041"` inside 9,999 lists, one upgrade keeps the escape, and upgrading at each release gives `"A"`. If it's `{"k":1,"k":2}` inside 9,998, the upgrade succeeds, and its result is then refused.
 - **One awkward change can leave other renames unfolded.** Take `a: default 1`, and `k`, three nested objects that each hold `k` and an optional `l`. Move `k.k.k.k` to `end`, drop `k`, rename `end` to `k`, rename `a` to `b`, change its default, and rename `b` to `c`. The plan keeps all six steps. Its documents are right.
+
+## 2027-01-07, a second look
+I found no new bug. The code hasn't changed since the review above, so its bugs and gaps still stand.
+
+### What I tried
+- Histories kept as JSON, in a program that imports the package. Steps with two keys, or too few or too many parts, are refused, and so are missing members. Defaults such as `12.0`, `1e400` and `-0` keep their spelling through a history, a plan and its JSON. Shapes 200 levels deep read back too.
+- Every Unicode character, escaped and not, in a default, a key, a field's name and the version's name. The short form was never misled.
+- 50,000 documents of nested maps whose keys mix escapes, U+FFFD and half surrogate pairs, and such maps around values of about 10,000 levels. No key or value changed.
+- A file cut short at every byte, padded with zeros or written twice, and one document inside another.
+- 292,502 plans from 60,000 random histories. The simpler pass found nothing left to fold or cancel in any of them. Four were one step longer than it would have made the declared steps, which NOTES.md allows.
+- One chain shared by 64 tasks, also on a value of 20,000 levels.
+- Five of the test files as JavaScript, and values of 40,000 levels as JavaScript and Wasm. README.md's example prints what it says.
+- Times for 40 versions with 1,000 names that shift or swap, or with a default of 100,000 members (about 2 s each), and for problems under keys of 2 MB or at a list's millionth item (under 0.5 s).
+
+### More known gaps, for the owner to decide
+- **Two different keys can be refused as a repeat.** With `m: map(required)`, `{"version":1,"m":{"hi \ud83d":1,"hi \ud83e":2}}` is `:invalid`, with "has a duplicate key in an object". JavaScript writes such keys when it cuts names short inside an emoji. It happens inside a plain value too. NOTES.md gives the rule, but README.md says of keys that "any string will do", and the message doesn't help anyone find the two.
+- **Each item costs time for every declared field, even those that it leaves out.** With 1,000 optional fields declared for a list's items, a million `{}` items (3 MB) take 14 s to upgrade. As plain values they take under 0.2 s. README.md only gives times for a full object.
+- **`upgrade_step_by_step` can use up memory on a small file.** With 100 optional fields declared, 200,000 items that set one each (2.6 MB) take 2.1 GB, against 63 MB for `upgrade`. README.md says to keep it for checks, but a check on real files could still be killed.
