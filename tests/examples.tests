@@ -1,6 +1,6 @@
 // Helpers for tests that spell out a history.
 import json
-import migrations { Chain, History, Reason, Refusal, Release, Shape, Step }
+import migrations { Chain, History, Problem, Reason, Refusal, Release, Shape, Step }
 
 pub fn default(number: Int) -> Shape { :default(json.from_int(number)) }
 
@@ -42,4 +42,21 @@ pub fn expect_refusal(fields: [(Text, Shape)], steps: List<Step>, reason: Reason
 pub fn expect_invalid(fields: [(Text, Shape)], document: Str, fault: Str) {
   message = Chain.new(history_of(fields, [])).upgrade(document) catch problem { "{problem}" }
   expect message == "the document is invalid: {fault}"
+}
+
+// Returns why a document is invalid, having checked that every way of upgrading it says the same.
+pub fn error_in(chain: Chain, document: Str) -> json.Error {
+  _ = chain.upgrade(document) catch problem {
+    expect chain.upgrade_step_by_step(document) fails problem
+    expect chain.upgrade_to_short_form(document) fails problem
+    :invalid(error) = problem else panic("{problem}")
+    return error
+  }
+
+  panic("the document was accepted")
+}
+
+pub fn expect_error(chain: Chain, document: Str, path: Str, reason: Str) {
+  error = error_in(chain, document)
+  expect error.path == path and "{error.reason}" == reason
 }
