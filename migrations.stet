@@ -340,7 +340,9 @@ pub fn Chain.upgrade_to_short_form(self, document: Str) -> Text fails Problem {
 
 // Returns the version that a document says it has.
 pub fn Chain.version_of(self, document: Str) -> Int fails Problem {
-  claim if succeeds { result == parse(document).at(@history.version_field).int() }
+  spec member = parse(document).at(@history.version_field)
+
+  claim if succeeds { member.value() is :number(_) and result == member.int() }
 
   @version_in(parse(document))
 }

@@ -1,5 +1,5 @@
 // A document's version has to be a JSON number.
-import json
+import json { Sample }
 import migrations { Chain, History }
 import ./examples { error_in, expect_error }
 
@@ -29,4 +29,13 @@ test "a large version is read if it isn't in quotes" {
   chain = starting_at(20270107073358000)
   expect chain.upgrade(`{"version":20270107073358000}`) == `{"version":20270107073358000}`
   expect_bad_version(chain, `{"version":"20270107073358000"}`, "must be a whole number")
+}
+
+test "no other kind of value is a version, or is taken for a missing one" (sample: Sample, n: Int) {
+  for value in [sample.tree(), json.from_text("{n}"), json.from_text("{n}.0")] {
+    if value is :number(_) { continue }
+    expect_bad_version(starting_at(n), with_version(value.json()), "must be a whole number")
+  }
+
+  expect starting_at(n).version_of(with_version("{n}")) == n
 }
