@@ -17,7 +17,7 @@ None.
 11. The short form refuses just the documents that the ordinary upgrade refuses, with the same problem.
 
 ## Other rules
-- A document is a JSON object with a whole-number version. One such as `3.0` is invalid, even if it looks like a future one, and so is one that doesn't fit in 64 bits.
+- A document is a JSON object with a whole-number version. One such as `3.0` is invalid, even if it looks like a future one, and so is one that's in quotes, is null or doesn't fit in 64 bits. Only a missing version "is needed".
 - An undeclared member makes a document invalid.
 - So does a repeated name, even in an unopened value, a map or a future document.
 - A plan needn't be the shortest possible.

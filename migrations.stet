@@ -352,7 +352,14 @@ fn parse(document: Str) -> json.Doc fails Problem {
 }
 
 fn Chain.version_in(self, parsed: json.Doc) -> Int fails Problem {
-  parsed.at(@version_field).int() catch error { fail :invalid(error) }
+  member = parsed.at(@version_field)
+
+  // The JSON library would accept a large number in quotes, and say that a null is missing.
+  if member.value() is not (:number(_) | :missing) {
+    fail :invalid(member.error("must be a whole number"))
+  }
+
+  member.int() catch error { fail :invalid(error) }
 }
 
 // Returns the index of the document's stage, and its values.
