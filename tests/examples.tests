@@ -1,6 +1,6 @@
 // Helpers for tests that spell out a history.
 import json
-import migrations { Chain, History, Problem, Reason, Refusal, Release, Shape, Step }
+import migrations { Chain, History, Reason, Refusal, Release, Shape, Step }
 
 pub fn default(number: Int) -> Shape { :default(json.from_int(number)) }
 

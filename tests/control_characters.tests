@@ -1,0 +1,34 @@
+// A problem may be printed to a terminal, so a document mustn't put a control character in it.
+import migrations { Chain, Problem }
+import ./examples { error_in, expect_invalid, history_of }
+
+fn with_map() -> Chain {
+  Chain.new(history_of([("m", :map(:object([("x", :required)])))], []))
+}
+
+test "a path hides a key's control character, and then gives the key with an escape" {
+  key = each(`\u009b2J`, `\u007f2J`, `\u00852J`, `\u001b2J`)
+  error = error_in(with_map(), `{"version":1,"m":{"` + key + `":{}}}`)
+  expect error.path == "m.\u{FFFD}2J.x (in the entry {key})"
+  expect "{Problem.invalid(error)}" == "the document is invalid: \"{error.path}\" is needed"
+}
+
+test "a path hides an undeclared member's control character" {
+  fault = "\"\u{FFFD}2J\" isn't a field in the document's version"
+  expect_invalid([], `{"version":1,"\u009b2J":1}`, fault)
+}
+
+test "a key's backslash isn't taken for an escape" {
+  (key, path) = each(
+    (`\\u009b`, `m.\\u009b.x`),
+    (`C:\\temp\n`, `m.C:\\temp` + "\u{FFFD}" + `.x (in the entry C:\\temp\n)`),
+  )
+
+  document = `{"version":1,"m":{"` + key + `":{}}}`
+  expect_invalid([("m", :map(:object([("x", :required)])))], document, "\"{path}\" is needed")
+}
+
+test "an upgraded document keeps a control character" {
+  expect with_map().upgrade(`{"version":1,"m":{"\u009b2J":{"x":1}}}`)
+    == `{"version":1,"m":{"` + "\u{9b}" + `2J":{"x":1}}}`
+}
