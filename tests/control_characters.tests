@@ -1,5 +1,6 @@
 // A problem may be printed to a terminal, so a document mustn't put a control character in it.
-import migrations { Chain, Problem }
+import json
+import migrations { Chain, History, Problem }
 import ./examples { error_in, expect_invalid, history_of }
 
 fn with_map() -> Chain {
@@ -31,4 +32,51 @@ test "a key's backslash isn't taken for an escape" {
 test "an upgraded document keeps a control character" {
   expect with_map().upgrade(`{"version":1,"m":{"\u009b2J":{"x":1}}}`)
     == `{"version":1,"m":{"` + "\u{9b}" + `2J":{"x":1}}}`
+}
+
+// Each way for a document to be invalid at a member, or inside it. NAME is that member's name.
+const faulty_members: List<Text> = [
+  `NAME:0`,
+  `NAME:0,NAME:0`,
+  `"m":{NAME:{}}`,
+  `"m":{NAME:null}`,
+  `"m":{NAME:[]}`,
+  `"m":{NAME:{"x":0,NAME:0}}`,
+  `"m":{NAME:{"x":0,"":0}}`,
+  `"m":{NAME:{"x":[{NAME:{NAME:0,NAME:0}}]}}`,
+  `"maps":{NAME:{NAME:0}}`,
+  `"declared":{}`,
+  `"declared":{NAME:0`,
+]
+
+test "no control character gets into a problem, wherever it is in a name and a document" {
+  control = Char(u8(each(0..0xA0)))
+  if control is ' '..='~' { return }
+
+  // The last is past where a path cuts a name short.
+  for name in ["{control}", "a{control}{control}\\", "{"é".repeat(60)}{control}"] {
+    history = history_of(
+      [
+        ("m", :map(:object([("x", :required)]))),
+        ("maps", :map(:map(:list(:required)))),
+        ("declared", :maybe(:object([(name, :required)]))),
+      ],
+      [],
+    )
+
+    chain = Chain.new(history)
+    for members in faulty_members {
+      expect_printable(
+        error_in(chain, `{"version":1,` + members.replace("NAME", json.quote(name)) + "}")
+      )
+    }
+
+    expect_printable(error_in(Chain.new(History { ..history, version_field: name }), `{}`))
+  }
+}
+
+fn expect_printable(error: json.Error) {
+  for text in [error.path, "{error}", "{Problem.invalid(error)}"] {
+    expect not text.chars.any(c => Int(c) is 0..=0x1F | 0x7F..=0x9F)
+  }
 }
