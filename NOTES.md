@@ -15,6 +15,7 @@ None.
 9. An upgrade never makes up a section or an entry. Unless a step drops it, an absent section stays absent, a null one stays null, and a map keeps exactly its keys, in order.
 10. The short form never has a field that holds the latest version's default.
 11. The short form refuses just the documents that the ordinary upgrade refuses, with the same problem.
+12. No document can put a control character (U+0000 to U+001F, or U+007F to U+009F) into a problem's path or message.
 
 ## Other rules
 - A document is a JSON object with a whole-number version. One such as `3.0` is invalid, even if it looks like a future one, and so is one that's in quotes, is null or doesn't fit in 64 bits. Only a missing version "is needed".
@@ -34,7 +35,7 @@ None.
 - Items and entries can't be optional, whether they're declared so or unwrapped.
 - A section that moves out of an absent or null one arrives absent.
 - Wrapping a null item or entry gives an object that holds the null.
-- A problem's path cuts a long key short and hides its control characters. The whole key then follows it, as in `(in the entry …)`.
+- A problem's path cuts a long name short, and shows U+FFFD for a control character. A map's whole key then follows it, as in `(in the entry …)`, with an escape such as `\u009b` for each one. The message quotes the path as JSON does, but doesn't escape those escapes.
 - Renaming or moving a field onto itself is refused.
 - A plan may park a field under a spare name, such as `tmp`, as when two fields swap names.
 - If the planner finds nothing shorter, or the schema has about 1,000 levels or more (a section counts as one of its own), a plan is the declared steps with two kinds taken out. Renames and moves of a field fold, unless a step in between touches it or its parents, or needs both its places. A field that has an `add` of its own cancels if it's dropped, unless another field passed through it or it replaced its parent.

@@ -18,6 +18,7 @@ import ./core/meaning { after_all, filled }
 import ./core/nodes { Node }
 import ./core/numbering { is_numbered }
 import ./core/outlines { keeps_outlines }
+import ./core/places
 import ./core/reading { document_tree, fits_schema }
 import ./core/restoring { has_no_defaults, stands_for }
 import ./core/short_forms { shortened }
@@ -45,9 +46,14 @@ Problem is Shown {
       :unknown_version(version) => "the document's version, {version}, was never declared"
       :invalid(error) if error.path.is_empty() => "the document is invalid: {error}"
       // The error's own message would hide the name of an unknown member.
-      :invalid(error) => "the document is invalid: {json.quote(error.path)} {error.reason}"
+      :invalid(error) => "the document is invalid: {places.quoted(error.path)} {error.reason}"
     }
   }
+}
+
+// Every invalid document's problem is made here, so that none has a control character in its path.
+fn invalid(error: json.Error) -> Problem {
+  :invalid(json.Error { ..error, path: places.hidden(error.path) })
 }
 
 // Steps that lead straight from one version to the latest. They can be declared as a release of
@@ -348,7 +354,7 @@ pub fn Chain.version_of(self, document: Str) -> Int fails Problem {
 }
 
 fn parse(document: Str) -> json.Doc fails Problem {
-  json.parse_with(document, nodes.any_depth) catch error { fail :invalid(error) }
+  json.parse_with(document, nodes.any_depth) catch error { fail invalid(error) }
 }
 
 fn Chain.version_in(self, parsed: json.Doc) -> Int fails Problem {
@@ -356,10 +362,10 @@ fn Chain.version_in(self, parsed: json.Doc) -> Int fails Problem {
 
   // The JSON library would accept a large number in quotes, and say that a null is missing.
   if member.value() is not (:number(_) | :missing) {
-    fail :invalid(member.error("must be a whole number"))
+    fail invalid(member.error("must be a whole number"))
   }
 
-  member.int() catch error { fail :invalid(error) }
+  member.int() catch error { fail invalid(error) }
 }
 
 // Returns the index of the document's stage, and its values.
@@ -369,7 +375,7 @@ fn Chain.read(self, document: Str) -> (Int, Row) fails Problem {
   if version > @latest_version() { fail :from_the_future(version) }
   index = @stage_index(version) else fail :unknown_version(version)
   row = documents.read(@stages[index].schema, parsed.root(), @version_field) catch error {
-    fail :invalid(error)
+    fail invalid(error)
   }
 
   (index, row)

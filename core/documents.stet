@@ -3,6 +3,7 @@ import json
 import ./meaning { default_of, filled, filled_entries, filled_exits, filled_items, presence_in }
 import ./nodes { Entry, Exit, Field, Node, Origin, Presence }
 import ./numbering { field_number, is_numbered, node_count }
+import ./places
 import ./reading { document_tree, fits_schema, is_read }
 import ./writing { document_json, entry_json, json_of, listed, member_json, separator_after }
 
@@ -112,7 +113,7 @@ fn read_into(edit row: Row, schema: Node, source: json.Node, ignored: Str?) fail
 
         var entry_row = Row()
         read_into(edit entry_row, entry, member.value, none) catch error {
-          fail with_key(error, member.name)
+          fail places.with_key(error, member.name)
         }
 
         rows.push(KeyedRow { key: member.key, row: entry_row })
@@ -181,12 +182,6 @@ pub fn entries_in(source: json.Node) -> List<KeyedMember> fails json.Error {
 
 fn keyed(member: json.Member, take key: Text) -> KeyedMember {
   KeyedMember { key, name: member.name, value: member.value }
-}
-
-// The JSON library cuts a long name or path short, and hides control characters.
-fn with_key(take error: json.Error, key: Str) -> json.Error {
-  if not error.path.contains(key) { error.path.add(" (in the entry {key})") }
-  error
 }
 
 // The JSON library would say that the object or list is needed, though it may be left out.

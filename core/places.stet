@@ -1,0 +1,41 @@
+// Says where in a document a problem is. The names there come from the document, and a problem may
+// be printed to a terminal, so none of their control characters can be shown raw.
+import json
+
+const before_key = " (in the entry "
+
+// The JSON library cuts a long name or path short, and control characters are hidden.
+pub fn with_key(take error: json.Error, key: Str) -> json.Error {
+  whole = escaped(key)
+  if not error.path.contains(whole) { error.path.add("{before_key}{whole})") }
+  error
+}
+
+// Returns the path with U+FFFD for each control character. The JSON library only hides ASCII ones.
+pub fn hidden(path: Str) -> Text { with_controls_as(path, _ => "\u{FFFD}") }
+
+// Returns a path as a JSON string, for a message. A whole key's escapes aren't escaped again.
+pub fn quoted(path: Str) -> Text {
+  start = path.bytes.find_bytes(before_key) else path.size
+  var keys: Text = path[start..]
+  for code in 0..=u8.max_value() {
+    if is_control(Char(code)) { keys = keys.replace(escape(Char(code)), "{Char(code)}") }
+  }
+
+  escaped(json.quote(path[..start] + keys))
+}
+
+fn escaped(text: Str) -> Text { with_controls_as(text, escape) }
+
+fn escape(control: Char) -> Text { "\\u{Int(control).hex(4)}" }
+
+fn with_controls_as(text: Str, replacement: fn(Char) -> Text) -> Text {
+  var out = ""
+  for c in text.chars {
+    if is_control(c) { out.add(replacement(c)) } else { out.push_char(c) }
+  }
+
+  out
+}
+
+fn is_control(c: Char) -> Bool { Int(c) is 0..=0x1F | 0x7F..=0x9F }
