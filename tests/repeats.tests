@@ -1,0 +1,71 @@
+// Two names are the same just when they're the same string, half surrogate pairs and all.
+import migrations { Chain, History }
+import ./examples { error_in, expect_error, expect_invalid, history_of }
+
+fn notebook() -> Chain {
+  Chain.new(
+    history_of(
+      [("m", :map(:required)), ("note", :optional), ("rows", :list(:object([("id", :optional)])))],
+      [],
+    )
+  )
+}
+
+test "names that differ in half a surrogate pair aren't a repeat" {
+  document = each(
+    `{"version":1,"m":{"hi \ud83d":1,"hi \ud83e":2}}`,
+    `{"version":1,"note":{"\ud800":1,"` + "\u{FFFD}" + `":2,"\udc00":3}}`,
+  )
+
+  expect notebook().upgrade_to_short_form(document) == document
+}
+
+test "a repeat is refused, with the path of the first second use" {
+  (document, path) = each(
+    (`{"version":1,"rows":[{},{"id":1,"id":2}]}`, "rows[1].id"),
+    (`{"version":1,"m":{"a":1,"\u0061":2}}`, "m.a"),
+    (`{"version":1,"note":{"a":1,"b":{"k":1,"k":2},"a":2}}`, "note.b.k"),
+    (`{"version":1,"note":{"a":1,"a":{"k":1,"k":2}}}`, "note.a"),
+    (`{"version":2,"x":{"k":1,"k":2}}`, "x.k"),
+    (`{"version":1,"m":{"\ud83d":1,"\uD83D":2}}`, "m.\u{FFFD}"),
+    (`{"version":1,"m":{"\ud83d\ude00":1,"😀":2}}`, "m.😀"),
+    (`{"version":1,"version":1}`, "version"),
+    (`[{"k":1,"k":2}]`, "[0].k"),
+  )
+
+  expect_error(notebook(), document, path, "is repeated")
+  expect notebook().version_of(document) fails :invalid(error_in(notebook(), document))
+}
+
+test "a repeat's message names it, even if it's empty, long or has a control character" {
+  long = "a".repeat(99) + "é"
+  (name, path) = each(
+    ("", ""),
+    (long, "{long[..99]}... (in the entry {long})"),
+    (`\u009b2J`, "\u{FFFD}2J (in the entry \\u009b2J)"),
+  )
+
+  expect_invalid([], "\{\"{name}\":1,\"{name}\":2}", "\"{path}\" is repeated")
+}
+
+test "a text that isn't JSON is refused for that, even after a repeat" {
+  fault = "must be JSON, but ends too soon"
+  expect_invalid([], `{"\u0061":1,"a":2,"b`, fault)
+}
+
+test "half a surrogate pair isn't a field" {
+  chain = Chain.new(history_of([("\u{FFFD}", :optional)], []))
+  expect chain.upgrade(`{"version":1,"\ufffd":1}`) == "\{\"version\":1,\"\u{FFFD}\":1}"
+
+  document = each(`{"version":1,"\ud800":1}`, `{"version":1,"\ud800":1,"\ufffd":2}`)
+  expect_error(chain, document, "\u{FFFD}", "isn't a field in the document's version")
+}
+
+test "half a surrogate pair isn't the version" {
+  chain = Chain.new(History { fields: [], releases: [], version_field: "\u{FFFD}" })
+  expect_error(chain, `{"\ud800":1}`, "\u{FFFD}", "is needed")
+  expect chain.upgrade(`{"\ud800":1,"\ufffd":2,"\udc00":1}`) fails :from_the_future(2)
+
+  document = each(`{"\ud800":2,"\ufffd":1}`, `{"\ufffd":1,"\ud800":2}`)
+  expect_error(chain, document, "\u{FFFD}", "isn't a field in the document's version")
+}
