@@ -1,6 +1,9 @@
 // Two names are the same just when they're the same string, half surrogate pairs and all.
+import json
 import migrations { Chain, History }
+import random
 import ./examples { error_in, expect_error, expect_invalid, history_of }
+import ./random_values { any_spelling, random_object, random_units, shown, spelling }
 
 fn notebook() -> Chain {
   Chain.new(
@@ -68,4 +71,48 @@ test "half a surrogate pair isn't the version" {
 
   document = each(`{"\ud800":2,"\ufffd":1}`, `{"\ufffd":1,"\ud800":2}`)
   expect_error(chain, document, "\u{FFFD}", "isn't a field in the document's version")
+}
+
+test "a document is refused just when a name is repeated, and otherwise keeps every name" (
+  seed: u32,
+) {
+  var rng = random.new(seed)
+  chain = notebook()
+  for field in ["m", "note"] {
+    value = random_object(edit rng, 3)
+    document = "\{\"version\":1,\"{field}\":{value.sent}}"
+    future = "\{\"{field}\":{value.sent},\"version\":2}"
+    if value.repeat is some(path) {
+      expect_error(chain, document, "{field}{path}", "is repeated")
+      expect_error(chain, future, "{field}{path}", "is repeated")
+    } else {
+      expect chain.upgrade(document).contains("\"{field}\":{value.upgraded},")
+      expect chain.upgrade_step_by_step(document) == chain.upgrade(document)
+      expect chain.upgrade(future) fails :from_the_future(2)
+    }
+  }
+}
+
+test "a member is a field or the version just when it has that very name" (seed: u32) {
+  var rng = random.new(seed)
+  name = random_units(edit rng) + ['a']
+  member = any_spelling(edit rng, name)
+
+  // This is the nearest that an author can declare.
+  declared = shown(name)
+  with_field = Chain.new(history_of([("inner", :object([(declared, :optional)]))], []))
+  with_version = Chain.new(History { fields: [], releases: [], version_field: declared })
+  document = `{"version":1,"inner":{` + member + ":1}}"
+  if spelling(name) == json.quote(declared) {
+    expect with_field.upgrade(document) == `{"version":1,"inner":{` + spelling(name) + ":1}}"
+    expect with_version.version_of("\{{member}:1}") == 1
+  } else {
+    expect_error(
+      with_field,
+      document,
+      "inner.{declared}",
+      "isn't a field in the document's version",
+    )
+    expect_error(with_version, "\{{member}:1}", declared, "is needed")
+  }
 }
