@@ -16,18 +16,19 @@ None.
 10. The short form never has a field that holds the latest version's default.
 11. The short form refuses just the documents that the ordinary upgrade refuses, with the same problem.
 12. No document can put a control character (U+0000 to U+001F, or U+007F to U+009F) into a problem's path or message.
+13. A document is refused for a repeat just when one of its objects has the same name twice, at any depth, and I'm told where.
 
 ## Other rules
 - A document is a JSON object with a whole-number version. One such as `3.0` is invalid, even if it looks like a future one, and so is one that's in quotes, is null or doesn't fit in 64 bits. Only a missing version "is needed".
 - An undeclared member makes a document invalid.
-- So does a repeated name, even in an unopened value, a map or a future document.
+- So does a repeated name, even in an unopened value, a map or a future document. The reason is "is repeated", and the path is that of the second use that comes first in the text. It has every level, however many, and any name in it that's cut or has a control character follows it as a map's key would. A text that isn't JSON is refused for that instead.
 - A plan needn't be the shortest possible.
 - An upgraded document has no whitespace. Its version comes first, and declared fields are sorted by the bytes of their names. Inside a value, members keep their order and numbers their spelling.
 - A document of the latest version is checked and written like any other, so the ordinary upgrade gives it back with its defaults filled in.
 - The short form keeps a section that's null or present, even as `{}` or `[]`, and so the objects around it. Left out, it would load as absent and lose its defaults, against rule 4.
 - Items and entries aren't fields, so the short form keeps each one, even if it's empty or holds its default.
 - A null is a value, and never takes a default.
-- Half a surrogate pair in a member's name counts as U+FFFD when names are compared. A map's key keeps it, and is otherwise escaped like any string.
+- Half a surrogate pair counts as itself when names are compared, so a name with one is never a declared field or the version member. A map's key keeps it, and is otherwise escaped like any string. A path shows it as U+FFFD.
 - Versions have to rise, and may skip numbers. A document with a skipped number has an unknown version.
 - A field's name can't be empty, and no top-level field can share the version member's name.
 - An added field can't be required or hold a required one, except inside a list's items, a map's entries or a section. Nor can a field that leaves a section.

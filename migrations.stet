@@ -18,6 +18,7 @@ import ./core/meaning { after_all, filled }
 import ./core/nodes { Node }
 import ./core/numbering { is_numbered }
 import ./core/outlines { keeps_outlines }
+import ./core/parsing
 import ./core/places
 import ./core/reading { document_tree, fits_schema }
 import ./core/restoring { has_no_defaults, stands_for }
@@ -44,7 +45,9 @@ Problem is Shown {
     match self {
       :from_the_future(version) => "the document is from a future version, {version}"
       :unknown_version(version) => "the document's version, {version}, was never declared"
-      :invalid(error) if error.path.is_empty() => "the document is invalid: {error}"
+      // A repeat's path is only empty if its name is.
+      :invalid(error) if error.path.is_empty() and error.cause is not :duplicate_name =>
+        "the document is invalid: {error}"
       // The error's own message would hide the name of an unknown member.
       :invalid(error) => "the document is invalid: {places.quoted(error.path)} {error.reason}"
     }
@@ -346,26 +349,32 @@ pub fn Chain.upgrade_to_short_form(self, document: Str) -> Text fails Problem {
 
 // Returns the version that a document says it has.
 pub fn Chain.version_of(self, document: Str) -> Int fails Problem {
-  spec member = parse(document).at(@history.version_field)
+  claim if succeeds {
+    spec member = documents.member_of(parse(document).root(), @history.version_field)
+    member.value() is :number(_) and result == member.int()
+  }
 
-  claim if succeeds { member.value() is :number(_) and result == member.int() }
+  claim if succeeds and not documents.may_have_a_half(@history.version_field) {
+    result == parse(document).root().at(@history.version_field).int()
+  }
 
   @version_in(parse(document))
 }
 
 fn parse(document: Str) -> json.Doc fails Problem {
-  json.parse_with(document, nodes.any_depth) catch error { fail invalid(error) }
+  parsing.parse(document) catch error { fail invalid(error) }
 }
 
 fn Chain.version_in(self, parsed: json.Doc) -> Int fails Problem {
-  member = parsed.at(@version_field)
+  member = documents.member_of(parsed.root(), @version_field) catch error { fail invalid(error) }
 
-  // The JSON library would accept a large number in quotes, and say that a null is missing.
-  if member.value() is not (:number(_) | :missing) {
-    fail invalid(member.error("must be a whole number"))
+  // The JSON library would say that a null is missing, and accept a large number in quotes.
+  if member.value() is not :null {
+    version = member.int() catch error { fail invalid(error) }
+    if member.value() is :number(_) { return version }
   }
 
-  member.int() catch error { fail invalid(error) }
+  fail invalid(member.error("must be a whole number"))
 }
 
 // Returns the index of the document's stage, and its values.

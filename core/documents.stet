@@ -3,6 +3,7 @@ import json
 import ./meaning { default_of, filled, filled_entries, filled_exits, filled_items, presence_in }
 import ./nodes { Entry, Exit, Field, Node, Origin, Presence }
 import ./numbering { field_number, is_numbered, node_count }
+import ./parsing
 import ./places
 import ./reading { document_tree, fits_schema, is_read }
 import ./writing { document_json, entry_json, json_of, listed, member_json, separator_after }
@@ -17,6 +18,10 @@ pub type Cell =
   | keyed_rows(List<KeyedRow>)
   | present  // This and `null` are for a section.
   | null
+
+// The JSON library gives a name with U+FFFD for half a surrogate pair. If it had one, the name's
+// JSON is in `key_with_half`.
+pub data Member { name: Str, key_with_half: Text? = none, value: json.Node }
 
 // A map's entry, before and after it's read. Its key is the JSON of its name.
 pub data KeyedMember { key: Text, name: Str, value: json.Node }
@@ -153,35 +158,45 @@ pub fn items_in(source: json.Node) -> List<json.Node> fails json.Error {
 }
 
 // An object or a map that the document leaves out has no members.
-pub fn members_in(source: json.Node) -> List<json.Member> fails json.Error {
+pub fn members_in(source: json.Node) -> List<Member> fails json.Error {
   refuse_null(source)
-  if source.value() is :missing { [] } else { source.entries().list() }
+  if source.value() is :missing { return [] }
+  var members = source.entries().map(member => Member { name: member.name, value: member.value })
+  if not members.any(member => may_have_a_half(member.name)) { return members }
+
+  // Only the text of the whole object keeps a half.
+  text = source.json()
+  var start = "\{".size
+  for edit member in members {
+    end = parsing.string_end(text, start)
+    if text[start..end] != json.quote(member.name) { member.key_with_half = text[start..end] }
+    start = end + ":".size + member.value.json().size + ",".size
+  }
+
+  members
+}
+
+pub fn may_have_a_half(name: Str) -> Bool { name.contains("\u{FFFD}") }
+
+// No name that an author declares can have half a surrogate pair.
+pub fn Member.is_named(self, name: Str) -> Bool { @name == name and @key_with_half is none }
+
+// Like `json.Node.at`, but fails if that would only find a name with half a surrogate pair.
+pub fn member_of(source: json.Node, name: Str) -> json.Node fails json.Error {
+  nearest = source.at(name)
+  if not may_have_a_half(name) or nearest.value() is :missing { return nearest }
+  members = members_in(source)
+  index = members.find_where(member => member.is_named(name))
+    else fail json.Error { ..nearest.error("is needed"), cause: :missing }
+  members[index].value
 }
 
 pub fn entries_in(source: json.Node) -> List<KeyedMember> fails json.Error {
-  members = members_in(source)
-  if not members.any(member => member.name.contains("\u{FFFD}")) {
-    return members.map(member => keyed(member, json.quote(member.name)))
-  }
-
-  // U+FFFD may stand for half a surrogate pair, which only the text of the whole map keeps.
-  text = source.json()
-  var entries = List<KeyedMember>(), start = "\{".size
-  for member in members {
-    var end = start + 1
-    while text[end] != '"' {
-      end += if text[end] == '\\' { 2 } else { 1 }
-    }
-
-    entries.push(keyed(member, text[start..end + 1]))
-    start = end + `":`.size + member.value.json().size + ",".size
-  }
-
-  entries
-}
-
-fn keyed(member: json.Member, take key: Text) -> KeyedMember {
-  KeyedMember { key, name: member.name, value: member.value }
+  members_in(source).map(member => KeyedMember {
+    key: member.key_with_half else json.quote(member.name),
+    name: member.name,
+    value: member.value,
+  })
 }
 
 // The JSON library would say that the object or list is needed, though it may be left out.
@@ -192,7 +207,8 @@ fn refuse_null(source: json.Node) fails json.Error {
 // An unknown member would be lost, or would collide with a field of a later version.
 fn refuse_unknown_members(fields: [Field], source: json.Node, ignored: Str?) fails json.Error {
   for member in members_in(source) {
-    if member.name != ignored and not fields.any(field => field.name == member.name) {
+    is_ignored = ignored is some(name) and member.is_named(name)
+    if not is_ignored and not fields.any(field => member.is_named(field.name)) {
       if member.name.is_empty() { fail source.error("has a member with no name") }
       fail member.value.error("isn't a field in the document's version")
     }

@@ -4,12 +4,36 @@ import json
 
 const before_key = " (in the entry "
 
+// The JSON library cuts a name in a path to this many bytes.
+const longest_name = 100
+
+// One step on the way from the top of a document to a value.
+pub type Turn = item(Size) | member(Text)
+
+// Writes a path as the JSON library and `with_key` would, but with every turn, however many.
+pub fn path_of(route: [Turn]) -> Text {
+  var path = "", keys = List<Text>()
+  for turn in route {
+    match turn {
+      :item(index) => path.add("[{index}]")
+      :member(name) => {
+        shown = if name.size > longest_name { "{name.first_bytes(longest_name)}..." } else { name }
+        path.add(if path.is_empty() { shown } else { ".{shown}" })
+        if hidden(shown) != name { keys.push(whole_key(name)) }
+      }
+    }
+  }
+
+  path + keys.reversed().join("")
+}
+
 // The JSON library cuts a long name or path short, and control characters are hidden.
 pub fn with_key(take error: json.Error, key: Str) -> json.Error {
-  whole = escaped(key)
-  if not error.path.contains(whole) { error.path.add("{before_key}{whole})") }
+  if not error.path.contains(escaped(key)) { error.path.add(whole_key(key)) }
   error
 }
+
+fn whole_key(key: Str) -> Text { "{before_key}{escaped(key)})" }
 
 // Returns the path with U+FFFD for each control character. The JSON library only hides ASCII ones.
 pub fn hidden(path: Str) -> Text { with_controls_as(path, _ => "\u{FFFD}") }

@@ -1,6 +1,8 @@
 // What a document holds, with no rows or numbers in between, and why filling a schema gives that.
 import json
-import ./documents { KeyedMember, Row, entries_in, items_in, members_in, presence_of, text_of }
+import ./documents {
+  KeyedMember, Member, Row, entries_in, items_in, members_in, presence_of, text_of,
+}
 import ./meaning { filled, presence_in }
 import ./nodes { Entry, Field, Node }
 import ./numbering { field_number, is_numbered, node_count }
@@ -74,7 +76,7 @@ fn list_in(source: json.Node) -> List<json.Node>? {
   items_in(source) catch _ { none }
 }
 
-fn object_in(source: json.Node) -> List<json.Member>? {
+fn object_in(source: json.Node) -> List<Member>? {
   members_in(source) catch _ { none }
 }
 
@@ -83,7 +85,8 @@ fn map_in(source: json.Node) -> List<KeyedMember>? {
 }
 
 // Whether the document has each required value, and no member but the schema's fields. Only its top
-// level can have the one that's named by `version_field`.
+// level can have the one that's named by `version_field`. A name with half a surrogate pair is
+// neither.
 pub spec fn fits_schema(schema: Node, source: json.Node, version_field: Str?) -> Bool {
   decreases weight(schema)
 
@@ -92,7 +95,8 @@ pub spec fn fits_schema(schema: Node, source: json.Node, version_field: Str?) ->
     :object(_, fields) => {
       members = object_in(source) else return false
       are_all_known = every member in members {
-        member.name == version_field or any field in fields { field.name == member.name }
+        member.key_with_half is none
+          and (member.name == version_field or any field in fields { field.name == member.name })
       }
 
       are_all_known
