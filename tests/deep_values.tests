@@ -1,6 +1,7 @@
 // Steps never open a value, so it mustn't matter that the JSON library only reads 10,000 levels.
 import json { Tree }
 import migrations { Chain, History, Release, Shape }
+import ./examples { expect_error, expect_upgrade, history_of }
 
 fn wrapping() -> Chain {
   Chain.new(History {
@@ -93,4 +94,33 @@ test "maps and sections that are too deep to read are refused, and not taken for
   chain = Chain.new(History { fields: [("a", shape)], releases: [] })
   document = `{"version":1,"a":` + `{"a":`.repeat(10_001) + "1" + "}".repeat(10_002)
   expect chain.upgrade(document) fails :invalid(_)
+}
+
+fn in_lists(count: Size, value: Str) -> Text { "[".repeat(count) + value + "]".repeat(count) }
+
+fn unwrapping() -> History {
+  history_of([("a", :object([("b", :required)]))], [[:unwrap("a", "b")], []])
+}
+
+test "a deep string is spelled the same, upgraded once or at each release" {
+  count = each(9_998, 9_999, 10_000, 30_000)
+  expect_upgrade(
+    unwrapping(),
+    `{"version":1,"a":{"b":` + in_lists(count, `"\u0041"`) + "}}",
+    `{"version":3,"a":` + in_lists(count, `"A"`) + "}",
+  )
+}
+
+test "a deep repeat is refused by the first upgrade" {
+  count = each(9_998, 9_999, 10_000, 30_000)
+  document = `{"version":1,"a":{"b":` + in_lists(count, `{"k":1,"k":2}`) + "}}"
+  expect_error(Chain.new(unwrapping()), document, "a.b{"[0]".repeat(count)}.k", "is repeated")
+}
+
+test "the short form isn't misled by an escape in a deep default" {
+  var value = json.from_text("A")
+  for _ in 0..10_001 { value = :list([take value]) }
+  chain = Chain.new(History { fields: [("a", :default(value))], releases: [] })
+  expect chain.upgrade_to_short_form(`{"version":1,"a":` + in_lists(10_001, `"\u0041"`) + "}")
+    == `{"version":1}`
 }
