@@ -1,7 +1,9 @@
 // Steps never open a value, so it mustn't matter that the JSON library only reads 10,000 levels.
 import json { Tree }
 import migrations { Chain, History, Release, Shape }
+import random
 import ./examples { expect_error, expect_upgrade, history_of }
+import ./random_values { random_value }
 
 fn wrapping() -> Chain {
   Chain.new(History {
@@ -123,4 +125,33 @@ test "the short form isn't misled by an escape in a deep default" {
   chain = Chain.new(History { fields: [("a", :default(value))], releases: [] })
   expect chain.upgrade_to_short_form(`{"version":1,"a":` + in_lists(10_001, `"\u0041"`) + "}")
     == `{"version":1}`
+}
+
+test "depth makes no difference to any value, whether steps take it up or down" (seed: u32) {
+  var rng = random.new(seed)
+  value = random_value(edit rng, 3)
+
+  // The JSON library's limit is often somewhere inside the value, before or after a step.
+  var opening = "", closing = "", path = "a.b"
+  for _ in 0..[0, 9_994, 9_994, 9_994, 19_996][rng.below(5)] + rng.below(6) {
+    is_list = rng.below(2) == 0
+    opening.add(if is_list { "[0," } else { `{"k":` })
+    closing.add(if is_list { "]" } else { "}" })
+    path.add(if is_list { "[1]" } else { ".k" })
+  }
+
+  history = history_of(
+    [("a", :object([("b", :required)]))],
+    [[:unwrap("a", "b")], [], [:wrap("a", "c"), :wrap("a", "d")], [:unwrap("a", "d")]],
+  )
+
+  closed = closing.char_list().reversed().map(c => "{c}").join("")
+  document = `{"version":1,"a":{"b":` + opening + value.sent + closed + "}}"
+  if value.repeat is some(inner) {
+    expect_error(Chain.new(history), document, path + inner, "is repeated")
+  } else {
+    expected = `{"version":5,"a":{"c":` + opening + value.upgraded + closed + "}}"
+    expect_upgrade(history, document, expected)
+    expect Chain.new(history).upgrade_to_short_form(document) == expected
+  }
 }
