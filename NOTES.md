@@ -4,7 +4,7 @@
 None.
 
 ## Rules that must always hold
-1. The squashed plan gives me exactly the document that running every step in turn would, and so does upgrading at every release. That means byte for byte.
+1. The squashed plan gives me exactly the document that running every step in turn would, and so does upgrading at every release. That means byte for byte, however deep my values are. README.md gives the two limits that are the only exceptions.
 2. A step that names a field that's missing at its stage is refused when I build the chain.
 3. A document from a future version is never altered.
 4. I never lose a value unless a step drops it: no step overwrites a field, and no member is ignored.
@@ -40,5 +40,5 @@ None.
 - Renaming or moving a field onto itself is refused.
 - A plan may park a field under a spare name, such as `tmp`, as when two fields swap names.
 - If the planner finds nothing shorter, or the schema has about 1,000 levels or more (a section counts as one of its own), a plan is the declared steps with two kinds taken out. Renames and moves of a field fold, unless a step in between touches it or its parents, or needs both its places. A field that has an `add` of its own cancels if it's dropped, unless another field passed through it or it replaced its parent.
-- A value or a default can have any depth. Below 10,000 levels, its strings keep their escapes and a repeated name isn't noticed. A document is invalid if it has a declared object, list or map that deep.
-- A document of 1 GiB or more is invalid, even if an upgrade made it so, and `schema_at` panics on a default that large.
+- A value or a default can have any depth, which makes no difference to how its strings are spelled.
+- `schema_at` panics on a default of 1 GiB or more.

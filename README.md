@@ -96,6 +96,11 @@ The rest stays: a required or optional value even if it's `{}` or `[]`, everythi
 
 A saved file relies on its version's defaults. Once a version is released, change a default only with `:change_default`, and never where it was declared.
 
+### Limits
+Upgrading at every release gives exactly what upgrading once does, however deep a value is. There are only two exceptions. These documents are invalid, even if an earlier upgrade wrote them:
+- one of 1 GiB or more
+- one that has a declared object, list or map inside 10,000 others, counting the document itself
+
 ## What's proved
 These hold for every history and document, unless a call panics or never ends. What each step means is defined in core/declared.stet and core/meaning.stet.
 

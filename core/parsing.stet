@@ -1,17 +1,21 @@
-// Parses a document, and refuses it if an object repeats a name.
+// Parses a document so that depth makes no difference to a value, and refuses a repeated name.
 //
 // The JSON library reads every half of a surrogate pair as U+FFFD, so it sees repeats that aren't
-// there, and it doesn't say where one is. A text that it objects to is checked here instead.
+// there, and it doesn't say where one is. Below 10,000 levels it sees none, and leaves strings as
+// they were sent. So a text that it won't read in full is respelled and checked here, with loops.
 import json
 import ./nodes { any_depth }
 import ./places
 
+const in_full = json.Options { ..any_depth, keep_deeper_raw: false }
+const syntax_only = json.Options { ..any_depth, allow_duplicates: true }
+
 pub fn parse(document: Str) -> json.Doc fails json.Error {
-  json.parse_with(document, any_depth) catch _ {
-    options = json.Options { ..any_depth, allow_duplicates: true }
-    parsed = json.parse_with(document, options)  // What follows relies on the syntax.
-    refuse_repeats(respelled(document))
-    parsed
+  json.parse_with(document, in_full) catch _ {
+    _ = json.parse_with(document, syntax_only)  // What follows needs valid JSON.
+    text = respelled(document)
+    refuse_repeats(text)
+    json.parse_with(text, syntax_only)
   }
 }
 
