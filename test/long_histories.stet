@@ -4,10 +4,11 @@ import migrations { Chain, History, Release, Shape, Step }
 
 const object_count = 20
 
-// Each version has one step for each object.
-fn history(versions: Size, step: fn(Int, Int) -> Step) -> History {
+// Each object starts with `old_fields` fields, and each version has one step for each object.
+fn history(versions: Size, old_fields: Size, step: fn(Int, Int) -> Step) -> History {
+  object = Shape.object(List.filled_by(old_fields, at => ("old{at}", Shape.optional)))
   History {
-    fields: List.filled_by(object_count, n => ("o{n}", Shape.object([]))),
+    fields: List.filled_by(object_count, n => ("o{n}", object)),
     releases: List.filled_by(versions, at => Release {
       version: at + 2,
       steps: List.filled_by(object_count, n => step(n, at)),
@@ -23,7 +24,7 @@ fn seconds_to_build(history: History) -> F64 {
 }
 
 // Compares the history with itself plus a version that adds a field and drops it.
-fn compare(label: Str, history: History) {
+fn is_as_quick(label: Str, history: History) -> Bool {
   last = Release {
     version: history.releases.size + 2,
     steps: [:add("beta", :optional), :drop("beta")],
@@ -35,13 +36,25 @@ fn compare(label: Str, history: History) {
   for _ in 0..3 {
     (seconds, longer_seconds) = (seconds_to_build(history), seconds_to_build(longer))
     Console.print("{label}: {seconds.to_fixed(2)} s, against {longer_seconds.to_fixed(2)} s")
-    if seconds <= 1.5 * longer_seconds { return }
+    if seconds <= 1.5 * longer_seconds { return true }
   }
 
-  panic("the shorter history is slower to build")
+  false
 }
 
 fn main() {
   zero = Shape.default(json.from_int(0))
-  compare("adding", history(200, (n, at) => :add("o{n}.f{at}", zero)))
+  answers = [
+    is_as_quick("adding", history(200, 0, (n, at) => :add("o{n}.f{at}", zero))),
+    is_as_quick("renaming", history(100, 100, (n, at) => :rename("o{n}.old{at}", "f{at}"))),
+    is_as_quick("every kind of step", history(100, 100, (n, at) => match (n + at) % 6 {
+      0 | 1 => :add("o{n}.f{at}", zero)
+      2 => :drop("o{n}.old{at}")
+      3 => :rename("o{n}.old{at}", "f{at}")
+      4 => :move("o{n}.old{at}", "o{(n + 1) % object_count}.from{n}_{at}")
+      else => :wrap("o{n}.old{at}", "inner")
+    })),
+  ]
+
+  if answers.has(false) { panic("the shorter history is slower to build") }
 }
