@@ -144,4 +144,4 @@ test/importer.sh proves a program that imports the package, and slow/relying_imp
 
 test/forty_versions.stet runs 40 versions with 920 steps, which squash to 23. The chain builds in about 20 ms, and a 2.3 MB document is upgraded in 40 ms, against 400 ms step by step. The short form also takes one pass, and about as long. A document and its result are held in memory. That one takes about 20 times its size, and one that's all one-digit items takes about 110 times. `upgrade` takes no memory for a field that stays out, but `upgrade_step_by_step` holds every field of every item, so keep it for checks. test/large_map.stet upgrades a 4.7 MB map of 200,000 sections in about 170 ms.
 
-Two costs grow faster than the history. `Chain.new` runs the later steps once for each version, so with 1,000 fields and 20 steps a version, 40 versions take 0.2 s and 400 take 15 s. And fields are found by a linear search, so reading one full object takes 3 ms if it declares 1,000 fields, and 0.3 s if it declares 10,000.
+Two costs grow faster than the history. `Chain.new` runs the later steps once for each version, so with 1,000 fields and 20 steps a version, 40 versions take 0.2 s and 400 take 9 s. If each version only adds a field to each of 20 objects, 100 take 0.3 s, 200 take 1.1 s and 400 take 5.5 s. test/long_histories.stet checks that such a history, which can't be shortened, builds about as fast as one that can. And fields are found by a linear search, so those 400 versions take 42 s if all 8,000 fields go in one object. Reading one full object takes 3 ms if it declares 1,000 fields, and 0.3 s if it declares 10,000.

@@ -4,33 +4,57 @@
 // can make its whole plan too long. Then this is tried, and its answer gets the same check.
 import ./declarations { Step }
 import ./edits { Edit }
+import ./path_index { PathIndex }
 import ./paths { Segment }
 
 // A step, with its field's path before and after. They only differ for a rename or a move.
 data Entry { step: Step, from: List<Segment>, to: List<Segment> }
 
-// A step that has been taken out is none.
-type Entries = List<Entry?>
+// A step that has been taken out is none, and `by_path` goes on listing it. Without that index,
+// each step would have to look through all the others.
+type Draft { entries: List<Entry?>, by_path: PathIndex }
 
 pub fn propose(changes: [Edit]) -> List<Step> {
   claim never panics
   claim terminates
 
-  var entries = changes.map(change => some(entry_of(change)))
+  var entries = changes.map(entry_of)
 
   // Taking a step out can free an earlier one, so this goes on until a round takes none out.
   for _ in changes {
     count = entries.size
+    var draft = Draft.new(entries)
     for index in 0..count {
-      cancel(edit entries, index)
-      fold(edit entries, index)
+      draft.cancel(index)
+      draft.fold(index)
     }
 
-    entries.retain(entry => entry is not none)
+    entries = draft.remaining()
     if entries.size == count { break }
   }
 
-  entries.filter_map(entry => entry?.step)
+  entries.map(entry => entry.step)
+}
+
+fn Draft.new(take entries: List<Entry>) -> Draft {
+  var draft = Draft { entries: List.filled(entries.size, none), by_path: PathIndex.new() }
+  for index, entry in take entries { draft.put(index, entry) }
+  draft
+}
+
+fn Draft.put(edit self, index: Int, take entry: Entry) {
+  @by_path.add(entry.from, index)
+  if entry.to != entry.from { @by_path.add(entry.to, index) }
+  if edit @entries.get(index) is some(slot) { slot = entry }
+}
+
+fn Draft.remaining(take self) -> List<Entry> {
+  var entries = List<Entry>()
+  for slot in take @entries {
+    if take slot is some(entry) { entries.push(entry) }
+  }
+
+  entries
 }
 
 fn entry_of(change: Edit) -> Entry {
@@ -48,19 +72,20 @@ fn entry_of(change: Edit) -> Entry {
 }
 
 // If the step at `index` adds a field that's later dropped, takes out every step on that field.
-fn cancel(edit entries: Entries, index: Size) {
-  for at in life_of_field(entries, index) else [] {
-    if edit entries.get(at) is some(entry) { entry = none }
+fn Draft.cancel(edit self, index: Size) {
+  for at in @life_of_field(index) else [] {
+    if edit @entries.get(at) is some(entry) { entry = none }
   }
 }
 
 // Returns the positions of the steps on an added field, up to where it's dropped. Returns none if
 // it stays, or if anything else passes through it or makes way for it.
-fn life_of_field(entries: [Entry?], first: Size) -> List<Int>? {
-  some(some(Entry { step: :add(_, _), to, .. })) = entries.get(first) else return none
-  var path = copy to, life: List<Int> = [first]
-  for index in first + 1..entries.size {
-    entry = entries[index] else continue
+fn Draft.life_of_field(self, first: Size) -> List<Int>? {
+  some(some(Entry { step: :add(_, _), to, .. })) = @entries.get(first) else return none
+  var path = copy to, life: List<Int> = [first], index = Int(first)
+  for _ in @entries {
+    index = try @by_path.first_after(path, index)
+    some(some(entry)) = @entries.get(index) else continue
     if not entry.touches(path) { continue }
 
     if holds(path, entry.from) {
@@ -90,23 +115,24 @@ fn Entry.path_after(self, inner: [Segment]) -> List<Segment>? {
 }
 
 // If the step at `index` moves a field, and so did the last step to touch it, makes them one.
-fn fold(edit entries: Entries, index: Size) {
-  some(some(second)) = entries.get(index) else return
+fn Draft.fold(edit self, index: Size) {
+  some(some(second)) = @entries.get(index) else return
   if second.from == second.to { return }
-  earlier = last_to_touch(entries[..index], second.from) else return
-  first = entries[earlier] else return
+  earlier = @last_to_touch(second.from, 0, index) else return
+  first = @entries[earlier] else return
   if first.from == first.to or first.to != second.from { return }
 
   // The field can wait at either end, if no step in between needs that place.
-  between = entries[earlier + 1..index]
-  can_wait = last_to_touch(between, first.from) is none
-  if not can_wait and last_to_touch(between, second.to) is not none { return }
+  can_wait = @last_to_touch(first.from, earlier + 1, index) is none
+  if not can_wait and @last_to_touch(second.to, earlier + 1, index) is not none { return }
   if first.from != second.to and overlap(first.from, second.to) { return }
 
   folded = if first.from == second.to { none } else { some(move(first.from, second.to)) }
-  entries[earlier] = none
-  entries[index] = none
-  entries[if can_wait { index } else { earlier }] = folded
+  @entries[earlier] = none
+  @entries[index] = none
+  if folded is some(entry) {
+    @put(if can_wait { index } else { earlier }, entry)
+  }
 }
 
 fn move(from: [Segment], to: [Segment]) -> Entry {
@@ -120,8 +146,16 @@ fn move(from: [Segment], to: [Segment]) -> Entry {
   Entry { step, from, to }
 }
 
-fn last_to_touch(entries: [Entry?], path: [Segment]) -> Int? {
-  entries.find_last_where(each => each is some(entry) and entry.touches(path))
+// Looks among the steps from `start` up to `end`.
+fn Draft.last_to_touch(self, path: [Segment], start: Int, end: Int) -> Int? {
+  var index = end
+  for _ in @entries {
+    index = try @by_path.last_before(path, index)
+    if index < start { return none }
+    if @entries.get(index) is some(some(entry)) and entry.touches(path) { return index }
+  }
+
+  none
 }
 
 // Whether the step is on the field, on something that holds it or on something inside it.
