@@ -52,6 +52,8 @@ demo/main.stet is a longer example, which also handles documents that are refuse
 
 A document is a JSON object with its version in the member `"version"`, and the first version is 1. `History` has `version_field` and `first_version` to change those. A history can also be kept as JSON, and read with `json.decode_strict<History>`. A step is then written as `{"rename": ["title", "name"]}`.
 
+An `:invalid` problem has the `path` of the member at fault and a `reason`, such as `rows[1].id` and "is repeated". Neither its path nor its message has a control character, so they can be printed.
+
 **Never overwrite a file that was refused, whatever the problem.** Even an `:invalid` one may be a later release's work, as when its version is `3.0`, or be one typo away from opening.
 
 ### Shapes
@@ -104,7 +106,7 @@ Upgrading at every release gives exactly what upgrading once does, however deep 
 ## What's proved
 These hold for every history and document, unless a call panics or never ends. What each step means is defined in core/declared.stet and core/meaning.stet.
 
-The rules about documents start once `version_of` has accepted the text. It refuses one that isn't JSON, repeats a name or has no whole-number version, even if it's from the future, and `upgrade` then fails with the same problem. Which texts it accepts is only tested.
+The rules about documents start once `version_of` has accepted the text. It refuses one that isn't JSON, repeats a name or has no whole-number version, even if it's from the future, and `upgrade` then fails with the same problem. The version that it returns is proved to be written as a JSON number. Otherwise, which texts it accepts is only tested.
 - **Building a chain.** `Chain.new` accepts a history just when its first schema is valid, its versions rise and each step fits the schema that the earlier ones left. So it refuses a step that would:
   - name a missing field, or overwrite one
   - unwrap a section, or an object that has other fields
@@ -121,8 +123,8 @@ The rules about documents start once `version_of` has accepted the text. It refu
 The planner itself isn't proved right, so each plan is checked as the chain is built. If the planner gives up, or its plan fails the check or isn't shorter, a simpler pass folds renames and cancels fields among the declared steps. If that fails the check too, the declared steps are kept. It's proved that a plan which passes the check is right for every document, that both passes end, and that neither they nor the check panic unless the stack runs out.
 
 The proofs stop at text, so these are only tested:
-- parsing a path, and parsing JSON
-- taking values, members, keys and items from that JSON, and seeing whether a section is absent or null
+- parsing a path, and parsing JSON, which includes finding a repeated name and spelling strings alike at any depth
+- taking values, members, keys and items from that JSON, and seeing whether a section is absent or null, or a name has half a surrogate pair
 - spelling a value and a default alike, so that the short form isn't misled by whitespace or escapes
 - writing the version
 
@@ -138,10 +140,14 @@ Random histories and documents are compared with a plain model (tests/model.test
 - that a short form loads as the full document does, and that saving it at every release ends the same as upgrading once
 - that the other calls don't panic
 
+Random texts, with half surrogate pairs and every way of spelling a character, test that a document is refused for a repeat just when it has one, and with its path. They also test that a value of 10,000 or 20,000 levels is upgraded like any other, once or at every release. Every control character is tried in each kind of place that a problem can name.
+
 Examples test the reason that a `Refusal` gives, that renames fold, that steps cancel and that defaults are carried. A plan is short, but not always the shortest possible. Others test a `Problem`'s message, odd keys, values and defaults of over 10,000 levels, and the memory that `upgrade` and the short form take.
 
 test/importer.sh proves a program that imports the package, and slow/relying_importer.sh one whose own claim relies on `upgrade`'s.
 
 test/forty_versions.stet runs 40 versions with 920 steps, which squash to 23. The chain builds in about 20 ms, and a 2.3 MB document is upgraded in 40 ms, against 400 ms step by step. The short form also takes one pass, and about as long. A document and its result are held in memory. That one takes about 20 times its size, and one that's all one-digit items takes about 110 times. `upgrade` takes no memory for a field that stays out, but `upgrade_step_by_step` holds every field of every item, so keep it for checks. test/large_map.stet upgrades a 4.7 MB map of 200,000 sections in about 170 ms.
+
+A document takes several more passes if it has over 10,000 levels, a repeat, or two names that differ only in half a surrogate pair. test/deep_value.stet upgrades values of a million levels, in under a second each. A document of nearly 1 GiB that's all nested lists takes 30 s and 10 GB.
 
 Two costs grow faster than the history. `Chain.new` runs the later steps once for each version, so with 1,000 fields and 20 steps a version, 40 versions take 0.2 s and 400 take 9 s. If each version only adds a field to each of 20 objects, 100 take 0.3 s, 200 take 1.1 s and 400 take 5.5 s. test/long_histories.stet checks that such a history, which can't be shortened, builds about as fast as one that can. And fields are found by a linear search, so those 400 versions take 42 s if all 8,000 fields go in one object. Reading one full object takes 3 ms if it declares 1,000 fields, and 0.3 s if it declares 10,000.
