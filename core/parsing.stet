@@ -22,6 +22,8 @@ pub fn parse(document: Str) -> json.Doc fails json.Error {
 // Returns valid JSON with each string as the library writes it, so that equal ones have equal
 // bytes.
 fn respelled(text: Str) -> Text {
+  claim terminates
+
   var out = "", done = 0
   while text[done..].find('"') is some(gap) {
     start = done + gap
@@ -36,6 +38,8 @@ fn respelled(text: Str) -> Text {
 
 // Returns the offset just after the string that opens at `start`.
 pub fn string_end(text: Str, start: Size) -> Size {
+  claim start < result <= text.size
+
   var at = start + 1
   while text[at] != '"' {
     at += if text[at] == '\\' { 2 } else { 1 }
@@ -52,6 +56,8 @@ const whitespace = ascii_set(" \t\r\n")
 
 // Fails at the first name that its object has had already. The text has to be respelled.
 fn refuse_repeats(text: Str) fails json.Error {
+  claim terminates
+
   var levels = List<Level>(), names = Set<(Size, Str)>(), next = 0
   while next < text.size {
     at = next
