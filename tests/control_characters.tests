@@ -1,7 +1,7 @@
 // A problem may be printed to a terminal, so a document mustn't put a control character in it.
 import json
 import migrations { Chain, History, Problem }
-import ./examples { error_in, expect_invalid, history_of }
+import ./helpers { error_in, expect_invalid, history_of }
 
 fn with_map() -> Chain {
   Chain.new(history_of([("m", :map(:object([("x", :required)])))], []))

@@ -2,8 +2,8 @@
 import json { Tree }
 import migrations { Chain, History, Release, Shape }
 import random
-import ./examples { expect_error, expect_upgrade, history_of }
-import ./random_values { random_value }
+import ./helpers { expect_error, expect_upgrade, history_of }
+import ./random_texts { random_value }
 
 fn wrapping() -> Chain {
   Chain.new(History {

@@ -3,7 +3,7 @@ import migrations { Chain, History, Release, Shape, Step }
 import tasks
 
 // Fails if the upgrade takes more than 100 bytes for each one that it reads or should write.
-fn expect_upgrade(chain: Chain, document: Str, expected: Str) {
+fn expect_modest_memory(chain: Chain, document: Str, expected: Str) {
   limits = tasks.Limits { memory: 100 * (document.size + expected.size) }
   expect tasks.isolated(limits: limits, () => chain.upgrade(document)) == expected
 }
@@ -19,7 +19,7 @@ fn with_rows(version: Int, row: Str) -> Text {
 test "rows that leave out their optional fields take no memory for them" {
   row = Shape.object(fields_of(200, :optional))
   chain = Chain.new(History { fields: [("rows", :list(row))], releases: [] })
-  expect_upgrade(chain, with_rows(1, `{}`), with_rows(1, `{}`))
+  expect_modest_memory(chain, with_rows(1, `{}`), with_rows(1, `{}`))
 }
 
 // The tests below try each way that a field can be in neither the document nor the result.
@@ -39,7 +39,7 @@ test "a field that's left out and then dropped takes no memory" {
     releases: [Release { version: 2, steps }],
   })
 
-  expect_upgrade(chain, with_rows(1, `{}`), with_rows(2, `{}`))
+  expect_modest_memory(chain, with_rows(1, `{}`), with_rows(2, `{}`))
 }
 
 test "a field that stays out takes no memory, wherever it comes from and goes" {
@@ -60,7 +60,7 @@ test "a field that stays out takes no memory, wherever it comes from and goes" {
     releases: [Release { version: 2, steps: [step] }],
   })
 
-  expect_upgrade(chain, with_rows(1, `{"a":[{}]}`), with_rows(2, row))
+  expect_modest_memory(chain, with_rows(1, `{"a":[{}]}`), with_rows(2, row))
 }
 
 test "entries and sections take no memory for the fields that they leave out" {
@@ -68,7 +68,7 @@ test "entries and sections take no memory for the fields that they leave out" {
   (shape, row): (Shape, Str) =
     each((:map(wide), `{"key":{}}`), (:maybe(wide), "null"), (:maybe(wide), `{"f0":0}`))
   chain = Chain.new(History { fields: [("rows", :list(shape))], releases: [] })
-  expect_upgrade(chain, with_rows(1, row), with_rows(1, row))
+  expect_modest_memory(chain, with_rows(1, row), with_rows(1, row))
 }
 
 test "the short form takes no memory for the defaults that it leaves out" {

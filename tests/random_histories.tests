@@ -126,7 +126,7 @@ pub fn random_step(edit rng: Rng, names: [Text], schema: Tree) -> Step {
     5 | 6 | 7 => :move(path, place)
     8 => :wrap(path, name)
     9 | 10 => if parent.is_empty() { :unwrap(path, name) } else { :unwrap(parent, own_name) }
-    else => :change_default(path, random_value(edit rng))
+    else => :change_default(path, random_tree(edit rng))
   }
 }
 
@@ -141,7 +141,7 @@ fn random_names(edit rng: Rng) -> List<Text> {
 }
 
 // Most values are different from all others, so that one in the wrong place shows.
-fn random_value(edit rng: Rng) -> Tree {
+fn random_tree(edit rng: Rng) -> Tree {
   number = json.from_int(rng.below(1_000_000))
   odd = Tree.read_json(one_of(edit rng, odd_values)) else panic("each value is JSON")
   match rng.below(4) {
@@ -191,7 +191,7 @@ fn random_shape(edit rng: Rng, names: [Text], depth: Int) -> Shape {
   shape: Shape = match rng.below(if depth == 0 { 4 } else { 9 }) {
     0 => :required
     1 => :optional
-    2 | 3 => :default(random_value(edit rng))
+    2 | 3 => :default(random_tree(edit rng))
     4 | 5 => :object(random_fields(edit rng, names, depth - 1))
     6 | 7 => :list(random_item(edit rng, names, depth - 1))
     else => :map(random_item(edit rng, names, depth - 1))
@@ -202,10 +202,10 @@ fn random_shape(edit rng: Rng, names: [Text], depth: Int) -> Shape {
 
 // Sections in sections, with defaults to change and move out. Random shapes seldom have those.
 fn nested_sections(edit rng: Rng, names: [Text], depth: Int) -> Shape {
-  if depth == 0 { return :default(random_value(edit rng)) }
+  if depth == 0 { return :default(random_tree(edit rng)) }
   :maybe(:object([
     (names[0], nested_sections(edit rng, names, depth - 1)),
-    (names[1], :default(random_value(edit rng))),
+    (names[1], :default(random_tree(edit rng))),
     (names[2], random_shape(edit rng, names, 1)),
   ]))
 }
@@ -250,7 +250,7 @@ pub fn random_document(edit rng: Rng, schema: Tree, favorites: [Tree] = []) -> T
 
   :object(fields) = schema else {
     is_favorite = favorites.size > 0 and rng.below(2) == 0
-    return if is_favorite { favorites[rng.below(favorites.size)] } else { random_value(edit rng) }
+    return if is_favorite { favorites[rng.below(favorites.size)] } else { random_tree(edit rng) }
   }
 
   var members = List<(Str, Tree)>()
@@ -278,7 +278,7 @@ pub fn defaults_in(schema: Tree) -> List<Tree> {
 // Makes one change somewhere in an object or a list, which may or may not leave the document valid.
 pub fn damage(edit rng: Rng, names: [Text], edit tree: Tree) {
   if edit tree is :list(items) {
-    if items.is_empty() or rng.below(4) == 0 { return items.push(random_value(edit rng)) }
+    if items.is_empty() or rng.below(4) == 0 { return items.push(random_tree(edit rng)) }
     at = rng.below(items.size)
     return damage(edit rng, names, edit items[at])
   }
@@ -287,10 +287,10 @@ pub fn damage(edit rng: Rng, names: [Text], edit tree: Tree) {
 
   // This removes a member, replaces it, adds one, or goes further in.
   name = one_of(edit rng, names)
-  var member = tree.remove(name) else random_value(edit rng)
+  var member = tree.remove(name) else random_tree(edit rng)
   match rng.below(6) {
     0 => return
-    1 => member = random_value(edit rng)
+    1 => member = random_tree(edit rng)
     2 => member = :null
     else => damage(edit rng, names, edit member)
   }

@@ -2,8 +2,8 @@
 import json
 import migrations { Chain, History }
 import random
-import ./examples { error_in, expect_error, expect_invalid, history_of }
-import ./random_values { any_spelling, random_object, random_units, shown, spelling }
+import ./helpers { error_in, expect_error, expect_invalid, history_of }
+import ./random_texts { any_spelling, random_object, random_units, shown, spelling }
 
 fn notebook() -> Chain {
   Chain.new(

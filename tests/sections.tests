@@ -1,6 +1,6 @@
 import json
 import migrations { Chain, History, Reason, Refusal, Shape, Step }
-import ./examples { default, expect_invalid, expect_refusal, expect_upgrade, history_of, plan_of }
+import ./helpers { default, expect_invalid, expect_refusal, expect_upgrade, history_of, plan_of }
 
 fn section(fields: [(Text, Shape)]) -> Shape { :maybe(:object(fields)) }
 

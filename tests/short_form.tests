@@ -1,6 +1,6 @@
 import json { Tree }
 import migrations { Chain, History, Shape, Step }
-import ./examples { default, history_of }
+import ./helpers { default, history_of }
 
 // The short form has to load as the document does, and stay the same when it's saved again.
 fn expect_short(history: History, document: Str, expected: Str) {

@@ -1,7 +1,7 @@
 // A document's version has to be a JSON number.
 import json { Sample }
 import migrations { Chain, History }
-import ./examples { error_in, expect_error }
+import ./helpers { error_in, expect_error }
 
 fn starting_at(first_version: Int) -> Chain {
   Chain.new(History { fields: [], releases: [], first_version })

@@ -1,4 +1,4 @@
-// Helpers for tests that spell out a history.
+// Helpers for the tests that use the package as its callers do.
 import json
 import migrations { Chain, History, Reason, Refusal, Release, Shape, Step }
 
