@@ -1,32 +1,33 @@
 // A problem may be printed to a terminal, so a document mustn't put a control character in it.
 import json
 import migrations { Chain, History, Problem }
-import ./helpers { error_in, expect_invalid, history_of }
+import ./helpers { chain_of, error_in, expect_invalid, history_of }
 
-fn with_map() -> Chain {
-  Chain.new(history_of([("m", :map(:object([("x", :required)])))], []))
-}
+fn with_map() -> Chain { chain_of([("m", :map(:object([("x", :required)])))]) }
 
 test "a path hides a key's control character, and then gives the key with an escape" {
   key = each(`\u009b2J`, `\u007f2J`, `\u00852J`, `\u001b2J`)
-  error = error_in(with_map(), `{"version":1,"m":{"` + key + `":{}}}`)
-  expect error.path == "m.\u{FFFD}2J.x (in the entry {key})"
-  expect "{Problem.invalid(error)}" == "the document is invalid: \"{error.path}\" is needed"
+  document = `{"version":1,"m":{"` + key + `":{}}}`
+  path = "m.\u{FFFD}2J.x (in the entry {key})"
+  expect_invalid(with_map(), document, path, "is needed", quoted: "\"{path}\"")
 }
 
 test "a path hides an undeclared member's control character" {
-  fault = "\"\u{FFFD}2J\" isn't a field in the document's version"
-  expect_invalid([], `{"version":1,"\u009b2J":1}`, fault)
+  reason = "isn't a field in the document's version"
+  expect_invalid(chain_of([]), `{"version":1,"\u009b2J":1}`, "\u{FFFD}2J", reason)
 }
 
 test "a key's backslash isn't taken for an escape" {
-  (key, path) = each(
-    (`\\u009b`, `m.\\u009b.x`),
-    (`C:\\temp\n`, `m.C:\\temp` + "\u{FFFD}" + `.x (in the entry C:\\temp\n)`),
+  (key, path, quoted) = each(
+    (`\\u009b`, `m.\u009b.x`, `"m.\\u009b.x"`),
+    (
+      `C:\\temp\n`,
+      `m.C:\temp` + "\u{FFFD}" + `.x (in the entry C:\temp\u000a)`,
+      `"m.C:\\temp` + "\u{FFFD}" + `.x (in the entry C:\\temp\n)"`,
+    ),
   )
 
-  document = `{"version":1,"m":{"` + key + `":{}}}`
-  expect_invalid([("m", :map(:object([("x", :required)])))], document, "\"{path}\" is needed")
+  expect_invalid(with_map(), `{"version":1,"m":{"` + key + `":{}}}`, path, "is needed", quoted)
 }
 
 test "an upgraded document keeps a control character" {

@@ -2,7 +2,7 @@
 import json { Tree }
 import migrations { Chain, History, Release, Shape }
 import random
-import ./helpers { expect_error, expect_upgrade, history_of }
+import ./helpers { expect_invalid, expect_upgrade, history_of }
 import ./random_texts { random_value }
 
 fn wrapping() -> Chain {
@@ -116,7 +116,7 @@ test "a deep string is spelled the same, upgraded once or at each release" {
 test "a deep repeat is refused by the first upgrade" {
   count = each(9_998, 9_999, 10_000, 30_000)
   document = `{"version":1,"a":{"b":` + in_lists(count, `{"k":1,"k":2}`) + "}}"
-  expect_error(Chain.new(unwrapping()), document, "a.b{"[0]".repeat(count)}.k", "is repeated")
+  expect_invalid(Chain.new(unwrapping()), document, "a.b{"[0]".repeat(count)}.k", "is repeated")
 }
 
 test "the short form isn't misled by an escape in a deep default" {
@@ -148,7 +148,7 @@ test "depth makes no difference to any value, whether steps take it up or down" 
   closed = closing.char_list().reversed().map(c => "{c}").join("")
   document = `{"version":1,"a":{"b":` + opening + value.sent + closed + "}}"
   if value.repeat is some(inner) {
-    expect_error(Chain.new(history), document, path + inner, "is repeated")
+    expect_invalid(Chain.new(history), document, path + inner, "is repeated")
   } else {
     expected = `{"version":5,"a":{"c":` + opening + value.upgraded + closed + "}}"
     expect_upgrade(history, document, expected)

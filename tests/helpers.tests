@@ -1,6 +1,6 @@
 // Helpers for the tests that use the package as its callers do.
 import json
-import migrations { Chain, History, Reason, Refusal, Release, Shape, Step }
+import migrations { Chain, History, Problem, Reason, Refusal, Release, Shape, Step }
 
 pub fn default(number: Int) -> Shape { :default(json.from_int(number)) }
 
@@ -10,6 +10,10 @@ pub fn history_of(fields: [(Text, Shape)], releases: [List<Step>]) -> History {
     fields,
     releases: List.filled_by(releases.size, at => Release { version: at + 2, steps: releases[at] }),
   }
+}
+
+pub fn chain_of(fields: [(Text, Shape)], releases: [List<Step>] = []) -> Chain {
+  Chain.new(history_of(fields, releases))
 }
 
 pub fn plan_of(history: History) -> List<Step> {
@@ -36,12 +40,7 @@ pub fn expect_upgrade(history: History, document: Str, expected: Str) {
 // The steps are version 2, and the last of them has to be the one that's refused.
 pub fn expect_refusal(fields: [(Text, Shape)], steps: List<Step>, reason: Reason) {
   refusal = Refusal { version: 2, step_index: steps.size - 1, reason }
-  expect Chain.new(history_of(fields, [steps])) fails refusal
-}
-
-pub fn expect_invalid(fields: [(Text, Shape)], document: Str, fault: Str) {
-  message = Chain.new(history_of(fields, [])).upgrade(document) catch problem { "{problem}" }
-  expect message == "the document is invalid: {fault}"
+  expect chain_of(fields, [steps]) fails refusal
 }
 
 // Returns why a document is invalid, having checked that every way of upgrading it says the same.
@@ -56,7 +55,17 @@ pub fn error_in(chain: Chain, document: Str) -> json.Error {
   panic("the document was accepted")
 }
 
-pub fn expect_error(chain: Chain, document: Str, path: Str, reason: Str) {
+// Checks the problem's path, reason and message. The message should have the path as JSON would
+// quote it, or nothing for an empty one, unless `quoted` gives another spelling.
+pub fn expect_invalid(chain: Chain, document: Str, path: Str, reason: Str, quoted: Str? = none) {
   error = error_in(chain, document)
   expect error.path == path and "{error.reason}" == reason
+
+  fault = if path.is_empty() and quoted is none {
+    "{reason}"
+  } else {
+    "{quoted else json.quote(path)} {reason}"
+  }
+
+  expect "{Problem.invalid(error)}" == "the document is invalid: {fault}"
 }

@@ -1,6 +1,8 @@
 import json
 import migrations { Chain, History, Reason, Refusal, Shape, Step }
-import ./helpers { default, expect_invalid, expect_refusal, expect_upgrade, history_of, plan_of }
+import ./helpers {
+  chain_of, default, expect_invalid, expect_refusal, expect_upgrade, history_of, plan_of,
+}
 
 fn layers() -> List<(Text, Shape)> {
   [("layers", :map(:object([("file", :required), ("alpha", default(1))])))]
@@ -41,16 +43,16 @@ test "any string is a key, even one with half a surrogate pair" {
 }
 
 test "the problem for a bad entry gives its key" {
-  (entries, fault) = each(
-    (`{"sky":{}}`, `"layers.sky.file" is needed`),
-    (`{"sea":{"file":0},"sky":null}`, `"layers.sky" can't be null`),
-    (`{"":7}`, `"layers." must be an object`),
-    (`{"sky":{"version":1}}`, `"layers.sky.version" isn't a field in the document's version`),
-    ("null", `"layers" can't be null`),
-    ("[]", `"layers" must be an object`),
+  (entries, path, reason) = each(
+    (`{"sky":{}}`, "layers.sky.file", "is needed"),
+    (`{"sea":{"file":0},"sky":null}`, "layers.sky", "can't be null"),
+    (`{"":7}`, "layers.", "must be an object"),
+    (`{"sky":{"version":1}}`, "layers.sky.version", "isn't a field in the document's version"),
+    ("null", "layers", "can't be null"),
+    ("[]", "layers", "must be an object"),
   )
 
-  expect_invalid(layers(), `{"version":1,"layers":` + entries + "}", fault)
+  expect_invalid(chain_of(layers()), `{"version":1,"layers":` + entries + "}", path, reason)
 }
 
 test "a key is given in full, even if it's long or has a control character" {
@@ -91,7 +93,7 @@ test "a step that doesn't fit a map is refused" {
   expect_refusal(layers() + others, [step], reason)
 }
 
-expect Chain.new(history_of([("a", :map(:optional))], [])) fails Refusal {
+expect chain_of([("a", :map(:optional))]) fails Refusal {
   version: 1,
   step_index: none,
   reason: :optional_entry,

@@ -2,16 +2,15 @@
 import json
 import migrations { Chain, History }
 import random
-import ./helpers { error_in, expect_error, expect_invalid, history_of }
+import ./helpers { chain_of, error_in, expect_invalid }
 import ./random_texts { any_spelling, random_object, random_units, shown, spelling }
 
 fn notebook() -> Chain {
-  Chain.new(
-    history_of(
-      [("m", :map(:required)), ("note", :optional), ("rows", :list(:object([("id", :optional)])))],
-      [],
-    )
-  )
+  chain_of([
+    ("m", :map(:required)),
+    ("note", :optional),
+    ("rows", :list(:object([("id", :optional)]))),
+  ])
 }
 
 test "names that differ in half a surrogate pair aren't a repeat" {
@@ -36,7 +35,7 @@ test "a repeat is refused, with the path of the first second use" {
     (`[{"k":1,"k":2}]`, "[0].k"),
   )
 
-  expect_error(notebook(), document, path, "is repeated")
+  expect_invalid(notebook(), document, path, "is repeated")
   expect notebook().version_of(document) fails :invalid(error_in(notebook(), document))
 }
 
@@ -48,29 +47,29 @@ test "a repeat's message names it, even if it's empty, long or has a control cha
     (`\u009b2J`, "\u{FFFD}2J (in the entry \\u009b2J)"),
   )
 
-  expect_invalid([], "\{\"{name}\":1,\"{name}\":2}", "\"{path}\" is repeated")
+  document = "\{\"{name}\":1,\"{name}\":2}"
+  expect_invalid(chain_of([]), document, path, "is repeated", quoted: "\"{path}\"")
 }
 
 test "a text that isn't JSON is refused for that, even after a repeat" {
-  fault = "must be JSON, but ends too soon"
-  expect_invalid([], `{"\u0061":1,"a":2,"b`, fault)
+  expect_invalid(chain_of([]), `{"\u0061":1,"a":2,"b`, "", "must be JSON, but ends too soon")
 }
 
 test "half a surrogate pair isn't a field" {
-  chain = Chain.new(history_of([("\u{FFFD}", :optional)], []))
+  chain = chain_of([("\u{FFFD}", :optional)])
   expect chain.upgrade(`{"version":1,"\ufffd":1}`) == "\{\"version\":1,\"\u{FFFD}\":1}"
 
   document = each(`{"version":1,"\ud800":1}`, `{"version":1,"\ud800":1,"\ufffd":2}`)
-  expect_error(chain, document, "\u{FFFD}", "isn't a field in the document's version")
+  expect_invalid(chain, document, "\u{FFFD}", "isn't a field in the document's version")
 }
 
 test "half a surrogate pair isn't the version" {
   chain = Chain.new(History { fields: [], releases: [], version_field: "\u{FFFD}" })
-  expect_error(chain, `{"\ud800":1}`, "\u{FFFD}", "is needed")
+  expect_invalid(chain, `{"\ud800":1}`, "\u{FFFD}", "is needed")
   expect chain.upgrade(`{"\ud800":1,"\ufffd":2,"\udc00":1}`) fails :from_the_future(2)
 
   document = each(`{"\ud800":2,"\ufffd":1}`, `{"\ufffd":1,"\ud800":2}`)
-  expect_error(chain, document, "\u{FFFD}", "isn't a field in the document's version")
+  expect_invalid(chain, document, "\u{FFFD}", "isn't a field in the document's version")
 }
 
 test "a document is refused just when a name is repeated, and otherwise keeps every name" (
@@ -83,8 +82,8 @@ test "a document is refused just when a name is repeated, and otherwise keeps ev
     document = "\{\"version\":1,\"{field}\":{value.sent}}"
     future = "\{\"{field}\":{value.sent},\"version\":2}"
     if value.repeat is some(path) {
-      expect_error(chain, document, "{field}{path}", "is repeated")
-      expect_error(chain, future, "{field}{path}", "is repeated")
+      expect_invalid(chain, document, "{field}{path}", "is repeated")
+      expect_invalid(chain, future, "{field}{path}", "is repeated")
     } else {
       expect chain.upgrade(document).contains("\"{field}\":{value.upgraded},")
       expect chain.upgrade_step_by_step(document) == chain.upgrade(document)
@@ -100,19 +99,19 @@ test "a member is a field or the version just when it has that very name" (seed:
 
   // This is the nearest that an author can declare.
   declared = shown(name)
-  with_field = Chain.new(history_of([("inner", :object([(declared, :optional)]))], []))
+  with_field = chain_of([("inner", :object([(declared, :optional)]))])
   with_version = Chain.new(History { fields: [], releases: [], version_field: declared })
   document = `{"version":1,"inner":{` + member + ":1}}"
   if spelling(name) == json.quote(declared) {
     expect with_field.upgrade(document) == `{"version":1,"inner":{` + spelling(name) + ":1}}"
     expect with_version.version_of("\{{member}:1}") == 1
   } else {
-    expect_error(
+    expect_invalid(
       with_field,
       document,
       "inner.{declared}",
       "isn't a field in the document's version",
     )
-    expect_error(with_version, "\{{member}:1}", declared, "is needed")
+    expect_invalid(with_version, "\{{member}:1}", declared, "is needed")
   }
 }

@@ -1,6 +1,8 @@
 import json
 import migrations { Chain, History, Reason, Refusal, Shape, Step }
-import ./helpers { default, expect_invalid, expect_refusal, expect_upgrade, history_of, plan_of }
+import ./helpers {
+  chain_of, default, expect_invalid, expect_refusal, expect_upgrade, history_of, plan_of,
+}
 
 fn section(fields: [(Text, Shape)]) -> Shape { :maybe(:object(fields)) }
 
@@ -23,8 +25,8 @@ test "a step inside a section changes only one that's present" {
 }
 
 test "a section that's present has to fit its inner shape" {
-  expect_invalid(proxy(), `{"version":1,"proxy":{}}`, `"proxy.host" is needed`)
-  expect_invalid(proxy(), `{"version":1,"proxy":false}`, `"proxy" must be an object`)
+  expect_invalid(chain_of(proxy()), `{"version":1,"proxy":{}}`, "proxy.host", "is needed")
+  expect_invalid(chain_of(proxy()), `{"version":1,"proxy":false}`, "proxy", "must be an object")
 }
 
 test "an empty section is neither absent nor null" {
@@ -184,7 +186,7 @@ test "a step that doesn't fit a section is refused" {
 
 test "a section is an object, a list or a map" {
   shape = Shape.maybe(each(:required, :optional, default(1), :maybe(:list(:required))))
-  expect Chain.new(history_of([("a", shape)], [])) fails Refusal {
+  expect chain_of([("a", shape)]) fails Refusal {
     version: 1,
     step_index: none,
     reason: :bad_section,
@@ -194,7 +196,7 @@ test "a section is an object, a list or a map" {
 }
 
 test "a section is shown in a schema, and can be declared in JSON" {
-  schema = Chain.new(history_of(proxy(), [])).schema_at(1) else panic("the version was declared")
+  schema = chain_of(proxy()).schema_at(1) else panic("the version was declared")
   expect "{schema}" == `{proxy: maybe {host: required, port: default 8080}}`
   expect json.decode_strict<Shape>(`{"maybe":{"list":"required"}}`) == :maybe(:list(:required))
 }

@@ -1,7 +1,7 @@
 // A document's version has to be a JSON number.
 import json { Sample }
 import migrations { Chain, History }
-import ./helpers { error_in, expect_error }
+import ./helpers { error_in, expect_invalid }
 
 fn starting_at(first_version: Int) -> Chain {
   Chain.new(History { fields: [], releases: [], first_version })
@@ -10,7 +10,7 @@ fn starting_at(first_version: Int) -> Chain {
 fn with_version(value: Str) -> Text { `{"version":` + value + "}" }
 
 fn expect_bad_version(chain: Chain, document: Str, reason: Str) {
-  expect_error(chain, document, "version", reason)
+  expect_invalid(chain, document, "version", reason)
   expect chain.version_of(document) fails :invalid(error_in(chain, document))
 }
 
