@@ -1,23 +1,17 @@
 import random
 import ./declarations { Shape }
-import ./nodes { Node }
+import ../tests/outcomes { outcome_after }
 import ../tests/random_histories { example }
 
-// Returns the proposal, having checked that it has the same outcome as the steps.
-fn checked_proposal(fields: [(Text, Shape)], steps: [Step]) -> List<Step> {
+// The folding pass only takes steps out, so even the objects' origins have to come out the same.
+fn checked_folding(fields: [(Text, Shape)], steps: [Step]) -> List<Step> {
   proposal = propose(steps.map(step => edits.compile(step)))
-  expect outcome_of(fields, proposal) == outcome_of(fields, steps)
+  expect outcome_after(fields, proposal) == outcome_after(fields, steps)
   proposal
 }
 
-fn outcome_of(fields: [(Text, Shape)], steps: [Step]) -> Node {
-  var node = nodes.from_shape(:object(fields)).numbered()
-  edits.apply_all(edit node, steps.map(step => edits.compile(step)))
-  node
-}
-
 fn folded(steps: [Step]) -> List<Step> {
-  checked_proposal([("a", :required), ("box", :object([("x", :required)]))], steps)
+  checked_folding([("a", :required), ("box", :object([("x", :required)]))], steps)
 }
 
 expect folded([:move("a", "box.a"), :move("box.a", "b")]) == [:rename("a", "b")]
@@ -44,5 +38,5 @@ test "steps stay if another field needs them" {
 test "every proposal has the outcome of the steps that it replaces" (seed: u32) {
   var rng = random.new(seed)
   sample = example(edit rng, rng.below(30))
-  _ = checked_proposal(sample.history.fields, sample.steps_since(0))
+  _ = checked_folding(sample.history.fields, sample.steps_since(0))
 }

@@ -1,24 +1,17 @@
 import json
 import random
-import ./edits
+import ../tests/outcomes { numbered_schema, outcome_after }
 import ../tests/random_histories { example }
 
-// Returns the proposal, having checked that it has the same outcome as the steps.
-fn checked_proposal(fields: [(Text, Shape)], steps: [Step], version_field: Str) -> List<Step> {
-  schema = nodes.from_shape(:object(fields)).numbered()
-  outcome = outcome_of(schema, steps)
-  proposal = propose(schema, outcome, version_field, 1000) else panic("the planner gave up")
-  expect outcome_of(schema, proposal).without_object_origins() == outcome.without_object_origins()
+// The planner may keep an object that the steps replaced, so objects' origins aren't compared.
+fn checked_plan(fields: [(Text, Shape)], steps: [Step], version_field: Str) -> List<Step> {
+  (schema, outcome) = (numbered_schema(fields), outcome_after(fields, steps))
+  plan = propose(schema, outcome, version_field, 1000) else panic("the planner gave up")
+  expect outcome_after(fields, plan).without_object_origins() == outcome.without_object_origins()
 
   // A chain would hide it if the planner gave up too soon.
-  expect propose(schema, outcome, version_field, proposal.size) == proposal
-  proposal
-}
-
-fn outcome_of(schema: Node, steps: [Step]) -> Node {
-  var node = schema
-  edits.apply_all(edit node, steps.map(step => edits.compile(step)))
-  node
+  expect propose(schema, outcome, version_field, plan.size) == plan
+  plan
 }
 
 fn squashed(steps: [Step]) -> Text {
@@ -29,7 +22,7 @@ fn squashed(steps: [Step]) -> Text {
     ("rows", :list(:object([("n", :required)]))),
   ]
 
-  checked_proposal(fields, steps, "version").map(step => "{step}").join("; ")
+  checked_plan(fields, steps, "version").map(step => "{step}").join("; ")
 }
 
 const one = Shape.default(json.from_int(1))
@@ -93,7 +86,7 @@ test "a swap uses a spare name" {
 test "every proposal has the outcome of the steps that it replaces" (seed: u32) {
   var rng = random.new(seed)
   sample = example(edit rng, rng.below(30))
-  _ = checked_proposal(sample.history.fields, sample.steps_since(0), sample.history.version_field)
+  _ = checked_plan(sample.history.fields, sample.steps_since(0), sample.history.version_field)
 }
 
 test "the planner gives up on trees that it makes no sense of" (schema: Node, outcome: Node) {
@@ -101,7 +94,7 @@ test "the planner gives up on trees that it makes no sense of" (schema: Node, ou
 }
 
 test "the planner gives up on an outcome that uses a piece twice, or one that isn't there" {
-  schema = nodes.from_shape(:object([("a", :object([]))])).numbered()
+  schema = numbered_schema([("a", :object([]))])
   node: Node = each(
     :object(0, []),
     :object(1, [nodes.Field { name: "b", node: :object(1, []) }]),

@@ -1,7 +1,7 @@
-import ./declarations { Shape }
+import ../tests/outcomes { numbered_schema }
 
 test "a proposal is refused if it's wrong, invalid or too long" {
-  schema = nodes.from_shape(:object([("a", :required), ("b", :required)])).numbered()
+  schema = numbered_schema([("a", :required), ("b", :required)])
   right: List<Step> = [:drop("a"), :rename("b", "c")]
   outcome = outcome_of(schema, right.map(step => edits.compile(step)), "version")
     else panic("the steps fit")
@@ -15,7 +15,7 @@ test "a proposal is refused if it's wrong, invalid or too long" {
 }
 
 test "a proposal is refused if it borrows the version's name, even for one step" {
-  schema = nodes.from_shape(:object([("a", :required)])).numbered()
+  schema = numbered_schema([("a", :required)])
   proposal: List<Step> = [:rename("a", "tmp"), :rename("tmp", "a")]
   expect accepted(proposal, schema, schema, 2, "version") is not none
   expect accepted(proposal, schema, schema, 2, "tmp") is none
