@@ -1,19 +1,19 @@
 import json
+import ./tests/helpers { chain_of, default, history_of, plan_of }
 
+// This is spelled out, since it skips version 4.
 fn drawing_history() -> History {
   History {
     fields: [("title", :required), ("w", :required), ("tags", :list(:required))],
     releases: [
-      Release { version: 2, steps: [:rename("title", "name"), :add("zoom", :default(number(1)))] },
+      Release { version: 2, steps: [:rename("title", "name"), :add("zoom", default(1))] },
       Release { version: 3, steps: [:wrap("tags[]", "label"), :add("tmp", :default(:null))] },
       Release { version: 5, steps: [:wrap("w", "width"), :rename("w", "view"), :drop("tmp")] },
       Release { version: 6, steps: [:move("zoom", "view.zoom"), :rename("name", "caption")] },
-      Release { version: 7, steps: [:change_default("view.zoom", number(2))] },
+      Release { version: 7, steps: [:change_default("view.zoom", json.from_int(2))] },
     ],
   }
 }
-
-fn number(n: Int) -> json.Tree { json.from_int(n) }
 
 fn drawing_then(take release: Release) -> Chain {
   var history = drawing_history()
@@ -52,7 +52,7 @@ test "no field can take the version's name" {
   release = Release { version: 8, steps: [:rename("caption", "version")] }
   expect drawing_then(release) fails Refusal { version: 8, step_index: 0, reason }
 
-  history = History { fields: [("version", :required)], releases: [] }
+  history = history_of([("version", :required)], [])
   expect Chain.new(history) fails Refusal { version: 1, step_index: none, reason }
   expect Chain.new(History { ..history, version_field: "format" }).latest_version() == 1
 }
@@ -79,11 +79,7 @@ test "a value that's left out gets the default of the document's own version" {
 }
 
 test "an optional value stays out, and a null stays in" {
-  chain = Chain.new(History {
-    fields: [("a", :optional), ("b", :default(number(1)))],
-    releases: [Release { version: 2, steps: [:wrap("a", "inner")] }],
-  })
-
+  chain = chain_of([("a", :optional), ("b", default(1))], [[:wrap("a", "inner")]])
   expect chain.upgrade(`{"version":1}`) == `{"version":2,"a":{},"b":1}`
   expect chain.upgrade(`{"version":1,"a":null,"b":null}`)
     == `{"version":2,"a":{"inner":null},"b":null}`
@@ -154,7 +150,7 @@ test "each way that a value can miss its shape has a true message, wherever it i
     (:list(shape), "[{value}]", "a[0]"),
   )
 
-  chain = Chain.new(History { fields: [("a", field)], releases: [] })
+  chain = chain_of([("a", field)])
   message = chain.upgrade(`{"version":1,"a":` + member + "}") catch problem { "{problem}" }
   expect message == "the document is invalid: \"{path}{inner}\" {fault}"
 }
@@ -175,7 +171,7 @@ test "a version with a fraction or a repeated name is invalid, even if it looks 
 }
 
 test "no value is lost to a second spelling of its name" {
-  chain = Chain.new(History { fields: [("a", :optional), ("\u{FFFD}", :optional)], releases: [] })
+  chain = chain_of([("a", :optional), ("\u{FFFD}", :optional)])
   document = each(
     `{"version":1,"a":1,"\u0061":2}`,
     `{"version":1,"\ud800":1,"\ud801":2}`,
@@ -202,33 +198,25 @@ test "each version has its own plan" {
 
 test "the declared steps are kept where the planner finds only a longer way" {
   steps: List<Step> = [:wrap("b", "c"), :move("c", "b.b"), :move("a", "b.d"), :move("b.c", "a")]
-  chain = Chain.new(History {
-    fields: [("a", :required), ("b", :required), ("c", :required)],
-    releases: [Release { version: 2, steps }],
-  })
-
+  chain = chain_of([("a", :required), ("b", :required), ("c", :required)], [steps])
   expect chain.plan_from(1)?.steps == steps
 }
 
 test "renames fold and steps cancel, even beside steps that the planner is bad at" {
   photo = Shape.object([("url", :required), ("width", :optional), ("height", :optional)])
-  chain = Chain.new(History {
-    fields: [
-      ("title", :required),
-      ("cover", :object([("photo", photo), ("credit", :optional), ("crop", :optional)])),
-    ],
-    releases: [
-      Release { version: 2, steps: [:rename("title", "name"), :add("beta", :optional)] },
-      Release {
-        version: 3,
-        steps: [:move("cover.photo.url", "url"), :drop("cover"), :rename("url", "cover")],
-      },
-      Release { version: 4, steps: [each(Step.drop("beta"), Step.rename("name", "caption"))] },
-    ],
-  })
+  cover = Shape.object([("photo", photo), ("credit", :optional), ("crop", :optional)])
+  plan = plan_of(
+    history_of(
+      [("title", :required), ("cover", cover)],
+      [
+        [:rename("title", "name"), :add("beta", :optional)],
+        [:move("cover.photo.url", "url"), :drop("cover"), :rename("url", "cover")],
+        [each(Step.drop("beta"), Step.rename("name", "caption"))],
+      ],
+    )
+  )
 
-  plan = chain.plan_from(1) else panic("the version was declared")
-  expect not plan.steps.has(:drop("beta")) and not plan.steps.has(:rename("name", "caption"))
+  expect not plan.has(:drop("beta")) and not plan.has(:rename("name", "caption"))
 }
 
 test "steps are only folded where a schema is too deep for the planner" {
@@ -242,37 +230,25 @@ test "steps are only folded where a schema is too deep for the planner" {
 
   // Only the planner can cancel a wrap.
   steps: List<Step> = [:rename("a", "b"), :rename("b", "c"), :wrap("z", "y"), :unwrap("z", "y")]
-  chain = Chain.new(History {
-    fields: [("a", shape), ("z", :optional)],
-    releases: [Release { version: 2, steps }],
-  })
-
+  chain = chain_of([("a", shape), ("z", :optional)], [steps])
   expect chain.plan_from(1)?.steps.size == plan_size
 }
 
 test "a plan's spare name is never the version's" {
   steps: List<Step> = [:rename("a", "c"), :rename("b", "a"), :rename("c", "d"), :rename("d", "b")]
-  history = History {
-    fields: [("a", :required), ("b", :required)],
-    releases: [Release { version: 2, steps }],
-    version_field: "tmp",
-  }
+  fields: List<(Text, Shape)> = [("a", :required), ("b", :required)]
+  plan = plan_of(History { ..history_of(fields, [steps]), version_field: "tmp" })
+  expect plan == [:rename("a", "tmp_"), :rename("b", "a"), :rename("tmp_", "b")]
 
-  plan = Chain.new(history).plan_from(1) else panic("the version was declared")
-  expect plan.steps == [:rename("a", "tmp_"), :rename("b", "a"), :rename("tmp_", "b")]
-
-  squashed = Chain.new(History { ..history, releases: [Release { version: 2, steps: plan.steps }] })
+  squashed = Chain.new(History { ..history_of(fields, [plan]), version_field: "tmp" })
   expect squashed.upgrade(`{"tmp":1,"a":3,"b":4}`) == `{"tmp":2,"a":4,"b":3}`
 }
 
 test "a plan's paths escape special characters" {
-  chain = Chain.new(History {
-    fields: [("a.b", :object([("c[]", :required)]))],
-    releases: [
-      Release { version: 2, steps: [:rename(`a\.b.c\[\]`, `d\`), :move(`a\.b.d\\`, "e")] },
-    ],
-  })
-
+  chain = chain_of(
+    [("a.b", :object([("c[]", :required)]))],
+    [[:rename(`a\.b.c\[\]`, `d\`), :move(`a\.b.d\\`, "e")]],
+  )
   expect chain.plan_from(1)?.steps == [:move(`a\.b.c\[\]`, "e")]
   expect chain.upgrade(`{"version":1,"a.b":{"c[]":5}}`) == `{"version":2,"a.b":{},"e":5}`
 }

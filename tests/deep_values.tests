@@ -2,15 +2,10 @@
 import json { Tree }
 import migrations { Chain, History, Release, Shape }
 import random
-import ./helpers { expect_invalid, expect_upgrade, history_of }
+import ./helpers { chain_of, expect_invalid, expect_upgrade, history_of }
 import ./random_texts { random_value }
 
-fn wrapping() -> Chain {
-  Chain.new(History {
-    fields: [("a", :required)],
-    releases: [Release { version: 2, steps: [:wrap("a", "b")] }],
-  })
-}
+fn wrapping() -> Chain { chain_of([("a", :required)], [[:wrap("a", "b")]]) }
 
 test "a document that a wrap makes deeper can be opened again" {
   saved = wrapping().upgrade(`{"version":1,"a":` + "[".repeat(9_999) + "]".repeat(9_999) + "}")
@@ -21,7 +16,7 @@ test "a version with a very deep default has a schema" {
   var value = Tree.null
   for _ in 0..10_001 { value = :list([value]) }
   fields: List<(Text, Shape)> = [("a", :default(value))]
-  expect Chain.new(History { fields, releases: [] }).schema_at(1) == :object(fields)
+  expect chain_of(fields).schema_at(1) == :object(fields)
 }
 
 // Lists and objects in turn, around each depth at which the library might stop reading.
@@ -47,11 +42,7 @@ test "a document's value is carried along, however deep it is" {
 
 test "a default is given, shown and squashed, however deep it is" {
   value = deep_value()
-  chain = Chain.new(History {
-    fields: [],
-    releases: [Release { version: 2, steps: [:add("a", :default(value)), :rename("a", "b")] }],
-  })
-
+  chain = chain_of([], [[:add("a", :default(value)), :rename("a", "b")]])
   expected = `{"version":2,"b":` + value.json() + "}"
   expect chain.upgrade(`{"version":1}`) == expected
   expect chain.upgrade(expected) == expected
@@ -61,7 +52,7 @@ test "a default is given, shown and squashed, however deep it is" {
 
 test "the short form leaves out a default, however deep it is" {
   value = deep_value()
-  chain = Chain.new(History { fields: [("a", :default(value))], releases: [] })
+  chain = chain_of([("a", :default(value))])
   document = `{"version":1,"a":` + value.json() + "}"
   expect chain.upgrade_to_short_form(document.replace(":", " :\n")) == `{"version":1}`
 
@@ -72,7 +63,7 @@ test "the short form leaves out a default, however deep it is" {
 test "the short form keeps or leaves out objects as deep as can be read" {
   var shape = Shape.default(:null)
   for _ in 0..9_999 { shape = :object([("a", take shape)]) }
-  chain = Chain.new(History { fields: [("a", shape)], releases: [] })
+  chain = chain_of([("a", shape)])
   document = `{"version":1,"a":` + `{"a":`.repeat(9_999) + "true" + "}".repeat(10_000)
   expect chain.upgrade_to_short_form(document) == document
   expect chain.upgrade_to_short_form(document.replace("true", "null")) == `{"version":1}`
@@ -85,7 +76,7 @@ test "a document is refused if its fields are too deep to read, and none is skip
     shape = if is_list { :list(take shape) } else { :object([("a", take shape)]) }
   }
 
-  chain = Chain.new(History { fields: [("a", shape)], releases: [] })
+  chain = chain_of([("a", shape)])
   document = `{"version":1,"a":` + opening.repeat(10_001) + "1" + closing.repeat(10_001) + "}"
   expect chain.upgrade(document) fails :invalid(_)
 }
@@ -93,7 +84,7 @@ test "a document is refused if its fields are too deep to read, and none is skip
 test "maps and sections that are too deep to read are refused, and not taken for absent" {
   var shape = Shape.required
   for _ in 0..10_001 { shape = :maybe(:map(take shape)) }
-  chain = Chain.new(History { fields: [("a", shape)], releases: [] })
+  chain = chain_of([("a", shape)])
   document = `{"version":1,"a":` + `{"a":`.repeat(10_001) + "1" + "}".repeat(10_002)
   expect chain.upgrade(document) fails :invalid(_)
 }
@@ -122,7 +113,7 @@ test "a deep repeat is refused by the first upgrade" {
 test "the short form isn't misled by an escape in a deep default" {
   var value = json.from_text("A")
   for _ in 0..10_001 { value = :list([take value]) }
-  chain = Chain.new(History { fields: [("a", :default(value))], releases: [] })
+  chain = chain_of([("a", :default(value))])
   expect chain.upgrade_to_short_form(`{"version":1,"a":` + in_lists(10_001, `"\u0041"`) + "}")
     == `{"version":1}`
 }

@@ -1,6 +1,7 @@
 // An upgrade's memory has to follow the size of what it reads and writes.
-import migrations { Chain, History, Release, Shape, Step }
+import migrations { Chain, Shape, Step }
 import tasks
+import ./helpers { chain_of }
 
 // Fails if the upgrade takes more than 100 bytes for each one that it reads or should write.
 fn expect_modest_memory(chain: Chain, document: Str, expected: Str) {
@@ -18,7 +19,7 @@ fn with_rows(version: Int, row: Str) -> Text {
 
 test "rows that leave out their optional fields take no memory for them" {
   row = Shape.object(fields_of(200, :optional))
-  chain = Chain.new(History { fields: [("rows", :list(row))], releases: [] })
+  chain = chain_of([("rows", :list(row))])
   expect_modest_memory(chain, with_rows(1, `{}`), with_rows(1, `{}`))
 }
 
@@ -34,11 +35,7 @@ test "a field that's left out and then dropped takes no memory" {
   )
 
   steps = List.filled_by(100, n => Step.drop("rows[].f{n}"))
-  chain = Chain.new(History {
-    fields: [("rows", :list(:object(fields_of(100, shape))))],
-    releases: [Release { version: 2, steps }],
-  })
-
+  chain = chain_of([("rows", :list(:object(fields_of(100, shape))))], [steps])
   expect_modest_memory(chain, with_rows(1, `{}`), with_rows(2, `{}`))
 }
 
@@ -55,11 +52,7 @@ test "a field that stays out takes no memory, wherever it comes from and goes" {
     (:drop("rows[].a"), `{}`),
   )
 
-  chain = Chain.new(History {
-    fields: [("rows", :list(:object([("a", :list(wide))])))],
-    releases: [Release { version: 2, steps: [step] }],
-  })
-
+  chain = chain_of([("rows", :list(:object([("a", :list(wide))])))], [[step]])
   expect_modest_memory(chain, with_rows(1, `{"a":[{}]}`), with_rows(2, row))
 }
 
@@ -67,13 +60,13 @@ test "entries and sections take no memory for the fields that they leave out" {
   wide = Shape.object(fields_of(200, :optional))
   (shape, row): (Shape, Str) =
     each((:map(wide), `{"key":{}}`), (:maybe(wide), "null"), (:maybe(wide), `{"f0":0}`))
-  chain = Chain.new(History { fields: [("rows", :list(shape))], releases: [] })
+  chain = chain_of([("rows", :list(shape))])
   expect_modest_memory(chain, with_rows(1, row), with_rows(1, row))
 }
 
 test "the short form takes no memory for the defaults that it leaves out" {
   row = Shape.object(fields_of(100, :default(:text("x".repeat(100)))))
-  chain = Chain.new(History { fields: [("rows", :list(row))], releases: [] })
+  chain = chain_of([("rows", :list(row))])
   document = with_rows(1, `{}`)
   limits = tasks.Limits { memory: 200 * document.size }
   expect tasks.isolated(limits: limits, () => chain.upgrade_to_short_form(document)) == document
