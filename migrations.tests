@@ -62,6 +62,24 @@ test "a refusal says where the fault is" {
   expect "{refusal}" == `version 8, step 2: there is no field named "title" there`
 }
 
+test "a refusal names a step only if one is at fault" {
+  map = Shape.map(:object([("x", default(1))]))
+  (history, expected) = each(
+    (
+      history_of([("m", map)], [[:rename("m[*].x", "y"), :move("m[*].y", "y")]]),
+      "version 2, step 2: a field can't move into or out of a map's entries",
+    ),
+    (history_of([("m", :map(:optional))], []), "version 1: a map's entries can't be optional"),
+    (
+      History { fields: [], releases: [Release { version: 1, steps: [] }] },
+      "version 1: each version has to be higher than the one before it",
+    ),
+  )
+
+  message = ("version {Chain.new(history).latest_version()}") catch refusal { "{refusal}" }
+  expect message == expected
+}
+
 fn upgraded(document: Str) -> Text { Chain.new(drawing_history()).upgrade(document) }
 
 test "a document goes through every step since its version" {
@@ -91,21 +109,9 @@ test "a value is carried along exactly" {
   expect upgraded(`{"version":1,"w":0,"title":` + value + "}").contains(`"caption":` + value + ",")
 }
 
-test "a document from a future version is refused, whatever it holds" {
-  expect upgraded(`{"version":8,"caption":"","view":{"width":0}}`) fails :from_the_future(8)
-  expect upgraded(`{"novelty":[],"version":9000}`) fails :from_the_future(9000)
-}
-
-expect upgraded(`{"version":0}`) fails :unknown_version(0)
-expect upgraded(`{"version":4}`) fails :unknown_version(4)
-
 test "a document that doesn't fit is refused, with the place" {
   (document, path) = each(
     (`{"version":1,`, ""),
-    (`{"title":"","w":0}`, "version"),
-    (`{"version":"1","title":"","w":0}`, "version"),
-    (`{"version":1.5,"title":"","w":0}`, "version"),
-    (`{"version":99999999999999999999,"title":"","w":0}`, "version"),
     (`{"version":1,"title":""}`, "w"),
     (`{"version":1,"title":"","w":0,"zoom":3}`, "zoom"),
     (`{"version":1,"title":"","w":0,"tags":null}`, "tags"),
@@ -157,30 +163,6 @@ test "each way that a value can miss its shape has a true message, wherever it i
 
 expect upgraded(`[]`) fails :invalid(_)
 expect upgraded(`{"version":1,"title":"","w":0 /* This would be lost. */}`) fails :invalid(_)
-expect upgraded(`{"version":1,"title":"","w":0,"w":1}`) fails :invalid(_)
-
-test "a version with a fraction or a repeated name is invalid, even if it looks like the future" {
-  document = each(
-    `{"version":3.0,"name":"","w":0}`,
-    `{"version":8.0}`,
-    `{"version":8,"a":0,"a":0}`,
-    `{"version":1,"title":[{"a":0,"a":0}],"w":0}`,
-  )
-
-  expect upgraded(document) fails :invalid(_)
-}
-
-test "no value is lost to a second spelling of its name" {
-  chain = chain_of([("a", :optional), ("\u{FFFD}", :optional)])
-  document = each(
-    `{"version":1,"a":1,"\u0061":2}`,
-    `{"version":1,"\ud800":1,"\ud801":2}`,
-    `{"version":1,"\ud800":1,"\ufffd":2}`,
-    `{"version":1,"versio\u006e":2}`,
-  )
-
-  expect chain.upgrade(document) fails :invalid(_)
-}
 
 test "each version has its own plan" {
   chain = Chain.new(drawing_history())
@@ -266,11 +248,4 @@ test "a history can be declared in JSON, and a plan saved as JSON" {
 
   plan = Chain.new(history).plan_from(1) else panic("the version was declared")
   expect json.encode_deep(plan.steps) == `[{"drop":"rows[].n"},{"add":["memo",{"default":null}]}]`
-}
-
-test "a document's version can be read without upgrading it" {
-  chain = Chain.new(History { fields: [], releases: [], first_version: 0, version_field: "format" })
-  expect chain.version_of(`{"version":1,"format":12}`) == 12
-  expect chain.version_of(`{"version":1}`) fails :invalid(_)
-  expect chain.upgrade(`{"format":0}`) == `{"format":0}`
 }

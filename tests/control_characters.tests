@@ -30,6 +30,37 @@ test "a key's backslash isn't taken for an escape" {
   expect_invalid(with_map(), `{"version":1,"m":{"` + key + `":{}}}`, path, "is needed", quoted)
 }
 
+fn with_maps() -> Chain { chain_of([("m", :map(:map(:object([("x", :required)]))))]) }
+
+// A missing value and a repeat get their paths from different code.
+fn each_fault() -> (Str, Str) { each((`{}`, "is needed"), (`{"x":1,"x":2}`, "is repeated")) }
+
+test "two whole keys follow a path, the inner one first" {
+  (entry, reason) = each_fault()
+  start = "m.a\u{FFFD}.b\u{FFFD}.x"
+  expect_invalid(
+    with_maps(),
+    `{"version":1,"m":{"a\u009b":{"b\n":` + entry + "}}}",
+    start + ` (in the entry b\u000a) (in the entry a\u009b)`,
+    reason,
+    quoted: "\"{start}" + ` (in the entry b\n) (in the entry a\u009b)"`,
+  )
+}
+
+test "a key that looks as if a whole key followed it is shown as it is" {
+  (entry, reason) = each_fault()
+  document = `{"version":1,"m":{"a (in the entry b)":{"c":` + entry + "}}}"
+  expect_invalid(with_maps(), document, "m.a (in the entry b).c.x", reason)
+}
+
+test "a key that's met twice follows the path once, except on the way to a repeat" {
+  (entry, reason) = each_fault()
+  keys = ` (in the entry \u009b)`.repeat(if reason == "is repeated" { 2 } else { 1 })
+  path = "m.\u{FFFD}.\u{FFFD}.x{keys}"
+  document = `{"version":1,"m":{"\u009b":{"\u009b":` + entry + "}}}"
+  expect_invalid(with_maps(), document, path, reason, quoted: "\"{path}\"")
+}
+
 test "an upgraded document keeps a control character" {
   expect with_map().upgrade(`{"version":1,"m":{"\u009b2J":{"x":1}}}`)
     == `{"version":1,"m":{"` + "\u{9b}" + `2J":{"x":1}}}`

@@ -37,22 +37,36 @@ pub fn expect_upgrade(history: History, document: Str, expected: Str) {
   expect Chain.new(History { ..history, releases: [release] }).upgrade(document) == expected
 }
 
+// The short form has to load as the document does, and stay the same when it's saved again.
+pub fn expect_short(history: History, document: Str, expected: Str) {
+  chain = Chain.new(history)
+  expect chain.upgrade_to_short_form(document) == expected
+  expect chain.upgrade(expected) == chain.upgrade(document)
+  expect chain.upgrade_to_short_form(chain.upgrade(document)) == expected
+  expect chain.upgrade_to_short_form(expected) == expected
+}
+
 // The steps are version 2, and the last of them has to be the one that's refused.
 pub fn expect_refusal(fields: [(Text, Shape)], steps: List<Step>, reason: Reason) {
   refusal = Refusal { version: 2, step_index: steps.size - 1, reason }
   expect chain_of(fields, [steps]) fails refusal
 }
 
-// Returns why a document is invalid, having checked that every way of upgrading it says the same.
-pub fn error_in(chain: Chain, document: Str) -> json.Error {
+// Returns why a document is refused, having checked that every way of upgrading it says the same.
+pub fn problem_in(chain: Chain, document: Str) -> Problem {
   _ = chain.upgrade(document) catch problem {
     expect chain.upgrade_step_by_step(document) fails problem
     expect chain.upgrade_to_short_form(document) fails problem
-    :invalid(error) = problem else panic("{problem}")
-    return error
+    return problem
   }
 
   panic("the document was accepted")
+}
+
+pub fn error_in(chain: Chain, document: Str) -> json.Error {
+  problem = problem_in(chain, document)
+  :invalid(error) = problem else panic("{problem}")
+  error
 }
 
 // Checks the problem's path, reason and message. The message should have the path as JSON would

@@ -1,7 +1,8 @@
 import json
 import migrations { Chain, History, Reason, Refusal, Shape, Step }
 import ./helpers {
-  chain_of, default, expect_invalid, expect_refusal, expect_upgrade, history_of, plan_of,
+  chain_of, default, expect_invalid, expect_refusal, expect_short, expect_upgrade, history_of,
+  plan_of,
 }
 
 fn layers() -> List<(Text, Shape)> {
@@ -42,6 +43,29 @@ test "any string is a key, even one with half a surrogate pair" {
   )
 }
 
+fn renaming_x() -> History {
+  history_of([("m", :map(:object([("x", default(1))])))], [[:rename("m[*].x", "y")]])
+}
+
+test "keys with halves are kept among other keys, however those and their values are spelled" {
+  document = `{"version":1,"m":{"\uD800":{ "x" : "\u0041" },"\ufffd":{},"\ud801":{"x":1}}}`
+  start = `{"version":2,"m":{"\ud800":{"y":"A"},"` + "\u{FFFD}"
+  expect_upgrade(renaming_x(), document, start + `":{"y":1},"\ud801":{"y":1}}}`)
+  expect_short(renaming_x(), document, start + `":{},"\ud801":{}}}`)
+}
+
+test "a byte-order mark is left out, even where keys differ only in a half" {
+  (document, expected) = each(
+    (`{"version":1}`, `{"version":2,"m":{}}`),
+    (
+      `{"version":1,"m":{"\ud800":{},"\ud801":{}}}`,
+      `{"version":2,"m":{"\ud800":{"y":1},"\ud801":{"y":1}}}`,
+    ),
+  )
+
+  expect_upgrade(renaming_x(), "\u{FEFF}{document}", expected)
+}
+
 test "the problem for a bad entry gives its key" {
   (entries, path, reason) = each(
     (`{"sky":{}}`, "layers.sky.file", "is needed"),
@@ -60,11 +84,6 @@ test "a key is given in full, even if it's long or has a control character" {
   document = `{"version":1,"layers":{` + key + `:{}}}`
   message = Chain.new(renaming()).upgrade(document) catch problem { "{problem}" }
   expect message.contains(key.trim_chars(`"`)) and message.contains("file")
-}
-
-test "a map can't repeat a key" {
-  document = `{"version":1,"layers":{"a":{"file":0},"\u0061":{"file":1}}}`
-  expect Chain.new(renaming()).upgrade(document) fails :invalid(_)
 }
 
 test "a step that doesn't fit a map is refused" {

@@ -13,6 +13,11 @@ fn notebook() -> Chain {
   ])
 }
 
+fn expect_repeat(document: Str, path: Str) {
+  expect_invalid(notebook(), document, path, "is repeated")
+  expect notebook().version_of(document) fails :invalid(error_in(notebook(), document))
+}
+
 test "names that differ in half a surrogate pair aren't a repeat" {
   document = each(
     `{"version":1,"m":{"hi \ud83d":1,"hi \ud83e":2}}`,
@@ -25,18 +30,29 @@ test "names that differ in half a surrogate pair aren't a repeat" {
 test "a repeat is refused, with the path of the first second use" {
   (document, path) = each(
     (`{"version":1,"rows":[{},{"id":1,"id":2}]}`, "rows[1].id"),
-    (`{"version":1,"m":{"a":1,"\u0061":2}}`, "m.a"),
+    (`{"version":1,"note":0,"note":1}`, "note"),
+    (`{"version":1,"note":[{"a":0,"a":0}]}`, "note[0].a"),
     (`{"version":1,"note":{"a":1,"b":{"k":1,"k":2},"a":2}}`, "note.b.k"),
     (`{"version":1,"note":{"a":1,"a":{"k":1,"k":2}}}`, "note.a"),
     (`{"version":2,"x":{"k":1,"k":2}}`, "x.k"),
-    (`{"version":1,"m":{"\ud83d":1,"\uD83D":2}}`, "m.\u{FFFD}"),
-    (`{"version":1,"m":{"\ud83d\ude00":1,"😀":2}}`, "m.😀"),
+    (`{"version":2,"a":0,"a":0}`, "a"),
     (`{"version":1,"version":1}`, "version"),
     (`[{"k":1,"k":2}]`, "[0].k"),
   )
 
-  expect_invalid(notebook(), document, path, "is repeated")
-  expect notebook().version_of(document) fails :invalid(error_in(notebook(), document))
+  expect_repeat(document, path)
+}
+
+test "no value is lost to a second spelling of its name" {
+  (document, path) = each(
+    (`{"version":1,"note":1,"n\u006fte":2}`, "note"),
+    (`{"version":1,"versio\u006e":2}`, "version"),
+    (`{"version":1,"m":{"a":1,"\u0061":2}}`, "m.a"),
+    (`{"version":1,"m":{"\ud83d":1,"\uD83D":2}}`, "m.\u{FFFD}"),
+    (`{"version":1,"m":{"\ud83d\ude00":1,"😀":2}}`, "m.😀"),
+  )
+
+  expect_repeat(document, path)
 }
 
 test "a repeat's message names it, even if it's empty, long or has a control character" {
@@ -59,7 +75,12 @@ test "half a surrogate pair isn't a field" {
   chain = chain_of([("\u{FFFD}", :optional)])
   expect chain.upgrade(`{"version":1,"\ufffd":1}`) == "\{\"version\":1,\"\u{FFFD}\":1}"
 
-  document = each(`{"version":1,"\ud800":1}`, `{"version":1,"\ud800":1,"\ufffd":2}`)
+  document = each(
+    `{"version":1,"\ud800":1}`,
+    `{"version":1,"\ud800":1,"\ud801":2}`,
+    `{"version":1,"\ud800":1,"\ufffd":2}`,
+  )
+
   expect_invalid(chain, document, "\u{FFFD}", "isn't a field in the document's version")
 }
 

@@ -1,7 +1,8 @@
 import json
 import migrations { Chain, History, Reason, Refusal, Shape, Step }
 import ./helpers {
-  chain_of, default, expect_invalid, expect_refusal, expect_upgrade, history_of, plan_of,
+  chain_of, default, expect_invalid, expect_refusal, expect_short, expect_upgrade, history_of,
+  plan_of,
 }
 
 fn section(fields: [(Text, Shape)]) -> Shape { :maybe(:object(fields)) }
@@ -45,6 +46,14 @@ test "shapes nest, and a null item keeps its place" {
     `{"version":1,"bags":{"b":[null,{"id":7}],"a":[]}}`,
     `{"version":2,"bags":{"b":{"slots":[null,{"count":1,"id":7}]},"a":{"slots":[]}}}`,
   )
+}
+
+test "wrapping a null item gives an object that holds the null" {
+  history = history_of([("rows", :list(section([("id", default(0))])))], [[:wrap("rows[]", "row")]])
+  document = `{"version":1,"rows":[null,{},{"id":1}]}`
+  start = `{"version":2,"rows":[{"row":null},`
+  expect_upgrade(history, document, start + `{"row":{"id":0}},{"row":{"id":1}}]}`)
+  expect_short(history, document, start + `{"row":{}},{"row":{"id":1}}]}`)
 }
 
 test "a whole section is wrapped or added as an optional value is" {
@@ -93,6 +102,15 @@ test "a field that leaves two sections in turn has a default for each" {
   (member, x) =
     each((`,"a":{"b":{}}`, 1), (`,"a":{"b":null}`, 2), (`,"a":{}`, 2), (`,"a":null`, 3), ("", 3))
   expect_upgrade(history, "\{\"version\":1{member}}", "\{\"version\":3{member},\"x\":{x}}")
+}
+
+test "a section that leaves a section stays absent, null or present" {
+  history =
+    history_of([("a", section([("b", section([("x", default(1))]))]))], [[:move("a.b", "b")]])
+  expect_upgrade(history, `{"version":1,"a":null}`, `{"version":2,"a":null}`)
+  expect_upgrade(history, `{"version":1,"a":{"b":null}}`, `{"version":2,"a":{},"b":null}`)
+  expect_upgrade(history, `{"version":1,"a":{"b":{}}}`, `{"version":2,"a":{},"b":{"x":1}}`)
+  expect_short(history, `{"version":1,"a":{"b":{}}}`, `{"version":2,"a":{},"b":{}}`)
 }
 
 test "an object that leaves a null section arrives as if it were added" {

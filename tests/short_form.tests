@@ -1,15 +1,6 @@
 import json { Tree }
 import migrations { Chain, History, Shape, Step }
-import ./helpers { default, history_of }
-
-// The short form has to load as the document does, and stay the same when it's saved again.
-fn expect_short(history: History, document: Str, expected: Str) {
-  chain = Chain.new(history)
-  expect chain.upgrade_to_short_form(document) == expected
-  expect chain.upgrade(expected) == chain.upgrade(document)
-  expect chain.upgrade_to_short_form(chain.upgrade(document)) == expected
-  expect chain.upgrade_to_short_form(expected) == expected
-}
+import ./helpers { default, expect_short, history_of }
 
 fn settings(releases: [List<Step>]) -> History {
   history_of(
