@@ -104,7 +104,7 @@ Upgrading at every release gives exactly what upgrading once does, however deep 
 - one that has a declared object, list or map inside 10,000 others, counting the document itself
 
 ## What's proved
-These hold for every history and document, unless a call panics or never ends. What each step means is defined in core/declared.stet and core/meaning.stet.
+These hold for every history and document, unless a call panics or never ends. What each step means is defined in definitions/step_meaning.stet and definitions/edit_meaning.stet.
 
 The rules about documents start once `version_of` has accepted the text. It refuses one that isn't JSON, repeats a name or has no whole-number version, even if it's from the future, and `upgrade` then fails with the same problem. The version that it returns is proved to be written as a JSON number. Otherwise, which texts it accepts is only tested.
 - **Building a chain.** `Chain.new` accepts a history just when its first schema is valid, its versions rise and each step fits the schema that the earlier ones left. So it refuses a step that would:
@@ -135,7 +135,7 @@ Random histories and documents are compared with a plain model (tests/model.test
 - the `Shape` that `schema_at` makes of a version's schema
 - that a plan leaves the same latest schema as the steps that it replaces
 - that a plan has no step for a field that came and went, or a name that didn't last (tests/squashing.tests). Where the planner is no use some can stay, as NOTES.md says
-- that a field which leaves an absent or null section is just what an `:add` would have made (the proofs follow a definition of it, in core/meaning.stet)
+- that a field which leaves an absent or null section is just what an `:add` would have made (the proofs follow a definition of it, in definitions/edit_meaning.stet)
 - that upgrading at every release ends the same as upgrading once
 - that a short form loads as the full document does, and that saving it at every release ends the same as upgrading once
 - that the other calls don't panic

@@ -1,7 +1,7 @@
 // Rules that compare two chains.
 import ./core/declarations { History, Release }
-import ./core/declared { steps_fit }
-import ./core/histories { index_of, is_valid, last_version, schema_of, version_at }
+import ./definitions/history_meaning { index_of, is_valid, last_version, schema_of, version_at }
+import ./definitions/step_meaning { steps_fit }
 import ./migrations { Chain }
 
 // A history is still accepted with a plan in place of the releases that it came from. That the plan

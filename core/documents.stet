@@ -1,12 +1,16 @@
 // Reads a document's values by its schema, fills a schema with them, and writes the result.
 import json
-import ./meaning { default_of, filled, filled_entries, filled_exits, filled_items, presence_in }
 import ./nodes { Entry, Exit, Field, Node, Origin, Presence }
-import ./numbering { field_number, is_numbered, node_count }
 import ./parsing
 import ./places
-import ./reading { document_tree, fits_schema, is_read }
-import ./writing { document_json, entry_json, json_of, listed, member_json, separator_after }
+import ../definitions/document_trees { document_tree, fits_schema, is_read }
+import ../definitions/edit_meaning {
+  default_of, filled, filled_entries, filled_exits, filled_items, presence_in,
+}
+import ../definitions/schema_numbers { field_number, is_numbered, node_count }
+import ../definitions/tree_texts {
+  document_json, entry_json, json_of, listed, member_json, separator_after,
+}
 
 // What a document, an item or an entry holds for each node of its schema, by the node's number.
 // What it leaves out has no cell, and so takes no memory.
@@ -36,7 +40,7 @@ pub fn read(schema: Node, document: json.Node, version_field: Str) -> Row fails 
 
   var row = Row()
   read_into(edit row, schema, document, version_field)
-  proof reading.filling_gives_the_document(row, schema, document)
+  proof document_trees.filling_gives_the_document(row, schema, document)
   row
 }
 
@@ -80,7 +84,7 @@ fn read_into(edit row: Row, schema: Node, source: json.Node, ignored: Str?) fail
         prove every i in 0..done {
           if numbers_match { is_read(row, fields[i].node, source.at(fields[i].name)) }
         } by {
-          reading.later_cells_are_ignored(
+          document_trees.later_cells_are_ignored(
             before,
             row,
             fields[i].node,
@@ -272,7 +276,7 @@ pub fn fill_presence(presence: Presence, row: Row) -> Presence {
 pub fn write(tree: Node, row: Row, version_field: Str, version: Int) -> Text {
   claim result == document_json(filled(tree, row), version_field, version)
   claim if row.is_empty() { result == document_json(tree, version_field, version) } by {
-    writing.empty_row_changes_nothing(tree, row)
+    tree_texts.empty_row_changes_nothing(tree, row)
   }
 
   :object(_, fields) = tree else panic("no step replaces the document itself")
@@ -351,7 +355,7 @@ fn write_node(edit out: Text, node: Node, row: Row) {
       for index, item in items {
         invariant out == old out + "[" + listed(parts[..index], "")
 
-        proof writing.empty_row_changes_nothing(item, Row())
+        proof tree_texts.empty_row_changes_nothing(item, Row())
         if index > 0 { out.add(",") }
         write_node(edit out, item, Row())
       }
@@ -379,7 +383,7 @@ fn write_node(edit out: Text, node: Node, row: Row) {
       for index, entry in entries {
         invariant out == old out + "\{" + listed(parts[..index], "")
 
-        proof writing.empty_row_changes_nothing(entry.node, Row())
+        proof tree_texts.empty_row_changes_nothing(entry.node, Row())
         if index > 0 { out.add(",") }
         out.add(entry.key)
         out.add(":")

@@ -1,15 +1,15 @@
 // Runs one step on a tree.
 import ./declarations { Reason, Step }
-import ./declared {
-  action_of, is_required, is_well_formed, step_fits, lists_in, names_in, place_of,
-}
-import ./meaning {
-  action_fits, all_fit, fits, is_free, after_action, after_all, after_edit, after_leaving, attached,
-  detached, found, has_field, has_named_fields, has_parent, is_in_section, move_fits, moved,
-  position, reads_nothing, taken,
-}
 import ./nodes { Default, Exit, Field, Node, Presence }
 import ./paths { Segment }
+import ../definitions/edit_meaning {
+  action_fits, after_action, after_all, after_edit, after_leaving, all_fit, attached, detached,
+  fits, found, has_field, has_named_fields, has_parent, is_free, is_in_section, move_fits, moved,
+  position, reads_nothing, taken,
+}
+import ../definitions/step_meaning {
+  action_of, is_required, is_well_formed, lists_in, names_in, place_of, step_fits,
+}
 
 // A step whose paths have been parsed. The action happens at each node that `at` reaches.
 pub type Edit {

@@ -1,13 +1,13 @@
 // One version of a chain, with the two shortcuts from there to the latest version.
 import ./declarations { Step }
-import ./declared { after_steps, one_more_step, steps_fit }
 import ./documents { Row }
 import ./edits { Edit }
 import ./folding
-import ./laws
-import ./meaning { after_all, all_fit, filled }
 import ./nodes { Node }
 import ./planner
+import ../definitions/edit_meaning { after_all, all_fit, filled }
+import ../definitions/step_meaning { after_steps, one_more_step, steps_fit }
+import ../lemmas/filling_commutes
 
 pub type Stage {
   pub readonly version: Int,
@@ -51,8 +51,10 @@ pub proof fn same_outcome(schema: Node, changes: [Edit], others: [Edit], outcome
   prove every row: Row {
     after_steps(filled(schema, row), steps) == after_steps(filled(schema, row), other_steps)
   } by {
-    laws.edits_follow_steps(filled(schema, row), changes)
-    laws.edits_follow_steps(filled(schema, row), others)  // The same goes for both sides.
+    filling_commutes.edits_follow_steps(filled(schema, row), changes)
+
+    // The same goes for both sides.
+    filling_commutes.edits_follow_steps(filled(schema, row), others)
   }
 }
 
@@ -107,8 +109,8 @@ fn accepted(
   planned = try outcome_of(schema, plan, version_field)
   if planned.without_object_origins() != outcome.without_object_origins() { return none }
   prove every row: Row { filled(planned, row) == filled(outcome, row) } by {
-    laws.object_origins_are_ignored(planned, row)
-    laws.object_origins_are_ignored(outcome, row)  // The same goes for both sides.
+    filling_commutes.object_origins_are_ignored(planned, row)
+    filling_commutes.object_origins_are_ignored(outcome, row)  // The same goes for both sides.
   }
 
   plan
@@ -136,11 +138,11 @@ fn outcome_of(schema: Node, changes: [Edit], version_field: Str) -> Node? {
   }
 
   prove every row: Row { after_all(filled(schema, row), changes) == filled(node, row) } by {
-    laws.steps_commute_with_filling(schema, changes, row)
+    filling_commutes.steps_commute_with_filling(schema, changes, row)
   }
 
   prove every row: Row { all_fit(filled(schema, row), changes) } by {
-    laws.steps_fit_documents(schema, changes, row)
+    filling_commutes.steps_fit_documents(schema, changes, row)
   }
 
   node

@@ -1,5 +1,5 @@
 // What it means to number a schema, as plain definitions for the claims.
-import ./nodes { Field, Node }
+import ../core/nodes { Field, Node }
 
 // Whether the two differ only in their numbers, except that `schema` gives a document the defaults
 // that are current in `node`.

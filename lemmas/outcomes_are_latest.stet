@@ -1,16 +1,16 @@
 // Proves that a stage's outcome has the latest version's fields and defaults, which is what lets
 // the short form be written from the outcome alone.
-import ./declarations { History, Step }
-import ./declared { action_of, after_steps, place_of }
-import ./edits { Action }
-import ./histories { schema_of, steps_since }
-import ./meaning {
+import ../core/declarations { History, Step }
+import ../core/edits { Action }
+import ../core/nodes { Field, Node, Presence }
+import ../core/paths { Segment }
+import ../definitions/edit_meaning {
   after_action, after_edit, after_leaving, attached, detached, found, have_same_start, moved,
   position, sorted_position, taken,
 }
-import ./nodes { Field, Node, Presence }
-import ./numbering { has_current_defaults }
-import ./paths { Segment }
+import ../definitions/history_meaning { schema_of, steps_since }
+import ../definitions/schema_numbers { has_current_defaults }
+import ../definitions/step_meaning { action_of, after_steps, place_of }
 
 // A schema as it would be declared, with its current defaults and no trace of an older version.
 pub spec fn as_declared(schema: Node) -> Node {

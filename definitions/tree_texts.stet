@@ -1,8 +1,8 @@
 // The text of a filled tree, as plain definitions for the claims.
 import json
-import ./documents { Row, opening }
-import ./meaning { default_of, filled }
-import ./nodes { Entry, Node }
+import ./edit_meaning { default_of, filled }
+import ../core/documents { Row, opening }
+import ../core/nodes { Entry, Node }
 
 pub spec fn document_json(tree: Node, version_field: Str, version: Int) -> [u8] {
   opening(version_field, version) + listed(members_of(tree), ",") + "}"

@@ -1,13 +1,13 @@
 // Proves that the short form has no default in it, and that reading puts back all that it leaves
 // out. Neither is stated by `is_left_out`, so they would catch a mistake in it.
-import ./declared { is_required }
-import ./defaults { as_declared }
-import ./documents { Row }
-import ./meaning { filled }
-import ./nodes { Node }
-import ./reading { left_out, weight }
-import ./short_forms { is_absent, is_left_out, shortened }
-import ./writing { json_of }
+import ./outcomes_are_latest { as_declared }
+import ../core/documents { Row }
+import ../core/nodes { Node }
+import ../definitions/document_trees { left_out, weight }
+import ../definitions/edit_meaning { filled }
+import ../definitions/short_trees { is_absent, is_left_out, shortened }
+import ../definitions/step_meaning { is_required }
+import ../definitions/tree_texts { json_of }
 
 // Whether no field that's written, at any level, holds the schema's default.
 pub spec fn has_no_defaults(schema: Node, short: Node) -> Bool {

@@ -1,15 +1,15 @@
 // Proves that only a drop loses a value, by counting values before and after each step. This
-// doesn't ask where a step should put them, so it would catch a mistake in meaning.stet too.
-import ./declarations { Step }
-import ./declared { action_of, after_steps, place_of }
-import ./edits { Action, Edit }
-import ./laws
-import ./meaning {
-  action_fits, after_action, after_all, after_edit, all_fit, attached, default_of, detached, fits,
-  found, is_free, position, after_leaving, have_same_start, is_in_section, move_fits, moved, taken,
+// doesn't ask where a step should put them, so it would catch a mistake in edit_meaning.stet too.
+import ./filling_commutes
+import ../core/declarations { Step }
+import ../core/edits { Action, Edit }
+import ../core/nodes { Node }
+import ../core/paths { Segment }
+import ../definitions/edit_meaning {
+  action_fits, after_action, after_all, after_edit, after_leaving, all_fit, attached, default_of,
+  detached, fits, found, have_same_start, is_free, is_in_section, move_fits, moved, position, taken,
 }
-import ./nodes { Node }
-import ./paths { Segment }
+import ../definitions/step_meaning { action_of, after_steps, place_of }
 
 // Whether each of a document's values is still there after the steps, as many times as it was
 // before, apart from those that were in a field when it was dropped.
@@ -74,7 +74,7 @@ pub proof fn steps_that_fit_lose_nothing(tree: Node, changes: [Edit]) {
   spec steps = changes.map(change => change.step)
   claim only_drops_lose(tree, steps)
 
-  laws.edits_follow_steps(tree, changes)
+  filling_commutes.edits_follow_steps(tree, changes)
   prove every value: Text {
     copies(after_all(tree, changes), value) >= copies(tree, value) - dropped(tree, steps, value)
   } by {
@@ -90,7 +90,7 @@ proof fn edits_keep(tree: Node, changes: [Edit], value: Text) {
   if changes.last() is some(last) {
     earlier = changes[..changes.size - 1]
     edits_keep(tree, earlier, value)
-    laws.edits_follow_steps(tree, earlier)
+    filling_commutes.edits_follow_steps(tree, earlier)
     edit_keeps(after_all(tree, earlier), last.at, last.action, value)
   }
 }

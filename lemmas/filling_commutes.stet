@@ -1,14 +1,14 @@
 // Proves that it makes no difference whether steps run before or after a schema is filled.
-import ./declared { after_steps, is_required }
-import ./documents { Row }
-import ./edits { Action, Edit }
-import ./meaning {
-  action_fits, all_fit, fits, is_free, after_action, after_all, after_edit, attached, detached,
-  filled, found, is_new, position, sorted_position, without_origins, reads_nothing, after_leaving,
-  have_same_start, is_in_section, move_fits, moved, presence_in, taken,
+import ../core/documents { Row }
+import ../core/edits { Action, Edit }
+import ../core/nodes { Node, Presence }
+import ../core/paths { Segment }
+import ../definitions/edit_meaning {
+  action_fits, after_action, after_all, after_edit, after_leaving, all_fit, attached, detached,
+  filled, fits, found, have_same_start, is_free, is_in_section, is_new, move_fits, moved, position,
+  presence_in, reads_nothing, sorted_position, taken, without_origins,
 }
-import ./nodes { Field, Node, Presence }
-import ./paths { Segment }
+import ../definitions/step_meaning { after_steps, is_required }
 
 pub proof fn steps_commute_with_filling(node: Node, changes: [Edit], row: Row) {
   claim after_all(filled(node, row), changes) == filled(after_all(node, changes), row)

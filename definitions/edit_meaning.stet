@@ -1,10 +1,10 @@
 // What steps and filling mean, as plain definitions for the claims. Where a step doesn't fit a
 // tree, these leave the tree as it is.
-import ./declared { is_required }
-import ./documents { KeyedRow, Row }
-import ./edits { Action, Edit }
-import ./nodes { Entry, Exit, Field, Node, Presence }
-import ./paths { Segment }
+import ./step_meaning { is_required }
+import ../core/documents { KeyedRow, Row }
+import ../core/edits { Action, Edit }
+import ../core/nodes { Entry, Exit, Field, Node, Presence }
+import ../core/paths { Segment }
 
 // The tree after each of the edits in turn.
 pub spec fn after_all(node: Node, changes: [Edit]) -> Node {

@@ -1,8 +1,8 @@
 // What the short form is, as plain definitions for the claims. `schema` is always the latest
 // version's, and `tree` is a document that has been upgraded to it.
-import ./nodes { Entry, Field, Node }
-import ./reading { weight }
-import ./writing { json_of }
+import ./document_trees { weight }
+import ./tree_texts { json_of }
+import ../core/nodes { Entry, Field, Node }
 
 // The tree with each field that's left out turned into one that stays out.
 pub spec fn shortened(schema: Node, tree: Node) -> Node {

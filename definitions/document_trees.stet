@@ -1,11 +1,11 @@
 // What a document holds, with no rows or numbers in between, and why filling a schema gives that.
 import json
-import ./documents {
+import ./edit_meaning { filled, presence_in }
+import ./schema_numbers { field_number, is_numbered, node_count }
+import ../core/documents {
   KeyedMember, Member, Row, entries_in, items_in, members_in, presence_of, text_of,
 }
-import ./meaning { filled, presence_in }
-import ./nodes { Entry, Field, Node }
-import ./numbering { field_number, is_numbered, node_count }
+import ../core/nodes { Entry, Field, Node }
 
 // The schema with the document's value for each field, looked up by name. A field that the document
 // leaves out stays as it is, with its default.

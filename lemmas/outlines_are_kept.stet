@@ -1,15 +1,15 @@
 // Proves that steps never make up or alter a section's presence or a map's keys, by counting those
-// before and after each step. Like losses.stet, this doesn't ask where a step should put them.
-import ./declarations { Step }
-import ./declared { action_of, after_steps, place_of }
-import ./edits { Action, Edit }
-import ./laws
-import ./meaning {
+// before and after each step. It doesn't ask where a step should put them.
+import ./filling_commutes
+import ../core/declarations { Step }
+import ../core/edits { Action, Edit }
+import ../core/nodes { Node, Presence }
+import ../core/paths { Segment }
+import ../definitions/edit_meaning {
   action_fits, after_action, after_all, after_edit, after_leaving, all_fit, attached, detached,
   fits, found, have_same_start, is_free, is_new, move_fits, moved, position, reads_nothing, taken,
 }
-import ./nodes { Node, Presence }
-import ./paths { Segment }
+import ../definitions/step_meaning { action_of, after_steps, place_of }
 
 // What can be seen of a section or a map without opening it. A map's keys are in order.
 pub type Outline = absent | null | present | keys(List<Text>)
@@ -78,7 +78,7 @@ pub proof fn steps_that_fit_keep_outlines(tree: Node, changes: [Edit]) {
   spec steps = changes.map(change => change.step)
   claim keeps_outlines(tree, steps)
 
-  laws.edits_follow_steps(tree, changes)
+  filling_commutes.edits_follow_steps(tree, changes)
   prove every outline: Outline {
     count(after_all(tree, changes), outline) == count(tree, outline) - dropped(tree, steps, outline)
   } by {
@@ -94,7 +94,7 @@ proof fn edits_keep(tree: Node, changes: [Edit], outline: Outline) {
   if changes.last() is some(last) {
     earlier = changes[..changes.size - 1]
     edits_keep(tree, earlier, outline)
-    laws.edits_follow_steps(tree, earlier)
+    filling_commutes.edits_follow_steps(tree, earlier)
     edit_keeps(after_all(tree, earlier), last.at, last.action, outline)
   }
 }

@@ -1,11 +1,11 @@
 // Writes a document in its short form, which leaves out the fields that reading would put back.
 import json
-import ./defaults { as_declared }
 import ./documents { Row, cell_at, default_for, fill_presence, opening, stays_out }
-import ./meaning { filled, filled_entries, filled_items }
 import ./nodes { Field, Node }
-import ./short_forms { is_left_out, shortened }
-import ./writing { document_json, entry_json, json_of, listed, member_json, separator_after }
+import ../definitions/edit_meaning { filled }
+import ../definitions/short_trees { is_left_out, shortened }
+import ../definitions/tree_texts { document_json, json_of, listed, member_json }
+import ../lemmas/outcomes_are_latest { as_declared }
 
 spec fn short_tree(node: Node, row: Row) -> Node { shortened(as_declared(node), filled(node, row)) }
 

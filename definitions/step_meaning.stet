@@ -1,10 +1,10 @@
 // What declared shapes and steps mean, as plain definitions for the claims. They start from
 // `paths.parse`, which is only tested.
-import ./declarations { Shape, Step }
-import ./edits { Action }
-import ./meaning { after_edit, fits, has_field, has_named_fields, inserted }
-import ./nodes { Field, Node }
-import ./paths { Segment }
+import ./edit_meaning { after_edit, fits, has_field, has_named_fields, inserted }
+import ../core/declarations { Shape, Step }
+import ../core/edits { Action }
+import ../core/nodes { Field, Node }
+import ../core/paths { Segment }
 
 // The schema that a shape declares, before it's numbered.
 pub spec fn node_of(shape: Shape) -> Node {

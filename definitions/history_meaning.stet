@@ -1,9 +1,9 @@
 // What a whole history means, as plain definitions for the claims. An `index` is a version's
 // position in the history, so the first version's is 0.
-import ./declarations { History, Release, Step }
-import ./declared { after_steps, is_valid_shape, node_of, steps_fit }
-import ./meaning { has_field }
-import ./nodes { Node }
+import ./edit_meaning { has_field }
+import ./step_meaning { after_steps, is_valid_shape, node_of, steps_fit }
+import ../core/declarations { History, Release, Step }
+import ../core/nodes { Node }
 
 // Whether a chain can be built from the history.
 pub spec fn is_valid(history: History) -> Bool {
