@@ -11,20 +11,22 @@ import ./core/nodes { Node }
 import ./core/parsing
 import ./core/places
 import ./core/short_writing
-import ./core/stages { Stage, do_the_same, gives_outcome }
+import ./core/stages { Stage }
 import ./definitions/document_trees { document_tree, fits_schema }
 import ./definitions/edit_meaning { after_all, filled }
 import ./definitions/history_meaning {
-  index_of, is_valid, last_version, schema_of, steps_of, steps_since, version_at,
+  index_of, is_valid, last_version, latest_schema, schema_of, steps_of, steps_since, version_at,
 }
+import ./definitions/same_outcomes { do_the_same, gives_outcome }
 import ./definitions/schema_numbers { is_numbered }
+import ./definitions/short_form_rules { has_no_defaults, stands_for }
 import ./definitions/short_trees { shortened }
 import ./definitions/step_meaning { after_steps, all_find_their_fields, step_fits, steps_fit }
 import ./definitions/tree_texts { document_json }
-import ./lemmas/filling_commutes
-import ./lemmas/outcomes_are_latest { latest_schema }
+import ./lemmas/outcomes_are_latest
 import ./lemmas/outlines_are_kept { keeps_outlines }
-import ./lemmas/short_form_restores { has_no_defaults, stands_for }
+import ./lemmas/short_form_restores
+import ./lemmas/step_lists
 import ./lemmas/values_are_kept { only_drops_lose }
 
 pub type History = declarations.History
@@ -186,7 +188,7 @@ fn run_release(edit schema: Node, release: Release, version_field: Str) -> List<
     invariant all_find_their_fields(old schema, release.steps[..index])
 
     // This only makes the proof quicker.
-    proof step_meaning.one_more_step(old schema, release.steps, index, version_field)
+    proof step_lists.one_more_step(old schema, release.steps, index, version_field)
     change = advance(edit schema, step, version_field) catch reason {
       fail Refusal { version: release.version, step_index: index, reason }
     }
@@ -245,7 +247,7 @@ pub fn Chain.plan_from(self, version: Int) -> Plan? {
   }
 
   stage = @stages[try @stage_index(version)]
-  proof stages.same_outcome(stage.schema, stage.plan, @edits[stage.first_edit..], stage.outcome)
+  proof step_lists.same_outcome(stage.schema, stage.plan, @edits[stage.first_edit..], stage.outcome)
   Plan {
     from_version: version,
     to_version: @latest_version(),
@@ -300,7 +302,7 @@ pub fn Chain.upgrade(self, document: Str) -> Text fails Problem {
   (index, row) = @read(document)
   spec as_read = filled(@stages[index].schema, row)
   spec changes = @edits[@stages[index].first_edit..]
-  proof filling_commutes.edits_follow_steps(as_read, changes)
+  proof step_lists.edits_follow_steps(as_read, changes)
   proof values_are_kept.steps_that_fit_lose_nothing(as_read, changes)
   proof outlines_are_kept.steps_that_fit_keep_outlines(as_read, changes)
   documents.write(@stages[index].outcome, row, @version_field, @latest_version())
@@ -340,8 +342,8 @@ pub fn Chain.upgrade_to_short_form(self, document: Str) -> Text fails Problem {
   (index, row) = @read(document)
   spec schema = @stages[index].schema
   spec changes = @edits[@stages[index].first_edit..]
-  proof filling_commutes.edits_follow_steps(filled(schema, row), changes)
-  proof filling_commutes.edits_follow_steps(schema, changes)
+  proof step_lists.edits_follow_steps(filled(schema, row), changes)
+  proof step_lists.edits_follow_steps(schema, changes)
   proof outcomes_are_latest.steps_lead_to_the_latest(@history, index)
   proof short_form_restores.only_defaults_go(@stages[index].outcome, row)
   short_writing.write(@stages[index].outcome, row, @version_field, @latest_version())

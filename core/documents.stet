@@ -11,6 +11,8 @@ import ../definitions/schema_numbers { field_number, is_numbered, node_count }
 import ../definitions/tree_texts {
   document_json, entry_json, json_of, listed, member_json, separator_after,
 }
+import ../lemmas/empty_rows
+import ../lemmas/rows_hold_documents
 
 // What a document, an item or an entry holds for each node of its schema, by the node's number.
 // What it leaves out has no cell, and so takes no memory.
@@ -40,7 +42,7 @@ pub fn read(schema: Node, document: json.Node, version_field: Str) -> Row fails 
 
   var row = Row()
   read_into(edit row, schema, document, version_field)
-  proof document_trees.filling_gives_the_document(row, schema, document)
+  proof rows_hold_documents.filling_gives_the_document(row, schema, document)
   row
 }
 
@@ -84,7 +86,7 @@ fn read_into(edit row: Row, schema: Node, source: json.Node, ignored: Str?) fail
         prove every i in 0..done {
           if numbers_match { is_read(row, fields[i].node, source.at(fields[i].name)) }
         } by {
-          document_trees.later_cells_are_ignored(
+          rows_hold_documents.later_cells_are_ignored(
             before,
             row,
             fields[i].node,
@@ -276,7 +278,7 @@ pub fn fill_presence(presence: Presence, row: Row) -> Presence {
 pub fn write(tree: Node, row: Row, version_field: Str, version: Int) -> Text {
   claim result == document_json(filled(tree, row), version_field, version)
   claim if row.is_empty() { result == document_json(tree, version_field, version) } by {
-    tree_texts.empty_row_changes_nothing(tree, row)
+    empty_rows.empty_row_changes_nothing(tree, row)
   }
 
   :object(_, fields) = tree else panic("no step replaces the document itself")
@@ -355,7 +357,7 @@ fn write_node(edit out: Text, node: Node, row: Row) {
       for index, item in items {
         invariant out == old out + "[" + listed(parts[..index], "")
 
-        proof tree_texts.empty_row_changes_nothing(item, Row())
+        proof empty_rows.empty_row_changes_nothing(item, Row())
         if index > 0 { out.add(",") }
         write_node(edit out, item, Row())
       }
@@ -383,7 +385,7 @@ fn write_node(edit out: Text, node: Node, row: Row) {
       for index, entry in entries {
         invariant out == old out + "\{" + listed(parts[..index], "")
 
-        proof tree_texts.empty_row_changes_nothing(entry.node, Row())
+        proof empty_rows.empty_row_changes_nothing(entry.node, Row())
         if index > 0 { out.add(",") }
         out.add(entry.key)
         out.add(":")

@@ -3,9 +3,9 @@ import json
 import ./documents { Row, cell_at, default_for, fill_presence, opening, stays_out }
 import ./nodes { Field, Node }
 import ../definitions/edit_meaning { filled }
+import ../definitions/history_meaning { as_declared }
 import ../definitions/short_trees { is_left_out, shortened }
 import ../definitions/tree_texts { document_json, json_of, listed, member_json }
-import ../lemmas/outcomes_are_latest { as_declared }
 
 spec fn short_tree(node: Node, row: Row) -> Node { shortened(as_declared(node), filled(node, row)) }
 

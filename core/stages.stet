@@ -6,8 +6,10 @@ import ./folding
 import ./nodes { Node }
 import ./planner
 import ../definitions/edit_meaning { after_all, all_fit, filled }
-import ../definitions/step_meaning { after_steps, one_more_step, steps_fit }
+import ../definitions/same_outcomes { gives_outcome }
+import ../definitions/step_meaning { after_steps, steps_fit }
 import ../lemmas/filling_commutes
+import ../lemmas/step_lists { one_more_step }
 
 pub type Stage {
   pub readonly version: Int,
@@ -24,39 +26,6 @@ pub type Stage {
   pub readonly plan: List<Edit>,
 }
   claim gives_outcome(@plan, @schema, @outcome)
-
-// For every document, the edits all fit, and running them in turn gives the same tree as filling
-// the outcome.
-pub spec fn gives_outcome(changes: [Edit], schema: Node, outcome: Node) -> Bool {
-  every row: Row {
-    all_fit(filled(schema, row), changes)
-      and after_all(filled(schema, row), changes) == filled(outcome, row)
-  }
-}
-
-// Whether two lists of steps make the same tree of every document of the schema.
-pub spec fn do_the_same(schema: Node, steps: [Step], others: [Step]) -> Bool {
-  every row: Row {
-    after_steps(filled(schema, row), steps) == after_steps(filled(schema, row), others)
-  }
-}
-
-pub proof fn same_outcome(schema: Node, changes: [Edit], others: [Edit], outcome: Node) {
-  require gives_outcome(changes, schema, outcome), gives_outcome(others, schema, outcome)
-
-  spec steps = changes.map(change => change.step)
-  spec other_steps = others.map(change => change.step)
-  claim do_the_same(schema, steps, other_steps)
-
-  prove every row: Row {
-    after_steps(filled(schema, row), steps) == after_steps(filled(schema, row), other_steps)
-  } by {
-    filling_commutes.edits_follow_steps(filled(schema, row), changes)
-
-    // The same goes for both sides.
-    filling_commutes.edits_follow_steps(filled(schema, row), others)
-  }
-}
 
 pub fn Stage.new(
   version: Int,

@@ -3,7 +3,7 @@
 import ./edit_meaning { has_field }
 import ./step_meaning { after_steps, is_valid_shape, node_of, steps_fit }
 import ../core/declarations { History, Release, Step }
-import ../core/nodes { Node }
+import ../core/nodes { Field, Node }
 
 // Whether a chain can be built from the history.
 pub spec fn is_valid(history: History) -> Bool {
@@ -60,4 +60,23 @@ pub spec fn steps_since(history: History, index: Int) -> [Step] {
   require 0 <= index <= history.releases.size
 
   steps_of(history.releases[index..])
+}
+
+pub spec fn latest_schema(history: History) -> Node {
+  as_declared(schema_of(history, history.releases.size))
+}
+
+// A schema as it would be declared, with its current defaults and no trace of an older version.
+pub spec fn as_declared(schema: Node) -> Node {
+  match schema {
+    :value(_, :default(_, current, _)) => :value(none, :default(current, current, []))
+    :value(_, rule) => :value(none, rule)
+    :object(_, fields) => {
+      :object(none, fields.map(field => Field { name: field.name, node: as_declared(field.node) }))
+    }
+    :list(_, item) => :list(none, as_declared(item))
+    :map(_, entry) => :map(none, as_declared(entry))
+    :section(_, inner) => :section(:added, as_declared(inner))
+    :json(_) | :items(_) | :entries(_) => :json("")
+  }
 }

@@ -1,6 +1,6 @@
 // What the short form is, as plain definitions for the claims. `schema` is always the latest
 // version's, and `tree` is a document that has been upgraded to it.
-import ./document_trees { weight }
+import ./schema_weight { weight }
 import ./tree_texts { json_of }
 import ../core/nodes { Entry, Field, Node }
 

@@ -70,16 +70,6 @@ pub spec fn step_fits(schema: Node, step: Step, version_field: Text) -> Bool {
     and not has_field(after_edit(schema, place_of(step), action_of(step)), version_field)
 }
 
-// What a loop over the steps needs at each one. Without it, those proofs take many seconds.
-pub proof fn one_more_step(schema: Node, steps: [Step], at: Int, version_field: Text) {
-  require 0 <= at < steps.size, steps_fit(schema, steps[..at], version_field)
-  claim if step_fits(after_steps(schema, steps[..at]), steps[at], version_field) {
-    steps_fit(schema, steps[..at + 1], version_field)
-  } else {
-    not steps_fit(schema, steps, version_field)
-  }
-}
-
 // Whether each step finds its fields in the schema that the earlier ones left.
 pub spec fn all_find_their_fields(schema: Node, steps: [Step]) -> Bool {
   opaque

@@ -1,7 +1,7 @@
 // The text of a filled tree, as plain definitions for the claims.
 import json
-import ./edit_meaning { default_of, filled }
-import ../core/documents { Row, opening }
+import ./edit_meaning { default_of }
+import ../core/documents { opening }
 import ../core/nodes { Entry, Node }
 
 pub spec fn document_json(tree: Node, version_field: Str, version: Int) -> [u8] {
@@ -25,7 +25,7 @@ pub spec fn json_of(node: Node) -> [u8] {
 
 pub spec fn entry_json(entry: Entry) -> [u8]? { entry.key + ":" + json_of(entry.node) }
 
-spec fn members_of(node: Node) -> [[u8]?] {
+pub spec fn members_of(node: Node) -> [[u8]?] {
   :object(_, fields) = node else return []
   fields.map(field => member_json(field.name, field.node))
 }
@@ -49,20 +49,4 @@ pub spec fn listed(parts: [[u8]?], first_separator: [u8]) -> [u8] {
 
 pub spec fn separator_after(parts: [[u8]?], first_separator: [u8]) -> [u8] {
   if any part in parts { part is not none } { "," } else { first_separator }
-}
-
-// So a tree that's filled already can be written with an empty row.
-pub proof fn empty_row_changes_nothing(node: Node, row: Row) {
-  require row.is_empty()
-  claim json_of(filled(node, row)) == json_of(node)
-  claim members_of(filled(node, row)) == members_of(node)
-
-  if node is :section(_, inner) { empty_row_changes_nothing(inner, row) }
-  if node is :object(_, fields) {
-    prove every field in fields {
-      member_json(field.name, filled(field.node, row)) == member_json(field.name, field.node)
-    } by {
-      empty_row_changes_nothing(field.node, row)
-    }
-  }
 }

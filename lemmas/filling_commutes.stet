@@ -8,7 +8,7 @@ import ../definitions/edit_meaning {
   filled, fits, found, have_same_start, is_free, is_in_section, is_new, move_fits, moved, position,
   presence_in, reads_nothing, sorted_position, taken, without_origins,
 }
-import ../definitions/step_meaning { after_steps, is_required }
+import ../definitions/step_meaning { is_required }
 
 pub proof fn steps_commute_with_filling(node: Node, changes: [Edit], row: Row) {
   claim after_all(filled(node, row), changes) == filled(after_all(node, changes), row)
@@ -292,11 +292,4 @@ proof fn places_stay_free(node: Node, names: [Text], row: Row) {
   if names.size > 1 and node is :object(_, fields) and position(fields, names[0]) is some(index) {
     places_stay_free(fields[index].node, names[1..], row)
   }
-}
-
-// Edits do what their steps say.
-pub proof fn edits_follow_steps(node: Node, changes: [Edit]) {
-  claim after_all(node, changes) == after_steps(node, changes.map(change => change.step))
-
-  if changes.size > 0 { edits_follow_steps(node, changes[..changes.size - 1]) }
 }

@@ -2,34 +2,15 @@
 // the short form be written from the outcome alone.
 import ../core/declarations { History, Step }
 import ../core/edits { Action }
-import ../core/nodes { Field, Node, Presence }
+import ../core/nodes { Node, Presence }
 import ../core/paths { Segment }
 import ../definitions/edit_meaning {
   after_action, after_edit, after_leaving, attached, detached, found, have_same_start, moved,
   position, sorted_position, taken,
 }
-import ../definitions/history_meaning { schema_of, steps_since }
+import ../definitions/history_meaning { as_declared, latest_schema, schema_of, steps_since }
 import ../definitions/schema_numbers { has_current_defaults }
 import ../definitions/step_meaning { action_of, after_steps, place_of }
-
-// A schema as it would be declared, with its current defaults and no trace of an older version.
-pub spec fn as_declared(schema: Node) -> Node {
-  match schema {
-    :value(_, :default(_, current, _)) => :value(none, :default(current, current, []))
-    :value(_, rule) => :value(none, rule)
-    :object(_, fields) => {
-      :object(none, fields.map(field => Field { name: field.name, node: as_declared(field.node) }))
-    }
-    :list(_, item) => :list(none, as_declared(item))
-    :map(_, entry) => :map(none, as_declared(entry))
-    :section(_, inner) => :section(:added, as_declared(inner))
-    :json(_) | :items(_) | :entries(_) => :json("")
-  }
-}
-
-pub spec fn latest_schema(history: History) -> Node {
-  as_declared(schema_of(history, history.releases.size))
-}
 
 spec fn are_alike(a: Node, b: Node) -> Bool { as_declared(a) == as_declared(b) }
 

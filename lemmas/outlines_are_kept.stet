@@ -1,6 +1,6 @@
 // Proves that steps never make up or alter a section's presence or a map's keys, by counting those
 // before and after each step. It doesn't ask where a step should put them.
-import ./filling_commutes
+import ./step_lists
 import ../core/declarations { Step }
 import ../core/edits { Action, Edit }
 import ../core/nodes { Node, Presence }
@@ -78,7 +78,7 @@ pub proof fn steps_that_fit_keep_outlines(tree: Node, changes: [Edit]) {
   spec steps = changes.map(change => change.step)
   claim keeps_outlines(tree, steps)
 
-  filling_commutes.edits_follow_steps(tree, changes)
+  step_lists.edits_follow_steps(tree, changes)
   prove every outline: Outline {
     count(after_all(tree, changes), outline) == count(tree, outline) - dropped(tree, steps, outline)
   } by {
@@ -94,7 +94,7 @@ proof fn edits_keep(tree: Node, changes: [Edit], outline: Outline) {
   if changes.last() is some(last) {
     earlier = changes[..changes.size - 1]
     edits_keep(tree, earlier, outline)
-    filling_commutes.edits_follow_steps(tree, earlier)
+    step_lists.edits_follow_steps(tree, earlier)
     edit_keeps(after_all(tree, earlier), last.at, last.action, outline)
   }
 }

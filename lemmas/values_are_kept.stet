@@ -1,6 +1,6 @@
 // Proves that only a drop loses a value, by counting values before and after each step. This
 // doesn't ask where a step should put them, so it would catch a mistake in edit_meaning.stet too.
-import ./filling_commutes
+import ./step_lists
 import ../core/declarations { Step }
 import ../core/edits { Action, Edit }
 import ../core/nodes { Node }
@@ -74,7 +74,7 @@ pub proof fn steps_that_fit_lose_nothing(tree: Node, changes: [Edit]) {
   spec steps = changes.map(change => change.step)
   claim only_drops_lose(tree, steps)
 
-  filling_commutes.edits_follow_steps(tree, changes)
+  step_lists.edits_follow_steps(tree, changes)
   prove every value: Text {
     copies(after_all(tree, changes), value) >= copies(tree, value) - dropped(tree, steps, value)
   } by {
@@ -90,7 +90,7 @@ proof fn edits_keep(tree: Node, changes: [Edit], value: Text) {
   if changes.last() is some(last) {
     earlier = changes[..changes.size - 1]
     edits_keep(tree, earlier, value)
-    filling_commutes.edits_follow_steps(tree, earlier)
+    step_lists.edits_follow_steps(tree, earlier)
     edit_keeps(after_all(tree, earlier), last.at, last.action, value)
   }
 }
