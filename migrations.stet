@@ -13,7 +13,8 @@ import ./core/places
 import ./core/short_writing
 import ./core/stages { Stage }
 import ./definitions/document_trees { document_tree, fits_schema }
-import ./definitions/edit_meaning { after_all, filled }
+import ./definitions/edit_meaning { after_all }
+import ./definitions/filled_trees { filled }
 import ./definitions/history_meaning {
   index_of, is_valid, last_version, latest_schema, schema_of, steps_of, steps_since, version_at,
 }

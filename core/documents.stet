@@ -3,10 +3,11 @@ import json
 import ./nodes { Entry, Exit, Field, Node, Origin, Presence }
 import ./parsing
 import ./places
-import ../definitions/document_trees { document_tree, fits_schema, is_read }
-import ../definitions/edit_meaning {
+import ../definitions/document_trees { document_tree, fits_schema }
+import ../definitions/filled_trees {
   default_of, filled, filled_entries, filled_exits, filled_items, presence_in,
 }
+import ../definitions/read_rows { is_read }
 import ../definitions/schema_numbers { field_number, is_numbered, node_count }
 import ../definitions/tree_texts {
   document_json, entry_json, json_of, listed, member_json, separator_after,

@@ -7,8 +7,9 @@ import ../definitions/edit_meaning {
   fits, found, has_field, has_named_fields, has_parent, is_free, is_in_section, move_fits, moved,
   position, reads_nothing, taken,
 }
+import ../definitions/shape_meaning { is_required }
 import ../definitions/step_meaning {
-  action_of, is_required, is_well_formed, lists_in, names_in, place_of, step_fits,
+  action_of, is_well_formed, lists_in, names_in, place_of, step_fits,
 }
 
 // A step whose paths have been parsed. The action happens at each node that `at` reaches.

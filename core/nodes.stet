@@ -1,9 +1,11 @@
 // The tree that steps work on.
 import json
 import ./declarations { Reason, Shape }
-import ../definitions/edit_meaning { is_new, without_origins }
-import ../definitions/schema_numbers { has_current_defaults, is_numbered, node_count }
-import ../definitions/step_meaning { by_name, is_valid_shape, node_of }
+import ../definitions/edit_meaning { is_new }
+import ../definitions/schema_numbers {
+  has_current_defaults, is_numbered, node_count, without_origins,
+}
+import ../definitions/shape_meaning { by_name, is_valid_shape, node_of }
 
 // Reads as deep as the JSON library can, and not just its usual 100 levels. What's deeper is
 // checked and left unparsed, which is enough to carry it along.

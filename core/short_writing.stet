@@ -2,7 +2,7 @@
 import json
 import ./documents { Row, cell_at, default_for, fill_presence, opening, stays_out }
 import ./nodes { Field, Node }
-import ../definitions/edit_meaning { filled }
+import ../definitions/filled_trees { filled }
 import ../definitions/history_meaning { as_declared }
 import ../definitions/short_trees { is_left_out, shortened }
 import ../definitions/tree_texts { document_json, json_of, listed, member_json }

@@ -5,10 +5,13 @@ import ./edits { Edit }
 import ./folding
 import ./nodes { Node }
 import ./planner
-import ../definitions/edit_meaning { after_all, all_fit, filled }
+import ../definitions/edit_meaning { after_all, all_fit }
+import ../definitions/filled_trees { filled }
 import ../definitions/same_outcomes { gives_outcome }
 import ../definitions/step_meaning { after_steps, steps_fit }
+import ../lemmas/documents_fit
 import ../lemmas/filling_commutes
+import ../lemmas/object_origins
 import ../lemmas/step_lists { one_more_step }
 
 pub type Stage {
@@ -78,8 +81,8 @@ fn accepted(
   planned = try outcome_of(schema, plan, version_field)
   if planned.without_object_origins() != outcome.without_object_origins() { return none }
   prove every row: Row { filled(planned, row) == filled(outcome, row) } by {
-    filling_commutes.object_origins_are_ignored(planned, row)
-    filling_commutes.object_origins_are_ignored(outcome, row)  // The same goes for both sides.
+    object_origins.object_origins_are_ignored(planned, row)
+    object_origins.object_origins_are_ignored(outcome, row)  // The same goes for both sides.
   }
 
   plan
@@ -111,7 +114,7 @@ fn outcome_of(schema: Node, changes: [Edit], version_field: Str) -> Node? {
   }
 
   prove every row: Row { all_fit(filled(schema, row), changes) } by {
-    filling_commutes.steps_fit_documents(schema, changes, row)
+    documents_fit.steps_fit_documents(schema, changes, row)
   }
 
   node

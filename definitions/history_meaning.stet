@@ -1,7 +1,8 @@
-// What a whole history means, as plain definitions for the claims. An `index` is a version's
-// position in the history, so the first version's is 0.
+// What a whole history means. An `index` is a version's position in the history, so the first
+// version's is 0.
 import ./edit_meaning { has_field }
-import ./step_meaning { after_steps, is_valid_shape, node_of, steps_fit }
+import ./shape_meaning { is_valid_shape, node_of }
+import ./step_meaning { after_steps, steps_fit }
 import ../core/declarations { History, Release, Step }
 import ../core/nodes { Field, Node }
 

@@ -1,5 +1,6 @@
 // What it means for a shortcut to do what the declared steps do.
-import ./edit_meaning { after_all, all_fit, filled }
+import ./edit_meaning { after_all, all_fit }
+import ./filled_trees { filled }
 import ./step_meaning { after_steps }
 import ../core/declarations { Step }
 import ../core/documents { Row }

@@ -1,4 +1,4 @@
-// What it means to number a schema, as plain definitions for the claims.
+// What it means to number a schema.
 import ../core/nodes { Field, Node }
 
 // Whether the two differ only in their numbers, except that `schema` gives a document the defaults
@@ -49,5 +49,18 @@ pub spec fn node_count(node: Node) -> Int {
     :object(_, fields) => 1 + fields.sum(field => node_count(field.node))
     :section(_, inner) => 1 + node_count(inner)
     else => 1
+  }
+}
+
+pub spec fn without_origins(node: Node) -> Node {
+  match node {
+    :object(_, fields) => :object(none, fields.map(field => Field {
+      name: field.name,
+      node: without_origins(field.node),
+    }))
+    :list(some(origin), item) => :list(origin, without_origins(item))
+    :map(some(origin), entry) => :map(origin, without_origins(entry))
+    :section(presence, inner) => :section(presence, without_origins(inner))
+    else => node
   }
 }

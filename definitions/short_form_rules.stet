@@ -2,8 +2,8 @@
 // leaves out. Neither is stated by `is_left_out`, so they would catch a mistake in it.
 import ./document_trees { left_out }
 import ./schema_weight { weight }
+import ./shape_meaning { is_required }
 import ./short_trees { is_absent }
-import ./step_meaning { is_required }
 import ./tree_texts { json_of }
 import ../core/nodes { Node }
 

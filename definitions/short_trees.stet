@@ -1,5 +1,5 @@
-// What the short form is, as plain definitions for the claims. `schema` is always the latest
-// version's, and `tree` is a document that has been upgraded to it.
+// Which fields the short form leaves out. `schema` is always the latest version's, and `tree` is a
+// document that has been upgraded to it.
 import ./schema_weight { weight }
 import ./tree_texts { json_of }
 import ../core/nodes { Entry, Field, Node }

@@ -1,6 +1,6 @@
-// The text of a filled tree, as plain definitions for the claims.
+// The JSON text of a filled tree.
 import json
-import ./edit_meaning { default_of }
+import ./filled_trees { default_of }
 import ../core/documents { opening }
 import ../core/nodes { Entry, Node }
 

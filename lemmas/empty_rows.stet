@@ -1,7 +1,7 @@
 // Proves that an empty row makes no difference to what's written.
 import ../core/documents { Row }
 import ../core/nodes { Node }
-import ../definitions/edit_meaning { filled }
+import ../definitions/filled_trees { filled }
 import ../definitions/tree_texts { json_of, member_json, members_of }
 
 // So a tree that's filled already can be written with an empty row.

@@ -2,10 +2,9 @@
 import json
 import ../core/documents { Row, presence_of }
 import ../core/nodes { Node }
-import ../definitions/document_trees {
-  document_tree, is_read, is_unread, left_out, list_in, map_in,
-}
-import ../definitions/edit_meaning { filled }
+import ../definitions/document_trees { document_tree, left_out, list_in, map_in }
+import ../definitions/filled_trees { filled }
+import ../definitions/read_rows { is_read, is_unread }
 import ../definitions/schema_numbers { field_number, is_numbered, node_count }
 import ../definitions/schema_weight { weight }
 

@@ -3,7 +3,8 @@ import ../core/declarations { Step }
 import ../core/documents { Row }
 import ../core/edits { Edit }
 import ../core/nodes { Node }
-import ../definitions/edit_meaning { after_all, filled }
+import ../definitions/edit_meaning { after_all }
+import ../definitions/filled_trees { filled }
 import ../definitions/same_outcomes { do_the_same, gives_outcome }
 import ../definitions/step_meaning { after_steps, step_fits, steps_fit }
 

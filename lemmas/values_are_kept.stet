@@ -6,9 +6,10 @@ import ../core/edits { Action, Edit }
 import ../core/nodes { Node }
 import ../core/paths { Segment }
 import ../definitions/edit_meaning {
-  action_fits, after_action, after_all, after_edit, after_leaving, all_fit, attached, default_of,
-  detached, fits, found, have_same_start, is_free, is_in_section, move_fits, moved, position, taken,
+  action_fits, after_action, after_all, after_edit, after_leaving, all_fit, attached, detached,
+  fits, found, have_same_start, is_free, is_in_section, move_fits, moved, position, taken,
 }
+import ../definitions/filled_trees { default_of }
 import ../definitions/step_meaning { action_of, after_steps, place_of }
 
 // Whether each of a document's values is still there after the steps, as many times as it was
