@@ -7,8 +7,8 @@ import json { Json }
 import ./core/declarations
 import ./core/documents { Row }
 import ./core/edits { Edit }
+import ./core/json_input
 import ./core/nodes { Node }
-import ./core/parsing
 import ./core/places
 import ./core/short_writing
 import ./core/stages { Stage }
@@ -353,11 +353,11 @@ pub fn Chain.upgrade_to_short_form(self, document: Str) -> Text fails Problem {
 // Returns the version that a document says it has.
 pub fn Chain.version_of(self, document: Str) -> Int fails Problem {
   claim if succeeds {
-    spec member = documents.member_of(parse(document).root(), @history.version_field)
+    spec member = json_input.member_of(parse(document).root(), @history.version_field)
     member.value() is :number(_) and result == member.int()
   }
 
-  claim if succeeds and not documents.may_have_a_half(@history.version_field) {
+  claim if succeeds and not json_input.may_have_a_half(@history.version_field) {
     result == parse(document).root().at(@history.version_field).int()
   }
 
@@ -365,19 +365,13 @@ pub fn Chain.version_of(self, document: Str) -> Int fails Problem {
 }
 
 fn parse(document: Str) -> json.Doc fails Problem {
-  parsing.parse(document) catch error { fail invalid(error) }
+  json_input.parse(document) catch error { fail invalid(error) }
 }
 
 fn Chain.version_in(self, parsed: json.Doc) -> Int fails Problem {
-  member = documents.member_of(parsed.root(), @version_field) catch error { fail invalid(error) }
-
-  // The JSON library would say that a null is missing, and accept a large number in quotes.
-  if member.value() is not :null {
-    version = member.int() catch error { fail invalid(error) }
-    if member.value() is :number(_) { return version }
+  json_input.whole_number(json_input.member_of(parsed.root(), @version_field)) catch error {
+    fail invalid(error)
   }
-
-  fail invalid(member.error("must be a whole number"))
 }
 
 // Returns the index of the document's stage, and its values.

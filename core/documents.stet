@@ -1,7 +1,7 @@
 // Reads a document's values by its schema, fills a schema with them, and writes the result.
 import json
+import ./json_input { items_in, members_in, presence_of, text_of }
 import ./nodes { Entry, Exit, Field, Node, Origin, Presence }
-import ./parsing
 import ./places
 import ../definitions/document_trees { document_tree, fits_schema }
 import ../definitions/filled_trees {
@@ -26,12 +26,7 @@ pub type Cell =
   | present  // This and `null` are for a section.
   | null
 
-// The JSON library gives a name with U+FFFD for half a surrogate pair. If it had one, the name's
-// JSON is in `key_with_half`.
-pub data Member { name: Str, key_with_half: Text? = none, value: json.Node }
-
-// A map's entry, before and after it's read. Its key is the JSON of its name.
-pub data KeyedMember { key: Text, name: Str, value: json.Node }
+// A map's entry, once it's read. Its key is JSON text, with its quotes.
 pub data KeyedRow { key: Text, row: Map<Int, Cell> }
 
 // Fails if the document lacks a required value, or has a member that the schema doesn't.
@@ -68,6 +63,8 @@ fn read_into(edit row: Row, schema: Node, source: json.Node, ignored: Str?) fail
       none => if rule is :required { fail source.error("is needed") }
     }
     :object(_, fields) => {
+      // This has to come first. `source.at` takes a name with half a surrogate pair for one with
+      // U+FFFD, and is only right below because any such member has been refused by then.
       refuse_unknown_members(fields, source, ignored)
       for done, field in fields {
         invariant if numbers_match {
@@ -113,13 +110,13 @@ fn read_into(edit row: Row, schema: Node, source: json.Node, ignored: Str?) fail
       if rows.size > 0 { row[origin] = :rows(rows) }
     }
     :map(some(origin), entry) => {
-      members = entries_in(source)
+      members = members_in(source)
       var rows = List<KeyedRow>()
       for done, member in members {
         invariant rows.size == done
         invariant if numbers_match {
           every i in 0..done {
-            rows[i].key == members[i].key and is_read(rows[i].row, entry, members[i].value)
+            rows[i].key == members[i].key() and is_read(rows[i].row, entry, members[i].value)
           }
         }
 
@@ -128,7 +125,7 @@ fn read_into(edit row: Row, schema: Node, source: json.Node, ignored: Str?) fail
           fail places.with_key(error, member.name)
         }
 
-        rows.push(KeyedRow { key: member.key, row: entry_row })
+        rows.push(KeyedRow { key: member.key(), row: entry_row })
       }
 
       if rows.size > 0 { row[origin] = :keyed_rows(rows) }
@@ -143,72 +140,6 @@ fn read_into(edit row: Row, schema: Node, source: json.Node, ignored: Str?) fail
     }
     else => panic("a document is read by a numbered schema")
   }
-}
-
-// Returns a value's JSON, or none if the document leaves it out.
-pub fn text_of(source: json.Node) -> Text? {
-  if source.value() is :missing { none } else { source.json() }
-}
-
-pub fn presence_of(section: json.Node) -> Presence {
-  match section.value() {
-    :missing => :absent
-    :null => :null
-    else => :present
-  }
-}
-
-// A list that the document leaves out has no items.
-pub fn items_in(source: json.Node) -> List<json.Node> fails json.Error {
-  refuse_null(source)
-  if source.value() is :missing { [] } else { source.items().list() }
-}
-
-// An object or a map that the document leaves out has no members.
-pub fn members_in(source: json.Node) -> List<Member> fails json.Error {
-  refuse_null(source)
-  if source.value() is :missing { return [] }
-  var members = source.entries().map(member => Member { name: member.name, value: member.value })
-  if not members.any(member => may_have_a_half(member.name)) { return members }
-
-  // Only the text of the whole object keeps a half.
-  text = source.json()
-  var start = "\{".size
-  for edit member in members {
-    end = parsing.string_end(text, start)
-    if text[start..end] != json.quote(member.name) { member.key_with_half = text[start..end] }
-    start = end + ":".size + member.value.json().size + ",".size
-  }
-
-  members
-}
-
-pub fn may_have_a_half(name: Str) -> Bool { name.contains("\u{FFFD}") }
-
-// No name that an author declares can have half a surrogate pair.
-pub fn Member.is_named(self, name: Str) -> Bool { @name == name and @key_with_half is none }
-
-// Like `json.Node.at`, but fails if that would only find a name with half a surrogate pair.
-pub fn member_of(source: json.Node, name: Str) -> json.Node fails json.Error {
-  nearest = source.at(name)
-  if not may_have_a_half(name) or nearest.value() is :missing { return nearest }
-  members = members_in(source)
-  index = members.find_where(member => member.is_named(name))
-    else fail json.Error { ..nearest.error("is needed"), cause: :missing }
-  members[index].value
-}
-
-pub fn entries_in(source: json.Node) -> List<KeyedMember> fails json.Error {
-  members_in(source).map(member => KeyedMember {
-    key: member.key_with_half else json.quote(member.name),
-    name: member.name,
-    value: member.value,
-  })
-}
-
-// The JSON library would say that the object or list is needed, though it may be left out.
-fn refuse_null(source: json.Node) fails json.Error {
-  if source.value() is :null { fail source.error("can't be null") }
 }
 
 // An unknown member would be lost, or would collide with a field of a later version.

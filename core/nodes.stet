@@ -1,15 +1,11 @@
 // The tree that steps work on.
-import json
 import ./declarations { Reason, Shape }
+import ./json_input
 import ../definitions/edit_meaning { is_new }
 import ../definitions/schema_numbers {
   has_current_defaults, is_numbered, node_count, without_origins,
 }
 import ../definitions/shape_meaning { by_name, is_valid_shape, node_of }
-
-// Reads as deep as the JSON library can, and not just its usual 100 levels. What's deeper is
-// checked and left unparsed, which is enough to carry it along.
-pub const any_depth = json.Options { max_depth: 10_000, keep_deeper_raw: true }
 
 // A schema, or a document. A schema has a `value`, a `list` or a `map` wherever a document supplies
 // something, and filling it turns those into `json`, `items` and `entries`. Steps run on both in
@@ -98,7 +94,7 @@ pub fn Node.shape(self) -> Shape? {
   match self {
     :value(_, :required) => :required
     :value(_, :optional) => :optional
-    :value(_, :default(given, _, _)) => :default(try default_tree(given))
+    :value(_, :default(given, _, _)) => :default(try json_input.default_tree(given))
     :object(_, fields) => {
       var members = List<(Text, Shape)>()
       for field in fields { members.push((field.name, try field.node.shape())) }
@@ -171,39 +167,6 @@ fn number_from(node: Node, edit next: Int) -> Node {
 // Whether a default has changed since the value's last exit, or else since it was given.
 pub fn has_changed(given: Default, current: Default, exits: [Exit]) -> Bool {
   if exits.last() is some(last) { current != last.default } else { current != given }
-}
-
-// Returns none if the default is too large to read.
-pub fn default_tree(text: Str) -> json.Tree? {
-  parsed = json.parse_with(text, any_depth) catch _ { return none }
-  tree_of(parsed.root(), text.size)
-}
-
-// Like `json.Node.tree`, but it goes on into what was left unparsed. `levels` shows that it ends,
-// since a text has more bytes than levels.
-fn tree_of(source: json.Node, levels: Size) -> json.Tree? {
-  decreases levels
-
-  left = try Size.of(levels - 1)
-  match source.value() {
-    :raw => {
-      parsed = json.parse_with(source.json(), any_depth) catch _ { return none }
-
-      // allow(deep-input): the depth is that of a declared default, and never a document's.
-      tree_of(parsed.root(), left)
-    }
-    :list(items) => {
-      var trees = List<json.Tree>()
-      for item in items.list() { trees.push(try tree_of(item, left)) }
-      :list(trees)
-    }
-    :object(members) => {
-      var object = json.from_members([])
-      for member in members.list() { _ = object.put(member.name, try tree_of(member.value, left)) }
-      object
-    }
-    else => source.tree() catch _ { none }
-  }
 }
 
 pub fn insert_field(edit fields: List<Field>, name: Str, take node: Node) fails Reason {

@@ -6,6 +6,7 @@
 // A chain can do without a proposal, so a mistake here mustn't stop one from being built. Where
 // other code would panic or run on, this gives up.
 import ./declarations { Shape, Step }
+import ./json_input
 import ./nodes { Exit, Node }
 import ./paths { Segment }
 
@@ -93,7 +94,7 @@ fn default_changes(node: Node, path: [Segment]) -> List<Step> {
 }
 
 fn default_change(path: [Segment], value: Str) -> Step {
-  :change_default(paths.format(path), nodes.default_tree(value) else fail Stuck {})
+  :change_default(paths.format(path), json_input.default_tree(value) else fail Stuck {})
 }
 
 // Adds the pieces in the order of their numbers, so a piece's id is its origin plus 1.

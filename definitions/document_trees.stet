@@ -1,13 +1,12 @@
 // What a document holds and whether it fits a schema, with no rows or numbers in between.
 import json
 import ./schema_weight { weight }
-import ../core/documents {
-  KeyedMember, Member, entries_in, items_in, members_in, presence_of, text_of,
-}
+import ../core/json_input { Member, items_in, members_in, presence_of, text_of }
 import ../core/nodes { Entry, Field, Node }
 
 // The schema with the document's value for each field, looked up by name. A field that the document
-// leaves out stays as it is, with its default.
+// leaves out stays as it is, with its default. This only means something if the document fits the
+// schema, since `source.at` could otherwise find a name with half a surrogate pair.
 pub spec fn document_tree(schema: Node, source: json.Node) -> Node {
   decreases (weight(schema), 0)
 
@@ -15,7 +14,7 @@ pub spec fn document_tree(schema: Node, source: json.Node) -> Node {
     :value(_, _) => if text_of(source) is some(text) { :json(text) } else { schema }
     :object(_, fields) => :object(none, document_fields(fields, source))
     :list(_, item) => :items(document_items(item, list_in(source) else []))
-    :map(_, entry) => :entries(document_entries(entry, map_in(source) else []))
+    :map(_, entry) => :entries(document_entries(entry, object_in(source) else []))
     :section(_, inner) => match presence_of(source) {
       :present => :section(:present, document_tree(inner, source))
       else => :section(presence_of(source), left_out(inner))
@@ -58,16 +57,16 @@ spec fn document_items(item: Node, items: [json.Node]) -> [Node] {
   document_items(item, items[..items.size - 1]) + [document_tree(item, last)]
 }
 
-spec fn document_entries(entry: Node, members: [KeyedMember]) -> [Entry] {
+spec fn document_entries(entry: Node, members: [Member]) -> [Entry] {
   decreases (weight(entry), members.size)
   claim result.size == members.size
   claim every i in 0..members.size {
-    result[i] == Entry { key: members[i].key, node: document_tree(entry, members[i].value) }
+    result[i] == Entry { key: members[i].key(), node: document_tree(entry, members[i].value) }
   }
 
   last = members.last() else return []
   node = document_tree(entry, last.value)
-  document_entries(entry, members[..members.size - 1]) + [Entry { key: last.key, node }]
+  document_entries(entry, members[..members.size - 1]) + [Entry { key: last.key(), node }]
 }
 
 // To a proof, this is also none if the call doesn't return.
@@ -75,12 +74,8 @@ pub fn list_in(source: json.Node) -> List<json.Node>? {
   items_in(source) catch _ { none }
 }
 
-fn object_in(source: json.Node) -> List<Member>? {
+pub fn object_in(source: json.Node) -> List<Member>? {
   members_in(source) catch _ { none }
-}
-
-pub fn map_in(source: json.Node) -> List<KeyedMember>? {
-  entries_in(source) catch _ { none }
 }
 
 // Whether the document has each required value, and no member but the schema's fields. Only its top
@@ -106,7 +101,7 @@ pub spec fn fits_schema(schema: Node, source: json.Node, version_field: Str?) ->
       every each_item in items { fits_schema(item, each_item, none) }
     }
     :map(_, entry) => {
-      members = map_in(source) else return false
+      members = object_in(source) else return false
       every member in members { fits_schema(entry, member.value, none) }
     }
     :section(_, inner) => presence_of(source) is not :present or fits_schema(inner, source, none)

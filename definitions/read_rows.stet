@@ -1,10 +1,11 @@
 // What it means for a row to hold a document.
 import json
-import ./document_trees { list_in, map_in }
+import ./document_trees { list_in, object_in }
 import ./filled_trees { presence_in }
 import ./schema_numbers { is_numbered, node_count }
 import ./schema_weight { weight }
-import ../core/documents { Row, presence_of, text_of }
+import ../core/documents { Row }
+import ../core/json_input { presence_of, text_of }
 import ../core/nodes { Node }
 
 // Whether the row has each of the document's values at the number of its field.
@@ -23,10 +24,10 @@ pub spec fn is_read(row: Row, schema: Node, source: json.Node) -> Bool {
       rows.size == items.size and every i in 0..rows.size { is_read(rows[i], item, items[i]) }
     }
     :map(some(origin), entry) => {
-      members = map_in(source) else return false
+      members = object_in(source) else return false
       some(:keyed_rows(rows)) = row.get(origin) else return members.is_empty()
       rows.size == members.size and every i in 0..rows.size {
-        rows[i].key == members[i].key and is_read(rows[i].row, entry, members[i].value)
+        rows[i].key == members[i].key() and is_read(rows[i].row, entry, members[i].value)
       }
     }
     :section(:as_read(origin), inner) => {

@@ -1,8 +1,9 @@
 // Proves that filling a schema with the row that was read gives the document's own tree.
 import json
-import ../core/documents { Row, presence_of }
+import ../core/documents { Row }
+import ../core/json_input { presence_of }
 import ../core/nodes { Node }
-import ../definitions/document_trees { document_tree, left_out, list_in, map_in }
+import ../definitions/document_trees { document_tree, left_out, list_in, object_in }
 import ../definitions/filled_trees { filled }
 import ../definitions/read_rows { is_read, is_unread }
 import ../definitions/schema_numbers { field_number, is_numbered, node_count }
@@ -59,7 +60,7 @@ pub proof fn filling_gives_the_document(row: Row, schema: Node, source: json.Nod
     }
   } else if schema is :map(some(origin), entry)
       and row.get(origin) is some(:keyed_rows(rows))
-      and map_in(source) is some(members) {
+      and object_in(source) is some(members) {
     prove every i in 0..rows.size {
       filled(entry, rows[i].row) == document_tree(entry, members[i].value)
     } by {

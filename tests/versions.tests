@@ -65,7 +65,13 @@ test "a version that's in quotes or null must be a whole number" {
   expect_bad_version(starting_at(1), with_version(value), "must be a whole number")
 }
 
-test "only a missing version is needed" { expect_bad_version(starting_at(1), `{}`, "is needed") }
+test "only a missing version is needed" {
+  expect_bad_version(starting_at(1), each(`{}`, "null"), "is needed")
+}
+
+test "any other document that isn't an object is refused for that" {
+  expect_invalid(starting_at(1), each("[]", "1", `"1"`, "true"), "", "must be an object")
+}
 
 test "a large version is read if it isn't in quotes" {
   expect starting_at(1).upgrade(`{"version":9007199254740992}`) fails :from_the_future(
