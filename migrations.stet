@@ -5,13 +5,16 @@ pub module
 
 import json { Json }
 import ./core/declarations
-import ./core/documents { Row }
 import ./core/edits { Edit }
+import ./core/filling
 import ./core/json_input
 import ./core/nodes { Node }
 import ./core/places
+import ./core/reading
+import ./core/rows { Row }
 import ./core/short_writing
 import ./core/stages { Stage }
+import ./core/writing
 import ./definitions/document_trees { document_tree, fits_schema }
 import ./definitions/edit_meaning { after_all }
 import ./definitions/filled_trees { filled }
@@ -306,20 +309,20 @@ pub fn Chain.upgrade(self, document: Str) -> Text fails Problem {
   proof step_lists.edits_follow_steps(as_read, changes)
   proof values_are_kept.steps_that_fit_lose_nothing(as_read, changes)
   proof outlines_are_kept.steps_that_fit_keep_outlines(as_read, changes)
-  documents.write(@stages[index].outcome, row, @version_field, @latest_version())
+  writing.write(@stages[index].outcome, row, @version_field, @latest_version())
 }
 
 // Gives the same answer as `upgrade`, by running every step since the document's version in turn.
 pub fn Chain.upgrade_step_by_step(self, document: Str) -> Text fails Problem {
   (index, row) = @read(document)
   stage = @stages[index]
-  var tree = documents.fill(stage.schema, row)
+  var tree = filling.fill(stage.schema, row)
   edits.apply_all(edit tree, @edits[stage.first_edit..]) catch _ {
     prove false  // The claims on `upgrade` would say nothing of a document that got here.
     panic("a step that fits a schema fits its documents")
   }
 
-  documents.write(tree, Row(), @version_field, @latest_version())
+  writing.write(tree, Row(), @version_field, @latest_version())
 }
 
 // Returns what `upgrade` does, less the fields that hold the latest version's default, and the
@@ -380,7 +383,7 @@ fn Chain.read(self, document: Str) -> (Int, Row) fails Problem {
   version = @version_in(parsed)
   if version > @latest_version() { fail :from_the_future(version) }
   index = @stage_index(version) else fail :unknown_version(version)
-  row = documents.read(@stages[index].schema, parsed.root(), @version_field) catch error {
+  row = reading.read(@stages[index].schema, parsed.root(), @version_field) catch error {
     fail invalid(error)
   }
 

@@ -145,7 +145,7 @@ pub fn member_of(source: json.Node, name: Str) -> json.Node fails json.Error {
   members[index].value
 }
 
-fn missing(member: json.Node) -> json.Error {
+pub fn missing(member: json.Node) -> json.Error {
   json.Error { ..member.error("is needed"), cause: :missing }
 }
 

@@ -1,7 +1,8 @@
 // Writes a document in its short form, which leaves out the fields that reading would put back.
 import json
-import ./documents { Row, cell_at, default_for, fill_presence, opening, stays_out }
 import ./nodes { Field, Node }
+import ./rows { Row, cell_at, default_for, fill_presence, stays_out }
+import ./writing { opening }
 import ../definitions/filled_trees { filled }
 import ../definitions/history_meaning { as_declared }
 import ../definitions/short_trees { is_left_out, shortened }

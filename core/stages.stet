@@ -1,10 +1,10 @@
 // One version of a chain, with the two shortcuts from there to the latest version.
 import ./declarations { Step }
-import ./documents { Row }
 import ./edits { Edit }
 import ./folding
 import ./nodes { Node }
 import ./planner
+import ./rows { Row }
 import ../definitions/edit_meaning { after_all, all_fit }
 import ../definitions/filled_trees { filled }
 import ../definitions/same_outcomes { gives_outcome }

@@ -1,6 +1,6 @@
 // What it means to fill a tree with a row's values.
-import ../core/documents { KeyedRow, Row }
 import ../core/nodes { Entry, Exit, Field, Node, Presence }
+import ../core/rows { KeyedRow, Row }
 
 // The tree with a document's values in it.
 pub spec fn filled(node: Node, row: Row) -> Node {

@@ -4,9 +4,9 @@ import ./document_trees { list_in, object_in }
 import ./filled_trees { presence_in }
 import ./schema_numbers { is_numbered, node_count }
 import ./schema_weight { weight }
-import ../core/documents { Row }
 import ../core/json_input { presence_of, text_of }
 import ../core/nodes { Node }
+import ../core/rows { Row }
 
 // Whether the row has each of the document's values at the number of its field.
 pub spec fn is_read(row: Row, schema: Node, source: json.Node) -> Bool {

@@ -3,9 +3,9 @@ import ./edit_meaning { after_all, all_fit }
 import ./filled_trees { filled }
 import ./step_meaning { after_steps }
 import ../core/declarations { Step }
-import ../core/documents { Row }
 import ../core/edits { Edit }
 import ../core/nodes { Node }
+import ../core/rows { Row }
 
 // For every document, the edits all fit, and running them in turn gives the same tree as filling
 // the outcome.

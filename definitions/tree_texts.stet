@@ -1,8 +1,8 @@
 // The JSON text of a filled tree.
 import json
 import ./filled_trees { default_of }
-import ../core/documents { opening }
 import ../core/nodes { Entry, Node }
+import ../core/writing { opening }
 
 pub spec fn document_json(tree: Node, version_field: Str, version: Int) -> [u8] {
   opening(version_field, version) + listed(members_of(tree), ",") + "}"

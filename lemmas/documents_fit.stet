@@ -1,9 +1,9 @@
 // Proves that steps that fit a schema fit each of its documents.
 import ./filling_commutes { detaching_commutes, finding_commutes, steps_commute_with_filling }
-import ../core/documents { Row }
 import ../core/edits { Action, Edit }
 import ../core/nodes { Node }
 import ../core/paths { Segment }
+import ../core/rows { Row }
 import ../definitions/edit_meaning {
   action_fits, after_all, all_fit, detached, fits, found, have_same_start, is_free, move_fits,
   position,

@@ -1,6 +1,6 @@
 // Proves that an empty row makes no difference to what's written.
-import ../core/documents { Row }
 import ../core/nodes { Node }
+import ../core/rows { Row }
 import ../definitions/filled_trees { filled }
 import ../definitions/tree_texts { json_of, member_json, members_of }
 

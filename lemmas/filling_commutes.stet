@@ -1,8 +1,8 @@
 // Proves that it makes no difference whether steps run before or after a schema is filled.
-import ../core/documents { Row }
 import ../core/edits { Action, Edit }
 import ../core/nodes { Node, Presence }
 import ../core/paths { Segment }
+import ../core/rows { Row }
 import ../definitions/edit_meaning {
   after_action, after_all, after_edit, after_leaving, attached, detached, found, have_same_start,
   is_in_section, is_new, moved, position, reads_nothing, sorted_position, taken,

@@ -1,6 +1,6 @@
 // Proves that objects' origins make no difference to a document, so a plan needn't keep them.
-import ../core/documents { Row }
 import ../core/nodes { Node }
+import ../core/rows { Row }
 import ../definitions/filled_trees { filled }
 import ../definitions/schema_numbers { without_origins }
 

@@ -1,8 +1,8 @@
 // Proves that filling a schema with the row that was read gives the document's own tree.
 import json
-import ../core/documents { Row }
 import ../core/json_input { presence_of }
 import ../core/nodes { Node }
+import ../core/rows { Row }
 import ../definitions/document_trees { document_tree, left_out, list_in, object_in }
 import ../definitions/filled_trees { filled }
 import ../definitions/read_rows { is_read, is_unread }

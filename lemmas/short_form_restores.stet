@@ -1,6 +1,6 @@
 // Proves that the short form keeps the promises in short_form_rules.stet.
-import ../core/documents { Row }
 import ../core/nodes { Node }
+import ../core/rows { Row }
 import ../definitions/filled_trees { filled }
 import ../definitions/history_meaning { as_declared }
 import ../definitions/short_form_rules { has_no_defaults, is_given, stands_for }

@@ -1,8 +1,8 @@
 // Proves what's needed of a list of steps, or of their edits, as a whole.
 import ../core/declarations { Step }
-import ../core/documents { Row }
 import ../core/edits { Edit }
 import ../core/nodes { Node }
+import ../core/rows { Row }
 import ../definitions/edit_meaning { after_all }
 import ../definitions/filled_trees { filled }
 import ../definitions/same_outcomes { do_the_same, gives_outcome }
