@@ -36,7 +36,7 @@ None.
 ### Problems
 - A repeat's path is that of the second use that comes first in the text. It has every level, however many. A text that isn't JSON is refused for that instead.
 - A path cuts a long name short, and shows U+FFFD for a control character or half a surrogate pair.
-- If a map's key was cut or has a control character, the whole key follows the path, as in `(in the entry …)`, with an escape such as `\u009b` for each control character. So does any such name on the way to a repeat.
+- If a map's key was cut or has a control character, the whole key follows the path, as in `(in the entry …)`, with an escape such as `\u009b` for each control character. It's left off if it can already be read somewhere in the path, as when it's met twice. On the way to a repeat, every such name follows.
 - A message quotes the path as JSON does, but doesn't escape a whole key's escapes again.
 
 ### Plans

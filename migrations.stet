@@ -9,7 +9,7 @@ import ./core/edits { Edit }
 import ./core/filling
 import ./core/json_input
 import ./core/nodes { Node }
-import ./core/places
+import ./core/problems { invalid }
 import ./core/reading
 import ./core/rows { Row }
 import ./core/short_writing
@@ -39,31 +39,7 @@ pub type Shape = declarations.Shape
 pub type Step = declarations.Step
 pub type Refusal = declarations.Refusal
 pub type Reason = declarations.Reason
-
-// Why a document wasn't upgraded.
-pub type Problem =
-  | from_the_future(Int)  // A later release of the application wrote it.
-  | unknown_version(Int)  // Its version is before the first, or was skipped.
-  | invalid(json.Error)   // It isn't JSON, has no version, or doesn't fit its version's schema.
-
-Problem is Shown {
-  fn text(self) -> Text {
-    match self {
-      :from_the_future(version) => "the document is from a future version, {version}"
-      :unknown_version(version) => "the document's version, {version}, was never declared"
-      // A repeat's path is only empty if its name is.
-      :invalid(error) if error.path.is_empty() and error.cause is not :duplicate_name =>
-        "the document is invalid: {error}"
-      // The error's own message would hide the name of an unknown member.
-      :invalid(error) => "the document is invalid: {places.quoted(error.path)} {error.reason}"
-    }
-  }
-}
-
-// Every invalid document's problem is made here, so that none has a control character in its path.
-fn invalid(error: json.Error) -> Problem {
-  :invalid(json.Error { ..error, path: places.hidden(error.path) })
-}
+pub type Problem = problems.Problem
 
 // Steps that lead straight from one version to the latest. They can be declared as a release of
 // their own, to stand in for the `declared_steps` that they replace.

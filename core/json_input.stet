@@ -12,7 +12,7 @@
 //   number. `refuse_null` and `whole_number` look at the kind first.
 import json
 import ./nodes { Presence }
-import ./places
+import ./problems
 
 // The library reads no deeper than this, whatever it's asked for. Its usual limit is 100.
 const most_levels = 10_000
@@ -92,12 +92,12 @@ fn refuse_repeats(text: Str) fails json.Error {
 
 fn repeat_error(text: Str, levels: [Level]) -> json.Error {
   route = levels.map(level => {
-    if text[level.start] == '[' { return places.Turn.item(level.current) }
+    if text[level.start] == '[' { return problems.Turn.item(level.current) }
     name = json.unquote(text[level.current..string_end(text, level.current)])
     :member(name else panic("a name is a string"))
   })
 
-  json.Error { path: places.path_of(route), reason: "is repeated", cause: :duplicate_name }
+  json.Error { path: problems.path_of(route), reason: "is repeated", cause: :duplicate_name }
 }
 
 // A member of an object or an entry of a map. `name` has U+FFFD for each half of a surrogate pair,
@@ -134,19 +134,20 @@ pub fn members_in(source: json.Node) -> List<Member> fails json.Error {
   members
 }
 
-// Fails unless `source` has a member with this very name. A null has none, like an empty object.
+// Fails unless `source` has a member with this very name.
 pub fn member_of(source: json.Node, name: Str) -> json.Node fails json.Error {
-  if source.value() is not (:object(_) | :null) { fail source.error("must be an object") }
   nearest = source.at(name)
-  if nearest.value() is :missing { fail missing(nearest) }
+  if nearest.value() is :missing { fail no_member(source, name) }
   if not may_have_a_half(name) { return nearest }
   members = members_in(source)
-  index = members.find_where(member => member.is_named(name)) else fail missing(nearest)
+  index = members.find_where(member => member.is_named(name)) else fail no_member(source, name)
   members[index].value
 }
 
-pub fn missing(member: json.Node) -> json.Error {
-  json.Error { ..member.error("is needed"), cause: :missing }
+// As in the library's own errors, a null counts as an object with no members.
+fn no_member(source: json.Node, name: Str) -> json.Error {
+  if source.value() is not (:object(_) | :null) { return source.error("must be an object") }
+  json.Error { ..source.at(name).error("is needed"), cause: :missing }
 }
 
 // A list that the document leaves out has no items.

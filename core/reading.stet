@@ -2,7 +2,7 @@
 import json
 import ./json_input { items_in, members_in, presence_of, text_of }
 import ./nodes { Field, Node }
-import ./places
+import ./problems
 import ./rows { KeyedRow, Row }
 import ../definitions/document_trees { document_tree, fits_schema }
 import ../definitions/filled_trees { filled }
@@ -103,7 +103,7 @@ fn read_into(edit row: Row, schema: Node, source: json.Node, ignored: Str?) fail
 
         var entry_row = Row()
         read_into(edit entry_row, entry, member.value, none) catch error {
-          fail places.with_key(error, member.name)
+          fail problems.with_key(error, member.name)
         }
 
         rows.push(KeyedRow { key: member.key(), row: entry_row })

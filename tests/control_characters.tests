@@ -30,6 +30,21 @@ test "a key's backslash isn't taken for an escape" {
   expect_invalid(with_map(), `{"version":1,"m":{"` + key + `":{}}}`, path, "is needed", quoted)
 }
 
+test "a message spells a whole key's control character as JSON does, or else with its number" {
+  (key, spelling) = each(
+    (`\u0000`, `\u0000`),
+    (`\u0008`, `\b`),
+    (`\u0009`, `\t`),
+    (`\u000c`, `\f`),
+    (`\u000d`, `\r`),
+    (`\u009f`, `\u009f`),
+  )
+
+  start = "m.\u{FFFD}.x (in the entry "
+  document = `{"version":1,"m":{"` + key + `":{}}}`
+  expect_invalid(with_map(), document, "{start}{key})", "is needed", "\"{start}{spelling})\"")
+}
+
 fn with_maps() -> Chain { chain_of([("m", :map(:map(:object([("x", :required)]))))]) }
 
 // A missing value and a repeat get their paths from different code.
