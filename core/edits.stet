@@ -9,7 +9,7 @@ import ../definitions/edit_meaning {
 }
 import ../definitions/shape_meaning { is_required }
 import ../definitions/step_meaning {
-  action_of, is_well_formed, lists_in, names_in, place_of, step_fits,
+  action_of, is_well_formed, names_in, step_fits, target_of, up_to_last_brackets,
 }
 
 // A step whose paths have been parsed. The action happens at each node that `at` reaches.
@@ -19,7 +19,7 @@ pub type Edit {
   pub readonly action: Action,
 }
   // An edit does what its step says.
-  claim @at == place_of(@step) and @action == action_of(@step)
+  claim @at == target_of(@step) and @action == action_of(@step)
   claim is_well_formed(@step) and reads_nothing(@action)
 
 // A List<Text> leads from that node down through objects. A rename is a move.
@@ -76,7 +76,7 @@ pub fn compile(step: Step) -> Edit fails Reason {
   }
 }
 
-// Why a field can't move between these two places.
+// Why a field can't move between what these two paths reach.
 fn crossing(from: [Segment], to: [Segment]) -> Reason {
   var shared = 0
   while shared < min(from.size, to.size) and from[shared] == to[shared] { shared += 1 }
@@ -96,7 +96,9 @@ fn parse_path(text: Str) -> List<Segment> fails Reason {
 // Splits a path after its last [] or [*], and returns the rest as names.
 fn split_field_path(text: Str) -> (List<Segment>, List<Text>) fails Reason {
   claim succeeds == (names_in(text).size > 0)
-  claim if succeeds { result.0 == lists_in(text) and result.1 == names_in(text) }
+  claim if succeeds {
+    result.0 == up_to_last_brackets(text) and result.1 == names_in(text)
+  }
 
   var at = parse_path(text), names = List<Text>()
   spec whole = at

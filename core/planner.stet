@@ -12,6 +12,8 @@ import ./paths { Segment }
 
 // A piece is a node of either tree, and is known by its index in `Planner.pieces`.
 type Id = Int
+
+// Where a piece stands: the object that holds it, and its name there.
 data Place { parent: Id, name: Text }
 
 type Piece {

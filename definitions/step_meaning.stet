@@ -18,8 +18,8 @@ pub spec fn steps_fit(schema: Node, steps: [Step], version_field: Text) -> Bool 
 
 pub spec fn step_fits(schema: Node, step: Step, version_field: Text) -> Bool {
   is_well_formed(step)
-    and fits(schema, place_of(step), action_of(step))
-    and not has_field(after_edit(schema, place_of(step), action_of(step)), version_field)
+    and fits(schema, target_of(step), action_of(step))
+    and not has_field(after_edit(schema, target_of(step), action_of(step)), version_field)
 }
 
 // Whether each step finds its fields in the schema that the earlier ones left.
@@ -27,7 +27,7 @@ pub spec fn all_find_their_fields(schema: Node, steps: [Step]) -> Bool {
   opaque
 
   every i, step in steps {
-    has_named_fields(after_steps(schema, steps[..i]), place_of(step), action_of(step))
+    has_named_fields(after_steps(schema, steps[..i]), target_of(step), action_of(step))
   }
 }
 
@@ -41,7 +41,7 @@ pub spec fn is_well_formed(step: Step) -> Bool {
     :move(path, to) => {
       names_a_field(path)
         and names_a_field(to)
-        and lists_in(path) == lists_in(to)
+        and up_to_last_brackets(path) == up_to_last_brackets(to)
         and not names_in(path).is_prefix_of(names_in(to))
     }
     :wrap(path, name) | :unwrap(path, name) => parsed(path) is not none and name.size > 0
@@ -54,13 +54,13 @@ spec fn names_a_field(path: Text) -> Bool { names_in(path).size > 0 }
 // The tree after each of the steps in turn.
 pub spec fn after_steps(node: Node, steps: [Step]) -> Node {
   last = steps.last() else return node
-  after_edit(after_steps(node, steps[..steps.size - 1]), place_of(last), action_of(last))
+  after_edit(after_steps(node, steps[..steps.size - 1]), target_of(last), action_of(last))
 }
 
 // The path of the nodes that a step acts on.
-pub spec fn place_of(step: Step) -> [Segment] {
+pub spec fn target_of(step: Step) -> [Segment] {
   match step {
-    :add(path, _) | :drop(path) | :rename(path, _) | :move(path, _) => lists_in(path)
+    :add(path, _) | :drop(path) | :rename(path, _) | :move(path, _) => up_to_last_brackets(path)
     :wrap(path, _) | :unwrap(path, _) | :change_default(path, _) => segments_of(path)
   }
 }
@@ -84,22 +84,23 @@ pub spec fn segments_of(path: Text) -> [Segment] { parsed(path) else [] }
 fn parsed(path: Str) -> List<Segment>? { paths.parse(path) }
 
 // The part of a path up to its last [] or [*].
-pub spec fn lists_in(path: Text) -> [Segment] {
+pub spec fn up_to_last_brackets(path: Text) -> [Segment] {
   segments = segments_of(path)
-  segments[..after_last_list(segments)]
+  segments[..after_last_brackets(segments)]
 }
 
 // The names that follow a path's last [] or [*].
 pub spec fn names_in(path: Text) -> [Text] {
   segments = segments_of(path)
-  segments[after_last_list(segments)..].map(segment => if segment is :field(name) {
+  segments[after_last_brackets(segments)..].map(segment => if segment is :field(name) {
     name
   } else {
     ""
   })
 }
 
-pub spec fn after_last_list(segments: [Segment]) -> Int {
+// The index of the segment that follows the last [] or [*], or 0 if there is none.
+pub spec fn after_last_brackets(segments: [Segment]) -> Int {
   if segments.find_last_where(segment => segment is not :field(_)) is some(index) {
     index + 1
   } else {

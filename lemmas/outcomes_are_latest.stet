@@ -10,7 +10,7 @@ import ../definitions/edit_meaning {
 }
 import ../definitions/history_meaning { as_declared, latest_schema, schema_of, steps_since }
 import ../definitions/schema_numbers { has_current_defaults }
-import ../definitions/step_meaning { action_of, after_steps, place_of }
+import ../definitions/step_meaning { action_of, after_steps, target_of }
 
 spec fn are_alike(a: Node, b: Node) -> Bool { as_declared(a) == as_declared(b) }
 
@@ -63,7 +63,7 @@ proof fn steps_keep_alike(a: Node, b: Node, steps: [Step]) {
     edit_keeps_alike(
       after_steps(a, earlier),
       after_steps(b, earlier),
-      place_of(last),
+      target_of(last),
       action_of(last),
     )
   }

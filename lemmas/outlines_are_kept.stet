@@ -9,7 +9,7 @@ import ../definitions/edit_meaning {
   action_fits, after_action, after_all, after_edit, after_leaving, all_fit, attached, detached,
   fits, found, have_same_start, is_free, is_new, move_fits, moved, position, reads_nothing, taken,
 }
-import ../definitions/step_meaning { action_of, after_steps, place_of }
+import ../definitions/step_meaning { action_of, after_steps, target_of }
 
 // What can be seen of a section or a map without opening it. A map's keys are in order.
 pub type Outline = absent | null | present | keys(List<Text>)
@@ -48,7 +48,7 @@ spec fn dropped(tree: Node, steps: [Step], outline: Outline) -> Int {
   last = steps.last() else return 0
   earlier = steps[..steps.size - 1]
   dropped(tree, earlier, outline)
-    + dropped_by(after_steps(tree, earlier), place_of(last), action_of(last), outline)
+    + dropped_by(after_steps(tree, earlier), target_of(last), action_of(last), outline)
 }
 
 // The count for the fields that a drop names. Any other action has none.

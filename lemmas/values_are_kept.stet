@@ -10,7 +10,7 @@ import ../definitions/edit_meaning {
   fits, found, have_same_start, is_free, is_in_section, move_fits, moved, position, taken,
 }
 import ../definitions/filled_trees { default_of }
-import ../definitions/step_meaning { action_of, after_steps, place_of }
+import ../definitions/step_meaning { action_of, after_steps, target_of }
 
 // Whether each of a document's values is still there after the steps, as many times as it was
 // before, apart from those that were in a field when it was dropped.
@@ -40,7 +40,7 @@ spec fn dropped(tree: Node, steps: [Step], value: Text) -> Int {
   last = steps.last() else return 0
   earlier = steps[..steps.size - 1]
   dropped(tree, earlier, value)
-    + dropped_by(after_steps(tree, earlier), place_of(last), action_of(last), value)
+    + dropped_by(after_steps(tree, earlier), target_of(last), action_of(last), value)
 }
 
 // The copies in the fields that a drop names. Any other action has none.
