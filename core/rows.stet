@@ -18,6 +18,16 @@ pub data KeyedRow { key: Text, row: Map<Int, Cell> }
 
 pub fn cell_at(row: Row, origin: Origin) -> read Cell? { row.get(try origin) }
 
+// A list has no cell if it's empty, or if a step added it.
+pub fn items_at(row: Row, origin: Origin) -> [Row] {
+  if cell_at(row, origin) is some(:rows(rows)) { rows } else { [] }
+}
+
+// Nor has a map.
+pub fn entries_at(row: Row, origin: Origin) -> [KeyedRow] {
+  if cell_at(row, origin) is some(:keyed_rows(rows)) { rows } else { [] }
+}
+
 pub fn fill_presence(presence: Presence, row: Row) -> Presence {
   claim result == presence_in(row, presence)
 

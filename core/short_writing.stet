@@ -1,12 +1,12 @@
 // Writes a document in its short form, which leaves out the fields that reading would put back.
 import json
+import ./json_output { opening, write_all, write_key }
 import ./nodes { Field, Node }
-import ./rows { Row, cell_at, default_for, fill_presence, stays_out }
-import ./writing { opening }
+import ./rows { Row, cell_at, default_for, entries_at, fill_presence, items_at, stays_out }
 import ../definitions/filled_trees { filled }
 import ../definitions/history_meaning { as_declared }
 import ../definitions/short_trees { is_left_out, shortened }
-import ../definitions/tree_texts { document_json, json_of, listed, member_json }
+import ../definitions/tree_texts { document_json, json_of, listed, member_json, text_before }
 
 spec fn short_tree(node: Node, row: Row) -> Node { shortened(as_declared(node), filled(node, row)) }
 
@@ -27,7 +27,8 @@ pub fn write(outcome: Node, row: Row, version_field: Str, version: Int) -> Text 
 }
 
 // Returns whether every field was left out. Each is written and then taken back if it isn't needed,
-// since looking ahead would visit a field again for each object around it.
+// since looking ahead would visit a field again for each object around it. The full form never
+// takes one back, so it has a simpler loop of its own.
 fn write_fields(edit out: Text, fields: [Field], row: Row, first_separator: Str) -> Bool {
   spec members = fields.map(field => short_member(field, row))
 
@@ -84,41 +85,26 @@ fn write_node(edit out: Text, node: Node, row: Row) -> Bool {
       false  // Even an empty one has to stay, or it would be read as absent.
     }
     :list(origin, item) => {
-      some(:rows(rows)) = cell_at(row, origin) else {
-        out.add("[]")
-        return true
-      }
+      rows = items_at(row, origin)
+      spec parts = rows.map(each => some(json_of(short_tree(item, each))))
+      write_all(edit out, :list, rows.size, (edit text, index) => {
+        invariant out == old out + text_before(:list, parts, index)
 
-      out.add("[")
-      spec parts = rows.map(item_row => some(json_of(short_tree(item, item_row))))
-      for index, item_row in rows {
-        invariant out == old out + "[" + listed(parts[..index], "")
+        _ = write_node(edit text, item, rows[index])
+      })
 
-        if index > 0 { out.add(",") }
-        _ = write_node(edit out, item, item_row)
-      }
-
-      out.add("]")
       rows.is_empty()
     }
     :map(origin, entry) => {
-      some(:keyed_rows(rows)) = cell_at(row, origin) else {
-        out.add("\{}")
-        return true
-      }
-
-      out.add("\{")
+      rows = entries_at(row, origin)
       spec parts = rows.map(each => some(each.key + ":" + json_of(short_tree(entry, each.row))))
-      for index, each in rows {
-        invariant out == old out + "\{" + listed(parts[..index], "")
+      write_all(edit out, :map, rows.size, (edit text, index) => {
+        invariant out == old out + text_before(:map, parts, index)
 
-        if index > 0 { out.add(",") }
-        out.add(each.key)
-        out.add(":")
-        _ = write_node(edit out, entry, each.row)
-      }
+        write_key(edit text, rows[index].key)
+        _ = write_node(edit text, entry, rows[index].row)
+      })
 
-      out.add("}")
       rows.is_empty()
     }
     :json(_) | :items(_) | :entries(_) => panic("an outcome is a schema")

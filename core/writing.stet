@@ -1,10 +1,11 @@
 // Writes a document in its full form, with every default spelled out.
 import json
+import ./json_output { opening, write_all, write_key }
 import ./nodes { Field, Node }
-import ./rows { Row, cell_at, default_for, fill_presence, stays_out }
+import ./rows { Row, cell_at, default_for, entries_at, fill_presence, items_at, stays_out }
 import ../definitions/filled_trees { filled, filled_entries, filled_items }
 import ../definitions/tree_texts {
-  document_json, entry_json, json_of, listed, member_json, separator_after,
+  document_json, entry_json, json_of, listed, member_json, separator_after, text_before,
 }
 import ../lemmas/empty_rows
 
@@ -20,10 +21,6 @@ pub fn write(tree: Node, row: Row, version_field: Str, version: Int) -> Text {
   var out = opening(version_field, version)
   write_fields(edit out, fields, row, ",")
   out + "}"
-}
-
-pub fn opening(version_field: Str, version: Int) -> Text {
-  "\{{json.quote(version_field)}:{version}"
 }
 
 fn write_fields(edit out: Text, fields: [Field], row: Row, first_separator: Str) {
@@ -51,7 +48,6 @@ fn write_node(edit out: Text, node: Node, row: Row) {
 
   match node {
     :value(origin, _) if cell_at(row, origin) is some(:json(text)) => out.add(text)
-    :json(text) => out.add(text)
     :value(_, :default(given, _, exits)) => out.add(default_for(row, given, exits))
     :value(_, _) => panic("only an optional field is left without a value")
     :object(_, fields) => {
@@ -65,61 +61,45 @@ fn write_node(edit out: Text, node: Node, row: Row) {
       else => panic("only a field can be an absent section")
     }
     :list(origin, item) => {
-      // A list has no cell if it's empty, or if a step added it.
-      some(:rows(rows)) = cell_at(row, origin) else return out.add("[]")
-      out.add("[")
-      spec parts = filled_items(item, rows).map(each_item => some(json_of(each_item)))
-      for index, item_row in rows {
-        invariant out == old out + "[" + listed(parts[..index], "")
+      rows = items_at(row, origin)
+      spec parts = filled_items(item, rows).map(each => some(json_of(each)))
+      write_all(edit out, :list, rows.size, (edit text, index) => {
+        invariant out == old out + text_before(:list, parts, index)
 
-        if index > 0 { out.add(",") }
-        write_node(edit out, item, item_row)
-      }
-
-      out.add("]")
-    }
-    :items(items) => {
-      out.add("[")
-      spec parts = items.map(item => some(json_of(item)))
-      for index, item in items {
-        invariant out == old out + "[" + listed(parts[..index], "")
-
-        proof empty_rows.empty_row_changes_nothing(item, Row())
-        if index > 0 { out.add(",") }
-        write_node(edit out, item, Row())
-      }
-
-      out.add("]")
+        write_node(edit text, item, rows[index])
+      })
     }
     :map(origin, entry) => {
-      some(:keyed_rows(rows)) = cell_at(row, origin) else return out.add("\{}")
-      out.add("\{")
-      spec parts = filled_entries(entry, rows).map(each_entry => entry_json(each_entry))
-      for index, each in rows {
-        invariant out == old out + "\{" + listed(parts[..index], "")
+      rows = entries_at(row, origin)
+      spec parts = filled_entries(entry, rows).map(each => entry_json(each))
+      write_all(edit out, :map, rows.size, (edit text, index) => {
+        invariant out == old out + text_before(:map, parts, index)
 
-        if index > 0 { out.add(",") }
-        out.add(each.key)
-        out.add(":")
-        write_node(edit out, entry, each.row)
-      }
+        write_key(edit text, rows[index].key)
+        write_node(edit text, entry, rows[index].row)
+      })
+    }
 
-      out.add("}")
+    // The rest only serve `upgrade_step_by_step`, whose tree is filled already and needs no row.
+    :json(text) => out.add(text)
+    :items(items) => {
+      spec parts = items.map(item => some(json_of(item)))
+      write_all(edit out, :list, items.size, (edit text, index) => {
+        invariant out == old out + text_before(:list, parts, index)
+
+        proof empty_rows.empty_row_changes_nothing(items[index], Row())
+        write_node(edit text, items[index], Row())
+      })
     }
     :entries(entries) => {
-      out.add("\{")
       spec parts = entries.map(entry => entry_json(entry))
-      for index, entry in entries {
-        invariant out == old out + "\{" + listed(parts[..index], "")
+      write_all(edit out, :map, entries.size, (edit text, index) => {
+        invariant out == old out + text_before(:map, parts, index)
 
-        proof empty_rows.empty_row_changes_nothing(entry.node, Row())
-        if index > 0 { out.add(",") }
-        out.add(entry.key)
-        out.add(":")
-        write_node(edit out, entry.node, Row())
-      }
-
-      out.add("}")
+        proof empty_rows.empty_row_changes_nothing(entries[index].node, Row())
+        write_key(edit text, entries[index].key)
+        write_node(edit text, entries[index].node, Row())
+      })
     }
   }
 }

@@ -1,8 +1,8 @@
 // The JSON text of a filled tree.
 import json
 import ./filled_trees { default_of }
+import ../core/json_output { Brackets, opening }
 import ../core/nodes { Entry, Node }
-import ../core/writing { opening }
 
 pub spec fn document_json(tree: Node, version_field: Str, version: Int) -> [u8] {
   opening(version_field, version) + listed(members_of(tree), ",") + "}"
@@ -49,4 +49,11 @@ pub spec fn listed(parts: [[u8]?], first_separator: [u8]) -> [u8] {
 
 pub spec fn separator_after(parts: [[u8]?], first_separator: [u8]) -> [u8] {
   if any part in parts { part is not none } { "," } else { first_separator }
+}
+
+// The text of a list or a map, up to where the part at `index` begins.
+pub spec fn text_before(brackets: Brackets, parts: [[u8]?], index: Int) -> [u8] {
+  require 0 <= index <= parts.size
+
+  brackets.left + listed(parts[..index], "") + if 0 < index < parts.size { "," } else { "" }
 }
