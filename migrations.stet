@@ -15,6 +15,7 @@ import ./core/rows { Row }
 import ./core/short_writing
 import ./core/stages { Stage }
 import ./core/writing
+import ./definitions/counts { keeps_outlines, only_drops_lose }
 import ./definitions/document_trees { document_tree, fits_schema }
 import ./definitions/edit_meaning { after_all }
 import ./definitions/filled_trees { filled }
@@ -27,11 +28,10 @@ import ./definitions/short_form_rules { has_no_defaults, stands_for }
 import ./definitions/short_trees { shortened }
 import ./definitions/step_meaning { after_steps, all_find_their_fields, step_fits, steps_fit }
 import ./definitions/tree_texts { document_json }
+import ./lemmas/counts_are_kept
 import ./lemmas/outcomes_are_latest
-import ./lemmas/outlines_are_kept { keeps_outlines }
 import ./lemmas/short_form_restores
 import ./lemmas/step_lists
-import ./lemmas/values_are_kept { only_drops_lose }
 
 pub type History = declarations.History
 pub type Release = declarations.Release
@@ -283,8 +283,7 @@ pub fn Chain.upgrade(self, document: Str) -> Text fails Problem {
   spec as_read = filled(@stages[index].schema, row)
   spec changes = @edits[@stages[index].first_edit..]
   proof step_lists.edits_follow_steps(as_read, changes)
-  proof values_are_kept.steps_that_fit_lose_nothing(as_read, changes)
-  proof outlines_are_kept.steps_that_fit_keep_outlines(as_read, changes)
+  proof counts_are_kept.steps_that_fit_keep_counts(as_read, changes)
   writing.write(@stages[index].outcome, row, @version_field, @latest_version())
 }
 
