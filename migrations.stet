@@ -1,5 +1,8 @@
 // Upgrades JSON documents through declared steps, and squashes a long chain of steps into one
 // shorter plan.
+//
+// Start here: this is all that a caller sees. The rest of what runs is in core/, the terms that the
+// claims use are in definitions/, and their proofs are in lemmas/. README.md has a map.
 
 pub module
 
@@ -20,7 +23,8 @@ import ./definitions/document_trees { document_tree, fits_schema }
 import ./definitions/edit_meaning { after_all }
 import ./definitions/filled_trees { filled }
 import ./definitions/history_meaning {
-  index_of, is_valid, last_version, latest_schema, schema_of, steps_of, steps_since, version_at,
+  as_declared, index_of, is_valid, last_version, latest_schema, schema_of, steps_of, steps_since,
+  version_at,
 }
 import ./definitions/same_outcomes { do_the_same, gives_outcome }
 import ./definitions/schema_numbers { is_numbered }
@@ -324,6 +328,9 @@ pub fn Chain.upgrade_to_short_form(self, document: Str) -> Text fails Problem {
   proof step_lists.edits_follow_steps(filled(schema, row), changes)
   proof step_lists.edits_follow_steps(schema, changes)
   proof outcomes_are_latest.steps_lead_to_the_latest(@history, index)
+
+  // This only makes the proof quicker.
+  prove as_declared(@stages[index].outcome) == latest_schema(@history)
   proof short_form_restores.only_defaults_go(@stages[index].outcome, row)
   short_writing.write(@stages[index].outcome, row, @version_field, @latest_version())
 }

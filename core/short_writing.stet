@@ -3,18 +3,8 @@ import json
 import ./json_output { opening, write_all, write_key }
 import ./nodes { Field, Node }
 import ./rows { Row, cell_at, default_for, entries_at, fill_presence, items_at, stays_out }
-import ../definitions/filled_trees { filled }
-import ../definitions/history_meaning { as_declared }
-import ../definitions/short_trees { is_left_out, shortened }
-import ../definitions/tree_texts { document_json, json_of, listed, member_json, text_before }
-
-spec fn short_tree(node: Node, row: Row) -> Node { shortened(as_declared(node), filled(node, row)) }
-
-spec fn goes(node: Node, row: Row) -> Bool { is_left_out(as_declared(node), filled(node, row)) }
-
-spec fn short_member(field: Field, row: Row) -> [u8]? {
-  if goes(field.node, row) { none } else { member_json(field.name, short_tree(field.node, row)) }
-}
+import ../definitions/short_trees { goes, short_member, short_tree }
+import ../definitions/tree_texts { document_json, json_of, listed, text_before }
 
 // `outcome` is what the steps make of the row's schema, so its current defaults are the latest.
 pub fn write(outcome: Node, row: Row, version_field: Str, version: Int) -> Text {

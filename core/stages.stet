@@ -100,7 +100,7 @@ fn outcome_of(schema: Node, changes: [Edit], version_field: Str) -> Node? {
 
   var node = schema
   for done, change in changes {
-    // The laws below carry this from the schema to each of its documents.
+    // The lemmas below carry this from the schema to each of its documents.
     invariant node == after_all(schema, changes[..done]) and all_fit(schema, changes[..done])
     invariant node == after_steps(schema, steps[..done])
     invariant steps_fit(schema, steps[..done], version_field)

@@ -1,8 +1,11 @@
 // Which fields the short form leaves out. `schema` is always the latest version's, and `tree` is a
 // document that has been upgraded to it.
+import ./filled_trees { filled }
+import ./history_meaning { as_declared }
 import ./schema_weight { weight }
-import ./tree_texts { json_of }
+import ./tree_texts { json_of, member_json }
 import ../core/nodes { Entry, Field, Node }
+import ../core/rows { Row }
 
 // The tree with each field that's left out turned into one that stays out.
 pub spec fn shortened(schema: Node, tree: Node) -> Node {
@@ -77,4 +80,15 @@ pub spec fn is_left_out(schema: Node, tree: Node) -> Bool {
 // Whether it's a field that the ordinary upgrade leaves out too.
 pub spec fn is_absent(tree: Node) -> Bool {
   tree is :value(_, :optional) | :section(:absent | :added | :as_read(_), _)
+}
+
+// The rest say the same of a part of an outcome and its row, which is what the code writes from.
+pub spec fn short_tree(node: Node, row: Row) -> Node {
+  shortened(as_declared(node), filled(node, row))
+}
+
+pub spec fn goes(node: Node, row: Row) -> Bool { is_left_out(as_declared(node), filled(node, row)) }
+
+pub spec fn short_member(field: Field, row: Row) -> [u8]? {
+  if goes(field.node, row) { none } else { member_json(field.name, short_tree(field.node, row)) }
 }
