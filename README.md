@@ -1,17 +1,18 @@
 # migrations
 
-A Stet package that upgrades JSON documents through declared steps, and squashes a long chain of them into one shorter plan.
+This Stet package opens the files that older releases of your application saved. After years of releases, such a file may be forty versions behind.
 
-You declare your file format's first schema and each later version's changes. The package derives the schema at every version, refuses a step that doesn't fit, and upgrades a document of any version in one pass.
+You declare the first schema of your JSON file format, and then each later version's changes, as steps such as rename, move, wrap and drop. The package derives the schema at every version, and refuses a step that doesn't fit. It upgrades a document of any version in one pass, and can squash a long chain of steps into one shorter plan.
 
-## Using it
-Add this folder to your project with `stet add DIR local/migrations`, and then:
+## Loading and saving an old document
+Add this folder to your project with `stet add DIR local/migrations`. This program then declares four versions, loads a document of the first, and saves it as the last.
 
 ```stet
 import json
 import local/migrations { Chain, History, Release }
 
 fn main() {
+  // Build the chain once, and use it for every document.
   chain = Chain.new(History {
     fields: [("title", :required), ("tags", :list(:required))],
     releases: [
@@ -22,23 +23,28 @@ fn main() {
   })
 
   // Load with `upgrade`, which spells out every default.
-  loaded = chain.upgrade(`{"version":1,"title":"Gull","tags":["sea"]}`)
+  loaded = chain.upgrade(`{"version":1,"title":"Gull","tags":["sea"]}`) catch problem {
+    Console.print("The file is left as it is, since {problem}.")
+    return
+  }
+
   Console.print(loaded)
 
-  // Save with `upgrade_to_short_form`, which leaves them out again.
+  // Save with `upgrade_to_short_form`, which leaves the defaults out again.
   Console.print(chain.upgrade_to_short_form(loaded))
 
   if chain.plan_from(1) is some(plan) { Console.print("{plan}") }
 }
 ```
-```
+It prints the loaded document, the text to save, and the squashed plan:
+```text
 {"version":4,"caption":"Gull","tags":["sea"],"zoom":{"scale":1}}
 {"version":4,"caption":"Gull","tags":["sea"]}
 version 1 to 4, in 2 steps for the 6 declared
   rename title to caption
   add zoom: {scale: default 1}
 ```
-demo/main.stet is a longer example, which also handles documents that are refused.
+The package takes and returns text, so reading and writing the file is up to you. demo/main.stet is a longer example, with documents that are refused.
 
 | Call | What it does |
 |-|-|
@@ -50,13 +56,19 @@ demo/main.stet is a longer example, which also handles documents that are refuse
 | `chain.schema_at(version)` | Returns that version's schema. |
 | `chain.version_of(text)`, `chain.latest_version()` | Tell you whether a document is behind. |
 
-A document is a JSON object with its version in the member `"version"`, and the first version is 1. `History` has `version_field` and `first_version` to change those. A history can also be kept as JSON, and read with `json.decode_strict<History>`. A step is then written as `{"rename": ["title", "name"]}`.
+### When a document is refused
+A document that's refused gives you a `Problem`. It's `:from_the_future` if a later release wrote it, and `:unknown_version` if its version was never declared. It's `:invalid` if it isn't JSON, repeats a name, has no whole-number version or doesn't fit its version's schema.
 
 An `:invalid` problem has the `path` of the member at fault and a `reason`, such as `rows[1].id` and "is repeated". Neither its path nor its message has a control character, so they can be printed.
 
 **Never overwrite a file that was refused, whatever the problem.** Even an `:invalid` one may be a later release's work, as when its version is `3.0`, or be one typo away from opening.
 
+## Declaring a history
+A document is a JSON object with its version in the member `"version"`, and the first version is 1. `History` has `version_field` and `first_version` to change those. A history can also be kept as JSON, and read with `json.decode_strict<History>`. A step is then written as `{"rename": ["title", "name"]}`.
+
 ### Shapes
+A shape says what a field holds.
+
 | Shape | Holds | If a document leaves it out |
 |-|-|-|
 | `:required` | any JSON value | The document is refused. |
@@ -70,6 +82,8 @@ An `:invalid` problem has the `path` of the member at fault and a `reason`, such
 Steps can't reach inside the first three, and the others nest freely. An object, a list or a map can only be null if it's in a `:maybe`. A member that isn't in the schema makes the document invalid. A map's keys are data: any string will do, and entries keep the document's order.
 
 ### Steps
+A step is one change, and a release lists its steps in the order that they happen.
+
 | Step | What it does |
 |-|-|
 | `:add(path, shape)` | Adds a field, which older documents get as if they had left it out. |
@@ -89,7 +103,7 @@ A `:maybe` is a *section*, such as a proxy that most files don't have. One that'
 - A field can't move into a section that it isn't already in.
 - A field can move out, if `:add` would accept its shape. Where the section is absent or null, the field arrives as if that step had added it, with the defaults that it has at that step.
 
-### The short form
+## The short form
 `upgrade_to_short_form` takes a document of any declared version, and gives what `upgrade` does, in the same order and spelling, less these fields at every level:
 - A `:default` field that holds the latest version's default. The two have to be written as the same text, so `12.0` isn't `12` and the order of members counts, but whitespace doesn't.
 - An `:object`, `:list` or `:map` field that's empty, or whose own fields are all left out.
@@ -98,56 +112,88 @@ The rest stays: a required or optional value even if it's `{}` or `[]`, everythi
 
 A saved file relies on its version's defaults. Once a version is released, change a default only with `:change_default`, and never where it was declared.
 
-### Limits
-Upgrading at every release gives exactly what upgrading once does, however deep a value is. There are only two exceptions. These documents are invalid, even if an earlier upgrade wrote them:
-- one of 1 GiB or more
-- one that has a declared object, list or map inside 10,000 others, counting the document itself
+## Limits and costs
+Upgrading at every release gives exactly what upgrading once does, however deep a value is. There are only two exceptions, and a document that meets either is invalid, even if an earlier upgrade wrote it:
+- A document can't be 1 GiB or more. Defaults can take a small document past 1 GiB, so that it loads and then can't be saved.
+- A declared object, list or map can't be inside 10,000 others, counting the document itself.
+
+The figures below were measured on one machine, so take them as a guide.
+
+**The time to upgrade a document.**
+- With 40 versions and 920 steps, which squash to 23, a 2.3 MB document takes 40 ms, against 400 ms step by step. The short form also takes one pass, and about as long. A 4.7 MB map of 200,000 sections takes about 170 ms.
+- Each item costs time for every declared field. A million `{}` take about 2 s with 100 optional fields, and about 20 s with 1,000.
+- Fields are found by a linear search. Reading one full object takes 3 ms if it declares 1,000 fields, and 0.3 s if it declares 10,000.
+- A document takes several more passes if it has over 10,000 levels, a repeat, or two names that differ only in half a surrogate pair. A value of a million levels takes under a second, and a document of nearly 1 GiB that's all nested lists takes 30 s.
+
+**The memory to upgrade a document.**
+- A document and its result are both held in memory. The 2.3 MB document takes about 20 times its size, and one that's all one-digit items takes about 110 times. The one of nearly 1 GiB takes 10 GB.
+- `upgrade` takes no memory for a field that stays out. `upgrade_step_by_step` holds every field of every item, so keep it for checks.
+
+**Building a chain.**
+- The chain of 40 versions and 920 steps builds in about 20 ms.
+- The time grows faster than the history, since `Chain.new` runs the later steps once for each version. With 1,000 fields and 20 steps a version, 40 versions take 0.2 s and 400 take 9 s.
+- If each version only adds a field to each of 20 objects, 100 versions take 0.3 s, 200 take 1.1 s and 400 take 5.5 s. Those 400 take 42 s if all 8,000 fields go in one object, because of the linear search.
+- A long history takes memory. The 400 versions that only add took 1.2 GB to build.
 
 ## What's proved
-These hold for every history and document, unless a call panics or never ends. What each step means is defined in definitions/step_meaning.stet and definitions/edit_meaning.stet.
+These rules hold for every history and document, unless a call panics or never ends.
 
-The rules about documents start once `version_of` has accepted the text. It refuses one that isn't JSON, repeats a name or has no whole-number version, even if it's from the future, and `upgrade` then fails with the same problem. The version that it returns is proved to be written as a JSON number. Otherwise, which texts it accepts is only tested.
-- **Building a chain.** `Chain.new` accepts a history just when its first schema is valid, its versions rise and each step fits the schema that the earlier ones left. So it refuses a step that would:
-  - name a missing field, or overwrite one
-  - unwrap a section, or an object that has other fields
-  - move a field into a section, or a required value out of one
-- **Upgrading.** `upgrade` reads a document with its own version's schema and defaults, and writes what the steps since that version make of it.
-- **Other versions.** `upgrade` fails with `:from_the_future` for a version above the latest, and with `:unknown_version` for any other that wasn't declared. It only borrows the text, so it can't alter it.
-- **No member is ignored.** A document of a declared version is accepted just when it fits that version's schema. It needs each required value, each declared object, list and map has to be readable as one, and those objects can have no undeclared member, apart from the version at the top. Nothing is asked of a section that's absent or null.
-- **Both ways agree.** `upgrade` and `upgrade_step_by_step` give exactly the same text, or refuse the document with the same problem.
-- **Nothing is lost.** Each of a document's values is still there after the steps, unless a step dropped a field that held it. That includes the defaults that it got from its own version, whatever later steps change them to.
-- **No section or entry is made up.** Apart from what they drop, the steps leave as many absent, null and present sections as the document had, and as many maps with the same keys in the same order. A section that a step adds is absent, and a map is empty.
-- **Plans.** `plan_from` has a plan for each declared version, and for no other. It does to each document of that version what the declared steps do, and never has more steps. `Chain.new` accepts it as a release in place of the ones that it came from. That it's any shorter is only tested, and so is that the new chain gives the same latest schema and the same result for older documents.
-- **The short form.** `upgrade_to_short_form` refuses just the documents that `upgrade` does, with the same problem. Otherwise it writes the same document, less just the fields listed above. No field that it writes holds the latest version's default, and each one that it leaves out is just what that version gives a document that lacks it. That its text loads again is only tested.
+**About a history:**
+- `Chain.new` accepts a history just when its first schema is valid, its versions rise and each step fits the schema that the earlier ones left. So it refuses a step that would name a missing field or overwrite one, unwrap a section or an object that has other fields, move a field into a section, or move a required value out of one.
+- `plan_from` has a plan for each declared version, and for no other. The plan does to each document of that version what the declared steps do, and never has more steps. `Chain.new` accepts it as a release in place of the ones that it came from.
+- The planner itself isn't proved right, so each plan is checked as the chain is built. If the planner gives up, or its plan fails the check or isn't shorter, a simpler pass folds renames and cancels fields among the declared steps. If that fails the check too, the declared steps are kept. It's proved that a plan which passes the check is right for every document, that both passes end, and that neither they nor the check panic unless the stack runs out.
 
-The planner itself isn't proved right, so each plan is checked as the chain is built. If the planner gives up, or its plan fails the check or isn't shorter, a simpler pass folds renames and cancels fields among the declared steps. If that fails the check too, the declared steps are kept. It's proved that a plan which passes the check is right for every document, that both passes end, and that neither they nor the check panic unless the stack runs out.
+**About any text:**
+- `upgrade` and `upgrade_step_by_step` give exactly the same text, or refuse the document with the same problem.
+- `upgrade_to_short_form` refuses just the documents that `upgrade` does, with the same problem.
+- If `version_of` refuses a text, `upgrade` fails with the same problem. If it returns a version, that was written as a JSON number.
+- An `:invalid` problem's message has no control character.
 
-The proofs stop at text, so these are only tested:
-- parsing a path, and parsing JSON, which includes finding a repeated name and spelling strings alike at any depth
-- taking values, members, keys and items from that JSON, and seeing whether a section is absent or null, or a name has half a surrogate pair
-- spelling a value and a default alike, so that the short form isn't misled by whitespace or escapes
-- writing the version
+**About a document, once `version_of` has accepted it:**
+- `upgrade` fails with `:from_the_future` for a version above the latest, and with `:unknown_version` for any other that wasn't declared. It only borrows the text, so it can't alter it.
+- No member is ignored. A document of a declared version is accepted just when it fits that version's schema. It needs each required value, each declared object, list and map has to be readable as one, and those objects can have no undeclared member, apart from the version at the top. Nothing is asked of a section that's absent or null.
+- `upgrade` reads the document with its own version's schema and defaults, and writes what the steps since that version make of it.
+- Nothing is lost. Each of the document's values is still there after the steps, unless a step dropped a field that held it. That includes the defaults that it got from its own version, whatever later steps change them to.
+- No section or entry is made up. Apart from what they drop, the steps leave as many absent, null and present sections as the document had, and as many maps with the same keys in the same order. A section that a step adds is absent, and a map is empty.
+- The short form is the document that `upgrade` writes, less just the fields that "The short form" lists. No field that it writes holds the latest version's default, and each one that it leaves out is just what that version gives a document that lacks it.
 
 ## What's only tested
-Random histories and documents are compared with a plain model (tests/model.tests). They have maps and nested sections, names that need escaping, values of every kind, versions that skip numbers, and documents that are damaged or meant for another version. That covers:
-- parsing paths and JSON, and writing documents
-- that a document is refused if it isn't JSON, or has another kind of value where an object, a list or a map is declared
-- the `Shape` that `schema_at` makes of a version's schema
-- that a plan leaves the same latest schema as the steps that it replaces
-- that a plan has no step for a field that came and went, or a name that didn't last (tests/squashing.tests). Where the planner is no use some can stay, as NOTES.md says
-- that a field which leaves an absent or null section is just what an `:add` would have made (the proofs follow a definition of it, in definitions/edit_meaning.stet)
-- that upgrading at every release ends the same as upgrading once
-- that a short form loads as the full document does, and that saving it at every release ends the same as upgrading once
-- that the other calls don't panic
+**The proofs stop at text.** These jobs are only tested:
+- Parsing a step's path, and parsing JSON. That includes finding a repeated name, and spelling strings alike at any depth.
+- Deciding which texts `version_of` accepts. It refuses one that isn't JSON, repeats a name or has no whole-number version, even if it's from the future.
+- Taking values, members, keys and items from the JSON. That includes refusing another kind of value where an object, a list or a map is declared, and seeing whether a section is absent or null, or a name has half a surrogate pair.
+- Spelling a value and a default alike, so that the short form isn't misled by whitespace or escapes, and writing the version.
+- Wording a `Refusal` or a `Problem`, and giving the right path. The function that makes a problem is proved to hide its path's control characters, but that every problem comes from it is only tested.
 
-Random texts, with half surrogate pairs and every way of spelling a character, test that a document is refused for a repeat just when it has one, and with its path. They also test that a value of 10,000 or 20,000 levels is upgraded like any other, once or at every release. Every control character is tried in each kind of place that a problem can name.
+**These rules are only tested too:**
+- Upgrading at every release ends the same as upgrading once, and so does saving the short form at every release.
+- A short form loads as the full document does.
+- A plan is shorter than its steps. It has no step for a field that came and went, or for a name that didn't last, though some can stay where the planner is no use, as NOTES.md says. It isn't always the shortest possible.
+- A chain with a plan in place of its releases has the same latest schema, and gives the same result for older documents.
+- `schema_at` makes the right `Shape` of a version's schema.
+- A field that leaves an absent or null section is just what an `:add` would have made. The proofs follow a definition of that.
+- The calls don't panic.
+- `upgrade` takes no memory for a field that stays out, nor the short form for a default that it leaves out.
 
-Examples test the reason that a `Refusal` gives, that renames fold, that steps cancel and that defaults are carried. A plan is short, but not always the shortest possible. Others test a `Problem`'s message, odd keys, values and defaults of over 10,000 levels, and the memory that `upgrade` and the short form take.
+**The tests are of four kinds.**
+- Random histories and documents are compared with a plain model, tests/model.tests. They have maps and nested sections, names that need escaping, values of every kind, versions that skip numbers, and documents that are damaged or meant for another version.
+- Random texts have half surrogate pairs and every way of spelling a character. They test that a document is refused for a repeat just when it has one, and that a value of 10,000 or 20,000 levels is upgraded like any other.
+- Examples cover each kind of step, shape and refusal. Every control character is tried in each part of a document that a problem can name.
+- The scripts in test/ run large documents and long histories, and check that a history which can't be shortened builds about as fast as one that can. They also run the example above, and prove a program that imports the package. slow/relying_importer.sh proves one whose own claim relies on `upgrade`'s.
 
-test/importer.sh proves a program that imports the package, and slow/relying_importer.sh one whose own claim relies on `upgrade`'s.
+## Working on the package
+Start with migrations.stet, which has all that a caller sees, and the main claims. NOTES.md has the rules that a change must keep. A change has to pass `stet prove --thorough` and `stet test --thorough --scripts`.
 
-test/forty_versions.stet runs 40 versions with 920 steps, which squash to 23. The chain builds in about 20 ms, and a 2.3 MB document is upgraded in 40 ms, against 400 ms step by step. The short form also takes one pass, and about as long. A document and its result are held in memory. That one takes about 20 times its size, and one that's all one-digit items takes about 110 times. `upgrade` takes no memory for a field that stays out, but `upgrade_step_by_step` holds every field of every item, so keep it for checks. test/large_map.stet upgrades a 4.7 MB map of 200,000 sections in about 170 ms.
+All the other code that runs is in core/:
 
-A document takes several more passes if it has over 10,000 levels, a repeat, or two names that differ only in half a surrogate pair. test/deep_value.stet upgrades values of a million levels, in under a second each. A document of nearly 1 GiB that's all nested lists takes 30 s and 10 GB.
+| Job | Files, in the order to read them |
+|-|-|
+| Describing a format | declarations.stet has what an author writes, nodes.stet the tree that steps work on, and paths.stet a step's path. |
+| Building a chain | edits.stet runs one step on a tree. stages.stet runs the later steps on each version's schema, and the result, its *outcome*, shows where each value ends up. |
+| Squashing | planner.stet proposes a plan, and folding.stet a simpler one, with the help of path_index.stet. stages.stet checks both. |
+| Reading a document | json_input.stet has every workaround for the JSON library. reading.stet puts the values in a *row*, which rows.stet defines. problems.stet words a refusal. |
+| Writing a document | writing.stet and short_writing.stet write the outcome with the row's values, and share json_output.stet. filling.stet only serves `upgrade_step_by_step`. |
 
-Two costs grow faster than the history. `Chain.new` runs the later steps once for each version, so with 1,000 fields and 20 steps a version, 40 versions take 0.2 s and 400 take 9 s. If each version only adds a field to each of 20 objects, 100 take 0.3 s, 200 take 1.1 s and 400 take 5.5 s. test/long_histories.stet checks that such a history, which can't be shortened, builds about as fast as one that can. And fields are found by a linear search, so those 400 versions take 42 s if all 8,000 fields go in one object. Reading one full object takes 3 ms if it declares 1,000 fields, and 0.3 s if it declares 10,000.
+Nothing in the next two folders runs. definitions/ has the terms that the claims use, and what a step means is in its step_meaning.stet and edit_meaning.stet. lemmas/ has the proofs about those terms. A definition often looks like the code that it checks, but never merge the two, since one slip would then change both. proofs/ holds the searches that `stet prove` saves.
+
+A module's own tests are beside it, and tests/ has a file for each subject, such as maps or repeats.
