@@ -326,11 +326,11 @@ pub fn Chain.upgrade_to_short_form(self, document: Str) -> Text fails Problem {
   spec schema = @stages[index].schema
   spec changes = @edits[@stages[index].first_edit..]
   proof step_lists.edits_follow_steps(filled(schema, row), changes)
+
+  // The outcome is what the steps make of the schema, and so it has the latest version's defaults.
   proof step_lists.edits_follow_steps(schema, changes)
   proof outcomes_are_latest.steps_lead_to_the_latest(@history, index)
-
-  // This only makes the proof quicker.
-  prove as_declared(@stages[index].outcome) == latest_schema(@history)
+  prove as_declared(@stages[index].outcome) == latest_schema(@history)  // This makes it quicker.
   proof short_form_restores.only_defaults_go(@stages[index].outcome, row)
   short_writing.write(@stages[index].outcome, row, @version_field, @latest_version())
 }

@@ -92,14 +92,10 @@ proof fn entries_add_up(tree: Node, at: [Segment], action: Action, counted: Coun
   claim is_kept_by(tree, at, action, counted)
 
   :entries(entries) = tree else return
-  own = if is_one(tree, counted) { 1 } else { 0 }
   before = entries.sum(entry => count(entry.node, counted))
   dropped = entries.sum(entry => dropped_by(entry.node, at[1..], action, counted))
   after = entries.sum(entry => count(after_edit(entry.node, at[1..], action), counted))
-  prove is_one(after_edit(tree, at, action), counted) == is_one(tree, counted)
-  prove count(tree, counted) == before + own
   prove dropped_by(tree, at, action, counted) == dropped
-  prove count(after_edit(tree, at, action), counted) == after + own
   prove if counted is :value(_) { after >= before - dropped }
   prove if counted is :outline(_) { after == before - dropped }
 }
